@@ -17,3 +17,11 @@ time, or is free. A free page may still hold the rows of its last owner.
 
 A row keeps its slot for as long as it's on the page. The slot count never shrinks, and the header,
 the slots and the rows have to fit in the page together.
+
+## Rows
+A row starts with one bit for each column, lowest bit first and padded to a whole byte. A set bit
+means null. The other columns' values follow in order: an integer is an i64, and a text is a u16
+size and that many bytes of UTF-8.
+
+A *name* is a u8 size and that many bytes of UTF-8. A table's *columns* are a u16 count, which is at
+least 1, and then each column's name and a u8 for its type: 0 for integer and 1 for text.

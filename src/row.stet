@@ -1,0 +1,118 @@
+// A table's columns, the encoding of its rows, and their form as CSV.
+import csv
+import cursor { Cursor }
+
+pub type Name = Text where it.size <= 255
+pub type ColumnType = integer | text
+pub data Column { name: Name, kind: ColumnType }
+pub type Columns = List<Column> where 1 <= it.size <= 65_535
+
+pub type TextValue = Text where it.size <= 65_535
+pub type Value = null | integer(Int) | text(TextValue)
+
+// The bytes are all there, but mean nothing in the format.
+pub data Malformed {}
+
+pub fn put_name(edit out: List<u8>, name: Name) {
+  out.push(u8(name.size))
+  out.extend(name)
+}
+
+pub fn read_name(edit input: Cursor) -> Name {
+  size = input.u8()
+  input.bytes(size).utf8() else fail Malformed {}
+}
+
+pub fn put_sized(edit out: List<u8>, bytes: [u8]) {
+  require bytes.size <= 65_535
+
+  out.put_le16(u16(bytes.size))
+  out.extend(bytes)
+}
+
+pub fn put_columns(edit out: List<u8>, columns: Columns) {
+  out.put_le16(u16(columns.size))
+  for column in columns {
+    put_name(edit out, column.name)
+    out.push(match column.kind {
+      :integer => 0
+      :text => 1
+    })
+  }
+}
+
+pub fn read_columns(edit input: Cursor) -> Columns {
+  count = Int(input.le16())
+  if count == 0 { fail Malformed {} }
+
+  var columns = List<Column>()
+  for _ in 0..count {
+    name = read_name(edit input)
+    kind: ColumnType = match input.u8() {
+      0 => :integer
+      1 => :text
+      else => fail Malformed {}
+    }
+
+    columns.push(Column { name, kind })
+  }
+
+  columns
+}
+
+pub fn encode(values: [Value]) -> List<u8> {
+  var row = List.filled(values.size.ceil_div(8), u8(0))
+  for at, value in values {
+    match value {
+      :null => row[at / 8] |= u8(1) << (at % 8)
+      :integer(number) => row.put_le64(u64.wrap(number))
+      :text(text) => put_sized(edit row, text)
+    }
+  }
+
+  row
+}
+
+pub fn decode(row: [u8], columns: [Column]) -> List<Value> {
+  var input = cursor.new(row), values = List<Value>()
+  nulls = input.bytes(columns.size.ceil_div(8))
+  for at, column in columns {
+    is_null = (nulls[at / 8] >> (at % 8)) & 1 == 1
+    values.push(if is_null { :null } else { read_value(edit input, column.kind) })
+  }
+
+  if not input.is_at_end() { fail Malformed {} }
+  values
+}
+
+fn read_value(edit input: Cursor, kind: ColumnType) -> Value {
+  match kind {
+    :integer => :integer(Int.wrap(input.le64()))
+    :text => {
+      size = input.le16()
+      :text(input.bytes(size).utf8() else fail Malformed {})
+    }
+  }
+}
+
+// Builds lines of CSV in which a null is an empty cell, and an empty text is "".
+pub type CsvLines { writer: csv.Writer }
+
+pub fn CsvLines.new() -> CsvLines { CsvLines { writer: csv.Writer.for_programs(',', :lf) } }
+
+pub fn CsvLines.header(edit self, columns: [Column]) -> Text {
+  @line(columns.map(column => Value.text(column.name)))
+}
+
+pub fn CsvLines.line(edit self, values: [Value]) -> Text {
+  @writer.write_row_with_nulls(values.map(cell), values.map(value => value is :null))
+  @writer.take_text()
+}
+
+fn cell(value: Value) -> Text {
+  match value {
+    :null => ""
+    :integer(number) => "{number}"
+    :text(text) => text
+  }
+}
