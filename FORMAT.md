@@ -25,3 +25,27 @@ size and that many bytes of UTF-8.
 
 A *name* is a u8 size and that many bytes of UTF-8. A table's *columns* are a u16 count, which is at
 least 1, and then each column's name and a u8 for its type: 0 for integer and 1 for text.
+
+## Log records
+Records are numbered from 1, with none left out, up to 2^62. Each begins with a u32 checksum of the
+rest of it, its whole size as a u32, its number as a u64, and its kind as a u8. Below, a transaction
+is a u64, and a page and a table are each a u32.
+
+| Kind | | Fields |
+|-|-|-|
+| 1 | change | transaction, page, u16 slot, the row before, the row after |
+| 2 | commit | transaction, i64 microseconds since 1970 |
+| 3 | abort | transaction |
+| 4 | allocate | page, table |
+| 5 | free | page, table |
+| 6 | create | transaction, table, name, columns |
+| 7 | rename | transaction, table, its new name |
+| 8 | drop | transaction, table, its last name |
+
+- A change doesn't name its table, which is whichever owns the page at that moment. Each of its rows
+  is a u16 size and that many bytes. An insert has no bytes before, and a delete has none after.
+- Transactions interleave, but a slot that one has changed is locked until it ends.
+- A transaction rolls back by logging changes that put its rows back, and then an abort.
+- A create, a rename or a drop takes effect when its transaction commits.
+- Pages are allocated and freed outside of transactions, and an allocation empties the page. Until
+  its table's drop has committed, a page is freed only if it has no rows and no locked slots.
