@@ -49,3 +49,15 @@ is a u64, and a page and a table are each a u32.
 - A create, a rename or a drop takes effect when its transaction commits.
 - Pages are allocated and freed outside of transactions, and an allocation empties the page. Until
   its table's drop has committed, a page is freed only if it has no rows and no locked slots.
+
+## Log segments
+The log is a folder of segments, whose names end in `.wal`. Their headers give their order, and their
+names don't. A database never gives one number to two different records, so segments may overlap.
+
+| Field | Type | |
+|-|-|-|
+| magic | 8 bytes | `RJTLOG01` |
+| database | u64 | an id that the backup has too |
+| first, last | u64, u64 | the numbers of its first and last records. It has at least one |
+| checksum | u32 | of the fields above |
+| records | | in order |
