@@ -1,6 +1,7 @@
 # The backup and log format
 The format is invented for this program. Numbers are little-endian, and checksums are CRC-32C.
 A table keeps its id when it's renamed, and the ids of tables and transactions are never reused.
+No table has the id 0.
 
 ## Pages
 All of a database's pages have one size, from 64 to 32,768 bytes. A page belongs to one table at a
@@ -61,3 +62,15 @@ names don't. A database never gives one number to two different records, so segm
 | first, last | u64, u64 | the numbers of its first and last records. It has at least one |
 | checksum | u32 | of the fields above |
 | records | | in order |
+
+## The backup
+A backup is a snapshot of every page, taken just after one record. Its pages include the work of
+transactions that were still open, and its catalog has only what had been committed. It has four
+parts, and each of the first three is followed by its u32 checksum.
+
+| Part | Fields |
+|-|-|
+| header | `RJTBAK01`, u64 database, u64 number of that record, u32 page size, u32 page count, u32 size of the manifest |
+| manifest | a u32 count of tables, and each one's id, name and columns. Then a u32 count of open transactions, and each one's id and the u64 number of its first record |
+| owners | a table's id for each page, or 0 if it's free |
+| pages | in order, from page 0 |

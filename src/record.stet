@@ -120,11 +120,11 @@ fn read_fields(edit input: Cursor) -> Record {
     })
     2 => :commit(TransactionId(input.le64()), read_time(edit input))
     3 => :abort(TransactionId(input.le64()))
-    4 => :allocate(PageNumber(input.le32()), TableId(input.le32()))
-    5 => :free(PageNumber(input.le32()), TableId(input.le32()))
+    4 => :allocate(PageNumber(input.le32()), ids.read_table_id(edit input))
+    5 => :free(PageNumber(input.le32()), ids.read_table_id(edit input))
     kind if 6 <= kind <= 8 => {
       transaction = TransactionId(input.le64())
-      table = TableId(input.le32())
+      table = ids.read_table_id(edit input)
       name = row.read_name(edit input)
       :catalog(transaction, table, match kind {
         6 => :create(name, row.read_columns(edit input))
