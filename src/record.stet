@@ -33,6 +33,12 @@ pub table RecordDamage | message: Str {
   malformed            | "its fields are malformed"
 }
 
+// The ways that an intact record can disagree with the backup or the records before it.
+pub table Contradiction | message: Str {
+  table_exists          | "it commits the creation of a table whose id is already taken"
+  no_such_table         | "it commits a rename or a drop of a table that doesn't exist"
+}
+
 pub fn Record.append_to(self, edit out: List<u8>, lsn: Lsn) {
   start = out.size
   out.grow_by(8, 0)

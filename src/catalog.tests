@@ -1,0 +1,56 @@
+const columns: Columns = [row.Column { name: "c", kind: :text }]
+const first = TableId(1)
+const second = TableId(2)
+const ann = TransactionId(1)
+const bo = TransactionId(2)
+
+fn commit(transaction: TransactionId) -> Record { :commit(transaction, Moment.epoch()) }
+
+// Describes the tables after some records, which follow a backup that has only "orders".
+fn tables_after(records: [Record]) -> List<Text> {
+  var catalog = Catalog.new([TableEntry { id: first, name: "orders", columns }])
+  for at, each in records { catalog.apply(at + 1, each) }
+  catalog.tables.map((id, table) => {
+    names = (table.former_names + [table.name]).join(">")
+    "{u32(id)} {names}" + (table.dropped.map(drop => " dropped at {drop.lsn}") else "")
+  })
+}
+
+test "a table is followed through its renames to the commit of its drop" {
+  expect tables_after([
+    :catalog(ann, first, :rename("sales")),
+    commit(ann),
+    :catalog(bo, first, :rename("old")),
+    :catalog(bo, second, :create("orders", columns)),
+    :catalog(bo, first, :drop("old")),
+    commit(bo),
+  ]) == ["1 orders>sales>old dropped at 6", "2 orders"]
+}
+
+test "a change that's aborted or unfinished doesn't count" {
+  change: Record = each(
+    Record.catalog(ann, first, :rename("sales")),
+    Record.catalog(ann, first, :drop("orders")),
+    Record.catalog(ann, second, :create("new", columns)),
+  )
+  expect tables_after([change, :abort(ann)]) == ["1 orders"]
+  expect tables_after([change, commit(bo)]) == ["1 orders"]
+}
+
+test "a table that lives only inside a transaction isn't remembered" {
+  expect tables_after([
+    :catalog(ann, second, :create("temporary", columns)),
+    :catalog(ann, second, :drop("temporary")),
+    commit(ann),
+  ]) == ["1 orders"]
+}
+
+test "an impossible change is refused" {
+  drop = Record.catalog(ann, first, :drop("orders"))
+  expect tables_after([drop, drop, commit(ann)]) fails :no_such_table
+  expect tables_after([:catalog(ann, second, :rename("x")), commit(ann)]) fails :no_such_table
+  expect tables_after([
+    :catalog(ann, first, :create("x", columns)),
+    commit(ann),
+  ]) fails :table_exists
+}
