@@ -1,0 +1,52 @@
+// A page that's being replayed. Beside each row that an unfinished transaction has changed, it
+// keeps the row that was last committed. So unfinished work can be removed at any moment, with no
+// pass backward through the log.
+import ./ids { TransactionId }
+import ./page { Page }
+import ./record { Contradiction, RowChange }
+
+pub data Lock { transaction: TransactionId, committed_row: List<u8> }
+
+pub type ScratchPage { pub readonly page: Page, pub readonly locks: Map<u16, Lock> = Map() }
+
+pub fn ScratchPage.new(take page: Page) -> ScratchPage { ScratchPage { page } }
+
+pub fn ScratchPage.committed_row(self, slot: u16) -> [u8] {
+  if @locks.get(slot) is some(lock) { lock.committed_row } else { @page.row(slot) }
+}
+
+pub spec fn ScratchPage.is_locked_by(self, slot: u16, transaction: TransactionId) -> Bool {
+  @locks.get(slot) is some(lock) and lock.transaction == transaction
+}
+
+pub fn ScratchPage.is_unused(self) -> Bool { @locks.is_empty() and @page.is_empty() }
+
+// Remembers how to undo a change. That's all there is to do for one that the backup already has.
+pub fn ScratchPage.lock(edit self, change: RowChange) fails Contradiction {
+  if @locks.get(change.slot) is some(lock) {
+    if lock.transaction != change.transaction { fail :row_locked }
+  } else {
+    @locks[change.slot] = Lock { transaction: change.transaction, committed_row: change.before }
+  }
+}
+
+pub fn ScratchPage.redo(edit self, change: RowChange) fails Contradiction {
+  if @page.row(change.slot) != change.before { fail :wrong_row }
+  @lock(change)
+  if not @page.put(change.slot, change.after) { fail :page_full }
+}
+
+pub fn ScratchPage.commit(edit self, transaction: TransactionId) {
+  @locks.retain((_, lock) => lock.transaction != transaction)
+}
+
+pub fn ScratchPage.abort(edit self, transaction: TransactionId) fails Contradiction {
+  if @locks.any((slot, lock) => {
+    lock.transaction == transaction and @page.row(slot) != lock.committed_row
+  }) {
+    fail :not_rolled_back
+  }
+
+  // Its changes have canceled out, so committing them only releases the locks.
+  @commit(transaction)
+}
