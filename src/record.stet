@@ -41,6 +41,9 @@ pub table Contradiction | message: Str {
   row_locked            | "it changes a row that another transaction has locked"
   page_full             | "its row doesn't fit on the page"
   not_rolled_back       | "it aborts a transaction whose rows haven't been put back"
+  page_not_free         | "it allocates a page that was never freed"
+  wrong_owner           | "it frees a page from a table that doesn't own it"
+  page_in_use           | "it frees a page that's still in use"
 }
 
 pub fn Record.append_to(self, edit out: List<u8>, lsn: Lsn) {
