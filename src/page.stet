@@ -14,8 +14,8 @@ data Span { start: u16 = 0, size: u16 = 0 }
 pub type Page {
   size: PageSize,
   slots: List<Span> = [],
-  heap: List<u8> = [],  // The rows, and the holes that changes have left between them.
-  row_bytes: Size = 0,  // The size of the heap without its holes.
+  heap: List<u8> = [],               // The rows, and the holes that changes have left between them.
+  pub readonly row_bytes: Size = 0,  // The size of the heap without its holes.
 }
 
 pub table PageDamage | message: Str {
