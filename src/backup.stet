@@ -4,6 +4,7 @@ import cursor
 import io
 import ./ids { DatabaseId, Lsn, PageNumber, TableId, TransactionId }
 import ./page { Page, PageDamage, PageSize }
+import ./record { Record }
 import ./row { Columns, Malformed, Name }
 
 const magic = "RJTBAK01"
@@ -45,9 +46,9 @@ pub fn Snapshot.first_needed_lsn(self) -> Int {
   oldest
 }
 
-// Whether a record is of a transaction that had ended by the backup, which so has its outcome.
-pub fn Snapshot.has_settled(self, lsn: Lsn, transaction: TransactionId) -> Bool {
-  lsn <= @lsn and not @open_transactions.has(transaction)
+// Whether the backup has all that came of a record, so that there's nothing to redo or to undo.
+pub fn Snapshot.has_settled(self, lsn: Lsn, record: Record) -> Bool {
+  lsn <= @lsn and not (record.transaction() is some(id) and @open_transactions.has(id))
 }
 
 // Returns all of a backup that comes before its pages.

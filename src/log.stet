@@ -2,7 +2,7 @@
 import crc
 import io
 import ./ids { DatabaseId, Lsn }
-import ./record { Record, RecordDamage }
+import ./record { Contradiction, Record, RecordDamage }
 
 const magic = "RJTLOG01"
 const header_size = 36
@@ -20,6 +20,7 @@ pub type Cause =
   | missing(through: Lsn)
   | damaged(file: Text, damage: RecordDamage)
   | unreadable(io.Error)
+  | contradictory(Contradiction)
 
 pub type Archive {
   folder: Path,

@@ -46,6 +46,14 @@ pub table Contradiction | message: Str {
   page_in_use           | "it frees a page that's still in use"
 }
 
+pub fn Record.transaction(self) -> TransactionId? {
+  match self {
+    :change(change) => change.transaction
+    :commit(transaction, _) | :abort(transaction) | :catalog(transaction, _, _) => transaction
+    :allocate(_, _) | :free(_, _) => none
+  }
+}
+
 pub fn Record.append_to(self, edit out: List<u8>, lsn: Lsn) {
   start = out.size
   out.grow_by(8, 0)
