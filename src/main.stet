@@ -10,10 +10,11 @@ import ./survey { Survey }
 
 // Recovers one dropped table from a page backup and a log.
 type Command =
-  | list(backup: cli.File, log: cli.File)    // list the tables, with their former names and drops
-  | sample(folder: cli.File, SampleOptions)  // write a backup and a log to practice on
+  | list(backup: cli.File, log: cli.File)  // list the tables, with their former names and drops
+  | sample(SampleOptions)                  // write a backup and a log to practice on
 
 data SampleOptions {
+  out: cli.File,      // the folder to create
   steps: Size = 500,  // how much work goes into each of the log's eight segments
   seed: Int = 1,      // the same seed gives the same files
 }
@@ -47,7 +48,7 @@ fn stop(exit_code: u8, reason: Str) -> u8 {
 fn run(command: Command) {
   match command {
     :list(backup, log) => list_tables(backup.path(), log.path())
-    :sample(folder, options) => story.write(folder.path(), options.steps, options.seed)
+    :sample(options) => story.write(options.out.path(), options.steps, options.seed)
   }
 }
 

@@ -18,8 +18,8 @@ expect_text() {
   grep -qF -- "$2" "$1" || { echo "expected '$2' in $1, but got: $(cat "$1")"; exit 1; }
 }
 
-expect_exit 0 "$PROGRAM" sample demo
-expect_exit 2 "$PROGRAM" sample demo
+expect_exit 0 "$PROGRAM" sample --out demo
+expect_exit 2 "$PROGRAM" sample --out demo
 expect_text err 'already exists'
 
 expect_exit 0 "$PROGRAM" --help
