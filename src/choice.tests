@@ -1,0 +1,57 @@
+import ./catalog { Catalog }
+import ./ids { TransactionId }
+import ./record { CatalogChange }
+import ./sample/traffic { columns }
+
+const gap = Break { lsn: 50, cause: :missing(60) }
+
+// "orders" is renamed and dropped, and a second table takes its name.
+const replaced: List<(u32, CatalogChange)> = [
+  (1, :create("orders", columns)),
+  (1, :rename("old")),
+  (2, :create("orders", columns)),
+  (1, :drop("old")),
+]
+
+fn survey_of(changes: [(u32, CatalogChange)]) -> Survey {
+  var followed = Catalog.new([])
+  for at, (id, change) in changes {
+    followed.apply(2 * at + 1, :catalog(TransactionId(u64(at)), TableId(id), change))
+    followed.apply(2 * at + 2, :commit(TransactionId(u64(at)), Moment.epoch()))
+  }
+
+  Survey { catalog: followed, last_lsn: 99 }
+}
+
+fn chosen_id(found: Survey, name: Str, id: u32? = none) -> u32 {
+  u32(choose(found, Request { name, id }).0.id)
+}
+
+test "a dropped table is found under any of its names, even one that's in use again" {
+  found = survey_of(replaced)
+  expect chosen_id(found, each("orders", "old")) == 1
+  expect chosen_id(found, "Orders") fails :unknown(99)
+  expect chosen_id(found, "old", 2) fails :unknown(99)
+  expect chosen_id(found, "orders", 2) fails :not_dropped(99)
+}
+
+test "it takes an id to choose between two dropped tables that had the name" {
+  found = survey_of(replaced + [(2, :drop("orders"))])
+  expect chosen_id(found, "orders") fails :ambiguous([_, _])
+  expect chosen_id(found, "orders", 1) == 1 and chosen_id(found, "orders", 2) == 2
+}
+
+test "a gap after a drop matters only if it may hide another of that name" {
+  found = Survey { ..survey_of(replaced), first_break: gap }
+  expect chosen_id(found, "old") == 1
+  expect chosen_id(found, "orders") fails :blocked(_, none, [_])
+  expect chosen_id(found, "orders", 1) == 1
+  expect chosen_id(found, "made in the gap") fails :blocked(_, none, [])
+}
+
+test "a drop that's seen past a gap isn't mistaken for an earlier one" {
+  later = LaterDrop { id: TableId(3), name: "old", lsn: 70 }
+  found = Survey { ..survey_of(replaced), first_break: gap, later_drops: [later] }
+  expect chosen_id(found, "old") fails :blocked(_, some(_), [_])
+  expect chosen_id(found, "old", 1) == 1
+}
