@@ -3,15 +3,25 @@ import cli
 import io
 import printf
 import ./backup { Backup, BackupDamage }
-import ./log { Archive }
+import ./choice { Refusal, Request }
+import ./log { Archive, Break }
 import ./report
+import ./restore { BadRow }
 import ./sample/story
 import ./survey { Survey }
 
 // Recovers one dropped table from a page backup and a log.
 type Command =
-  | list(backup: cli.File, log: cli.File)  // list the tables, with their former names and drops
-  | sample(SampleOptions)                  // write a backup and a log to practice on
+  // print a table's rows from just before its drop, as CSV
+  | restore(backup: cli.File, log: cli.File, table: Text, RestoreOptions)
+  // list the tables, with their former names and drops
+  | list(backup: cli.File, log: cli.File)
+  // write a backup and a log to practice on
+  | sample(SampleOptions)
+
+data RestoreOptions {
+  id: u32?,  // the table's id, if more than one has had the name
+}
 
 data SampleOptions {
   out: cli.File,      // the folder to create
@@ -24,15 +34,31 @@ Command is cli.Cli
 const exit_refused = 1
 const exit_file_error = 2
 
+fn open_log(folder: Path, backup: Backup) -> Archive {
+  archive = Archive.open(folder, backup.snapshot.database)
+  tell(archive.ignored.map(report.ignored_warning))
+  archive
+}
+
+fn restore_table(backup_file: Path, log_folder: Path, request: Request) {
+  backup = Backup.open(backup_file)
+  archive = open_log(log_folder, backup)
+  found = Survey.new(backup.snapshot, archive)
+  (table, drop) = choice.choose(found, request)
+  restored = restore.run(backup, archive, table, drop)
+  io.with_stdout(add => restored.write_csv(add))
+  tell(report.summary(table, restored) + report.caveats(found, request.name))
+}
+
 fn list_tables(backup_file: Path, log_folder: Path) {
   backup = Backup.open(backup_file)
-  archive = Archive.open(log_folder, backup.snapshot.database)
+  archive = open_log(log_folder, backup)
   found = Survey.new(backup.snapshot, archive)
   for _, table in found.catalog.tables {
     Console.print(printf.replace_control_chars(report.table_line(table)))
   }
 
-  tell(report.log_warnings(found.first_break, archive.ignored))
+  if found.first_break is some(first) { tell([report.break_warning(first)]) }
 }
 
 // Customers name their tables, so a line may hold characters that a terminal would act on.
@@ -40,13 +66,15 @@ fn tell(lines: [Text]) {
   for line in lines { io.print_error(printf.replace_control_chars(line)) }
 }
 
-fn stop(exit_code: u8, reason: Str) -> u8 {
-  tell(["restore-table: {reason}"])
+fn stop(exit_code: u8, reasons: [Text]) -> u8 {
+  tell(reasons.map(reason => "restore-table: {reason}"))
   exit_code
 }
 
 fn run(command: Command) {
   match command {
+    :restore(backup, log, name, options) =>
+      restore_table(backup.path(), log.path(), Request { name, id: options.id })
     :list(backup, log) => list_tables(backup.path(), log.path())
     :sample(options) => story.write(options.out.path(), options.steps, options.seed)
   }
@@ -56,8 +84,11 @@ fn main() -> u8 {
   command = cli.read<Command>("restore-table") catch e { return cli.report(e) }
   run(command) catch e {
     return match e {
-      BackupDamage(damage) => stop(exit_refused, report.backup_damage(damage))
-      io.Error(error) => stop(exit_file_error, "{error}")
+      BackupDamage(damage) => stop(exit_refused, [report.backup_damage(damage)])
+      Refusal(refusal) => stop(exit_refused, report.refusal(refusal))
+      Break(found) => stop(exit_refused, [report.break_line(found)])
+      BadRow(bad) => stop(exit_refused, [report.bad_row(bad)])
+      io.Error(error) => stop(exit_file_error, ["{error}"])
     }
   }
 

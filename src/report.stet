@@ -2,7 +2,10 @@
 import time
 import ./backup { BackupDamage }
 import ./catalog { Table }
+import ./choice { Refusal }
 import ./log { Break, IgnoredFile }
+import ./restore { BadRow, Restored }
+import ./survey { LaterDrop, Survey }
 
 pub fn table_line(table: Table) -> Text {
   var line = "table {u32(table.id)} {quoted(table.name)}"
@@ -27,14 +30,78 @@ pub fn break_line(found: Break) -> Text {
   }
 }
 
-// Says which parts of the log couldn't be used, although they didn't stop the command.
-pub fn log_warnings(first_break: Break?, ignored: [IgnoredFile]) -> List<Text> {
+pub fn break_warning(found: Break) -> Text {
+  "warning: {break_line(found)}. What happened from there on is unknown"
+}
+
+pub fn ignored_warning(ignored: IgnoredFile) -> Text {
+  "warning: {ignored.file} was ignored: {ignored.reason}"
+}
+
+pub fn summary(table: Table, restored: Restored) -> List<Text> {
+  work = restored.work
+  [
+    "restored {table_line(table)}",
+    "rows: {restored.row_count}",
+    "unfinished transactions removed: {restored.unfinished_transactions()}",
+    "backup pages: {work.pages_read} read, {work.pages_skipped} skipped",
+    "log records: {work.records_replayed} replayed, {work.records_skipped} skipped",
+    "most pages in the scratch area: {work.peak_pages}",
+  ]
+}
+
+// Gives any reason to wonder whether a table that was restored is the one that the user wanted.
+pub fn caveats(found: Survey, name: Str) -> List<Text> {
   var lines = List<Text>()
-  if first_break is some(found) {
-    lines.push("warning: {break_line(found)}. What happened from there on is unknown")
+  for _, table in found.catalog.tables {
+    if table.dropped is none and table.has_had_name(name) {
+      lines.push("note: {table_line(table)} has had that name too, but no drop of it was found")
+    }
   }
 
-  lines + ignored.map(each => "warning: {each.file} was ignored: {each.reason}")
+  if found.first_break is some(first) { lines.push(break_warning(first)) }
+  lines
+}
+
+pub fn refusal(why: Refusal) -> List<Text> {
+  match why {
+    :unknown(last_lsn) => [
+      "there's no such table in the backup, or in the log as far as its end at record {last_lsn}",
+    ]
+    :not_dropped(last_lsn) => [
+      "that table still exists at record {last_lsn}, where the log ends",
+      "if it has been dropped since, add the newer segments to the log",
+    ]
+    :ambiguous(tables) =>
+      listing("more than one dropped table has had that name, so choose one with --id:", tables)
+    :blocked(found, later_drop, earlier) => blocked(found, later_drop, earlier)
+  }
+}
+
+fn blocked(found: Break, later_drop: LaterDrop?, earlier: [Table]) -> List<Text> {
+  consequence = if later_drop is some(drop) {
+    "the table's drop is later, at record {drop.lsn}, and its rows may have changed in between"
+  } else {
+    "the table's drop isn't before that, and the log can't be replayed past it"
+  }
+
+  lines: List<Text> = [
+    break_line(found),
+    consequence,
+    "get a good copy of that part of the log, or use a backup from between it and the drop",
+  ]
+  if earlier.is_empty() { return lines }
+  lines + listing("or choose an earlier table of that name with --id:", earlier)
+}
+
+fn listing(heading: Str, tables: [Table]) -> List<Text> {
+  var lines: List<Text> = [heading]
+  for table in tables { lines.push("  {table_line(table)}") }
+  lines
+}
+
+pub fn bad_row(bad: BadRow) -> Text {
+  "the row in slot {bad.slot} of page {u32(bad.page)} doesn't suit the table's columns"
 }
 
 pub fn backup_damage(damage: BackupDamage) -> Text {

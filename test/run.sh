@@ -22,5 +22,17 @@ expect_exit 0 "$PROGRAM" sample --out demo
 expect_exit 2 "$PROGRAM" sample --out demo
 expect_text err 'already exists'
 
+expect_exit 0 "$PROGRAM" list demo/backup demo/log
+expect_text out '"orders_2026" (was "orders"), dropped at'
+
+expect_exit 0 "$PROGRAM" restore demo/backup demo/log orders
+expect_text out 'serial,table_id,note'
+expect_text err 'skipped'
+
+rm "$(ls demo/log/*.wal | sed -n 4p)"
+expect_exit 1 "$PROGRAM" restore demo/backup demo/log orders
+expect_text err 'are missing from the log'
+[ ! -s out ]
+
 expect_exit 0 "$PROGRAM" --help
 expect_text out usage
