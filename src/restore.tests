@@ -1,0 +1,156 @@
+// Restores every table that a random history drops, and compares each with a full restore.
+import io
+import random
+import system { FakeDisk }
+import /test/full_restore
+import ./choice { Refusal, Request }
+import ./ids { DatabaseId, Lsn, TableId, TransactionId }
+import ./record { CatalogChange }
+import ./sample/server { Server }
+import ./sample/traffic { Traffic }
+import ./survey { Survey }
+
+with Fs, Disk, FileInfo, FileControl = FakeDisk.new()
+
+// `name` is the first that the table had since the backup, and `lsn` is the commit of its drop.
+data Dropped { id: TableId, name: Text, lsn: Lsn }
+data History { backup: List<u8> = [], segments: List<List<u8>> = [], drops: List<Dropped> = [] }
+
+// A change to the catalog, whose transaction stays open for a while and changes rows too.
+data Alteration { transaction: TransactionId, table: TableId, is_drop: Bool = false }
+
+// With so few names, tables often take one that another has had.
+fn start_alteration(edit server: Server, edit rng: random.Rng) -> Alteration {
+  transaction = server.begin()
+  free_name =
+    ["a", "b", "c", "d"].first_where(name => server.tables.all((_, each) => each.name != name))
+  existing = rng.choice(server.tables.keys())
+  if free_name is some(name) and (existing is none or rng.chance(0.5)) {
+    return Alteration { transaction, table: server.create(transaction, name, traffic.columns) }
+  }
+
+  table = existing else panic("with no tables, a name is free")
+  change: CatalogChange = if free_name is some(name) and rng.chance(0.5) {
+    :rename(name)
+  } else {
+    :drop(server.tables[table].name)
+  }
+
+  server.alter(transaction, table, change)
+  Alteration { transaction, table, is_drop: change is :drop(_) }
+}
+
+// Pages hold only a few rows, so they change hands often. The backup is taken at any moment.
+fn random_history(seed: Int) -> History {
+  var rng = random.new(seed), history = History {}, first_names = Map<TableId, Text>()
+  var server = Server.new(DatabaseId(1), 64 + rng.below(100))
+  var load = Traffic.new(edit server, rng.below(1 << 60)), alteration: Alteration? = none
+  backup_step = rng.below(250)
+  for step in 0..400 {
+    if step == backup_step { server.write_backup(bytes => history.backup.extend(bytes)) }
+    if step >= backup_step {
+      for id, entry in server.tables { _ = first_names.get_or_insert(id, entry.name) }
+    }
+
+    if rng.chance(0.03) and server.seal_segment() is some(file) {
+      history.segments.push(file.bytes)
+    }
+
+    if rng.choice(server.tables.keys()) is some(table) { load.step(edit server, table) }
+    if rng.chance(0.8) { continue }
+
+    open = alteration else {
+      alteration = start_alteration(edit server, edit rng)
+      continue
+    }
+
+    if rng.chance(0.5) {
+      load.change_row(edit server, open.transaction, open.table)
+      continue
+    }
+
+    alteration = none
+    if rng.chance(0.2) {
+      server.abort(open.transaction)
+      continue
+    }
+
+    traffic.commit(edit server, open.transaction)
+    if open.is_drop and step >= backup_step {
+      history.drops.push(Dropped { id: open.table, name: first_names[open.table], lsn: server.lsn })
+    }
+  }
+
+  if server.seal_segment() is some(file) { history.segments.push(file.bytes) }
+  history
+}
+
+fn History.save(self) {
+  io.remove_tree("log")
+  io.make_folders("log")
+  io.save("backup", @backup)
+  for at, bytes in @segments { io.save("log/{at}.wal", bytes) }
+}
+
+fn History.expected(self, dropped: Dropped) -> Text {
+  full_restore.rows_before_drop(@backup, @segments, u32(dropped.id))
+}
+
+fn restored(dropped: Dropped) -> Restored {
+  backup = Backup.open("backup")
+  archive = Archive.open("log", backup.snapshot.database)
+  request = Request { name: dropped.name, id: u32(dropped.id) }
+  (table, drop) = choice.choose(Survey.new(backup.snapshot, archive), request)
+  run(backup, archive, table, drop)
+}
+
+fn Restored.csv(self) -> Text {
+  var bytes = List<u8>()
+  @write_csv(line => bytes.extend(line))
+  bytes.utf8_lossy()
+}
+
+test "the rows are a full restore's, and are all the table's own" (seed: Int) {
+  history = random_history(seed)
+  history.save()
+  for dropped in history.drops {
+    result = restored(dropped)
+    text = result.csv()
+    expect text == history.expected(dropped)
+    rows = text.lines()[1..]
+    expect rows.size == result.row_count
+    expect rows.all(line => line.split(',').get(1) == "{u32(dropped.id)}")
+  }
+}
+
+test "a lost segment stops exactly the restores that need it" (seed: Int, pick: u8) {
+  history = random_history(seed)
+  history.save()
+  lost = Int(pick) % history.segments.size
+  io.remove("log/{lost}.wal")
+
+  (first, last) = (history.segments[lost].load_le64(16), history.segments[lost].load_le64(24))
+  backup = Backup.open("backup")
+  snapshot = backup.snapshot
+  is_recent = last > snapshot.lsn or snapshot.open_transactions.any((_, began) => began <= last)
+  for dropped in history.drops {
+    if is_recent and first <= dropped.lsn {
+      expect restored(dropped) fails Refusal(_)
+    } else {
+      expect restored(dropped).csv() == history.expected(dropped)
+    }
+  }
+}
+
+test "a damaged byte never gives wrong rows" (seed: Int, damage_seed: Int) {
+  history = random_history(seed)
+  var damaged = copy history, rng = random.new(damage_seed)
+  pick = rng.below(history.segments.size)
+  edit file = if rng.chance(0.3) { damaged.backup } else { damaged.segments[pick] }
+  file[rng.below(file.size)] ^= u8(1 + rng.below(255))
+  damaged.save()
+  for dropped in history.drops {
+    result = restored(dropped) catch _ { continue }
+    expect result.csv() == history.expected(dropped)
+  }
+}
