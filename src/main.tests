@@ -1,5 +1,8 @@
 // These tests run the real main on a simulated machine.
 import server/scenarios { CommandResult, check_concurrent, read_file_bytes, run_command }
+import ./ids { DatabaseId, PageNumber, TableId }
+import ./row
+import ./sample/server { RowAddress, Server }
 
 // Runs a test's commands on a machine that has the sample in the folder s.
 fn with_sample(scene: fn()) {
@@ -121,4 +124,99 @@ test "damage after the drop gives only a warning" with scenarios {
     expect run_command(restore_orders)
       == CommandResult { stdout: orders_csv, stderr: orders_summary + warning }
   })
+}
+
+// Runs commands on the files "backup" and "log" of a server that's backed up while it's empty.
+fn with_history(history: fn(edit Server), scene: fn()) {
+  var toy = Server.new(DatabaseId(1), 64), saved = List<u8>()
+  toy.write_backup(bytes => saved.extend(bytes))
+  history(edit toy)
+  segment = toy.seal_segment() else panic("the history logs something")
+  scenarios.run(
+    main,
+    autostart: false,
+    files: [("backup", saved), ("log/1.wal", segment.bytes)],
+    scene,
+  )
+}
+
+// Commits a table that has one column of text, with these rows.
+fn add_table(edit toy: Server, name: row.Name, rows: [List<u8>]) -> TableId {
+  transaction = toy.begin()
+  id = toy.create(transaction, name, [row.Column { name: "word", kind: :text }])
+  for bytes in rows { _ = toy.insert(transaction, id, bytes) }
+  toy.commit(transaction, Moment.epoch())
+  id
+}
+
+fn drop_table(edit toy: Server, id: TableId) {
+  transaction = toy.begin()
+  toy.alter(transaction, id, :drop(toy.tables[id].name))
+  toy.commit(transaction, Moment.epoch())
+}
+
+fn word(text: Str) -> List<u8> { row.encode([:text(text)]) }
+
+test "the dropper's own delete is undone, and what commits while it waits is kept" with scenarios {
+  with_history(
+    (edit toy) => {
+      id = add_table(edit toy, "t", [word("deleted")])
+      (dropper, writer, idler) = (toy.begin(), toy.begin(), toy.begin())
+      expect toy.put(dropper, RowAddress { page: PageNumber(0), slot: 0 }, [])
+      _ = toy.insert(writer, id, word("late"))
+      _ = toy.insert(idler, id, word("too late"))
+      toy.alter(dropper, id, :drop("t"))
+      for transaction in [writer, dropper, idler] { toy.commit(transaction, Moment.epoch()) }
+    },
+    () => {
+      result = run_command("restore backup log t")
+      expect result.stdout == "word\ndeleted\nlate\n"
+      expect result.stderr.contains("unfinished transactions removed: 2\n")
+    },
+  )
+}
+
+test "a name that three tables have had" with scenarios {
+  with_history(
+    (edit toy) => {
+      for text in ["first", "second"] {
+        id = add_table(edit toy, "t", [word(text)])
+        drop_table(edit toy, id)
+      }
+
+      _ = add_table(edit toy, "t", [word("third")])
+    },
+    () => {
+      expect run_command("restore backup log t") == refused([
+        "more than one dropped table has had that name, so choose one with --id:",
+        "  table 1 \"t\", dropped at 1970-01-01T00:00:00.000Z by record 6",
+        "  table 2 \"t\", dropped at 1970-01-01T00:00:00.000Z by record 13",
+      ])
+      result = run_command("restore backup log t --id 2")
+      expect result.stdout == "word\nsecond\n"
+      expect result.stderr.contains("note: table 3 \"t\" has had that name too")
+    },
+  )
+}
+
+test "one bad row means that no rows are printed" with scenarios {
+  with_history(
+    (edit toy) => {
+      id = add_table(edit toy, "t", [word("good"), [0, 9]])
+      drop_table(edit toy, id)
+    },
+    () => {
+      expect run_command("restore backup log t")
+        == refused(["the row in slot 1 of page 0 doesn't suit the table's columns"])
+    },
+  )
+}
+
+test "a table's name can't control the terminal" with scenarios {
+  with_history(
+    (edit toy) => _ = add_table(edit toy, "a\n\u{1b}[31m", []),
+    () => {
+      expect run_command("list backup log").stdout == "table 1 \"a\u{fffd}\u{fffd}[31m\"\n"
+    },
+  )
 }
