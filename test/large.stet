@@ -1,0 +1,19 @@
+// Restores a table from about 100 MB of log with the built program, and compares its rows with a
+// full restore's.
+import exec
+import io
+import ./full_restore
+
+const orders_id = 1
+
+fn main() -> u8 {
+  program = Env.get("PROGRAM") else panic("PROGRAM has to name the built program")
+  _ = exec.output("{program} sample --out large --steps 300000", timeout: 2m)
+  restored = exec.output("{program} restore large/backup large/log orders", timeout: 1m)
+
+  segments = io.list_names("large/log").map(name => io.read("large/log/{name}"))
+  expected = full_restore.rows_before_drop(io.read("large/backup"), segments, orders_id)
+  if expected.lines().size < 10_000 { return io.report(1, "the sample's table is too small") }
+  if restored != expected { return io.report(1, "the rows differ from a full restore's") }
+  0
+}
