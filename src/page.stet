@@ -11,11 +11,21 @@ pub type PageSize = Int where 64 <= it <= 32_768
 // Where a row is in the heap.
 data Span { start: u16 = 0, size: u16 = 0 }
 
+fn Span.bytes_in(self, heap: [u8]) -> [u8] { heap[@start..Int(@start) + @size] }
+
 pub type Page {
   size: PageSize,
   slots: List<Span> = [],
   heap: List<u8> = [],               // The rows, and the holes that changes have left between them.
   pub readonly row_bytes: Size = 0,  // The size of the heap without its holes.
+}
+  claim every span in @slots { span.start + span.size <= @heap.size }
+  claim every i in 0..@slots.size {
+    every j in 0..i { are_apart(@slots[i], @slots[j]) }
+  }
+
+spec fn are_apart(a: Span, b: Span) -> Bool {
+  a.start + a.size <= b.start or b.start + b.size <= a.start
 }
 
 pub table PageDamage | message: Str {
@@ -33,7 +43,7 @@ pub fn Page.is_empty(self) -> Bool { @slots.all(span => span.size == 0) }
 
 pub fn Page.row(self, slot: u16) -> [u8] {
   span = @slots.get(slot) else return []
-  @heap[span.start..Int(span.start) + span.size]
+  span.bytes_in(@heap)
 }
 
 pub fn fits(size: PageSize, slot_count: Size, row_bytes: Int) -> Bool {
@@ -42,6 +52,9 @@ pub fn fits(size: PageSize, slot_count: Size, row_bytes: Int) -> Bool {
 
 // Inserts, replaces or deletes a row. Returns false, and changes nothing, if there's no room.
 pub fn Page.put(edit self, slot: u16, row: [u8]) -> Bool {
+  claim if result { @row(slot) == row } else { identical(self, old self) }
+  claim every other: u16 { other == slot or @row(other) == (old self).row(other) }
+
   slot_count = max(@slots.size, Int(slot) + 1)
   row_bytes = @row_bytes - @row(slot).size + row.size
   if not fits(@size, slot_count, row_bytes) { return false }
@@ -63,15 +76,26 @@ pub fn Page.put(edit self, slot: u16, row: [u8]) -> Bool {
 }
 
 fn Page.compact(edit self) {
-  var packed = List<u8>()
+  claim @slots.size == old @slots.size
+  claim every slot: u16 { @row(slot) == (old self).row(slot) }
+
+  var packed = List<u8>(), spans = List<Span>()
   packed.reserve(@size)
-  for edit span in @slots {
-    start = u16(packed.size)
-    packed.extend(@heap[span.start..Int(span.start) + span.size])
-    span.start = start
+  for at, span in @slots {
+    invariant spans.size == at
+    invariant every moved in spans { moved.start + moved.size <= packed.size }
+    invariant every i in 0..at {
+      every j in 0..i { are_apart(spans[i], spans[j]) }
+    }
+
+    invariant every i in 0..at { spans[i].bytes_in(packed) == @slots[i].bytes_in(@heap) }
+
+    spans.push(Span { start: u16(packed.size), size: span.size })
+    packed.extend(span.bytes_in(@heap))
   }
 
   @heap = packed
+  @slots = spans
 }
 
 pub fn Page.encode(self, number: PageNumber, owner: TableId) -> List<u8> {
