@@ -11,6 +11,31 @@ pub type Scratch {
   pages: Map<PageNumber, ScratchPage> = Map(),
   locked_pages: Map<TransactionId, Set<PageNumber>> = Map(),
 }
+  // A transaction's pages are all listed, so its commit can't miss a row.
+  claim every number, held in @pages {
+    every _, lock in held.locks {
+      @locked_pages.get(lock.transaction) is some(listed) and listed.has(number)
+    }
+  }
+
+// The row that a restore to this moment would give.
+spec fn Scratch.committed_row(self, number: PageNumber, slot: u16) -> [u8] {
+  if @pages.get(number) is some(held) { held.committed_row(slot) } else { [] }
+}
+
+// The row as one transaction sees it, with its own changes and nobody else's unfinished ones.
+spec fn Scratch.row_seen_by(
+  self,
+  transaction: TransactionId,
+  number: PageNumber,
+  slot: u16,
+) -> [u8] {
+  if @pages.get(number) is some(held) and held.is_locked_by(slot, transaction) {
+    held.page.row(slot)
+  } else {
+    @committed_row(number, slot)
+  }
+}
 
 pub fn Scratch.new(table: TableId, page_size: PageSize) -> Scratch { Scratch { table, page_size } }
 
@@ -34,6 +59,43 @@ pub fn Scratch.note_unfinished(edit self, change: RowChange) -> Bool fails Contr
 
 // Replays a record from after the backup. Returns whether it concerned this table.
 pub fn Scratch.replay(edit self, record: Record) -> Bool fails Contradiction {
+  claim @table == old @table
+
+  // A page is here from its allocation to this table until it's freed, and never while it's
+  // another's.
+  claim if succeeds {
+    every number: PageNumber {
+      @pages.has(number) == match record {
+        :allocate(page, owner) if page == number => owner == @table
+        :free(page, _) if page == number => false
+        else => (old @pages).has(number)
+      }
+    }
+  }
+
+  // A change to any other page is skipped, and leaves no trace.
+  claim if record is :change(change) and not (old @pages).has(change.page) {
+    succeeds and not result and identical(self, old self)
+  }
+
+  // A commit makes just that transaction's rows final, and no other record adds or loses a row.
+  claim if succeeds {
+    every number: PageNumber {
+      every slot: u16 {
+        @committed_row(number, slot)
+          == if record is :commit(transaction, _) {
+            (old self).row_seen_by(transaction, number, slot)
+          } else {
+            (old self).committed_row(number, slot)
+          }
+      }
+    }
+  }
+
+  claim if succeeds and record is :change(change) and @pages.has(change.page) {
+    @row_seen_by(change.transaction, change.page, change.slot) == change.after
+  }
+
   match record {
     :change(change) => @redo(change)
     :commit(transaction, _) => @commit(transaction)
@@ -54,6 +116,15 @@ fn Scratch.redo(edit self, change: RowChange) -> Bool fails Contradiction {
 fn Scratch.commit(edit self, transaction: TransactionId) -> Bool {
   numbers = @locked_pages.swap_remove(transaction) else return false
   for number in numbers {
+    invariant every key: PageNumber { @pages.has(key) == (old @pages).has(key) }
+    invariant every key, now in @pages {
+      if numbers.has(key) and not _rest.has(key) {
+        now.is_after_commit((old @pages)[key], transaction)
+      } else {
+        identical(now, (old @pages)[key])
+      }
+    }
+
     edit held = @pages.get(number) else panic("a page isn't freed while it has a lock")
     held.commit(transaction)
   }
@@ -62,13 +133,13 @@ fn Scratch.commit(edit self, transaction: TransactionId) -> Bool {
 }
 
 fn Scratch.abort(edit self, transaction: TransactionId) -> Bool fails Contradiction {
-  numbers = @locked_pages.swap_remove(transaction) else return false
-  for number in numbers {
-    edit held = @pages.get(number) else panic("a page isn't freed while it has a lock")
-    held.abort(transaction)
+  numbers = @locked_pages.get(transaction) else return false
+  if not numbers.all(number => @pages[number].has_rolled_back(transaction)) {
+    fail :not_rolled_back
   }
 
-  true
+  // Its changes have canceled out, so committing them only releases the locks.
+  @commit(transaction)
 }
 
 fn Scratch.allocate(edit self, number: PageNumber, table: TableId) -> Bool fails Contradiction {

@@ -45,6 +45,13 @@ test "a transaction that spans pages shows on all of them or on none" {
   expect replayed(work + [commit(ann)]) == ("a b", 4)
 }
 
+test "an abort has to follow a rollback, and then unlocks the row" {
+  changed = change(ann, high, "old", "x")
+  expect replayed([changed, :abort(ann)]) fails :not_rolled_back
+  aborted: List<Record> = [changed, change(ann, high, "x", "old"), :abort(ann)]
+  expect replayed(aborted + [change(bo, high, "old", "y")]) == ("old", 4)
+}
+
 test "a log that breaks the rules of ownership is refused" {
   expect replayed([:allocate(high, each(ours, theirs))]) fails :page_not_free
   expect replayed([:free(high, theirs)]) fails :wrong_owner

@@ -23,6 +23,17 @@ pub fn ScratchPage.is_unused(self) -> Bool { @locks.is_empty() and @page.is_empt
 
 // Remembers how to undo a change. That's all there is to do for one that the backup already has.
 pub fn ScratchPage.lock(edit self, change: RowChange) fails Contradiction {
+  // The row to go back to is the one from before the transaction's first change.
+  claim if succeeds and not (old @locks).has(change.slot) {
+    @committed_row(change.slot) == change.before
+  }
+
+  claim every slot: u16 {
+    if slot != change.slot or (old @locks).has(slot) {
+      @committed_row(slot) == (old self).committed_row(slot)
+    }
+  }
+
   if @locks.get(change.slot) is some(lock) {
     if lock.transaction != change.transaction { fail :row_locked }
   } else {
@@ -36,17 +47,26 @@ pub fn ScratchPage.redo(edit self, change: RowChange) fails Contradiction {
   if not @page.put(change.slot, change.after) { fail :page_full }
 }
 
+// Whether this is `earlier` with just one transaction's locks released.
+pub spec fn ScratchPage.is_after_commit(
+  self,
+  earlier: ScratchPage,
+  transaction: TransactionId,
+) -> Bool {
+  identical(@page, earlier.page) and every slot: u16 {
+    @locks.get(slot)
+      == if earlier.is_locked_by(slot, transaction) { none } else { earlier.locks.get(slot) }
+  }
+}
+
 pub fn ScratchPage.commit(edit self, transaction: TransactionId) {
+  claim @is_after_commit(old self, transaction)
+
   @locks.retain((_, lock) => lock.transaction != transaction)
 }
 
-pub fn ScratchPage.abort(edit self, transaction: TransactionId) fails Contradiction {
-  if @locks.any((slot, lock) => {
-    lock.transaction == transaction and @page.row(slot) != lock.committed_row
-  }) {
-    fail :not_rolled_back
-  }
-
-  // Its changes have canceled out, so committing them only releases the locks.
-  @commit(transaction)
+pub fn ScratchPage.has_rolled_back(self, transaction: TransactionId) -> Bool {
+  @locks.all(
+    (slot, lock) => lock.transaction != transaction or @page.row(slot) == lock.committed_row
+  )
 }

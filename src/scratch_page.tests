@@ -36,13 +36,14 @@ test "a change that's already in the backup is removed too" {
   expect held.shown() == "clean,,"
 }
 
-test "an abort has to follow a rollback, and then unlocks the row" {
+test "a row that's been put back stays locked until its transaction ends" {
   var held = page_of(["a"])
   held.redo(change(ann, 0, "a", "x"))
-  expect held.abort(ann) fails :not_rolled_back
+  expect not held.has_rolled_back(ann)
   held.redo(change(ann, 0, "x", "a"))
   expect held.redo(change(bo, 0, "a", "b")) fails :row_locked
-  held.abort(ann)
+  expect held.has_rolled_back(ann)
+  held.commit(ann)
   held.redo(change(bo, 0, "a", "b"))
   expect held.shown() == "a,,"
 }
