@@ -18,6 +18,28 @@ fn Request.allows(self, id: TableId) -> Bool { @id is none or @id == u32(id) }
 fn Request.matches(self, table: Table) -> Bool { @allows(table.id) and table.has_had_name(@name) }
 
 pub fn choose(found: Survey, request: Request) -> (Table, Drop) fails Refusal {
+  claim if succeeds {
+    result.0.has_had_name(request.name)
+      and result.0.dropped == result.1
+      and (request.id is none or request.id == u32(result.0.id))
+  }
+
+  // No other table that might be meant is known to be dropped, or is last seen at a break.
+  claim if succeeds {
+    every _, table in found.catalog.tables {
+      if request.matches(table) and (table.dropped is not none or found.first_break is not none) {
+        table == result.0
+      }
+    }
+  }
+
+  claim if found.first_break is none {
+    succeeds
+      == (found.catalog.tables.values()
+          .count(table => request.matches(table) and table.dropped is not none)
+        == 1)
+  }
+
   matching = found.catalog.tables.values().filter(table => request.matches(table))
   dropped = matching.filter(table => table.dropped is not none)
 
