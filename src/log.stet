@@ -72,11 +72,22 @@ pub fn Archive.next_segment_after(self, lsn: Lsn) -> Lsn? {
   @segments.first_where(segment => segment.first > lsn)?.first
 }
 
+pub spec fn Archive.covers(self, lsn: Int) -> Bool {
+  any segment in @segments { segment.first <= lsn <= segment.last }
+}
+
 // Visits the records from `first` to `last`.
 pub fn Archive.each_record(self, first: Lsn, last: Lsn, visit: fn(Lsn, Record) fails Break)
     fails Break {
+  // It never gets past a record that no segment has.
+  claim if succeeds {
+    every lsn in first..last + 1 { @covers(lsn) }
+  }
+
   var next: Int = first
   for segment in @segments {
+    invariant every lsn in first..next { @covers(lsn) }
+
     if next > last { break }
     if segment.last < next { continue }
     if segment.first > next {

@@ -41,6 +41,12 @@ fn open_log(folder: Path, backup: Backup) -> Archive {
 }
 
 fn restore_table(backup_file: Path, log_folder: Path, request: Request) {
+  claim never uses files except [files.read]
+
+  // No row is printed until the whole restore has succeeded.
+  claim before io.with_stdout(_) { restore.run returned _ }
+  claim never uses Stdout except [io.with_stdout]
+
   backup = Backup.open(backup_file)
   archive = open_log(log_folder, backup)
   found = Survey.new(backup.snapshot, archive)

@@ -26,6 +26,11 @@ pub type Restored {
 }
 
 pub fn run(backup: Backup, archive: Archive, table: Table, drop: Drop) -> Restored {
+  // There's no gap from the start of any transaction that was open in the backup to the drop.
+  claim if succeeds {
+    every lsn in backup.snapshot.first_needed_lsn()..drop.lsn { archive.covers(lsn) }
+  }
+
   snapshot = backup.snapshot
   var scratch = Scratch.new(table.id, snapshot.page_size)
   numbers = backup.pages_of(table.id)
