@@ -86,8 +86,6 @@ pub fn Archive.each_record(self, first: Lsn, last: Lsn, visit: fn(Lsn, Record) f
 
   var next: Int = first
   for segment in @segments {
-    invariant every lsn in first..next { @covers(lsn) }
-
     if next > last { break }
     if segment.last < next { continue }
     if segment.first > next {

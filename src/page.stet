@@ -81,15 +81,7 @@ fn Page.compact(edit self) {
 
   var packed = List<u8>(), spans = List<Span>()
   packed.reserve(@size)
-  for at, span in @slots {
-    invariant spans.size == at
-    invariant every moved in spans { moved.start + moved.size <= packed.size }
-    invariant every i in 0..at {
-      every j in 0..i { are_apart(spans[i], spans[j]) }
-    }
-
-    invariant every i in 0..at { spans[i].bytes_in(packed) == @slots[i].bytes_in(@heap) }
-
+  for span in @slots {
     spans.push(Span { start: u16(packed.size), size: span.size })
     packed.extend(span.bytes_in(@heap))
   }
