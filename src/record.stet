@@ -44,6 +44,7 @@ pub table Contradiction | message: Str {
   page_not_free         | "it allocates a page that was never freed"
   wrong_owner           | "it frees a page from a table that doesn't own it"
   page_in_use           | "it frees a page that's still in use"
+  ended_early           | "it ends a transaction that was still open in the later backup"
 }
 
 pub fn Record.transaction(self) -> TransactionId? {

@@ -22,6 +22,10 @@ pub fn Survey.new(snapshot: Snapshot, archive: Archive) -> Survey {
   archive.each_record(snapshot.first_needed_lsn(), last_lsn, (lsn, record) => {
     reached = lsn
     if snapshot.has_settled(lsn, record) { return }
+    if lsn <= snapshot.lsn and record is :commit(_, _) | :abort(_) {
+      fail Break { lsn, cause: :contradictory(:ended_early) }
+    }
+
     catalog.apply(lsn, record) catch e { fail Break { lsn, cause: :contradictory(e) } }
   }) catch found {
     later_drops = drops_after(archive, max(reached, found.lsn))

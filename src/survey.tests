@@ -1,0 +1,38 @@
+import io
+import system { FakeDisk }
+import ./ids { DatabaseId, TransactionId }
+import ./record { Record }
+
+with Fs, Disk, FileInfo, FileControl = FakeDisk.new()
+
+const open = TransactionId(1)
+const change: Record = :catalog(open, TableId(1), :drop("t"))
+
+// Surveys a log for a backup that has no tables. It was taken at record 2, with a transaction open.
+fn first_break(records: [Record]) -> Break? {
+  snapshot = Snapshot {
+    database: DatabaseId(1),
+    lsn: 2,
+    page_size: 64,
+    page_count: 0,
+    open_transactions: Map.of_pairs([(open, Lsn(1))]),
+  }
+
+  var segment = log.segment_header(snapshot.database, 1, records.size)
+  for at, each in records { each.append_to(edit segment, at + 1) }
+  io.make_folders("log")
+  io.save("log/1.wal", segment)
+  Survey.new(snapshot, Archive.open("log", snapshot.database)).first_break
+}
+
+test "a log has to reach its backup" {
+  expect first_break([change, change]) is none
+  expect first_break([change]) == Break { lsn: 2, cause: :missing(2) }
+}
+
+test "a log that contradicts its backup breaks there" {
+  commit = Record.commit(open, Moment.epoch())
+  expect first_break([change, commit]) == Break { lsn: 2, cause: :contradictory(:ended_early) }
+  expect first_break([change, change, commit])
+    == Break { lsn: 3, cause: :contradictory(:no_such_table) }
+}
