@@ -220,3 +220,23 @@ test "a table's name can't control the terminal" with scenarios {
     },
   )
 }
+
+test "a page that another table reuses leaves the scratch area, and its records are skipped"
+    with scenarios {
+  with_history(
+    (edit toy) => {
+      id = add_table(edit toy, "t", [word("gone")])
+      deleter = toy.begin()
+      expect toy.put(deleter, RowAddress { page: PageNumber(0), slot: 0 }, [])
+      toy.commit(deleter, Moment.epoch())
+      other = add_table(edit toy, "other", [word("secret")])
+      expect toy.pages_of(other) == [PageNumber(0)]
+      drop_table(edit toy, id)
+    },
+    () => {
+      result = run_command("restore backup log t")
+      expect result.stdout == "word\n"
+      expect result.stderr.ends_with("6 replayed, 6 skipped\nmost pages in the scratch area: 1\n")
+    },
+  )
+}
