@@ -18,3 +18,21 @@
    and no rows.
 6. Only my table's pages are read from the backup and replayed.
 7. A restore changes no file.
+
+## Other rules that a user would notice
+- The needed log runs from the first record of the oldest transaction that was open in the backup,
+  whichever tables it touched, to the commit of the drop. Segments are read from their start, so
+  damage earlier in a needed segment stops the restore too.
+- A gap or damage after the drop is only a warning, unless another table that has had the name still
+  exists there, or is dropped later. Then the earlier table has to be chosen with `--id`.
+- A `.wal` file that can't be opened, has a damaged header or is another database's is ignored with
+  a warning, and fills no gap. So is a link that leads out of the log's folder.
+- Damage to the backup's other pages isn't noticed, and doesn't matter.
+- Names are compared exactly, including their case.
+- A table that hasn't been dropped isn't restored, and nor is one that a single transaction both
+  created and dropped.
+- Rows come in the order of their pages and slots, after a line of column names. A null is an empty
+  cell, and an empty text is `""`. Cells aren't altered to make them safe for a spreadsheet.
+- The record counts cover the needed log, apart from the drop's commit. A skipped record is still
+  read and checksummed. Unfinished transactions are counted only if they changed this table.
+- `sample` refuses a folder that exists, including one that an interrupted `sample` left behind.
