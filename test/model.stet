@@ -1,0 +1,295 @@
+// A server that does at random whatever FORMAT.md allows, and shares no code with the program. It
+// keeps each slot's committed row as it goes, so it knows the right answers without reading a log.
+import random
+import ./writer { Cell, Column, le, sized }
+
+pub const names: List<Text> = ["a", "A", "b", "c", "d", "e", "zoë", ""]
+
+// Each text, and its form in CSV.
+const texts: List<(Text, Text)> = [
+  ("", `""`),
+  ("x", "x"),
+  (" é ", " é "),
+  ("=1", "=1"),
+  ("a,b", `"a,b"`),
+  (`"`, `""""`),
+  ("\n", "\"\n\""),
+  ("\r", "\"\r\""),
+]
+
+const integers: List<Int> = [0, -1, 7, 1 << 32, Int.min_value(), Int.max_value()]
+const step_count = 350
+const session_count = 4
+
+pub data Row { bytes: List<u8> = [], line: Text = "" }
+
+// `room` is the size of the largest row that a rollback may have to put back.
+data Slot { row: Row = Row {}, committed: Row = Row {}, holder: Int? = none, room: Size = 0 }
+data Page { owner: Int, is_free: Bool = false, slots: List<Slot> = [] }
+data Undo { page: Size, slot: Size, row: Row }
+data Session { id: Int, first_lsn: Int? = none, undo: List<Undo> = [], is_aborting: Bool = false }
+
+// What one open transaction has done to a table's entry in the catalog.
+data Draft { transaction: Int, names: List<Text> = [], is_drop: Bool = false }
+
+// The awkward things that can happen to a table.
+pub type Hazard = backup_in_rollback | drop_in_rollback | backup_in_alteration
+
+pub data Dropped { lsn: Int, rows: List<Row>, csv: Text, unfinished_transactions: Size }
+
+pub data Table {
+  id: Int,
+  columns: List<Column>,
+  names: List<Text> = [],  // Those that it has had since the backup, with the latest last.
+  draft: Draft? = none,
+  dropped: Dropped? = none,
+  backup_pages: List<Size> = [],
+  hazards: Set<Hazard> = Set(),
+}
+
+fn Table.exists(self) -> Bool { not @names.is_empty() and @dropped is none }
+
+fn Table.is_seen_by(self, transaction: Int) -> Bool {
+  if @draft is some(draft) and draft.transaction == transaction {
+    not draft.is_drop
+  } else {
+    @exists()
+  }
+}
+
+pub type Model {
+  rng: random.Rng,
+  sessions: List<Session>,
+  pages: List<Page> = [],
+  pub readonly page_size: Size,
+  pub readonly tables: List<Table> = [],
+  pub readonly records: List<List<u8>> = [],
+  pub readonly backup: List<u8> = [],
+}
+
+// A step logs one record at most, so the backup and the drops can come between any two.
+pub fn Model.new(seed: Int) -> Model {
+  var rng = random.new(seed)
+  (page_size, steps_before_backup) = (64 + rng.below(100), rng.below(step_count))
+  sessions = List.filled_by(session_count, id => Session { id })
+  var model = Model { rng, page_size, sessions }
+  for _ in 0..steps_before_backup { model.step() }
+
+  // The backup would seldom fall in a rollback by chance, so it waits a while for one.
+  for _ in 0..model.rng.below(step_count) {
+    if model.tables.any(table => table.exists() and model.is_rolling_back(table.id)) { break }
+    model.step()
+  }
+
+  model.back_up()
+  for _ in 0..step_count { model.step() }
+  model
+}
+
+// The tables that were dropped after the backup.
+pub fn Model.drops(self) -> List<(Table, Dropped)> {
+  @tables
+    .filter(table => not table.names.is_empty())
+    .filter_map(table => table.dropped.map(dropped => (table, dropped)))
+}
+
+pub fn Model.page_count(self) -> Size { Int(@backup.load_le32(28)) }
+
+fn Model.step(edit self) {
+  session = @rng.below(session_count)
+  match @rng.below(100) {
+    0..=19 => @free_page()
+    _ if @sessions[session].is_aborting => @roll_back(session)
+    20..=21 => @create(session)
+    22..=26 => @alter(session)
+    27..=38 => @end(session, is_commit: true)
+    39..=44 => @sessions[session].is_aborting = true
+    else => @change_row(session)
+  }
+}
+
+fn Model.log(edit self, kind: Int, fields: [u8]) {
+  @records.push(writer.record(@records.size + 1, kind, fields))
+}
+
+fn Model.log_for(edit self, session: Size, kind: Int, fields: List<u8>) {
+  @log(kind, le(8, @sessions[session].id) + fields)
+  if @sessions[session].first_lsn is none { @sessions[session].first_lsn = @records.size }
+}
+
+fn Model.pick_table(edit self, session: Size) -> Int? {
+  seen = @tables.filter(table => table.is_seen_by(@sessions[session].id))
+  @rng.choice(seen.map(table => table.id))
+}
+
+// More than eight columns need a second byte for their nulls.
+fn Model.create(edit self, session: Size) {
+  count = 1 + @rng.below(if @rng.chance(0.7) { 3 } else { 18 })
+  columns = List.filled_by(count, at => Column { name: "c{at}", is_text: @rng.chance(0.5) })
+  (id, name) = (@tables.size + 1, names[@rng.below(names.size)])
+  @tables.push(Table {
+    id,
+    columns,
+    draft: Draft { transaction: @sessions[session].id, names: [name] },
+  })
+
+  @log_for(session, 6, le(4, id) + writer.definition(name, columns))
+}
+
+fn Model.alter(edit self, session: Size) {
+  id = @pick_table(session) else return
+  edit table = @tables[id - 1]
+  var draft = table.draft else Draft { transaction: @sessions[session].id }
+  if draft.transaction != @sessions[session].id { return }
+
+  is_drop = @rng.chance(0.5)
+  draft.is_drop = is_drop
+  if not is_drop { draft.names.push(names[@rng.below(names.size)]) }
+  name = copy (table.names + draft.names).last() else panic("a table is created with a name")
+  table.draft = draft
+  @log_for(session, if is_drop { 8 } else { 7 }, le(4, id) + sized(1, name))
+}
+
+fn new_row(edit rng: random.Rng, columns: [Column]) -> Row {
+  var cells = List<Cell>(), shown = List<Text>()
+  for column in columns {
+    ((text, quoted), number) = (texts[rng.below(texts.size)], integers[rng.below(integers.size)])
+    is_null = rng.below(columns.size + 3) >= 3
+    cells.push(
+      if is_null { :null } else if column.is_text { :text(text) } else { :integer(number) }
+    )
+    shown.push(if is_null { "" } else if column.is_text { quoted } else { "{number}" })
+  }
+
+  Row { bytes: writer.row(cells), line: "{shown.join(",")}\n" }
+}
+
+fn Model.pick_page(edit self, is_wanted: fn(Page) -> Bool) -> Size? {
+  var numbers = List<Size>()
+  for number, page in @pages {
+    if is_wanted(page) { numbers.push(number) }
+  }
+
+  @rng.choice(numbers)
+}
+
+fn Page.is_of(self, table: Int) -> Bool { @owner == table and not @is_free }
+
+fn Model.slots_of(self, table: Int) -> List<Slot> {
+  @pages.filter(page => page.is_of(table)).flat_map(page => page.slots)
+}
+
+fn Model.change_row(edit self, session: Size) {
+  table = @pick_table(session) else return @create(session)
+  page = @pick_page(each => each.is_of(table)) else return @allocate(table)
+  slots = copy @pages[page].slots
+  slot = @rng.below(slots.size + 1)
+  was = slots.get(slot) else Slot {}
+  if was.holder is some(holder) and holder != @sessions[session].id { return }
+
+  is_delete = not was.row.bytes.is_empty() and @rng.chance(0.5)
+  row = if is_delete { Row {} } else { new_row(edit @rng, @tables[table - 1].columns) }
+  room = slots.sum(each => each.room) + max(row.bytes.size - was.room, 0)
+  if 14 + 4 * max(slots.size, slot + 1) + room > @page_size { return @allocate(table) }
+
+  @sessions[session].undo.push(Undo { page, slot, row: was.row })
+  @put(session, page, slot, row)
+}
+
+fn Model.put(edit self, session: Size, page: Size, slot: Size, row: Row) {
+  @pages[page].slots.grow_to(slot + 1, Slot {})
+  was = copy @pages[page].slots[slot]
+  room = max(was.room, row.bytes.size)
+  @pages[page].slots[slot] = Slot { ..was, row, holder: @sessions[session].id, room }
+  @log_for(session, 1, le(4, page) + le(2, slot) + sized(2, was.row.bytes) + sized(2, row.bytes))
+}
+
+fn Model.roll_back(edit self, session: Size) {
+  undo = @sessions[session].undo.pop() else return @end(session, is_commit: false)
+  @put(session, undo.page, undo.slot, undo.row)
+}
+
+fn Model.end(edit self, session: Size, is_commit: Bool) {
+  id = @sessions[session].id
+  if is_commit { @log_for(session, 2, le(8, 0)) } else { @log_for(session, 3, []) }
+
+  // The rows are noted before the dropping transaction's own changes become final.
+  for at in 0..@tables.size {
+    draft = copy @tables[at].draft else continue
+    if draft.transaction != id { continue }
+    @tables[at].draft = none
+    if not is_commit or (draft.is_drop and not @tables[at].exists()) { continue }
+    @tables[at].names.extend(draft.names)
+    if draft.is_drop { @note_drop(at + 1) }
+  }
+
+  for edit page in @pages {
+    for edit slot in page.slots {
+      if slot.holder != id { continue }
+      if is_commit { slot.committed = slot.row }
+      (slot.holder, slot.room) = (none, slot.row.bytes.size)
+    }
+  }
+
+  @sessions[session] = Session { id: id + session_count }
+}
+
+// Whether a rollback has put back some of the table's rows, and has yet to put back others.
+fn Model.is_rolling_back(self, table: Int) -> Bool {
+  @sessions.any(session => {
+    held = @slots_of(table).filter(slot => slot.holder == session.id)
+    session.is_aborting and 0 < held.count(slot => slot.row == slot.committed) < held.size
+  })
+}
+
+fn Model.note_drop(edit self, id: Int) {
+  slots = @slots_of(id)
+  rows = slots.map(slot => slot.committed).filter(row => not row.bytes.is_empty())
+  header = @tables[id - 1].columns.map(column => column.name).join(",")
+  if @is_rolling_back(id) { @tables[id - 1].hazards.add(:drop_in_rollback) }
+  @tables[id - 1].dropped = Dropped {
+    lsn: @records.size,
+    csv: "{header}\n{rows.map(row => row.line).join("")}",
+    rows,
+    unfinished_transactions: Set.of(slots.filter_map(slot => slot.holder)).size,
+  }
+}
+
+fn Model.allocate(edit self, owner: Int) {
+  number = @pick_page(page => page.is_free) else @pages.size
+  if number == @pages.size { @pages.push(Page { owner }) } else { @pages[number] = Page { owner } }
+  @log(4, le(4, number) + le(4, owner))
+}
+
+fn Model.free_page(edit self) {
+  is_dropped = @tables.map(table => table.dropped is not none)
+  number = @pick_page(page => {
+    not page.is_free and page.slots.all(slot => {
+      slot.holder is none and (is_dropped[page.owner - 1] or slot.row.bytes.is_empty())
+    })
+  }) else return
+
+  @pages[number].is_free = true
+  @log(5, le(4, number) + le(4, @pages[number].owner))
+}
+
+fn Model.back_up(edit self) {
+  for at in 0..@tables.size {
+    if @is_rolling_back(at + 1) { @tables[at].hazards.add(:backup_in_rollback) }
+    if @tables[at].draft is not none { @tables[at].hazards.add(:backup_in_alteration) }
+    @tables[at].names = copy @tables[at].names.last_items(Int(@tables[at].exists()))
+  }
+
+  open = @sessions.filter_map(session => session.first_lsn.map(first => (session.id, first)))
+  listed = @tables
+    .filter(table => table.exists())
+    .map(table => (table.id, writer.definition(table.names[0], table.columns)))
+  owners = @pages.map(page => if page.is_free { 0 } else { page.owner })
+  @backup = writer.backup_start(@records.size, @page_size, writer.manifest(listed, open), owners)
+  for number, page in @pages {
+    @backup.append(
+      writer.page(@page_size, number, page.owner, page.slots.map(slot => slot.row.bytes))
+    )
+    if not page.is_free { @tables[page.owner - 1].backup_pages.push(number) }
+  }
+}

@@ -1,0 +1,69 @@
+// Restores the tables of the model's random histories, and compares them with what it knows.
+import io
+import system { FakeDisk }
+import /src/backup { Backup }
+import /src/choice { Request }
+import /src/log { Archive }
+import /src/restore { Restored }
+import /src/survey { Survey }
+
+with Fs, Disk, FileInfo, FileControl = FakeDisk.new()
+
+data Segment { first: Int, last: Int }
+
+fn Segment.path(self) -> Path { "log/{@first}-{@last}.wal" }
+
+// Saves the backup, and the log in segments of random sizes.
+fn Model.save(self, edit rng: random.Rng) -> List<Segment> {
+  io.make_folders("log")
+  io.save("backup", @backup)
+  var segments = List<Segment>(), first = 1
+  while first <= @records.size {
+    segment = Segment { first, last: min(first + rng.below(60), @records.size) }
+    io.save(segment.path(), writer.segment(first, @records[first - 1..segment.last]))
+    segments.push(segment)
+    first = segment.last + 1
+  }
+
+  segments
+}
+
+fn Table.request(self) -> Request { Request { name: @names[0], id: u32(@id) } }
+
+fn restored(request: Request) -> Restored {
+  backup = Backup.open("backup")
+  archive = Archive.open("log", backup.snapshot.database)
+  (table, drop) = choice.choose(Survey.new(backup.snapshot, archive), request)
+  restore.run(backup, archive, table, drop)
+}
+
+fn csv(result: Restored) -> Text {
+  var bytes = List<u8>()
+  result.write_csv(line => bytes.extend(line))
+  bytes.utf8_lossy()
+}
+
+test "each dropped table has the rows that were committed just before its drop" (seed: Int) {
+  var rng = random.new(seed)
+  model = Model.new(seed)
+  _ = model.save(edit rng)
+  for (table, dropped) in model.drops() {
+    result = restored(table.request())
+    expect csv(result) == dropped.csv
+    expect result.row_count == dropped.rows.size
+    expect result.unfinished_transactions() == dropped.unfinished_transactions
+    expect result.work.pages_read == table.backup_pages.size
+    expect result.work.pages_skipped == model.page_count() - table.backup_pages.size
+  }
+}
+
+test "the histories put tables that have rows through every hazard" {
+  var met = Set<Hazard>()
+  for seed in 0..20 {
+    for (table, dropped) in Model.new(seed).drops() {
+      if not dropped.rows.is_empty() { met.add_all(table.hazards) }
+    }
+  }
+
+  expect met == Set.of(Hazard.all)
+}
