@@ -50,6 +50,7 @@ is a u64, and a page and a table are each a u32.
 - A create, a rename or a drop takes effect when its transaction commits.
 - Pages are allocated and freed outside of transactions, and an allocation empties the page. Until
   its table's drop has committed, a page is freed only if it has no rows and no locked slots.
+  Freeing a page ends its locks, so a rollback leaves out the changes that were on it.
 
 ## Log segments
 The log is a folder of segments, whose names end in `.wal`. Their headers give their order, and their

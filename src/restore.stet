@@ -47,8 +47,9 @@ pub fn run(backup: Backup, archive: Archive, table: Table, drop: Drop) -> Restor
       if lsn > snapshot.lsn {
         scratch.replay(record)
       } else if record is :change(change) and not snapshot.has_settled(lsn, record) {
-        // A page with a lock can't be freed, so it had the owner then that it has in the backup.
         scratch.note_unfinished(change)
+      } else if record is :allocate(number, _) {
+        scratch.note_allocation(number)
       } else {
         false
       }

@@ -3,9 +3,10 @@ import io
 import random
 import system { FakeDisk }
 import /test/full_restore
+import /test/writer
 import ./choice { Refusal, Request }
 import ./ids { DatabaseId, Lsn, TableId, TransactionId }
-import ./record { CatalogChange }
+import ./record { CatalogChange, Record, RowChange }
 import ./sample/server { Server }
 import ./sample/traffic { Traffic }
 import ./survey { Survey }
@@ -93,7 +94,7 @@ fn History.save(self) {
 }
 
 fn History.expected(self, dropped: Dropped) -> Text {
-  full_restore.rows_before_drop(@backup, @segments, u32(dropped.id))
+  full_restore.csv_before_drop(@backup, @segments, u32(dropped.id))
 }
 
 fn restored(dropped: Dropped) -> Restored {
@@ -153,4 +154,31 @@ test "a damaged byte never gives wrong rows" (seed: Int, damage_seed: Int) {
     result = restored(dropped) catch _ { continue }
     expect result.csv() == history.expected(dropped)
   }
+}
+
+test "a page that was freed with a lock before the backup gives no row of its earlier owner" {
+  (theirs, ours, number) = (TableId(1), TableId(2), PageNumber(0))
+  (idler, first, second) = (TransactionId(1), TransactionId(2), TransactionId(3))
+  (secret, mine) = (row.encode([:text("secret")]), row.encode([:text("mine")]))
+  records: List<Record> = [
+    :change(RowChange { transaction: idler, page: number, slot: 0, before: secret, after: [] }),
+    :catalog(first, theirs, :drop("theirs")),
+    :commit(first, Moment.epoch()),
+    :free(number, theirs),
+    :allocate(number, ours),
+    :change(RowChange { transaction: second, page: number, slot: 0, before: [], after: mine }),
+    :commit(second, Moment.epoch()),  // The backup is taken here.
+    :catalog(idler, ours, :drop("ours")),
+    :commit(idler, Moment.epoch()),
+  ]
+
+  var segment = log.segment_header(DatabaseId(1), 1, records.size)
+  for at, each in records { each.append_to(edit segment, at + 1) }
+  defined = writer.definition("ours", [writer.Column { name: "word", is_text: true }])
+  saved = writer.backup_start(7, 64, writer.manifest([(2, defined)], [(1, 1)]), [2])
+  History { backup: saved + writer.page(64, 0, 2, [mine]), segments: [segment] }.save()
+
+  result = restored(Dropped { id: ours, name: "ours", lsn: 9 })
+  expect result.csv() == "word\nmine\n"
+  expect result.unfinished_transactions() == 0
 }

@@ -57,6 +57,19 @@ pub fn Scratch.note_unfinished(edit self, change: RowChange) -> Bool fails Contr
   true
 }
 
+// Takes in an allocation from before the backup. Any unfinished changes that have been noted on the
+// page were to a table that's gone, and undoing them would bring back its rows. Returns whether
+// there were any.
+pub fn Scratch.note_allocation(edit self, number: PageNumber) -> Bool {
+  edit held = @pages.get(number) else return false
+  if held.locks.is_empty() { return false }
+
+  held.forget_locks()
+  for _, edit listed in @locked_pages { _ = listed.swap_remove(number) }
+  @locked_pages.retain((_, listed) => not listed.is_empty())
+  true
+}
+
 // Replays a record from after the backup. Returns whether it concerned this table.
 pub fn Scratch.replay(edit self, record: Record) -> Bool fails Contradiction {
   claim @table == old @table

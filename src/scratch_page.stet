@@ -41,6 +41,8 @@ pub fn ScratchPage.lock(edit self, change: RowChange) fails Contradiction {
   }
 }
 
+pub fn ScratchPage.forget_locks(edit self) { @locks.clear() }
+
 pub fn ScratchPage.redo(edit self, change: RowChange) fails Contradiction {
   if @page.row(change.slot) != change.before { fail :wrong_row }
   @lock(change)

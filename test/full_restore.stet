@@ -4,25 +4,31 @@
 import cursor
 
 data Page { owner: u32, rows: Map<u16, List<u8>> = Map() }
-data Change { transaction: u64, page: u32, slot: u16, before: List<u8> }
+data Change { lsn: u64, transaction: u64, page: u32, slot: u16, before: List<u8> }
 
-// Returns, as CSV, the rows that a table had just before its drop committed. `segments` is the
-// whole log, in order, and the table has the sample's columns.
-pub fn rows_before_drop(backup: [u8], segments: [List<u8>], table: u32) -> Text {
+// Returns the rows that a table had just before its drop committed. `segments` is the whole log, in
+// order.
+pub fn rows_before_drop(backup: [u8], segments: [List<u8>], table: u32) -> List<List<u8>> {
   var pages = backup_pages(backup)
   unfinished = redo_until_drop(edit pages, backup.load_le64(16), segments, table)
   for change in reverse unfinished { pages[change.page].rows[change.slot] = change.before }
 
-  var text = "serial,table_id,note\n"
+  var rows = List<List<u8>>()
   for number in pages.keys().sorted() {
     page = pages[number]
     if page.owner != table { continue }
     for slot in page.rows.keys().sorted() {
-      if not page.rows[slot].is_empty() { text.add(csv_line(page.rows[slot])) }
+      if not page.rows[slot].is_empty() { rows.push(page.rows[slot]) }
     }
   }
 
-  text
+  rows
+}
+
+// The same as CSV, for a table that has the sample's columns.
+pub fn csv_before_drop(backup: [u8], segments: [List<u8>], table: u32) -> Text {
+  "serial,table_id,note\n"
+    + rows_before_drop(backup, segments, table).map(row => csv_line(row)).join("")
 }
 
 fn backup_pages(backup: [u8]) -> Map<u32, Page> {
@@ -44,7 +50,7 @@ fn backup_pages(backup: [u8]) -> Map<u32, Page> {
   pages
 }
 
-// Returns the changes of the transactions that hadn't ended.
+// Returns the changes of the transactions that hadn't ended, unless an allocation has wiped them.
 fn redo_until_drop(
   edit pages: Map<u32, Page>,
   backup_lsn: u64,
@@ -52,19 +58,26 @@ fn redo_until_drop(
   table: u32,
 ) -> List<Change> {
   var changes = List<Change>(), ended = Set<u64>(), droppers = Set<u64>()
+  var allocated_at = Map<u32, u64>()
   for record in records(segments) {
-    is_new = record.load_le64(8) > backup_lsn
+    lsn = record.load_le64(8)
+    is_new = lsn > backup_lsn
     var fields = cursor.new(record[17..])
     match record[16] {
       1 => {
         (transaction, page, slot) = (fields.le64(), fields.le32(), fields.le16())
-        changes.push(Change { transaction, page, slot, before: fields.bytes(fields.le16()) })
+        changes.push(Change { lsn, transaction, page, slot, before: fields.bytes(fields.le16()) })
         if is_new { pages[page].rows[slot] = fields.bytes(fields.le16()) }
       }
-      2 if droppers.has(record.load_le64(17)) =>
-        return changes.filter(change => not ended.has(change.transaction))
+      2 if droppers.has(record.load_le64(17)) => return changes.filter(change => {
+        not ended.has(change.transaction) and change.lsn > (allocated_at.get(change.page) else 0)
+      })
       2 | 3 => ended.add(fields.le64())
-      4 if is_new => pages[record.load_le32(17)] = Page { owner: record.load_le32(21) }
+      4 => {
+        (page, owner) = (fields.le32(), fields.le32())
+        allocated_at[page] = lsn
+        if is_new { pages[page] = Page { owner } }
+      }
       5 if is_new => pages[record.load_le32(17)].owner = 0
       8 if record.load_le32(25) == table => droppers.add(fields.le64())
       else => {}

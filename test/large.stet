@@ -12,7 +12,7 @@ fn main() -> u8 {
   restored = exec.output("{program} restore large/backup large/log orders", timeout: 1m)
 
   segments = io.list_names("large/log").map(name => io.read("large/log/{name}"))
-  expected = full_restore.rows_before_drop(io.read("large/backup"), segments, orders_id)
+  expected = full_restore.csv_before_drop(io.read("large/backup"), segments, orders_id)
   if expected.lines().size < 10_000 { return io.report(1, "the sample's table is too small") }
   if restored != expected { return io.report(1, "the rows differ from a full restore's") }
   0

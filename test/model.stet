@@ -27,13 +27,24 @@ pub data Row { bytes: List<u8> = [], line: Text = "" }
 data Slot { row: Row = Row {}, committed: Row = Row {}, holder: Int? = none, room: Size = 0 }
 data Page { owner: Int, is_free: Bool = false, slots: List<Slot> = [] }
 data Undo { page: Size, slot: Size, row: Row }
-data Session { id: Int, first_lsn: Int? = none, undo: List<Undo> = [], is_aborting: Bool = false }
+
+data Session {
+  id: Int,
+  first_lsn: Int? = none,
+  undo: List<Undo> = [],
+  lost_pages: List<Size> = [],
+  is_aborting: Bool = false,
+}
 
 // What one open transaction has done to a table's entry in the catalog.
 data Draft { transaction: Int, names: List<Text> = [], is_drop: Bool = false }
 
 // The awkward things that can happen to a table.
-pub type Hazard = backup_in_rollback | drop_in_rollback | backup_in_alteration
+pub type Hazard =
+  | backup_in_rollback
+  | drop_in_rollback
+  | backup_in_alteration
+  | inherited_page  // A transaction that's open in the backup changed it under an earlier owner.
 
 pub data Dropped { lsn: Int, rows: List<Row>, csv: Text, unfinished_transactions: Size }
 
@@ -102,6 +113,7 @@ fn Model.step(edit self) {
     _ if @sessions[session].is_aborting => @roll_back(session)
     20..=21 => @create(session)
     22..=26 => @alter(session)
+    27..=44 if session == 0 and @rng.chance(0.9) => {}  // One session's transactions are long.
     27..=38 => @end(session, is_commit: true)
     39..=44 => @sessions[session].is_aborting = true
     else => @change_row(session)
@@ -261,13 +273,18 @@ fn Model.allocate(edit self, owner: Int) {
   @log(4, le(4, number) + le(4, owner))
 }
 
+// A dropped table's page can be freed with its locks, and then there's nothing left to roll back.
 fn Model.free_page(edit self) {
   is_dropped = @tables.map(table => table.dropped is not none)
   number = @pick_page(page => {
-    not page.is_free and page.slots.all(slot => {
-      slot.holder is none and (is_dropped[page.owner - 1] or slot.row.bytes.is_empty())
-    })
+    is_unused = page.slots.all(slot => slot.holder is none and slot.row.bytes.is_empty())
+    not page.is_free and (is_unused or is_dropped[page.owner - 1])
   }) else return
+
+  for edit session in @sessions {
+    if session.undo.any(undo => undo.page == number) { session.lost_pages.push(number) }
+    session.undo.retain(undo => undo.page != number)
+  }
 
   @pages[number].is_free = true
   @log(5, le(4, number) + le(4, @pages[number].owner))
@@ -290,6 +307,11 @@ fn Model.back_up(edit self) {
     @backup.append(
       writer.page(@page_size, number, page.owner, page.slots.map(slot => slot.row.bytes))
     )
-    if not page.is_free { @tables[page.owner - 1].backup_pages.push(number) }
+    if page.is_free { continue }
+    edit owner = @tables[page.owner - 1]
+    owner.backup_pages.push(number)
+    if @sessions.any(session => session.lost_pages.has(number)) {
+      owner.hazards.add(:inherited_page)
+    }
   }
 }

@@ -6,6 +6,7 @@ import /src/choice { Request }
 import /src/log { Archive }
 import /src/restore { Restored }
 import /src/survey { Survey }
+import ./full_restore
 
 with Fs, Disk, FileInfo, FileControl = FakeDisk.new()
 
@@ -57,9 +58,20 @@ test "each dropped table has the rows that were committed just before its drop" 
   }
 }
 
+test "a full restore gives those rows too" (seed: Int) {
+  model = Model.new(seed)
+  for (table, dropped) in model.drops() {
+    expect full_restore.rows_before_drop(
+      model.backup,
+      [writer.segment(1, model.records)],
+      u32(table.id),
+    ) == dropped.rows.map(row => row.bytes)
+  }
+}
+
 test "the histories put tables that have rows through every hazard" {
   var met = Set<Hazard>()
-  for seed in 0..20 {
+  for seed in 0..100 {
     for (table, dropped) in Model.new(seed).drops() {
       if not dropped.rows.is_empty() { met.add_all(table.hazards) }
     }
