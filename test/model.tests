@@ -2,7 +2,7 @@
 import io
 import system { FakeDisk }
 import /src/backup { Backup }
-import /src/choice { Request }
+import /src/choice { Refusal, Request }
 import /src/log { Archive }
 import /src/restore { Restored }
 import /src/survey { Survey }
@@ -55,6 +55,26 @@ test "each dropped table has the rows that were committed just before its drop" 
     expect result.unfinished_transactions() == dropped.unfinished_transactions
     expect result.work.pages_read == table.backup_pages.size
     expect result.work.pages_skipped == model.page_count() - table.backup_pages.size
+  }
+}
+
+test "a name gives the one dropped table that has had it, or the reason why not" (seed: Int) {
+  var rng = random.new(seed)
+  model = Model.new(seed)
+  _ = model.save(edit rng)
+  for name in names {
+    request = Request { name }
+    drops = model.drops().filter(((table, _)) => table.names.has(name))
+    if drops.size == 1 {
+      expect csv(restored(request)) == drops[0].1.csv
+    } else if drops.size > 1 {
+      expect restored(request) fails Refusal(:ambiguous(listed))
+        and listed.map(table => Int(u32(table.id))).sorted() == drops.map(((table, _)) => table.id)
+    } else if model.tables.any(table => table.names.has(name)) {
+      expect restored(request) fails Refusal(:not_dropped(_))
+    } else {
+      expect restored(request) fails Refusal(:unknown(_))
+    }
   }
 }
 
