@@ -4,6 +4,7 @@ import random
 import system { FakeDisk }
 import /test/full_restore
 import /test/writer
+import ./backup { BackupDamage }
 import ./choice { Refusal, Request }
 import ./ids { DatabaseId, Lsn, TableId, TransactionId }
 import ./record { CatalogChange, Record, RowChange }
@@ -124,6 +125,13 @@ test "the rows are a full restore's, and are all the table's own" (seed: Int) {
   }
 }
 
+fn Dropped.needs_any(self, first: Int, last: Int) -> Bool {
+  backup = Backup.open("backup")
+  snapshot = backup.snapshot
+  is_recent = last > snapshot.lsn or snapshot.open_transactions.any((_, began) => began <= last)
+  is_recent and first <= @lsn
+}
+
 test "a lost segment stops exactly the restores that need it" (seed: Int, pick: u8) {
   history = random_history(seed)
   history.save()
@@ -131,11 +139,8 @@ test "a lost segment stops exactly the restores that need it" (seed: Int, pick: 
   io.remove("log/{lost}.wal")
 
   (first, last) = (history.segments[lost].load_le64(16), history.segments[lost].load_le64(24))
-  backup = Backup.open("backup")
-  snapshot = backup.snapshot
-  is_recent = last > snapshot.lsn or snapshot.open_transactions.any((_, began) => began <= last)
   for dropped in history.drops {
-    if is_recent and first <= dropped.lsn {
+    if dropped.needs_any(Int(first), Int(last)) {
       expect restored(dropped) fails Refusal(_)
     } else {
       expect restored(dropped).csv() == history.expected(dropped)
@@ -143,16 +148,64 @@ test "a lost segment stops exactly the restores that need it" (seed: Int, pick: 
   }
 }
 
-test "a damaged byte never gives wrong rows" (seed: Int, damage_seed: Int) {
+// Returns the number of the record that a segment can't be read past if this byte is damaged.
+fn record_at(segment: [u8], at: Size) -> Int {
+  var lsn = Int(segment.load_le64(16)), start = 36
+  while at >= start + segment.load_le32(start + 4) {
+    start += segment.load_le32(start + 4)
+    lsn += 1
+  }
+
+  lsn
+}
+
+test "a damaged byte in the log stops exactly the restores that have to get past it" (
+  seed: Int,
+  damage_seed: Int,
+) {
   history = random_history(seed)
   var damaged = copy history, rng = random.new(damage_seed)
   pick = rng.below(history.segments.size)
-  edit file = if rng.chance(0.3) { damaged.backup } else { damaged.segments[pick] }
-  file[rng.below(file.size)] ^= u8(1 + rng.below(255))
+  segment = history.segments[pick]
+  at = rng.below(segment.size)
+  damaged.segments[pick][at] ^= u8(1 + rng.below(255))
   damaged.save()
+
+  // Without its last header, a log that still reaches the backup just seems to end sooner.
+  seems_shorter = at < 36
+    and pick == history.segments.size - 1
+    and segment.load_le64(16) > history.backup.load_le64(16)
   for dropped in history.drops {
-    result = restored(dropped) catch _ { continue }
-    expect result.csv() == history.expected(dropped)
+    if not dropped.needs_any(record_at(segment, at), Int(segment.load_le64(24))) {
+      expect restored(dropped).csv() == history.expected(dropped)
+    } else if seems_shorter {
+      expect restored(dropped) fails Refusal(:not_dropped(_) | :unknown(_))
+    } else {
+      expect restored(dropped) fails Refusal(:blocked(_, _, _))
+    }
+  }
+}
+
+test "a damaged byte in the backup stops every restore, or just that of its page's owner" (
+  seed: Int,
+  damage_seed: Int,
+) {
+  history = random_history(seed)
+  var damaged = copy history, rng = random.new(damage_seed)
+  bytes = history.backup
+  at = rng.below(bytes.size)
+  damaged.backup[at] ^= u8(1 + rng.below(255))
+  damaged.save()
+
+  (page_size, page_count) = (Int(bytes.load_le32(24)), Int(bytes.load_le32(28)))
+  pages_start = bytes.size - page_count * page_size
+  owners = bytes[pages_start - 4 - 4 * page_count..]
+  for dropped in history.drops {
+    if at < pages_start or owners.load_le32((at - pages_start) / page_size * 4) == u32(dropped.id) {
+      expect restored(dropped) fails BackupDamage(_)
+    } else {
+      expect restored(dropped).csv() == history.expected(dropped)
+    }
   }
 }
 
