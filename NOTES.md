@@ -23,6 +23,7 @@
 - The needed log runs from the first record of the oldest transaction that was open in the backup,
   whichever tables it touched, to the commit of the drop. Segments are read from their start, so
   damage earlier in a needed segment stops the restore too.
+- A damaged segment doesn't matter, and isn't reported, if others have readable copies of its records.
 - A gap or damage after the drop is only a warning, unless another table that has had the name still
   exists there, or is dropped later. Then the earlier table has to be chosen with `--id`.
 - A `.wal` file that can't be opened, has a damaged header or is another database's is ignored with

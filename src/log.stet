@@ -76,7 +76,8 @@ pub spec fn Archive.covers(self, lsn: Int) -> Bool {
   any segment in @segments { segment.first <= lsn <= segment.last }
 }
 
-// Visits the records from `first` to `last`.
+// Visits the records from `first` to `last`. If a segment is damaged, one that overlaps it takes
+// over from there.
 pub fn Archive.each_record(self, first: Lsn, last: Lsn, visit: fn(Lsn, Record) fails Break)
     fails Break {
   // It never gets past a record that no segment has.
@@ -84,51 +85,58 @@ pub fn Archive.each_record(self, first: Lsn, last: Lsn, visit: fn(Lsn, Record) f
     every lsn in first..last + 1 { @covers(lsn) }
   }
 
-  var next: Int = first
+  var next: Int = first, broken = List<(Lsn, Break)>()
   for segment in @segments {
-    if next > last { break }
+    if next > last or segment.first > next { break }
     if segment.last < next { continue }
-    if segment.first > next {
-      fail Break { lsn: next, cause: :missing(min(segment.first - 1, last)) }
+    if @read_segment(segment, edit next, min(segment.last, last), visit) is some(found) {
+      broken.push((segment.last, found))
     }
-
-    end = min(segment.last, last)
-    @read_segment(segment, next, end, visit)
-    next = end + 1
   }
 
-  if next <= last { fail Break { lsn: next, cause: :missing(last) } }
+  if next > last { return }
+  if broken.last_where(((end, _)) => end >= next) is some((_, found)) { fail found }
+  through = @next_segment_after(next).map(start => min(start - 1, last)) else last
+  fail Break { lsn: next, cause: :missing(through) }
 }
 
-// Records before `first` have to be read too, since only their sizes say where it starts.
+// Visits the records from `next` to `last`, and leaves `next` after the last one that it visited.
+// Returns any fault in the segment that stopped it. Records before `next` have to be read too,
+// since only their sizes say where it starts.
 fn Archive.read_segment(
   self,
   segment: Segment,
-  first: Lsn,
+  edit next: Int,
   last: Lsn,
   visit: fn(Lsn, Record) fails Break,
-) fails Break {
-  require segment.first <= first <= last
+) -> Break? fails Break {
+  require segment.first <= next <= last
 
   var reader = io.open("{@folder}/{segment.file}").into_reader(header_size) catch e {
-    fail Break { lsn: first, cause: :unreadable(e) }
+    return Break { lsn: next, cause: :unreadable(e) }
   }
 
   for lsn in segment.first..last + 1 {
     size = buffer_record(edit reader) catch e {
-      match e {
-        RecordDamage(damage) => fail Break { lsn, cause: :damaged(segment.file, damage) }
-        io.Error(error) => fail Break { lsn, cause: :unreadable(error) }
+      return match e {
+        RecordDamage(damage) => Break { lsn, cause: :damaged(segment.file, damage) }
+        io.Error(error) => Break { lsn, cause: :unreadable(error) }
       }
     }
 
     decoded = record.decode(reader.buffered()[..size], lsn) catch damage {
-      fail Break { lsn, cause: :damaged(segment.file, damage) }
+      return Break { lsn, cause: :damaged(segment.file, damage) }
     }
 
-    if lsn >= first { visit(lsn, decoded) }
+    if lsn == next {
+      visit(lsn, decoded)
+      next += 1
+    }
+
     reader.skip(size)
   }
+
+  none
 }
 
 // Brings the next record into the reader's buffer, and returns its size. The buffer grows only as

@@ -87,6 +87,18 @@ test "a file that can't be used is set aside, and fills no gap" {
   expect archive.next_segment_after(3) == 5 and archive.last_lsn() == 6
 }
 
+test "a good copy makes up for a damaged segment, whichever is named first" {
+  (good, cut) = (segment(1, 3), copy segment(1, 4)[..header_size + record_size])
+  archive = archive_of(each([good, cut], [cut, good]))
+  expect numbers(archive, 1, 3) == [1, 2, 3]
+  expect numbers(archive, 1, 4) fails Break { lsn: 2, cause: :damaged(_, :cut_short) }
+}
+
+test "damage that a copy made up for isn't blamed for a later gap" {
+  archive = archive_of([copy segment(1, 2)[..header_size], segment(1, 2), segment(5, 6)])
+  expect numbers(archive, 1, 6) fails Break { lsn: 3, cause: :missing(4) }
+}
+
 test "a segment that vanishes is a break" {
   archive = archive_of([segment(1, 2), segment(3, 4)])
   io.remove("log/1.wal")

@@ -76,6 +76,7 @@ pub type Model {
   pub readonly tables: List<Table> = [],
   pub readonly records: List<List<u8>> = [],
   pub readonly backup: List<u8> = [],
+  pub readonly first_needed_lsn: Int = 0,
 }
 
 // A step logs one record at most, so the backup and the drops can come between any two.
@@ -298,6 +299,7 @@ fn Model.back_up(edit self) {
   }
 
   open = @sessions.filter_map(session => session.first_lsn.map(first => (session.id, first)))
+  @first_needed_lsn = open.map(((_, first)) => first).min() else (@records.size + 1)
   listed = @tables
     .filter(table => table.exists())
     .map(table => (table.id, writer.definition(table.names[0], table.columns)))

@@ -10,17 +10,22 @@ import ./full_restore
 
 with Fs, Disk, FileInfo, FileControl = FakeDisk.new()
 
-data Segment { first: Int, last: Int }
+data Segment { name: Int, first: Int, last: Int }
 
-fn Segment.path(self) -> Path { "log/{@first}-{@last}.wal" }
+fn Segment.path(self) -> Path { "log/{@name}.wal" }
 
-// Saves the backup, and the log in segments of random sizes.
+// Saves the backup, and the log in segments of random sizes and names.
 fn Model.save(self, edit rng: random.Rng) -> List<Segment> {
   io.make_folders("log")
   io.save("backup", @backup)
   var segments = List<Segment>(), first = 1
   while first <= @records.size {
-    segment = Segment { first, last: min(first + rng.below(60), @records.size) }
+    segment = Segment {
+      name: rng.below(1 << 60),
+      first,
+      last: min(first + rng.below(60), @records.size),
+    }
+
     io.save(segment.path(), writer.segment(first, @records[first - 1..segment.last]))
     segments.push(segment)
     first = segment.last + 1
@@ -75,6 +80,71 @@ test "a name gives the one dropped table that has had it, or the reason why not"
     } else {
       expect restored(request) fails Refusal(:unknown(_))
     }
+  }
+}
+
+// Changes a byte of a segment, cuts it short or removes it. Returns the part that can still be
+// read.
+fn Model.damage(self, segment: Segment, edit rng: random.Rng) -> Segment {
+  var bytes = io.read(segment.path()), at = rng.below(bytes.size)
+  bytes[at] ^= u8(1 + rng.below(255))
+  match rng.below(3) {
+    0 => io.save(segment.path(), bytes)
+    1 => io.save(segment.path(), bytes[..at])
+    else => {
+      io.remove(segment.path())
+      at = 0
+    }
+  }
+
+  var last = segment.last, end = bytes.size
+  while last >= segment.first and end > at {
+    end -= @records[last - 1].size
+    last -= 1
+  }
+
+  Segment { ..segment, last }
+}
+
+test "a table is restored just when each record that it needs has a readable copy" (seed: Int) {
+  var rng = random.new(seed)
+  model = Model.new(seed)
+  var readable = model.save(edit rng)
+  has_second_copy = rng.chance(0.7)
+  if has_second_copy { readable.append(model.save(edit rng)) }
+  for edit segment in readable {
+    if rng.chance(if has_second_copy { 0.3 } else { 0.1 }) {
+      segment = model.damage(segment, edit rng)
+    }
+  }
+
+  var lost = model.first_needed_lsn
+  while readable.any(segment => segment.first <= lost <= segment.last) { lost += 1 }
+  for (table, dropped) in model.drops() {
+    if dropped.lsn < lost {
+      expect csv(restored(table.request())) == dropped.csv
+    } else if readable.any(segment => segment.last >= max(segment.first, lost)) {
+      expect restored(table.request()) fails Refusal(:blocked(found, _, _)) and found.lsn <= lost
+    } else {
+      // With nothing to read after it, the loss may look like the end of the log.
+      expect restored(table.request()) fails Refusal(_)
+    }
+  }
+}
+
+test "damage to all of the backup's other pages doesn't matter" (seed: Int) {
+  var rng = random.new(seed)
+  model = Model.new(seed)
+  _ = model.save(edit rng)
+  for (table, dropped) in model.drops() {
+    var bytes = copy model.backup
+    for number in 0..model.page_count() {
+      start = bytes.size - (model.page_count() - number) * model.page_size
+      if not table.backup_pages.has(number) { bytes[start + rng.below(model.page_size)] ^= 1 }
+    }
+
+    io.save("backup", bytes)
+    expect csv(restored(table.request())) == dropped.csv
   }
 }
 
