@@ -25,7 +25,8 @@
   damage earlier in a needed segment stops the restore too.
 - A damaged segment doesn't matter, and isn't reported, if others have readable copies of its records.
 - A gap or damage after the drop is only a warning, unless another table that has had the name still
-  exists there, or is dropped later. Then the earlier table has to be chosen with `--id`.
+  exists there, or is dropped later. Then the earlier table has to be chosen with `--id`. Past a
+  gap, a rename or a drop counts unless it's seen to be aborted.
 - A `.wal` file that can't be opened, has a damaged header or is another database's is ignored with
   a warning, and fills no gap. So is a link that leads out of the log's folder.
 - Damage to the backup's other pages isn't noticed, and doesn't matter.

@@ -31,7 +31,7 @@ fn Table.rename(edit self, name: Name) {
 
 pub type Catalog {
   pub readonly tables: Map<TableId, Table>,
-  uncommitted: Map<TransactionId, List<(TableId, CatalogChange)>> = Map(),
+  pub readonly uncommitted: Map<TransactionId, List<(TableId, CatalogChange)>> = Map(),
 }
 
 pub fn Catalog.new(entries: [TableEntry]) -> Catalog {

@@ -44,9 +44,10 @@ pub fn choose(found: Survey, request: Request) -> (Table, Drop) fails Refusal {
   dropped = matching.filter(table => table.dropped is not none)
 
   if found.first_break is some(first_break) {
-    later_drop = found.later_drops.last_where(drop => {
+    later_drop = copy found.later_drops.last_where(drop => {
       request.allows(drop.id)
-        and (drop.name == request.name or matching.any(table => table.id == drop.id))
+        and (drop.names.any(name => name == request.name)
+          or matching.any(table => table.id == drop.id))
     })
 
     // A table that was still there at the break may have been dropped in the part that's lost.

@@ -50,7 +50,7 @@ test "a gap after a drop matters only if it may hide another of that name" {
 }
 
 test "a drop that's seen past a gap isn't mistaken for an earlier one" {
-  later = LaterDrop { id: TableId(3), name: "old", lsn: 70 }
+  later = LaterDrop { id: TableId(3), names: ["old", "newer"], lsn: 70 }
   found = Survey { ..survey_of(replaced), first_break: gap, later_drops: [later] }
   expect chosen_id(found, "old") fails :blocked(_, some(_), [_])
   expect chosen_id(found, "old", 1) == 1

@@ -1,6 +1,7 @@
 // These tests run the real main on a simulated machine.
 import server/scenarios { CommandResult, check_concurrent, read_file_bytes, run_command }
-import ./ids { DatabaseId, PageNumber, TableId }
+import ./ids { DatabaseId, PageNumber, TableId, TransactionId }
+import ./record { CatalogChange }
 import ./row
 import ./sample/server { RowAddress, Server }
 
@@ -197,6 +198,61 @@ test "a name that three tables have had" with scenarios {
       expect result.stderr.contains("note: table 3 \"t\" has had that name too")
     },
   )
+}
+
+// Restores a table called "t", whose drop is followed by `pending`, a lost segment and `later`.
+fn restore_before_gap(pending: fn(edit Server), later: fn(edit Server)) -> CommandResult {
+  var toy = Server.new(DatabaseId(1), 64), saved = List<u8>(), result = CommandResult {}
+  toy.write_backup(bytes => saved.extend(bytes))
+  id = add_table(edit toy, "t", [word("first")])
+  drop_table(edit toy, id)
+  pending(edit toy)
+  early = toy.seal_segment() else panic("a table was dropped")
+  _ = add_table(edit toy, "lost", [])
+  _ = toy.seal_segment()
+  later(edit toy)
+  late = toy.seal_segment() else panic("the history logs something")
+
+  scenarios.run(
+    main,
+    autostart: false,
+    files: [("backup", saved), ("log/1.wal", early.bytes), ("log/3.wal", late.bytes)],
+    () => result = run_command("restore backup log t"),
+  )
+  result
+}
+
+test "a table that's renamed and dropped past a gap isn't mistaken for an earlier one"
+    with scenarios {
+  (creator, second) = (TransactionId(99), TableId(99))
+  create: CatalogChange = :create("t", [row.Column { name: "word", kind: :text }])
+  is_created_early = each(false, true)
+  result = restore_before_gap(
+    (edit toy) => if is_created_early { toy.alter(creator, second, create) },
+    (edit toy) => {
+      if not is_created_early { toy.alter(creator, second, create) }
+      toy.alter(creator, second, :rename("renamed"))
+      toy.commit(creator, Moment.epoch())
+      drop_table(edit toy, second)
+    },
+  )
+  expect result.exit_code == 1 and result.stdout == ""
+  expect result.stderr.contains("the table's drop is later, at record 13,")
+  expect result.stderr.contains("or choose an earlier table of that name with --id")
+}
+
+test "a drop that's aborted past a gap stands in nobody's way" with scenarios {
+  result = restore_before_gap(
+    (edit _toy) => {},
+    (edit toy) => {
+      id = add_table(edit toy, "t", [])
+      dropper = toy.begin()
+      toy.alter(dropper, id, :drop("t"))
+      toy.abort(dropper)
+    },
+  )
+  expect result.exit_code == 0 and result.stdout == "word\nfirst\n"
+  expect result.stderr.contains("warning: records 8 to 9 are missing")
 }
 
 test "one bad row means that no rows are printed" with scenarios {

@@ -18,6 +18,12 @@ pub data RowChange {
 
 pub type CatalogChange = create(Name, Columns) | rename(Name) | drop(Name)
 
+pub fn CatalogChange.name(self) -> Name {
+  match self {
+    :create(name, _) | :rename(name) | :drop(name) => name
+  }
+}
+
 pub type Record =
   | change(RowChange)
   | commit(TransactionId, Moment)

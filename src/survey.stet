@@ -1,12 +1,14 @@
 // The first pass over the log, which follows only the catalog.
 import ./backup { Snapshot }
 import ./catalog { Catalog }
-import ./ids { Lsn, TableId }
+import ./ids { Lsn, TableId, TransactionId }
 import ./log { Archive, Break }
+import ./record { Record }
 import ./row { Name }
 
 // A drop record past a break. It can't be restored, but it may be the one that the user means.
-pub data LaterDrop { id: TableId, name: Name, lsn: Lsn }
+// `names` has those of the table's names that the catalog may have missed.
+pub data LaterDrop { id: TableId, names: List<Name>, lsn: Lsn }
 
 pub data Survey {
   catalog: Catalog,  // As of the first break, or else the end of the log.
@@ -28,25 +30,45 @@ pub fn Survey.new(snapshot: Snapshot, archive: Archive) -> Survey {
 
     catalog.apply(lsn, record) catch e { fail Break { lsn, cause: :contradictory(e) } }
   }) catch found {
-    later_drops = drops_after(archive, max(reached, found.lsn))
+    later_drops = drops_after(archive, max(reached, found.lsn), catalog)
     return Survey { catalog, last_lsn, first_break: found, later_drops }
   }
 
   Survey { catalog, last_lsn }
 }
 
-// Looks for drops in as much as can be read of the segments that start after `broken_at`.
-fn drops_after(archive: Archive, broken_at: Lsn) -> List<LaterDrop> {
-  var drops = List<LaterDrop>(), reached = broken_at
+// Looks for drops in as much as can be read of the segments that start after `broken_at`. A commit
+// may have been lost, so a transaction counts unless it's seen to abort.
+fn drops_after(archive: Archive, broken_at: Lsn, catalog: Catalog) -> List<LaterDrop> {
+  var changes = copy catalog.uncommitted, drops = List<(TransactionId, TableId, Lsn)>()
+  each_readable_record(archive, broken_at, (lsn, record) => {
+    if record is :abort(transaction) { _ = changes.swap_remove(transaction) }
+    if record is :catalog(transaction, id, change) {
+      changes.get_or_insert(transaction, []).push((id, change))
+      if change is :drop(_) { drops.push((transaction, id, lsn)) }
+    }
+  })
+
+  var names = Map<TableId, List<Name>>()
+  for _, made in changes {
+    for (id, change) in made { names.get_or_insert(id, []).push(change.name()) }
+  }
+
+  // A table can lack names only if the log goes on with a transaction that it has aborted.
+  drops
+    .filter(((transaction, id, _)) => changes.has(transaction) and names.has(id))
+    .map(((_, id, lsn)) => LaterDrop { id, names: names[id], lsn })
+}
+
+fn each_readable_record(archive: Archive, broken_at: Lsn, visit: fn(Lsn, Record)) {
+  var reached = broken_at
   while archive.next_segment_after(reached) is some(first) {
     reached = first
     archive.each_record(first, archive.last_lsn(), (lsn, record) => {
       reached = lsn
-      if record is :catalog(_, id, :drop(name)) { drops.push(LaterDrop { id, name, lsn }) }
+      visit(lsn, record)
     }) catch another {
       reached = max(reached, another.lsn)
     }
   }
-
-  drops
 }
