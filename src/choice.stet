@@ -3,6 +3,7 @@ import ./catalog { Drop, Table }
 import ./ids { Lsn, TableId }
 import ./log { Break }
 import ./survey { LaterDrop, Survey }
+import ./row { Name }
 
 pub data Request { name: Text, id: u32? = none }
 
@@ -17,27 +18,56 @@ fn Request.allows(self, id: TableId) -> Bool { @id is none or @id == u32(id) }
 
 fn Request.matches(self, table: Table) -> Bool { @allows(table.id) and table.has_had_name(@name) }
 
+// The claims have their own words for what's asked for, so that a slip above can't change them too.
+spec fn Request.may_mean(self, id: TableId, names: [Name]) -> Bool {
+  (@id is none or @id == u32(id)) and any name in names { name == @name }
+}
+
+spec fn Request.fits(self, table: Table) -> Bool {
+  @may_mean(table.id, table.former_names) or @may_mean(table.id, [table.name])
+}
+
+// A table that was still there at a break may have been dropped in the part that's lost.
+spec fn Request.is_in_doubt(self, found: Survey) -> Bool {
+  tables = found.catalog.tables.values()
+  is_still_there = any table in tables { @fits(table) and table.dropped is none }
+  is_dropped_later = any later in found.later_drops {
+    @may_mean(later.id, later.names)
+      or any table in tables { table.id == later.id and @fits(table) }
+  }
+
+  found.first_break is not none and (is_still_there or is_dropped_later)
+}
+
 pub fn choose(found: Survey, request: Request) -> (Table, Drop) fails Refusal {
+  spec tables = found.catalog.tables.values()
+  spec drop_count = tables.count(table => request.fits(table) and table.dropped is not none)
+
+  // It succeeds just when one dropped table fits, and no break leaves that in doubt.
+  claim succeeds == (drop_count == 1 and not request.is_in_doubt(found))
   claim if succeeds {
-    result.0.has_had_name(request.name)
-      and result.0.dropped == result.1
-      and (request.id is none or request.id == u32(result.0.id))
+    tables.has(result.0) and request.fits(result.0) and result.0.dropped == result.1
   }
 
   // No other table that might be meant is known to be dropped, or is last seen at a break.
   claim if succeeds {
     every _, table in found.catalog.tables {
-      if request.matches(table) and (table.dropped is not none or found.first_break is not none) {
+      if request.fits(table) and (table.dropped is not none or found.first_break is not none) {
         table == result.0
       }
     }
   }
 
-  claim if found.first_break is none {
-    succeeds
-      == (found.catalog.tables.values()
-          .count(table => request.matches(table) and table.dropped is not none)
-        == 1)
+  // Nobody is told that there's nothing to restore while a break may be hiding it.
+  claim if fails :unknown(_) {
+    found.first_break is none and not tables.any(table => request.fits(table))
+  }
+
+  claim if fails :not_dropped(_) { found.first_break is none and drop_count == 0 }
+
+  // Nobody is sent to mend a break that doesn't matter.
+  claim if fails :blocked(blamed, _, _) {
+    found.first_break == blamed and (drop_count == 0 or request.is_in_doubt(found))
   }
 
   matching = found.catalog.tables.values().filter(table => request.matches(table))
