@@ -29,12 +29,56 @@ fn Table.rename(edit self, name: Name) {
   if name != @name { @former_names.push(replace(edit @name, name)) }
 }
 
+type Alteration = (TableId, CatalogChange)
+
+spec fn creates(changes: [Alteration], table: TableId) -> Bool {
+  any (id, change) in changes { id == table and change is :create(_, _) }
+}
+
+pub spec fn drops(changes: [Alteration], table: TableId) -> Bool {
+  any (id, change) in changes { id == table and change is :drop(_) }
+}
+
+// Whether a table is what it `was`, with just its own changes out of these.
+spec fn Table.follows(self, was: Table?, changes: [Alteration], now: Drop) -> Bool {
+  has_its_columns = was?.columns == @columns or any (id, change) in changes {
+    was is none and id == @id and change is :create(_, columns) and columns == @columns
+  }
+
+  has_its_names = every name: Name {
+    @has_had_name(name)
+      == ((was is some(earlier) and earlier.has_had_name(name))
+        or any (id, change) in changes { id == @id and change.name() == name })
+  }
+
+  has_its_drop = if drops(changes, @id) {
+    @dropped == now and was?.dropped is none
+  } else {
+    @dropped == was?.dropped
+  }
+
+  is_named = any (id, _) in changes { id == @id }
+  has_its_columns and has_its_names and has_its_drop and (is_named or was == self)
+}
+
 pub type Catalog {
   pub readonly tables: Map<TableId, Table>,
-  pub readonly uncommitted: Map<TransactionId, List<(TableId, CatalogChange)>> = Map(),
+  pub readonly uncommitted: Map<TransactionId, List<Alteration>> = Map(),
+}
+  claim every id, table in @tables { table.id == id }
+
+pub spec fn Catalog.pending(self, transaction: TransactionId) -> [Alteration] {
+  @uncommitted.get(transaction) else []
 }
 
 pub fn Catalog.new(entries: [TableEntry]) -> Catalog {
+  claim result.uncommitted.is_empty() and every entry in entries { result.tables.has(entry.id) }
+  claim every _, table in result.tables {
+    any entry in entries {
+      table == Table { id: entry.id, name: entry.name, columns: entry.columns }
+    }
+  }
+
   Catalog {
     tables: Map.of(entries, entry => {
       (entry.id, Table { id: entry.id, name: entry.name, columns: entry.columns })
@@ -44,7 +88,29 @@ pub fn Catalog.new(entries: [TableEntry]) -> Catalog {
 
 pub fn Catalog.apply(edit self, lsn: Lsn, record: Record) fails Contradiction {
   // No table appears, changes its name or counts as dropped, except at a commit.
-  claim record is :commit(_, _) or identical(@tables, old @tables)
+  claim record is :commit(_, _) or (succeeds and identical(@tables, old @tables))
+
+  // A change waits with its own transaction, until that ends.
+  claim every transaction: TransactionId {
+    waiting = (old self).pending(transaction)
+    @pending(transaction) == match record {
+      :catalog(author, id, change) if author == transaction => waiting + [(id, change)]
+      :commit(ended, _) | :abort(ended) if ended == transaction => []
+      else => waiting
+    }
+  }
+
+  // A commit carries out all that its transaction has waiting, and nothing else.
+  claim if succeeds and record is :commit(transaction, time) {
+    changes = (old self).pending(transaction)
+    every id: TableId {
+      @tables.has(id)
+          == ((old @tables).has(id) or (creates(changes, id) and not drops(changes, id)))
+        and if @tables.get(id) is some(table) {
+          table.follows((old @tables).get(id), changes, Drop { lsn, time })
+        }
+    }
+  }
 
   match record {
     :catalog(transaction, id, change) =>
@@ -57,9 +123,20 @@ pub fn Catalog.apply(edit self, lsn: Lsn, record: Record) fails Contradiction {
   }
 }
 
-fn Catalog.commit(edit self, changes: [(TableId, CatalogChange)], now: Drop) fails Contradiction {
+fn Catalog.commit(edit self, changes: [Alteration], now: Drop) fails Contradiction {
   var created = List<TableId>()
-  for (id, change) in changes {
+  for at, (id, change) in changes {
+    invariant every key: TableId {
+      created.has(key) == creates(changes[..at], key)
+        and not (created.has(key) and (old @tables).has(key))
+        and @tables.has(key) == (created.has(key) or (old @tables).has(key))
+    }
+
+    invariant every (key, _) in changes[..at] { @tables.has(key) }
+    invariant every key, table in @tables {
+      table.id == key and table.follows((old @tables).get(key), changes[..at], now)
+    }
+
     match change {
       :create(name, columns) => {
         if @tables.has(id) { fail :table_exists }
@@ -76,7 +153,13 @@ fn Catalog.commit(edit self, changes: [(TableId, CatalogChange)], now: Drop) fai
   }
 
   // A table that one transaction both made and dropped never existed for anyone else.
-  for id in created {
+  spec changed = @tables
+  for at, id in created {
+    invariant every key: TableId {
+      @tables.get(key)
+        == if created[..at].has(key) and drops(changes, key) { none } else { changed.get(key) }
+    }
+
     if @tables.get(id)?.dropped is not none { _ = @tables.swap_remove(id) }
   }
 }
