@@ -77,8 +77,8 @@ pub spec fn Archive.covers(self, lsn: Int) -> Bool {
 }
 
 // Visits the records from `first` to `last`. If a segment is damaged, one that overlaps it takes
-// over from there.
-pub fn Archive.each_record(self, first: Lsn, last: Lsn, visit: fn(Lsn, Record) fails Break)
+// over from there. `visit` gets an Int, since its invariants couldn't name an Lsn.
+pub fn Archive.each_record(self, first: Lsn, last: Lsn, visit: fn(Int, Record) fails Break)
     fails Break {
   // It never gets past a record that no segment has.
   claim if succeeds {
@@ -108,7 +108,7 @@ fn Archive.read_segment(
   segment: Segment,
   edit next: Int,
   last: Lsn,
-  visit: fn(Lsn, Record) fails Break,
+  visit: fn(Int, Record) fails Break,
 ) -> Break? fails Break {
   require segment.first <= next <= last
 
@@ -129,7 +129,7 @@ fn Archive.read_segment(
     }
 
     if lsn == next {
-      visit(lsn, decoded)
+      visit(next, decoded)
       next += 1
     }
 

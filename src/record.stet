@@ -16,6 +16,10 @@ pub data RowChange {
   after: [u8],
 }
 
+pub spec fn RowChange.is_at(self, page: PageNumber, slot: u16) -> Bool {
+  @page == page and @slot == slot
+}
+
 pub type CatalogChange = create(Name, Columns) | rename(Name) | drop(Name)
 
 pub fn CatalogChange.name(self) -> Name {

@@ -3,6 +3,7 @@ import ./backup { Backup }
 import ./catalog { Drop, Table }
 import ./ids { PageNumber }
 import ./log { Archive, Break }
+import ./replay { Replay }
 import ./row { Columns, CsvLines }
 import ./scratch { Scratch }
 
@@ -19,11 +20,18 @@ pub data BadRow { page: PageNumber, slot: u16 }
 
 // Every row has been checked, so a restore can't stop for damage once it has begun to print.
 pub type Restored {
-  scratch: Scratch,
+  replay: Replay,
   columns: Columns,
   pub readonly row_count: Size,
   pub readonly work: Work,
 }
+  // Each slot has the row that a full restore gives.
+  claim every number: PageNumber {
+    every slot: u16 {
+      @replay.scratch.committed_row(number, slot)
+        == @replay.full().row(@replay.records, number, slot)
+    }
+  }
 
 pub fn run(backup: Backup, archive: Archive, table: Table, drop: Drop) -> Restored {
   // There's no gap from the start of any transaction that was open in the backup to the drop.
@@ -32,37 +40,24 @@ pub fn run(backup: Backup, archive: Archive, table: Table, drop: Drop) -> Restor
   }
 
   snapshot = backup.snapshot
-  var scratch = Scratch.new(table.id, snapshot.page_size)
-  numbers = backup.pages_of(table.id)
-  for number in numbers { scratch.load(number, backup.read_page(number, table.id)) }
-
+  var replay = Replay.start(backup, table.id)
+  pages_read = replay.scratch.page_count()
   var work = Work {
-    pages_read: numbers.size,
-    pages_skipped: Int(snapshot.page_count) - numbers.size,
-    peak_pages: numbers.size,
+    pages_read,
+    pages_skipped: Int(snapshot.page_count) - pages_read,
+    peak_pages: pages_read,
   }
 
   archive.each_record(snapshot.first_needed_lsn(), drop.lsn - 1, (lsn, record) => {
-    was_used = {
-      if lsn > snapshot.lsn {
-        scratch.replay(record)
-      } else if record is :change(change) and not snapshot.has_settled(lsn, record) {
-        scratch.note_unfinished(change)
-      } else if record is :allocate(number, _) {
-        scratch.note_allocation(number)
-      } else {
-        false
-      }
-    } catch e {
-      fail Break { lsn, cause: :contradictory(e) }
-    }
+    invariant lsn == replay.next_lsn() and replay.is_in_step()
 
+    was_used = replay.apply(lsn, record) catch e { fail Break { lsn, cause: :contradictory(e) } }
     if was_used { work.records_replayed += 1 } else { work.records_skipped += 1 }
-    work.peak_pages = max(work.peak_pages, scratch.page_count())
+    work.peak_pages = max(work.peak_pages, replay.scratch.page_count())
   })
 
-  row_count = count_valid_rows(scratch, table.columns)
-  Restored { scratch, columns: table.columns, row_count, work }
+  row_count = count_valid_rows(replay.scratch, table.columns)
+  Restored { replay, columns: table.columns, row_count, work }
 }
 
 fn count_valid_rows(scratch: Scratch, columns: Columns) -> Size fails BadRow {
@@ -75,12 +70,12 @@ fn count_valid_rows(scratch: Scratch, columns: Columns) -> Size fails BadRow {
   count
 }
 
-pub fn Restored.unfinished_transactions(self) -> Size { @scratch.unfinished_transactions() }
+pub fn Restored.unfinished_transactions(self) -> Size { @replay.scratch.unfinished_transactions() }
 
 pub fn Restored.write_csv<E>(self, add: fn([u8]) fails E) fails E {
   var lines = CsvLines.new()
   add(lines.header(@columns))
-  @scratch.each_row((_, _, bytes) => {
+  @replay.scratch.each_row((_, _, bytes) => {
     values = row.decode(bytes, @columns) catch _ { panic("every row has been checked") }
     add(lines.line(values))
   })

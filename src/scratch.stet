@@ -3,10 +3,10 @@
 import ./ids { PageNumber, TableId, TransactionId }
 import ./page { Page, PageSize }
 import ./record { Contradiction, Record, RowChange }
-import ./scratch_page { ScratchPage }
+import ./scratch_page { Lock, ScratchPage }
 
 pub type Scratch {
-  table: TableId,
+  pub readonly table: TableId,
   page_size: PageSize,
   pages: Map<PageNumber, ScratchPage> = Map(),
   locked_pages: Map<TransactionId, Set<PageNumber>> = Map(),
@@ -18,8 +18,18 @@ pub type Scratch {
     }
   }
 
+pub spec fn Scratch.holds(self, number: PageNumber) -> Bool { @pages.has(number) }
+
+pub spec fn Scratch.latest_row(self, number: PageNumber, slot: u16) -> [u8] {
+  if @pages.get(number) is some(held) { held.page.row(slot) } else { [] }
+}
+
+pub spec fn Scratch.lock(self, number: PageNumber, slot: u16) -> Lock? {
+  if @pages.get(number) is some(held) { held.locks.get(slot) } else { none }
+}
+
 // The row that a restore to this moment would give.
-spec fn Scratch.committed_row(self, number: PageNumber, slot: u16) -> [u8] {
+pub spec fn Scratch.committed_row(self, number: PageNumber, slot: u16) -> [u8] {
   if @pages.get(number) is some(held) { held.committed_row(slot) } else { [] }
 }
 
@@ -107,6 +117,34 @@ pub fn Scratch.replay(edit self, record: Record) -> Bool fails Contradiction {
 
   claim if succeeds and record is :change(change) and @pages.has(change.page) {
     @row_seen_by(change.transaction, change.page, change.slot) == change.after
+  }
+
+  // A change writes and locks its own slot, and a lock stays until its transaction ends.
+  claim if succeeds {
+    every number: PageNumber {
+      every slot: u16 {
+        @latest_row(number, slot) == match record {
+          :change(change) if @holds(number) and change.is_at(number, slot) => change.after
+          else => (old self).latest_row(number, slot)
+        }
+      }
+    }
+  }
+
+  claim if succeeds {
+    every number: PageNumber {
+      every slot: u16 {
+        was = (old self).lock(number, slot)
+        now = @lock(number, slot)
+        match record {
+          :change(change) if @holds(number) and change.is_at(number, slot) => now is some(lock)
+            and lock.transaction == change.transaction
+            and if was is none { lock.committed_row == change.before } else { now == was }
+          :commit(ended, _) | :abort(ended) if was?.transaction == ended => now is none
+          else => now == was
+        }
+      }
+    }
   }
 
   match record {

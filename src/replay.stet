@@ -1,0 +1,84 @@
+// Takes one table from its pages in the backup through the log, a record at a time.
+import ./backup { Backup, Snapshot }
+import ./full { FullRestore }
+import ./ids { Lsn, PageNumber, TableId }
+import ./page { Page }
+import ./record { Contradiction, Record, RowChange }
+import ./scratch { Scratch }
+import ./scratch_page { Lock }
+
+pub type Replay {
+  pub readonly snapshot: Snapshot,
+  pub readonly scratch: Scratch,
+  // All that it has been given.
+  pub readonly pages: ProofOnly<SpecMap<PageNumber, Page>> =
+    proof_only(SpecMap<PageNumber, Page>()),
+  pub readonly records: ProofOnly<List<Record>> = proof_only([]),
+}
+
+pub spec fn Replay.next_lsn(self) -> Int { @snapshot.first_needed_lsn() + @records.size }
+
+pub spec fn Replay.full(self) -> FullRestore {
+  FullRestore { snapshot: @snapshot, table: @scratch.table, pages: @pages }
+}
+
+// Whether a slot's lock stands for these unfinished changes.
+spec fn stands_for(lock: Lock?, changes: [RowChange]) -> Bool {
+  held = lock else return changes.is_empty()
+  changes.size > 0
+    and held.committed_row == changes[0].before
+    and every change in changes { change.transaction == held.transaction }
+}
+
+// Whether the scratch area agrees with a full restore that has had the same pages and records.
+pub spec fn Replay.is_in_step(self) -> Bool {
+  full = @full()
+  every number: PageNumber {
+    @scratch.holds(number) == full.owns(@records, number)
+      and if @scratch.holds(number) {
+        every slot: u16 {
+          @scratch.latest_row(number, slot) == full.redone(@records, number, slot)
+            and stands_for(@scratch.lock(number, slot), full.unfinished(@records, number, slot))
+        }
+      }
+  }
+}
+
+pub fn Replay.start(backup: Backup, table: TableId) -> Replay {
+  claim if succeeds {
+    identical(result.snapshot, backup.snapshot)
+      and result.scratch.table == table
+      and result.records.is_empty()
+      and result.is_in_step()
+  }
+
+  snapshot = backup.snapshot
+  var replay = Replay { snapshot, scratch: Scratch.new(table, snapshot.page_size) }
+  for number in backup.pages_of(table) {
+    invariant identical(replay.snapshot, snapshot) and replay.scratch.table == table
+    invariant replay.records.is_empty() and replay.is_in_step()
+
+    page = backup.read_page(number, table)
+    replay.pages = proof_only(replay.pages.with_entry(number, page))
+    replay.scratch.load(number, page)
+  }
+
+  replay
+}
+
+// Returns whether the record concerned the table.
+pub fn Replay.apply(edit self, lsn: Lsn, record: Record) -> Bool fails Contradiction {
+  claim identical(@snapshot, old @snapshot)
+    and identical(@pages, old @pages)
+    and @scratch.table == old @scratch.table
+  claim @records == old @records + [record]
+  claim if succeeds and lsn == (old self).next_lsn() and (old self).is_in_step() { @is_in_step() }
+
+  @records = proof_only(@records + [record])
+  if lsn > @snapshot.lsn { return @scratch.replay(record) }
+  match record {
+    :change(change) if not @snapshot.has_settled(lsn, record) => @scratch.note_unfinished(change)
+    :allocate(number, _) => @scratch.note_allocation(number)
+    else => false
+  }
+}
