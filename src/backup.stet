@@ -144,15 +144,40 @@ fn Snapshot.decode_manifest(edit self, manifest: [u8]) {
   if not input.is_at_end() { fail Malformed {} }
 }
 
+// Whether `pages` has just those before `end` that have this owner in the file's contents.
+spec fn Backup.lists(self, contents: [u8], owner: TableId, pages: [PageNumber], end: Int) -> Bool {
+  every number: PageNumber {
+    pages.has(number)
+      == (u32(number) < end and contents.le32(@owners_offset + u32(number) * 4) == u32(owner))
+  }
+}
+
 // The owners are read a piece at a time, so that memory depends on the table and not the server.
 pub fn Backup.pages_of(self, owner: TableId) -> List<PageNumber> fails BackupDamage | io.Error {
+  // Unless the file changes meanwhile, these are all the pages that it gives that owner, and no
+  // more.
+  claim never uses files except [files.read]
+  claim every contents: List<u8> {
+    if succeeds and io.holds(@file.name, contents) {
+      @lists(contents, owner, result, @snapshot.page_count)
+    }
+  }
+
   page_count = Int(@snapshot.page_count)
   var pages = List<PageNumber>(), checksum = u32(0)
   for first in 0..page_count by owners_per_read {
+    invariant every contents: List<u8> {
+      if io.holds(@file.name, contents) { @lists(contents, owner, pages, min(first, page_count)) }
+    }
+
     count = min(owners_per_read, page_count - first)
     owners = read_bytes(@file, @owners_offset + first * owner_size, count * owner_size)
     checksum = crc.crc32c(checksum, owners)
     for i in 0..count {
+      invariant every contents: List<u8> {
+        if io.holds(@file.name, contents) { @lists(contents, owner, pages, first + i) }
+      }
+
       if owners.load_le32(i * owner_size) == u32(owner) { pages.push(PageNumber(u32(first + i))) }
     }
   }

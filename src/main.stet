@@ -5,6 +5,7 @@ import printf
 import ./backup { Backup, BackupDamage }
 import ./choice { Refusal, Request }
 import ./log { Archive, Break }
+import ./replay { Replay }
 import ./report
 import ./restore { BadRow }
 import ./sample/story
@@ -42,6 +43,7 @@ fn open_log(folder: Path, backup: Backup) -> Archive {
 
 fn restore_table(backup_file: Path, log_folder: Path, request: Request) {
   claim never uses files except [files.read]
+  claim never uses Backup.read_page except [Replay.start]
 
   // No row is printed until the whole restore has succeeded.
   claim before io.with_stdout(_) { restore.run returned _ }

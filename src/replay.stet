@@ -44,6 +44,21 @@ pub spec fn Replay.is_in_step(self) -> Bool {
   }
 }
 
+spec fn was_read(number: PageNumber, table: TableId, page: Page) -> Bool {
+  any Backup.read_page(_, asked, owner) returned image {
+    asked == number and owner == table and identical(image, page)
+  }
+}
+
+// Whether these are the pages that the backup listed as the table's, as they were read from it.
+pub spec fn were_loaded(pages: SpecMap<PageNumber, Page>, table: TableId) -> Bool {
+  are_listed = any Backup.pages_of(_, owner) returned listed {
+    owner == table and every number: PageNumber { pages.has(number) == listed.has(number) }
+  }
+
+  are_listed and every number, page in pages { was_read(number, table, page) }
+}
+
 pub fn Replay.start(backup: Backup, table: TableId) -> Replay {
   claim if succeeds {
     identical(result.snapshot, backup.snapshot)
@@ -52,9 +67,19 @@ pub fn Replay.start(backup: Backup, table: TableId) -> Replay {
       and result.is_in_step()
   }
 
+  claim if succeeds { were_loaded(result.pages, table) }
+
+  // No other page is read.
+  claim before Backup.read_page(_, number, _) {
+    any Backup.pages_of(_, owner) returned listed { owner == table and listed.has(number) }
+  }
+
   snapshot = backup.snapshot
   var replay = Replay { snapshot, scratch: Scratch.new(table, snapshot.page_size) }
-  for number in backup.pages_of(table) {
+  numbers = backup.pages_of(table)
+  for at, number in numbers {
+    invariant every key: PageNumber { replay.pages.has(key) == numbers[..at].has(key) }
+    invariant every key, held in replay.pages { was_read(key, table, held) }
     invariant identical(replay.snapshot, snapshot) and replay.scratch.table == table
     invariant replay.records.is_empty() and replay.is_in_step()
 
@@ -68,11 +93,14 @@ pub fn Replay.start(backup: Backup, table: TableId) -> Replay {
 
 // Returns whether the record concerned the table.
 pub fn Replay.apply(edit self, lsn: Lsn, record: Record) -> Bool fails Contradiction {
+  // No record is left out, repeated or out of order.
+  proved require lsn == @next_lsn()
+
   claim identical(@snapshot, old @snapshot)
     and identical(@pages, old @pages)
     and @scratch.table == old @scratch.table
   claim @records == old @records + [record]
-  claim if succeeds and lsn == (old self).next_lsn() and (old self).is_in_step() { @is_in_step() }
+  claim if succeeds and (old self).is_in_step() { @is_in_step() }
 
   @records = proof_only(@records + [record])
   if lsn > @snapshot.lsn { return @scratch.replay(record) }
