@@ -77,14 +77,9 @@ pub spec fn Archive.covers(self, lsn: Int) -> Bool {
 }
 
 // Visits the records from `first` to `last`. If a segment is damaged, one that overlaps it takes
-// over from there. `visit` gets an Int, since its invariants couldn't name an Lsn.
-pub fn Archive.each_record(self, first: Lsn, last: Lsn, visit: fn(Int, Record) fails Break)
+// over from there.
+pub fn Archive.each_record(self, first: Lsn, last: Lsn, visit: fn(Lsn, Record) fails Break)
     fails Break {
-  // It never gets past a record that no segment has.
-  claim if succeeds {
-    every lsn in first..last + 1 { @covers(lsn) }
-  }
-
   var next: Int = first, broken = List<(Lsn, Break)>()
   for segment in @segments {
     if next > last or segment.first > next { break }
@@ -101,42 +96,64 @@ pub fn Archive.each_record(self, first: Lsn, last: Lsn, visit: fn(Int, Record) f
 }
 
 // Visits the records from `next` to `last`, and leaves `next` after the last one that it visited.
-// Returns any fault in the segment that stopped it. Records before `next` have to be read too,
-// since only their sizes say where it starts.
+// Returns any fault in the segment that stopped it.
 fn Archive.read_segment(
   self,
   segment: Segment,
   edit next: Int,
   last: Lsn,
-  visit: fn(Int, Record) fails Break,
+  visit: fn(Lsn, Record) fails Break,
 ) -> Break? fails Break {
   require segment.first <= next <= last
 
-  var reader = io.open("{@folder}/{segment.file}").into_reader(header_size) catch e {
-    return Break { lsn: next, cause: :unreadable(e) }
-  }
-
-  for lsn in segment.first..last + 1 {
-    size = buffer_record(edit reader) catch e {
-      return match e {
-        RecordDamage(damage) => Break { lsn, cause: :damaged(segment.file, damage) }
-        io.Error(error) => Break { lsn, cause: :unreadable(error) }
-      }
-    }
-
-    decoded = record.decode(reader.buffered()[..size], lsn) catch damage {
-      return Break { lsn, cause: :damaged(segment.file, damage) }
-    }
-
-    if lsn == next {
-      visit(next, decoded)
-      next += 1
-    }
-
-    reader.skip(size)
+  var reader = SegmentReader.open(@folder, segment, next) catch found { return found }
+  for lsn in next..last + 1 {
+    reader.move_to(lsn) catch found { return found }
+    decoded = reader.current(lsn) catch found { return found }
+    visit(lsn, decoded)
+    next += 1
   }
 
   none
+}
+
+// The current record stays in the buffer, since its rows are borrowed from there.
+type SegmentReader { file: Text, input: io.Reader, current_size: Size = 0 }
+
+// Records before `first` have to be read too, since only their sizes say where it starts.
+fn SegmentReader.open(folder: Path, segment: Segment, first: Lsn) -> SegmentReader fails Break {
+  input = io.open("{folder}/{segment.file}").into_reader(header_size) catch e {
+    fail Break { lsn: first, cause: :unreadable(e) }
+  }
+
+  var reader = SegmentReader { file: segment.file, input }
+  for lsn in segment.first..first {
+    reader.move_to(lsn)
+    _ = reader.current(lsn)
+  }
+
+  reader
+}
+
+// Moves on to the next record, which ought to have this number.
+fn SegmentReader.move_to(edit self, lsn: Lsn) fails Break {
+  @input.skip(@current_size)
+  @current_size = buffer_record(edit @input) catch e {
+    match e {
+      RecordDamage(damage) => fail Break { lsn, cause: :damaged(@file, damage) }
+      io.Error(error) => fail Break { lsn, cause: :unreadable(error) }
+    }
+  }
+}
+
+fn SegmentReader.current(self, lsn: Lsn) -> Record fails Break {
+  claim if succeeds {
+    last record.decode(_, lsn) returned decoded and decoded == result
+  }
+
+  record.decode(@input.buffered()[..@current_size], lsn) catch damage {
+    fail Break { lsn, cause: :damaged(@file, damage) }
+  }
 }
 
 // Brings the next record into the reader's buffer, and returns its size. The buffer grows only as

@@ -44,17 +44,27 @@ fn open_log(folder: Path, backup: Backup) -> Archive {
 fn restore_table(backup_file: Path, log_folder: Path, request: Request) {
   claim never uses files except [files.read]
   claim never uses Backup.read_page except [Replay.start]
+  claim never uses Replay.apply except [restore.run]
 
   // No row is printed until the whole restore has succeeded.
   claim before io.with_stdout(_) { restore.run returned _ }
   claim never uses Stdout except [io.with_stdout]
+
+  // What's printed is the rows of the table that was chosen for this request, and nothing else.
+  claim before restore.run(_, _, table, drop) {
+    last choice.choose(_, request) returned chosen and chosen == (table, drop)
+  }
+
+  claim if succeeds {
+    any restore.run returned restored { io.printed() == restored.output() }
+  }
 
   backup = Backup.open(backup_file)
   archive = open_log(log_folder, backup)
   found = Survey.new(backup.snapshot, archive)
   (table, drop) = choice.choose(found, request)
   restored = restore.run(backup, archive, table, drop)
-  io.with_stdout(add => restored.write_csv(add))
+  restored.print()
   tell(report.summary(table, restored) + report.caveats(found, request.name))
 }
 

@@ -10,13 +10,13 @@ import ./scratch_page { Lock }
 pub type Replay {
   pub readonly snapshot: Snapshot,
   pub readonly scratch: Scratch,
+  pub readonly next_lsn: Int,
   // All that it has been given.
   pub readonly pages: ProofOnly<SpecMap<PageNumber, Page>> =
     proof_only(SpecMap<PageNumber, Page>()),
   pub readonly records: ProofOnly<List<Record>> = proof_only([]),
 }
-
-pub spec fn Replay.next_lsn(self) -> Int { @snapshot.first_needed_lsn() + @records.size }
+  claim @next_lsn == @snapshot.first_needed_lsn() + @records.size
 
 pub spec fn Replay.full(self) -> FullRestore {
   FullRestore { snapshot: @snapshot, table: @scratch.table, pages: @pages }
@@ -32,6 +32,8 @@ spec fn stands_for(lock: Lock?, changes: [RowChange]) -> Bool {
 
 // Whether the scratch area agrees with a full restore that has had the same pages and records.
 pub spec fn Replay.is_in_step(self) -> Bool {
+  opaque
+
   full = @full()
   every number: PageNumber {
     @scratch.holds(number) == full.owns(@records, number)
@@ -75,7 +77,12 @@ pub fn Replay.start(backup: Backup, table: TableId) -> Replay {
   }
 
   snapshot = backup.snapshot
-  var replay = Replay { snapshot, scratch: Scratch.new(table, snapshot.page_size) }
+  var replay = Replay {
+    snapshot,
+    scratch: Scratch.new(table, snapshot.page_size),
+    next_lsn: snapshot.first_needed_lsn(),
+  }
+
   numbers = backup.pages_of(table)
   for at, number in numbers {
     invariant every key: PageNumber { replay.pages.has(key) == numbers[..at].has(key) }
@@ -94,14 +101,15 @@ pub fn Replay.start(backup: Backup, table: TableId) -> Replay {
 // Returns whether the record concerned the table.
 pub fn Replay.apply(edit self, lsn: Lsn, record: Record) -> Bool fails Contradiction {
   // No record is left out, repeated or out of order.
-  proved require lsn == @next_lsn()
+  proved require lsn == @next_lsn
 
   claim identical(@snapshot, old @snapshot)
     and identical(@pages, old @pages)
     and @scratch.table == old @scratch.table
-  claim @records == old @records + [record]
+  claim @records == old @records + [record] and @next_lsn == lsn + 1
   claim if succeeds and (old self).is_in_step() { @is_in_step() }
 
+  @next_lsn += 1
   @records = proof_only(@records + [record])
   if lsn > @snapshot.lsn { return @scratch.replay(record) }
   match record {

@@ -42,7 +42,7 @@ pub fn summary(table: Table, restored: Restored) -> List<Text> {
   work = restored.work
   [
     "restored {table_line(table)}",
-    "rows: {restored.row_count}",
+    "rows: {restored.row_count()}",
     "unfinished transactions removed: {restored.unfinished_transactions()}",
     "backup pages: {work.pages_read} read, {work.pages_skipped} skipped",
     "log records: {work.records_replayed} replayed, {work.records_skipped} skipped",

@@ -1,12 +1,13 @@
 // The second pass over the log, which brings one table's pages up to the moment before its drop.
+import io
 import ./backup { Backup }
 import ./catalog { Drop, Table }
 import ./ids { PageNumber }
 import ./log { Archive, Break }
 import ./record
 import ./replay { Replay, were_loaded }
-import ./row { Columns, CsvLines }
-import ./scratch { Scratch }
+import ./row { Columns }
+import ./scratch { Address, are_ascending }
 
 // What a restore did, and what it skipped of a full restore to the same moment.
 pub data Work {
@@ -23,7 +24,7 @@ pub data BadRow { page: PageNumber, slot: u16 }
 pub type Restored {
   replay: Replay,
   columns: Columns,
-  pub readonly row_count: Size,
+  addresses: List<Address>,
   pub readonly work: Work,
 }
   // Each slot has the row that a full restore gives.
@@ -32,6 +33,12 @@ pub type Restored {
       @replay.scratch.committed_row(number, slot)
         == @replay.full().row(@replay.records, number, slot)
     }
+  }
+  // Each of those rows is listed once, in order, and nothing else is.
+  claim are_ascending(@addresses)
+  claim every address: Address {
+    @addresses.has(address)
+      == not @replay.scratch.committed_row(address.page, address.slot).is_empty()
   }
 
 pub fn run(backup: Backup, archive: Archive, table: Table, drop: Drop) -> Restored {
@@ -49,7 +56,7 @@ pub fn run(backup: Backup, archive: Archive, table: Table, drop: Drop) -> Restor
       and result.replay.scratch.table == table.id
       and result.columns == table.columns
       and were_loaded(result.replay.pages, table.id)
-      and result.replay.next_lsn() == drop.lsn
+      and result.replay.next_lsn == drop.lsn
   }
 
   claim never uses Replay.apply except [advance]
@@ -63,10 +70,17 @@ pub fn run(backup: Backup, archive: Archive, table: Table, drop: Drop) -> Restor
   }
 
   advance(edit replay, archive, drop, edit work)
-  row_count = count_valid_rows(replay.scratch, table.columns)
-  Restored { replay, columns: table.columns, row_count, work }
+  addresses = replay.scratch.row_addresses()
+  for address in addresses {
+    _ = row.decode(replay.scratch.row(address), table.columns) catch _ {
+      fail BadRow { page: address.page, slot: address.slot }
+    }
+  }
+
+  Restored { replay, columns: table.columns, addresses, work }
 }
 
+// Takes a replay from its start to just before the drop's commit.
 fn advance(edit replay: Replay, archive: Archive, drop: Drop, edit work: Work) fails Break {
   proved require replay.records.is_empty(), replay.is_in_step(), drop.lsn > replay.snapshot.lsn
 
@@ -75,14 +89,18 @@ fn advance(edit replay: Replay, archive: Archive, drop: Drop, edit work: Work) f
     last record.decode(_, lsn) returned decoded and decoded == given
   }
 
-  claim if succeeds { replay.next_lsn() == drop.lsn }
+  claim if succeeds {
+    every needed in (old replay).next_lsn..drop.lsn { archive.covers(needed) }
+  }
+
+  claim if succeeds { replay.next_lsn == drop.lsn }
   claim if succeeds {
     replay.is_in_step() and identical(replay.full(), (old replay).full())
   }
 
   spec full = replay.full()
   archive.each_record(replay.snapshot.first_needed_lsn(), drop.lsn - 1, (lsn, record) => {
-    invariant lsn == replay.next_lsn() and lsn <= drop.lsn
+    invariant replay.next_lsn <= drop.lsn
     invariant replay.is_in_step() and identical(replay.full(), full)
 
     was_used = replay.apply(lsn, record) catch e { fail Break { lsn, cause: :contradictory(e) } }
@@ -91,23 +109,31 @@ fn advance(edit replay: Replay, archive: Archive, drop: Drop, edit work: Work) f
   })
 }
 
-fn count_valid_rows(scratch: Scratch, columns: Columns) -> Size fails BadRow {
-  var count = 0
-  scratch.each_row((page, slot, bytes) => {
-    _ = row.decode(bytes, columns) catch _ { fail BadRow { page, slot } }
-    count += 1
-  })
-
-  count
-}
+pub fn Restored.row_count(self) -> Size { @addresses.size }
 
 pub fn Restored.unfinished_transactions(self) -> Size { @replay.scratch.unfinished_transactions() }
 
+fn Restored.line(self, address: Address) -> Text {
+  claim result == row.csv_line(row.decode(@replay.scratch.row(address), @columns))
+
+  values = row.decode(@replay.scratch.row(address), @columns) catch _ {
+    panic("every row has been checked")
+  }
+
+  row.csv_line(values)
+}
+
 pub fn Restored.write_csv<E>(self, add: fn([u8]) fails E) fails E {
-  var lines = CsvLines.new()
-  add(lines.header(@columns))
-  @replay.scratch.each_row((_, _, bytes) => {
-    values = row.decode(bytes, @columns) catch _ { panic("every row has been checked") }
-    add(lines.line(values))
-  })
+  add(row.csv_header(@columns))
+  for address in @addresses { add(@line(address)) }
+}
+
+pub spec fn Restored.output(self) -> [u8] {
+  row.csv_header(@columns).bytes + @addresses.flat_map(address => @line(address).bytes)
+}
+
+pub fn Restored.print(self) fails io.Error {
+  claim if succeeds { io.printed() == @output() }
+
+  io.with_stdout(add => @write_csv(add))
 }

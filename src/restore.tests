@@ -120,7 +120,7 @@ test "the rows are a full restore's, and are all the table's own" (seed: Int) {
     text = result.csv()
     expect text == history.expected(dropped)
     rows = text.lines()[1..]
-    expect rows.size == result.row_count
+    expect rows.size == result.row_count()
     expect rows.all(line => line.split(',').get(1) == "{u32(dropped.id)}")
   }
 }

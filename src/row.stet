@@ -95,18 +95,15 @@ fn read_value(edit input: Cursor, kind: ColumnType) -> Value {
   }
 }
 
-// Builds lines of CSV in which a null is an empty cell, and an empty text is "".
-pub type CsvLines { writer: csv.Writer }
-
-pub fn CsvLines.new() -> CsvLines { CsvLines { writer: csv.Writer.for_programs(',', :lf) } }
-
-pub fn CsvLines.header(edit self, columns: [Column]) -> Text {
-  @line(columns.map(column => Value.text(column.name)))
+pub fn csv_header(columns: [Column]) -> Text {
+  csv_line(columns.map(column => Value.text(column.name)))
 }
 
-pub fn CsvLines.line(edit self, values: [Value]) -> Text {
-  @writer.write_row_with_nulls(values.map(cell), values.map(value => value is :null))
-  @writer.take_text()
+// A null is an empty cell, and an empty text is "".
+pub fn csv_line(values: [Value]) -> Text {
+  var line = ""
+  csv.add_row_with_nulls(edit line, values.map(cell), values.map(value => value is :null), ',')
+  line
 }
 
 fn cell(value: Value) -> Text {

@@ -27,10 +27,9 @@ test "a row that doesn't suit its columns is refused" {
 }
 
 test "CSV quotes what it must, and tells a null from an empty text" {
-  var lines = CsvLines.new()
-  expect lines.header([Column { name: "a,b", kind: :text }]) == "\"a,b\"\n"
-  expect lines.line([:integer(-5), :null, :text(""), :text("x\n\"y\"")])
+  expect csv_header([Column { name: "a,b", kind: :text }]) == "\"a,b\"\n"
+  expect csv_line([:integer(-5), :null, :text(""), :text("x\n\"y\"")])
     == "-5,,\"\",\"x\n\"\"y\"\"\"\n"
-  expect lines.line([:null]) == "\n"
-  expect lines.line([:text("")]) == "\"\"\n"
+  expect csv_line([:null]) == "\n"
+  expect csv_line([:text("")]) == "\"\"\n"
 }

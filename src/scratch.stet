@@ -5,6 +5,18 @@ import ./page { Page, PageSize }
 import ./record { Contradiction, Record, RowChange }
 import ./scratch_page { Lock, ScratchPage }
 
+pub data Address { page: PageNumber, slot: u16 }
+
+// Whether these are in the order of their pages and slots, with none repeated.
+pub spec fn are_ascending(addresses: [Address]) -> Bool {
+  every j in 0..addresses.size {
+    every i in 0..j {
+      (a, b) = (addresses[i], addresses[j])
+      a.page < b.page or (a.page == b.page and a.slot < b.slot)
+    }
+  }
+}
+
 pub type Scratch {
   pub readonly table: TableId,
   page_size: PageSize,
@@ -208,13 +220,31 @@ fn Scratch.free(edit self, number: PageNumber, table: TableId) -> Bool fails Con
   true
 }
 
-// Visits the committed rows, in the order of their pages and slots.
-pub fn Scratch.each_row<E>(self, visit: fn(PageNumber, u16, [u8]) fails E) fails E {
-  for number in @pages.keys().sorted() {
-    held = @pages.get(number) else panic("the number is one of the keys")
-    for slot in 0..held.page.slot_count() {
-      row = held.committed_row(u16(slot))
-      if not row.is_empty() { visit(number, u16(slot), row) }
-    }
+pub fn Scratch.row(self, address: Address) -> [u8] {
+  claim result == @committed_row(address.page, address.slot)
+
+  @pages[address.page].committed_row(address.slot)
+}
+
+// Lists the committed rows, in the order of their pages and slots.
+pub fn Scratch.row_addresses(self) -> List<Address> {
+  claim are_ascending(result)
+  claim every address: Address {
+    result.has(address) == not @committed_row(address.page, address.slot).is_empty()
   }
+
+  var addresses = List<Address>()
+  numbers = @pages.keys().sorted()
+  for at, number in numbers {
+    invariant are_ascending(addresses)
+    invariant every address: Address {
+      addresses.has(address)
+        == (numbers[..at].has(address.page)
+          and not @committed_row(address.page, address.slot).is_empty())
+    }
+
+    addresses.append(@pages[number].committed_slots().map(slot => Address { page: number, slot }))
+  }
+
+  addresses
 }

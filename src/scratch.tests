@@ -14,11 +14,11 @@ fn commit(transaction: TransactionId) -> Record { :commit(transaction, Moment.ep
 // Replays records over a backup in which we own the high page, with the row "old". Returns the rows
 // and how many records were used.
 fn replayed(records: [Record]) -> (Text, Int) {
-  var scratch = Scratch.new(ours, 64), image = Page.new(64), used = 0, rows = List<Text>()
+  var scratch = Scratch.new(ours, 64), image = Page.new(64), used = 0
   _ = image.put(0, "old")
   scratch.load(high, image)
   for each in records { used += Int(scratch.replay(each)) }
-  scratch.each_row((_, _, row) => rows.push(row.utf8_lossy()))
+  rows = scratch.row_addresses().map(address => scratch.row(address).utf8_lossy())
   (rows.join(" "), used)
 }
 

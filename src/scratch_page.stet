@@ -15,6 +15,33 @@ pub fn ScratchPage.committed_row(self, slot: u16) -> [u8] {
   if @locks.get(slot) is some(lock) { lock.committed_row } else { @page.row(slot) }
 }
 
+pub fn ScratchPage.committed_slots(self) -> List<u16> {
+  claim every slot: u16 { result.has(slot) == not @committed_row(slot).is_empty() }
+  claim every j in 0..result.size {
+    every i in 0..j { result[i] < result[j] }
+  }
+
+  // A change from before the backup isn't checked against the page, so its slot may be past the
+  // end.
+  var end: Int = @page.slot_count(), slots = List<u16>()
+  for slot, _ in @locks {
+    invariant end >= @page.slot_count()
+      and every locked, _ in @locks { _rest.has(locked) or locked < end }
+
+    end = max(end, Int(slot) + 1)
+  }
+
+  for at in 0..end {
+    invariant every slot: u16 {
+      slots.has(slot) == (slot < at and not @committed_row(slot).is_empty())
+    }
+
+    if not @committed_row(u16(at)).is_empty() { slots.push(u16(at)) }
+  }
+
+  slots
+}
+
 pub spec fn ScratchPage.is_locked_by(self, slot: u16, transaction: TransactionId) -> Bool {
   @locks.get(slot) is some(lock) and lock.transaction == transaction
 }

@@ -36,6 +36,12 @@ test "a change that's already in the backup is removed too" {
   expect held.shown() == "clean,,"
 }
 
+test "an unfinished delete is undone even if the backup's page lacks its slot" {
+  var held = page_of(["a"])
+  held.lock(change(ann, 2, "kept", ""))
+  expect held.committed_slots() == [0, 2]
+}
+
 test "a row that's been put back stays locked until its transaction ends" {
   var held = page_of(["a"])
   held.redo(change(ann, 0, "a", "x"))

@@ -56,7 +56,7 @@ test "each dropped table has the rows that were committed just before its drop" 
   for (table, dropped) in model.drops() {
     result = restored(table.request())
     expect csv(result) == dropped.csv
-    expect result.row_count == dropped.rows.size
+    expect result.row_count() == dropped.rows.size
     expect result.unfinished_transactions() == dropped.unfinished_transactions
     expect result.work.pages_read == table.backup_pages.size
     expect result.work.pages_skipped == model.page_count() - table.backup_pages.size
