@@ -89,6 +89,7 @@ pub fn Catalog.new(entries: [TableEntry]) -> Catalog {
 pub fn Catalog.apply(edit self, lsn: Lsn, record: Record) fails Contradiction {
   // No table appears, changes its name or counts as dropped, except at a commit.
   claim record is :commit(_, _) or (succeeds and identical(@tables, old @tables))
+  claim if fails { identical(@tables, old @tables) }
 
   // A change waits with its own transaction, until that ends.
   claim every transaction: TransactionId {
@@ -123,28 +124,27 @@ pub fn Catalog.apply(edit self, lsn: Lsn, record: Record) fails Contradiction {
   }
 }
 
+// The changes are made to copies, so that a commit that's refused leaves every table as it was.
 fn Catalog.commit(edit self, changes: [Alteration], now: Drop) fails Contradiction {
-  var created = List<TableId>()
+  var changed = Map<TableId, Table>()
   for at, (id, change) in changes {
     invariant every key: TableId {
-      created.has(key) == creates(changes[..at], key)
-        and not (created.has(key) and (old @tables).has(key))
-        and @tables.has(key) == (created.has(key) or (old @tables).has(key))
+      changed.has(key) == (any (named, _) in changes[..at] { named == key })
+        and creates(changes[..at], key) == (changed.has(key) and not @tables.has(key))
     }
 
-    invariant every (key, _) in changes[..at] { @tables.has(key) }
-    invariant every key, table in @tables {
-      table.id == key and table.follows((old @tables).get(key), changes[..at], now)
+    invariant every key, table in changed {
+      table.id == key and table.follows(@tables.get(key), changes[..at], now)
     }
 
+    if not changed.has(id) and @tables.get(id) is some(table) { changed[id] = table }
     match change {
       :create(name, columns) => {
-        if @tables.has(id) { fail :table_exists }
-        @tables[id] = Table { id, name, columns }
-        created.push(id)
+        if changed.has(id) { fail :table_exists }
+        changed[id] = Table { id, name, columns }
       }
       :rename(name) | :drop(name) => {
-        edit table = @tables.get(id) else fail :no_such_table
+        edit table = changed.get(id) else fail :no_such_table
         if table.dropped is not none { fail :no_such_table }
         table.rename(name)
         if change is :drop(_) { table.dropped = now }
@@ -153,13 +153,14 @@ fn Catalog.commit(edit self, changes: [Alteration], now: Drop) fails Contradicti
   }
 
   // A table that one transaction both made and dropped never existed for anyone else.
-  spec changed = @tables
-  for at, id in created {
+  for id, table in changed {
     invariant every key: TableId {
-      @tables.get(key)
-        == if created[..at].has(key) and drops(changes, key) { none } else { changed.get(key) }
+      is_kept = changed.get(key) is some(made)
+        and not _rest.has(key)
+        and ((old @tables).has(key) or made.dropped is none)
+      @tables.get(key) == if is_kept { changed.get(key) } else { (old @tables).get(key) }
     }
 
-    if @tables.get(id)?.dropped is not none { _ = @tables.swap_remove(id) }
+    if @tables.has(id) or table.dropped is none { @tables[id] = table }
   }
 }

@@ -54,3 +54,11 @@ test "an impossible change is refused" {
     commit(ann),
   ]) fails :table_exists
 }
+
+test "a commit that's refused drops nothing" {
+  var catalog = Catalog.new([TableEntry { id: first, name: "orders", columns }])
+  catalog.apply(1, :catalog(ann, first, :drop("orders")))
+  catalog.apply(2, :catalog(ann, second, :rename("x")))
+  expect catalog.apply(3, commit(ann)) fails :no_such_table
+  expect catalog.tables[first].dropped is none
+}
