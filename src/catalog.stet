@@ -29,7 +29,7 @@ fn Table.rename(edit self, name: Name) {
   if name != @name { @former_names.push(replace(edit @name, name)) }
 }
 
-type Alteration = (TableId, CatalogChange)
+pub type Alteration = (TableId, CatalogChange)
 
 spec fn creates(changes: [Alteration], table: TableId) -> Bool {
   any (id, change) in changes { id == table and change is :create(_, _) }

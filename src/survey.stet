@@ -1,9 +1,9 @@
 // The first pass over the log, which follows only the catalog.
 import ./backup { Snapshot }
-import ./catalog { Catalog }
+import ./catalog { Alteration, Catalog }
 import ./ids { Lsn, TableId, TransactionId }
 import ./log { Archive, Break }
-import ./record { Record }
+import ./record { Contradiction, Record }
 import ./row { Name }
 
 // A drop record past a break. It can't be restored, but it may be the one that the user means.
@@ -12,29 +12,108 @@ pub data LaterDrop { id: TableId, names: List<Name>, lsn: Lsn }
 
 pub data Survey {
   catalog: Catalog,  // As of the first break, or else the end of the log.
+  next_lsn: Int,     // The first record that the catalog hasn't had.
   last_lsn: Lsn,
   first_break: Break? = none,
   later_drops: List<LaterDrop> = [],
+  records: ProofOnly<List<Record>> = proof_only([]),
+}
+
+// The catalog changes that a transaction has logged, and hasn't yet committed or aborted. Here and
+// below, `records` is the log from the backup's first needed record.
+spec fn waiting(snapshot: Snapshot, records: [Record], transaction: TransactionId) -> [Alteration] {
+  latest = records.last() else return []
+  earlier = waiting(snapshot, records[..records.size - 1], transaction)
+  is_in_backup = snapshot.first_needed_lsn() + records.size - 1 <= snapshot.lsn
+  if is_in_backup and not snapshot.open_transactions.has(transaction) { return earlier }
+  match latest {
+    :catalog(author, id, change) if author == transaction => earlier + [(id, change)]
+    :commit(ended, _) | :abort(ended) if ended == transaction => []
+    else => earlier
+  }
+}
+
+// Whether record `lsn` is a commit whose transaction was waiting to drop this table.
+spec fn commits_drop(snapshot: Snapshot, records: [Record], lsn: Lsn, table: TableId) -> Bool {
+  at = lsn - snapshot.first_needed_lsn()
+  0 <= at < records.size
+    and records[at] is :commit(transaction, _)
+    and catalog.drops(waiting(snapshot, records[..at], transaction), table)
+}
+
+spec fn Survey.has_true_drops(self, snapshot: Snapshot) -> Bool {
+  every id, table in @catalog.tables {
+    if table.dropped is some(drop) {
+      drop.lsn > snapshot.lsn and commits_drop(snapshot, @records, drop.lsn, id)
+    }
+  }
+}
+
+spec fn Survey.is_in_step(self, snapshot: Snapshot) -> Bool {
+  every transaction: TransactionId {
+    @catalog.pending(transaction) == waiting(snapshot, @records, transaction)
+  }
 }
 
 // A break isn't a failure yet, since the drop that's wanted may come before it.
 pub fn Survey.new(snapshot: Snapshot, archive: Archive) -> Survey {
-  last_lsn = max(archive.last_lsn(), snapshot.lsn)
-  var catalog = Catalog.new(snapshot.tables), reached: Lsn = snapshot.first_needed_lsn()
-  archive.each_record(snapshot.first_needed_lsn(), last_lsn, (lsn, record) => {
-    reached = lsn
-    if snapshot.has_settled(lsn, record) { return }
-    if lsn <= snapshot.lsn and record is :commit(_, _) | :abort(_) {
-      fail Break { lsn, cause: :contradictory(:ended_early) }
-    }
-
-    catalog.apply(lsn, record) catch e { fail Break { lsn, cause: :contradictory(e) } }
-  }) catch found {
-    later_drops = drops_after(archive, max(reached, found.lsn), catalog)
-    return Survey { catalog, last_lsn, first_break: found, later_drops }
+  // Each record is followed just as it was read from the log, under its own number.
+  claim before Survey.follow(_, _, lsn, given) {
+    last record.decode(_, lsn) returned decoded and decoded == given
   }
 
-  Survey { catalog, last_lsn }
+  // It stops short of the log's end only at a break.
+  claim if result.first_break is none { result.next_lsn > max(archive.last_lsn(), snapshot.lsn) }
+
+  // A table counts as dropped only at the commit of a transaction that dropped it.
+  claim result.has_true_drops(snapshot)
+
+  last_lsn = max(archive.last_lsn(), snapshot.lsn)
+  var survey = Survey {
+    catalog: Catalog.new(snapshot.tables),
+    next_lsn: snapshot.first_needed_lsn(),
+    last_lsn,
+  }
+
+  survey.follow_all(snapshot, archive, last_lsn) catch found {
+    survey.first_break = found
+    survey.later_drops = drops_after(archive, survey.next_lsn, survey.catalog)
+  }
+
+  survey
+}
+
+fn Survey.follow_all(edit self, snapshot: Snapshot, archive: Archive, last_lsn: Lsn) fails Break {
+  proved require @next_lsn == snapshot.first_needed_lsn() + @records.size
+  proved require @is_in_step(snapshot), @has_true_drops(snapshot)
+
+  claim @has_true_drops(snapshot) and if succeeds { @next_lsn > last_lsn }
+
+  archive.each_record(@next_lsn, last_lsn, (lsn, record) => {
+    invariant @next_lsn == snapshot.first_needed_lsn() + @records.size
+    invariant @is_in_step(snapshot) and @has_true_drops(snapshot)
+
+    @follow(snapshot, lsn, record) catch e { fail Break { lsn, cause: :contradictory(e) } }
+  })
+}
+
+fn Survey.follow(edit self, snapshot: Snapshot, lsn: Lsn, record: Record) fails Contradiction {
+  // No record is left out, repeated or out of order.
+  proved require lsn == @next_lsn, lsn == snapshot.first_needed_lsn() + @records.size
+  proved require @is_in_step(snapshot), @has_true_drops(snapshot)
+
+  claim @has_true_drops(snapshot)
+  claim if succeeds {
+    @next_lsn == lsn + 1 and @records == old @records + [record] and @is_in_step(snapshot)
+  }
+
+  if not snapshot.has_settled(lsn, record) {
+    if lsn <= snapshot.lsn and record is :commit(_, _) | :abort(_) { fail :ended_early }
+    @catalog.apply(lsn, record)
+  }
+
+  @next_lsn += 1
+  @records = proof_only(@records + [record])
 }
 
 // Looks for drops in as much as can be read of the segments that start after `broken_at`. A commit
