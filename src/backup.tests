@@ -1,4 +1,5 @@
 import system { FakeDisk }
+import /test/writer
 
 with Fs, Disk, FileInfo, FileControl = FakeDisk.new()
 
@@ -72,4 +73,30 @@ test "a backup that ends before our last page is refused" {
   bytes = sample()
   expect our_rows(bytes[..each(8..bytes.size - 64)]) fails BackupDamage(:cut_short)
   expect our_rows([]) fails BackupDamage(:not_a_backup)
+}
+
+test "an impossible header is refused, even under a good checksum" {
+  (lsn, page_size) = each((40, 63), (40, 32_769), (1 << 62, 64), (-1, 64))
+  expect opened(
+    writer.backup_start(lsn, page_size, writer.manifest([], []), [])
+  ) fails BackupDamage(:header)
+}
+
+test "an impossible manifest is refused, even under a good checksum" {
+  defined = writer.definition("t", [writer.Column { name: "c", is_text: true }])
+  sound = writer.manifest([(1, defined)], [(7, 1), (8, 40)])
+  expect opened(writer.backup_start(40, 64, sound, [])) succeeds
+
+  manifest = each(
+    sound + [0],
+    writer.manifest([(0, defined)], []),
+    writer.manifest([(1, defined), (1, defined)], []),
+    writer.manifest([(1, writer.definition("t", []))], []),
+    writer.manifest([(1, [1, 255, 1, 0, 1, 'c', 1])], []),  // The name isn't UTF-8.
+    writer.manifest([(1, [1, 't', 1, 0, 1, 'c', 2])], []),  // There's no type 2.
+    writer.manifest([], [(7, 0)]),
+    writer.manifest([], [(7, 41)]),
+    writer.manifest([], [(7, 1), (7, 40)]),
+  )
+  expect opened(writer.backup_start(40, 64, manifest, [])) fails BackupDamage(:manifest)
 }

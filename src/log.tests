@@ -104,3 +104,13 @@ test "a segment that vanishes is a break" {
   io.remove("log/1.wal")
   expect numbers(archive, 1, 4) fails Break { lsn: 3, cause: :unreadable(_) }
 }
+
+test "a header with impossible numbers is set aside, even under a good checksum" {
+  var bytes = segment(2, 3)
+  (at, number) = each((16, 0), (16, 4), (16, -1), (24, (1 << 62) + 1))
+  bytes.store_le64(at, u64.wrap(number))
+  bytes.store_le32(32, crc.crc32c(0, bytes[..32]))
+  archive = archive_of([bytes])
+  expect archive.ignored == [IgnoredFile { file: "0.wal", reason: "its header is damaged" }]
+  expect archive.last_lsn() == 0
+}

@@ -1,6 +1,7 @@
 // These tests run the real main on a simulated machine.
 import server/scenarios { CommandResult, check_concurrent, read_file_bytes, run_command }
 import ./ids { DatabaseId, PageNumber, TableId, TransactionId }
+import ./page { Page }
 import ./record { CatalogChange }
 import ./row
 import ./sample/server { RowAddress, Server }
@@ -64,6 +65,7 @@ test "a wrong file or a missing one is reported" with scenarios {
   })
 }
 
+// In the backup, "orders" has just page 6, out of 8 pages of 512 bytes.
 const restore_orders = "restore s/backup s/log orders"
 
 const orders_csv = "serial,table_id,note\n79,1,\"\"\n22,1,shipped to Zürich\n"
@@ -116,6 +118,18 @@ test "a gap stops the restore, even one before the backup that an open transacti
   })
 }
 
+test "a log that contradicts the backup's page gives an explanation and no rows" with scenarios {
+  with_sample(() => {
+    var bytes = read_file_bytes("s/backup") else panic("the sample has a backup")
+    start = bytes.size - 2 * 512
+    bytes[start..start + 512].copy_from(Page.new(512).encode(PageNumber(6), TableId(1)))
+    scenarios.write_file("s/backup", bytes)
+    expect run_command(restore_orders) == refused([
+      "record 83 contradicts what came before it: the row that it changes isn't the one on the page",
+    ])
+  })
+}
+
 test "damage after the drop gives only a warning" with scenarios {
   with_sample(() => {
     bytes = read_file_bytes("s/log/0000000257.wal") else panic("it's the sample's last segment")
@@ -124,6 +138,21 @@ test "damage after the drop gives only a warning" with scenarios {
       + "does. What happened from there on is unknown\n"
     expect run_command(restore_orders)
       == CommandResult { stdout: orders_csv, stderr: orders_summary + warning }
+  })
+}
+
+test "a damaged backup gives an explanation and no rows" with scenarios {
+  (at, reason) = each(
+    (20, "the backup's header is damaged"),
+    (50, "the backup's manifest is damaged"),
+    (-8 * 512 - 5, "the backup's list of page owners is damaged"),
+    (-2 * 512, "page 6 of the backup is damaged: its checksum is wrong"),
+  )
+  with_sample(() => {
+    var bytes = read_file_bytes("s/backup") else panic("the sample has a backup")
+    bytes[at.floor_mod(bytes.size)] ^= 1
+    scenarios.write_file("s/backup", bytes)
+    expect run_command(restore_orders) == refused([reason])
   })
 }
 

@@ -1,5 +1,6 @@
 // Restores the tables of the model's random histories, and compares them with what it knows.
 import io
+import sim
 import system { FakeDisk }
 import /src/backup { Backup }
 import /src/choice { Refusal, Request }
@@ -146,6 +147,17 @@ test "damage to all of the backup's other pages doesn't matter" (seed: Int) {
     io.save("backup", bytes)
     expect csv(restored(table.request())) == dropped.csv
   }
+}
+
+test "a disk that fails gives the right rows or none, and a second try works" {
+  var rng = random.new(1)
+  model = Model.new(1)
+  _ = model.save(edit rng)
+  (table, dropped) =
+    copy model.drops().max_by(((_, each)) => each.rows.size) else panic("it has a drop")
+  first_try = simulate(() => some(csv(restored(table.request()))) catch _ { none })
+  expect first_try == dropped.csv or (first_try is none and sim.had_generated_fault())
+  expect csv(restored(table.request())) == dropped.csv
 }
 
 test "a full restore gives those rows too" (seed: Int) {
