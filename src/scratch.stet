@@ -29,6 +29,13 @@ pub type Scratch {
       @locked_pages.get(lock.transaction) is some(listed) and listed.has(number)
     }
   }
+  // Nothing else is, so the transactions that count as unfinished are just those with a lock.
+  claim every transaction, listed in @locked_pages {
+    not listed.is_empty() and every number in listed {
+      @pages.get(number) is some(held)
+        and any _, lock in held.locks { lock.transaction == transaction }
+    }
+  }
 
 pub spec fn Scratch.holds(self, number: PageNumber) -> Bool { @pages.has(number) }
 
@@ -67,6 +74,8 @@ pub fn Scratch.unfinished_transactions(self) -> Size { @locked_pages.size }
 
 // Adds a page that the table had in the backup.
 pub fn Scratch.load(edit self, number: PageNumber, take page: Page) {
+  require not @pages.has(number)
+
   @pages[number] = ScratchPage.new(page)
 }
 
@@ -74,8 +83,8 @@ pub fn Scratch.load(edit self, number: PageNumber, take page: Page) {
 // whether it concerned this table.
 pub fn Scratch.note_unfinished(edit self, change: RowChange) -> Bool fails Contradiction {
   edit held = @pages.get(change.page) else return false
-  @locked_pages.get_or_insert(change.transaction, Set()).add(change.page)
   held.lock(change)
+  @locked_pages.get_or_insert(change.transaction, Set()).add(change.page)
   true
 }
 
@@ -171,8 +180,8 @@ pub fn Scratch.replay(edit self, record: Record) -> Bool fails Contradiction {
 
 fn Scratch.redo(edit self, change: RowChange) -> Bool fails Contradiction {
   edit held = @pages.get(change.page) else return false
-  @locked_pages.get_or_insert(change.transaction, Set()).add(change.page)
   held.redo(change)
+  @locked_pages.get_or_insert(change.transaction, Set()).add(change.page)
   true
 }
 
@@ -221,6 +230,8 @@ fn Scratch.free(edit self, number: PageNumber, table: TableId) -> Bool fails Con
 }
 
 pub fn Scratch.row(self, address: Address) -> [u8] {
+  require @pages.has(address.page)
+
   claim result == @committed_row(address.page, address.slot)
 
   @pages[address.page].committed_row(address.slot)

@@ -72,8 +72,12 @@ pub fn ScratchPage.forget_locks(edit self) { @locks.clear() }
 
 pub fn ScratchPage.redo(edit self, change: RowChange) fails Contradiction {
   if @page.row(change.slot) != change.before { fail :wrong_row }
-  @lock(change)
+  if @locks.get(change.slot) is some(lock) and lock.transaction != change.transaction {
+    fail :row_locked
+  }
+
   if not @page.put(change.slot, change.after) { fail :page_full }
+  @lock(change)
 }
 
 // Whether this is `earlier` with just one transaction's locks released.
