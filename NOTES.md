@@ -6,6 +6,8 @@
   `BEGIN; DELETE …; DROP …; COMMIT` gives the deleted rows back.
 - **Which table is meant if several dropped tables have had the name?** The command doesn't guess.
   It lists them, and asks for an id.
+- **Can a dropped table's page be freed while it has locks?** FORMAT.md allows it, though the sample's
+  server never does it. Here the locks end with the page, and those changes are never undone.
 - **What form should the rows take?** CSV on standard output, with the counts on standard error.
 
 ## Rules that must always hold

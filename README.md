@@ -30,29 +30,44 @@ wrong command line, a backup or folder that can't be opened, or a failed write.
 ## How it works
 A first pass over the log follows the catalog, to find the table and its drop (src/survey.stet). A
 second loads that table's pages from the backup, and replays their records in a scratch area in
-memory (src/restore.stet). Pages enter and leave it as the table gains and frees them. A table of
+memory (src/replay.stet). Pages enter and leave it as the table gains and frees them. A table of
 200,000 rows comes out of 1 GB of cached log in under 2 seconds, using 25 MB.
 
 ## What's proved
-- A replayed page is in the scratch area from its allocation to the table until it's freed. It
-  arrives empty, and a change to any other page has no effect.
-- In the replay, a commit makes exactly that transaction's rows final, and no other record adds,
-  changes or loses a committed row.
-- A restore succeeds only if the segments' headers cover every record from the start of the backup's
-  oldest open transaction to just before the drop. A record is accepted only with the right number
-  and checksum, and a backup page only if it's marked as the table's.
-- Tables change only at commits, and a renamed table keeps its id and its old names. The table
-  that's chosen had the name, and is the only dropped one that was found to fit the request.
+The proofs start from records and pages as they've been decoded. They say what holds if a restore
+succeeds, and not that it will.
+
+- **The rows are a full restore's.** The output is a header, and then one line for each row that a
+  full restore gives the table, once each and in the order of pages and slots. src/full.stet defines
+  that restore: redo everything, then undo what's unfinished, even if the backup already had it.
+- **A reused page brings nothing with it.** What was logged on a page before its last allocation has
+  no effect on its rows, and a change to a page that the table doesn't own is skipped.
+- **Only the table's pages are read.** The replay starts from exactly those that the backup lists as
+  the table's, if the file doesn't change meanwhile. Each has to be marked as the table's too.
+- **No gap is crossed.** Each record from the start of the backup's oldest open transaction is taken
+  once and in order, until just before the drop's commit. It has to have the right number and checksum.
+- **The catalog changes only by commits.** A commit carries out its own transaction's creates,
+  renames and drops, and no others. If it's refused, no table changes. A renamed table keeps its id,
+  its columns and its old names. A table counts as dropped only at the commit of a transaction that
+  dropped it.
+- **The right table is chosen** from those that were found. It's chosen just when it's the only
+  dropped one that fits the request, and no other that fits is still there at a break in the log, or
+  is seen to be dropped past it.
 - A restore writes no file, and prints no row until the replay has succeeded.
 
 ## What's only tested
-- That the rows equal a full restore's, and that a sound log is never refused. Random histories, and
-  one of 100 MB, are compared with test/full_restore.stet, which shares no code with the program.
-- Reading and decoding the files, finding the table's pages in the backup, and undoing the work
-  that was unfinished there.
-- Following the catalog through a whole log, and stopping at the right record.
-- That a lost segment stops just the restores that need it, and a damaged byte gives no wrong rows.
-- The CSV, the counts and the messages.
+- That sound files are never refused, and that a lost or damaged part stops just the restores that
+  need it. A failing disk gives the right rows or none.
+- Decoding the files, and turning a row into a line of CSV.
+- Finding the drops and names that lie past a break.
+- The counts, the messages and the exit codes.
 
-Each run also checks that every replayed change finds the row that it expects, that the table's
-records keep the rules on locks and ownership, and that every row suits the table's columns.
+The tests use random histories from two servers. One is test/model.stet, which shares no code with
+the program and knows each table's rows without reading a log. Its tables have random columns and
+shared names, and its backups and drops can fall partway through a rollback. The other is the
+sample's, which also writes a history of 100 MB. Both are compared with test/full_restore.stet.
+
+## What's checked on each run
+After the backup, each change to the table has to find the row that it expects, and the table's
+records have to keep the rules on locks and ownership. Every row has to suit the table's columns.
+A change from before the backup isn't compared with the backup's page.
