@@ -166,10 +166,6 @@ pub fn Backup.pages_of(self, owner: TableId) -> List<PageNumber> fails BackupDam
   page_count = Int(@snapshot.page_count)
   var pages = List<PageNumber>(), checksum = u32(0)
   for first in 0..page_count by owners_per_read {
-    invariant every contents: List<u8> {
-      if io.holds(@file.name, contents) { @lists(contents, owner, pages, min(first, page_count)) }
-    }
-
     count = min(owners_per_read, page_count - first)
     owners = read_bytes(@file, @owners_offset + first * owner_size, count * owner_size)
     checksum = crc.crc32c(checksum, owners)

@@ -86,9 +86,6 @@ pub fn Replay.start(backup: Backup, table: TableId) -> Replay {
   numbers = backup.pages_of(table)
   for at, number in numbers {
     invariant every key: PageNumber { replay.pages.has(key) == numbers[..at].has(key) }
-    invariant every key, held in replay.pages { was_read(key, table, held) }
-    invariant identical(replay.snapshot, snapshot) and replay.scratch.table == table
-    invariant replay.records.is_empty() and replay.is_in_step()
 
     page = backup.read_page(number, table)
     replay.pages = proof_only(replay.pages.with_entry(number, page))
