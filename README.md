@@ -43,9 +43,11 @@ succeeds, and not that it will.
 - **A reused page brings nothing with it.** What was logged on a page before its last allocation has
   no effect on its rows, and a change to a page that the table doesn't own is skipped.
 - **Only the table's pages are read.** The replay starts from exactly those that the backup lists as
-  the table's, if the file doesn't change meanwhile. Each has to be marked as the table's too.
+  the table's, if the file doesn't change meanwhile. Each has to have the right number, owner and
+  checksum.
 - **No gap is crossed.** Each record from the start of the backup's oldest open transaction is taken
-  once and in order, until just before the drop's commit. It has to have the right number and checksum.
+  once and in order, until just before the drop's commit. Each has to have the right number and
+  checksum.
 - **The catalog changes only by commits.** A commit carries out its own transaction's creates,
   renames and drops, and no others. If it's refused, no table changes. A renamed table keeps its id,
   its columns and its old names. A table counts as dropped only at the commit of a transaction that

@@ -185,6 +185,10 @@ pub fn Backup.pages_of(self, owner: TableId) -> List<PageNumber> fails BackupDam
 
 pub fn Backup.read_page(self, number: PageNumber, owner: TableId) -> Page
     fails BackupDamage | io.Error {
+  claim if succeeds {
+    last page.decode(_, number, owner) returned decoded and identical(decoded, result)
+  }
+
   size = @snapshot.page_size
   image = read_bytes(@file, @pages_offset() + Int(u32(number)) * size, size)
   page.decode(image, number, owner) catch damage { fail BackupDamage.page(number, damage) }

@@ -113,6 +113,11 @@ pub fn decode(image: [u8], number: PageNumber, owner: TableId) -> Page fails Pag
   // An image that's marked as another table's is never accepted.
   claim if succeeds { image.le32(8) == u32(owner) }
 
+  // Nor is one that's damaged, or is of another page.
+  claim if succeeds {
+    image.le32(0) == crc.crc32c(0, image[4..]) and image.le32(4) == u32(number)
+  }
+
   if image.load_le32(0) != crc.crc32c(0, image[4..]) { fail :checksum }
   if image.load_le32(4) != u32(number) { fail :wrong_page }
   if image.load_le32(8) != u32(owner) { fail :wrong_owner }
