@@ -31,7 +31,7 @@ wrong command line, a backup or folder that can't be opened, or a failed write.
 A first pass over the log follows the catalog, to find the table and its drop (src/survey.stet). A
 second loads that table's pages from the backup, and replays their records in a scratch area in
 memory (src/replay.stet). Pages enter and leave it as the table gains and frees them. A table of
-200,000 rows comes out of 1 GB of cached log in under 2 seconds, using 25 MB.
+200,000 rows comes out of 1 GB of cached log in under 2 seconds, using 27 MB.
 
 ## What's proved
 The proofs start from records and pages as they've been decoded. They say what holds if a restore
