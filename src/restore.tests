@@ -77,9 +77,10 @@ fn random_history(seed: Int) -> History {
       continue
     }
 
+    commit_lsn = server.lsn + 1  // The records that free pages come after it.
     traffic.commit(edit server, open.transaction)
     if open.is_drop and step >= backup_step {
-      history.drops.push(Dropped { id: open.table, name: first_names[open.table], lsn: server.lsn })
+      history.drops.push(Dropped { id: open.table, name: first_names[open.table], lsn: commit_lsn })
     }
   }
 
