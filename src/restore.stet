@@ -100,6 +100,9 @@ fn advance(edit replay: Replay, archive: Archive, drop: Drop, edit work: Work) f
 
   spec full = replay.full()
   archive.each_record(replay.snapshot.first_needed_lsn(), drop.lsn - 1, (lsn, record) => {
+    // The drop's own commit is never replayed.
+    invariant replay.next_lsn <= drop.lsn
+
     // After each record, the scratch area agrees with a full restore to the same moment.
     invariant replay.is_in_step() and identical(replay.full(), full)
 
