@@ -236,3 +236,48 @@ test "a page that was freed with a lock before the backup gives no row of its ea
   expect result.csv() == "word\nmine\n"
   expect result.unfinished_transactions() == 0
 }
+
+// A server whose table "t" has one row, which is backed up at record 4 and dropped at record 6.
+fn one_row_history(database: u64, word: Str) -> History {
+  var toy = Server.new(DatabaseId(database), 64), history = History {}
+  (creator, dropper) = (toy.begin(), toy.begin())
+  id = toy.create(creator, "t", [row.Column { name: "word", kind: :text }])
+  _ = toy.insert(creator, id, row.encode([:text(word)]))
+  toy.commit(creator, Moment.epoch())
+  toy.write_backup(bytes => history.backup.extend(bytes))
+  toy.alter(dropper, id, :drop("t"))
+  toy.commit(dropper, Moment.epoch())
+  history.segments.push((toy.seal_segment() else panic("it has logged a drop")).bytes)
+  history
+}
+
+// Restores "t", with something else happening between the two passes over the log.
+fn csv_around<E>(meanwhile: fn() fails E) -> Text {
+  backup = Backup.open("backup")
+  archive = Archive.open("log", backup.snapshot.database)
+  (table, drop) = choice.choose(Survey.new(backup.snapshot, archive), Request { name: "t" })
+  meanwhile()
+  run(backup, archive, table, drop).csv()
+}
+
+test "a segment that's replaced by another database's gives none of its rows" {
+  empty = writer.backup_start(0, 64, writer.manifest([], []), [])
+  History { ..one_row_history(1, "mine"), backup: empty }.save()
+  expect csv_around(() => {}) == "word\nmine\n"
+
+  theirs = one_row_history(2, "secret")
+  expect csv_around(() => io.save("log/0.wal", theirs.segments[0])) fails Break(_)
+}
+
+test "a backup that's overwritten by a later one doesn't give an empty table" {
+  one_row_history(1, "mine").save()
+  expect csv_around(() => {}) == "word\nmine\n"
+
+  // By then the page is free, and the customer has made the table again.
+  defined = writer.definition("t", [writer.Column { name: "word", is_text: true }])
+  later = writer.backup_start(9, 64, writer.manifest([(2, defined)], []), [0])
+  expect csv_around(() => {
+    var file = io.open_to_write("backup")
+    file.write_at(0, later)
+  }) fails BackupDamage(_)
+}
