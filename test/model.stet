@@ -72,6 +72,7 @@ pub type Model {
   rng: random.Rng,
   sessions: List<Session>,
   pages: List<Page> = [],
+  pub readonly database: Int,
   pub readonly page_size: Size,
   pub readonly tables: List<Table> = [],
   pub readonly records: List<List<u8>> = [],
@@ -79,12 +80,13 @@ pub type Model {
   pub readonly first_needed_lsn: Int = 0,
 }
 
-// A step logs one record at most, so the backup and the drops can come between any two.
-pub fn Model.new(seed: Int) -> Model {
+// A step logs one record at most, so the backup and the drops can come between any two. Two
+// databases with one seed have files of the same shape, and different integers in their rows.
+pub fn Model.new(seed: Int, database: Int = 1) -> Model {
   var rng = random.new(seed)
   (page_size, steps_before_backup) = (64 + rng.below(100), rng.below(step_count))
   sessions = List.filled_by(session_count, id => Session { id })
-  var model = Model { rng, page_size, sessions }
+  var model = Model { rng, database, page_size, sessions }
   for _ in 0..steps_before_backup { model.step() }
 
   // The backup would seldom fall in a rollback by chance, so it waits a while for one.
@@ -163,10 +165,11 @@ fn Model.alter(edit self, session: Size) {
   @log_for(session, if is_drop { 8 } else { 7 }, le(4, id) + sized(1, name))
 }
 
-fn new_row(edit rng: random.Rng, columns: [Column]) -> Row {
+fn new_row(edit rng: random.Rng, columns: [Column], database: Int) -> Row {
   var cells = List<Cell>(), shown = List<Text>()
   for column in columns {
-    ((text, quoted), number) = (texts[rng.below(texts.size)], integers[rng.below(integers.size)])
+    (text, quoted) = texts[rng.below(texts.size)]
+    number = integers[(rng.below(integers.size) + database) % integers.size]
     is_null = rng.below(columns.size + 3) >= 3
     cells.push(
       if is_null { :null } else if column.is_text { :text(text) } else { :integer(number) }
@@ -201,7 +204,7 @@ fn Model.change_row(edit self, session: Size) {
   if was.holder is some(holder) and holder != @sessions[session].id { return }
 
   is_delete = not was.row.bytes.is_empty() and @rng.chance(0.5)
-  row = if is_delete { Row {} } else { new_row(edit @rng, @tables[table - 1].columns) }
+  row = if is_delete { Row {} } else { new_row(edit @rng, @tables[table - 1].columns, @database) }
   room = slots.sum(each => each.room) + max(row.bytes.size - was.room, 0)
   if 14 + 4 * max(slots.size, slot + 1) + room > @page_size { return @allocate(table) }
 
@@ -304,7 +307,8 @@ fn Model.back_up(edit self) {
     .filter(table => table.exists())
     .map(table => (table.id, writer.definition(table.names[0], table.columns)))
   owners = @pages.map(page => if page.is_free { 0 } else { page.owner })
-  @backup = writer.backup_start(@records.size, @page_size, writer.manifest(listed, open), owners)
+  manifest = writer.manifest(listed, open)
+  @backup = writer.backup_start(@records.size, @page_size, manifest, owners, @database)
   for number, page in @pages {
     @backup.append(
       writer.page(@page_size, number, page.owner, page.slots.map(slot => slot.row.bytes))

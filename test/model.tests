@@ -15,6 +15,10 @@ data Segment { name: Int, first: Int, last: Int }
 
 fn Segment.path(self) -> Path { "log/{@name}.wal" }
 
+fn Model.bytes_of(self, segment: Segment) -> List<u8> {
+  writer.segment(segment.first, @records[segment.first - 1..segment.last], @database)
+}
+
 // Saves the backup, and the log in segments of random sizes and names.
 fn Model.save(self, edit rng: random.Rng) -> List<Segment> {
   io.make_folders("log")
@@ -27,7 +31,7 @@ fn Model.save(self, edit rng: random.Rng) -> List<Segment> {
       last: min(first + rng.below(60), @records.size),
     }
 
-    io.save(segment.path(), writer.segment(first, @records[first - 1..segment.last]))
+    io.save(segment.path(), @bytes_of(segment))
     segments.push(segment)
     first = segment.last + 1
   }
@@ -146,6 +150,48 @@ test "damage to all of the backup's other pages doesn't matter" (seed: Int) {
 
     io.save("backup", bytes)
     expect csv(restored(table.request())) == dropped.csv
+  }
+}
+
+fn replace_file(path: Path, bytes: [u8], is_in_place: Bool) {
+  if not is_in_place { return io.save(path, bytes) }
+  var file = io.open_to_write(path)
+  file.write_at(0, bytes)
+}
+
+test "files that are replaced during a restore stop it just when it has yet to read them" (
+  seed: Int,
+  is_in_place: Bool,
+  is_before_survey: Bool,
+) {
+  var rng = random.new(seed)
+  (model, twin) = (Model.new(seed), Model.new(seed, database: 2))
+  for (table, dropped) in model.drops() {
+    io.remove_tree("log")
+    segments = model.save(edit rng)
+    replaced = segments.filter(_ => rng.chance(0.1))
+    is_backup_replaced = rng.chance(0.3)
+    outcome = {
+      backup = Backup.open("backup")
+      archive = Archive.open("log", backup.snapshot.database)
+      early = Survey.new(backup.snapshot, archive)
+      for segment in replaced {
+        replace_file(segment.path(), twin.bytes_of(segment), is_in_place)
+      }
+
+      if is_backup_replaced { replace_file("backup", twin.backup, is_in_place) }
+      found = if is_before_survey { Survey.new(backup.snapshot, archive) } else { early }
+      (chosen, drop) = choice.choose(found, table.request())
+      some(csv(restore.run(backup, archive, chosen, drop)))
+    } catch _ {
+      none
+    }
+
+    // The backup is kept open, and only the survey reads the drop's commit.
+    last_read = if is_before_survey { dropped.lsn } else { dropped.lsn - 1 }
+    is_spoiled = (is_backup_replaced and is_in_place)
+      or replaced.any(each => each.last >= model.first_needed_lsn and each.first <= last_read)
+    expect outcome == if is_spoiled { none } else { some(dropped.csv) }
   }
 }
 

@@ -4,8 +4,6 @@ import crc
 pub data Column { name: Text, is_text: Bool }
 pub type Cell = null | integer(Int) | text(Text)
 
-const database = 1
-
 pub fn le(size: Size, number: Int) -> List<u8> { copy u64.wrap(number).le_bytes()[..size] }
 
 pub fn sized(width: Size, bytes: [u8]) -> List<u8> { concat([le(width, bytes.size), bytes]) }
@@ -36,7 +34,7 @@ pub fn record(lsn: Int, kind: Int, fields: [u8]) -> List<u8> {
   checksum(rest) + rest
 }
 
-pub fn segment(first: Int, records: [List<u8>]) -> List<u8> {
+pub fn segment(first: Int, records: [List<u8>], database: Int = 1) -> List<u8> {
   header = concat(["RJTLOG01", le(8, database), le(8, first), le(8, first + records.size - 1)])
   header + checksum(header) + records.join([])
 }
@@ -63,7 +61,7 @@ pub fn manifest(tables: [(Int, List<u8>)], open: [(Int, Int)]) -> List<u8> {
 }
 
 // Returns all of a backup that comes before its pages.
-pub fn backup_start(lsn: Int, page_size: Size, manifest: List<u8>, owners: [Int]) -> List<u8> {
+pub fn backup_start(lsn: Int, page_size: Size, manifest: List<u8>, owners: [Int], database: Int = 1) -> List<u8> {
   sizes = le(4, page_size) + le(4, owners.size) + le(4, manifest.size)
   header = concat(["RJTBAK01", le(8, database), le(8, lsn), sizes])
   [header, manifest, owners.flat_map(owner => le(4, owner))].flat_map(part => part + checksum(part))
