@@ -31,6 +31,8 @@
   gap, a rename or a drop counts unless it's seen to be aborted.
 - A `.wal` file that can't be opened, has a damaged header or is another database's is ignored with
   a warning, and fills no gap. So is a link that leads out of the log's folder.
+- If the backup is overwritten during a restore, or a segment is replaced by another database's,
+  that counts as damage, unless it had been read already.
 - Damage to the backup's other pages isn't noticed, and doesn't matter.
 - Names are compared exactly, including their case.
 - A table that hasn't been dropped isn't restored, and nor is one that a single transaction both

@@ -28,12 +28,18 @@ pub data Snapshot {
 pub type BackupDamage =
   | not_a_backup
   | cut_short
+  | overwritten
   | header
   | manifest
   | owners
   | page(PageNumber, PageDamage)
 
-pub type Backup { file: io.File, owners_offset: Size, pub readonly snapshot: Snapshot }
+pub type Backup {
+  file: io.File,
+  header: List<u8>,
+  owners_offset: Size,
+  pub readonly snapshot: Snapshot,
+}
 
 // The pages hold the work of open transactions, and only their own records can undo it, so the
 // log may be needed from before the backup.
@@ -97,7 +103,12 @@ pub fn Backup.open(path: Path) -> Backup fails BackupDamage | io.Error {
   manifest = read_part(file, manifest_offset, header.load_le32(header_size - 4))
     else fail BackupDamage.manifest
   snapshot.decode_manifest(manifest) catch _ { fail BackupDamage.manifest }
-  Backup { file, owners_offset: manifest_offset + manifest.size + checksum_size, snapshot }
+  Backup { file, header, owners_offset: manifest_offset + manifest.size + checksum_size, snapshot }
+}
+
+// Another backup's owners and pages have good checksums too, and only its header gives it away.
+pub fn Backup.check_not_overwritten(self) fails BackupDamage | io.Error {
+  if read_bytes(@file, 0, header_size) != @header { fail BackupDamage.overwritten }
 }
 
 // Returns none if the checksum after the part is wrong.

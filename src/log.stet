@@ -8,7 +8,7 @@ const magic = "RJTLOG01"
 const header_size = 36
 pub const extension = ".wal"
 
-data Segment { file: Text, first: Lsn, last: Lsn }
+data Segment { file: Text, database: DatabaseId, first: Lsn, last: Lsn }
 
 // A file whose header can't be used. That only matters if it leaves a gap that a restore runs into.
 pub data IgnoredFile { file: Text, reason: Text }
@@ -20,6 +20,7 @@ pub type Cause =
   | missing(through: Lsn)
   | damaged(file: Text, damage: RecordDamage)
   | unreadable(io.Error)
+  | replaced(file: Text)
   | contradictory(Contradiction)
 
 pub type Archive {
@@ -35,6 +36,8 @@ pub fn segment_header(database: DatabaseId, first: Lsn, last: Lsn) -> List<u8> {
   header
 }
 
+fn database_in(header: [u8]) -> DatabaseId { DatabaseId(header.load_le64(magic.size)) }
+
 fn read_header(folder: Path, file: Str, database: DatabaseId) -> Segment fails IgnoredFile {
   header = (io.open("{folder}/{file}").read_exact(0, header_size) else []) catch e {
     fail IgnoredFile { file, reason: "{e.reason}" }
@@ -47,11 +50,11 @@ fn read_header(folder: Path, file: Str, database: DatabaseId) -> Segment fails I
   first = Lsn.of(header.load_le64(16)) else fail damaged
   last = Lsn.of(header.load_le64(24)) else fail damaged
   if not 1 <= first <= last { fail damaged }
-  if DatabaseId(header.load_le64(8)) != database {
+  if database_in(header) != database {
     fail IgnoredFile { file, reason: "it belongs to another database" }
   }
 
-  Segment { file, first, last }
+  Segment { file, database, first, last }
 }
 
 pub fn Archive.open(folder: Path, database: DatabaseId) -> Archive {
@@ -122,17 +125,26 @@ type SegmentReader { file: Text, input: io.Reader, current_size: Size = 0 }
 
 // Records before `first` have to be read too, since only their sizes say where it starts.
 fn SegmentReader.open(folder: Path, segment: Segment, first: Lsn) -> SegmentReader fails Break {
-  input = io.open("{folder}/{segment.file}").into_reader(header_size) catch e {
-    fail Break { lsn: first, cause: :unreadable(e) }
+  input = reopen(folder, segment) catch e { fail Break { lsn: first, cause: :unreadable(e) } }
+  var reader = SegmentReader {
+    file: segment.file,
+    input: input else fail Break { lsn: first, cause: :replaced(segment.file) },
   }
 
-  var reader = SegmentReader { file: segment.file, input }
   for lsn in segment.first..first {
     reader.move_to(lsn)
     _ = reader.current(lsn)
   }
 
   reader
+}
+
+// A record doesn't say whose it is, so this returns none if the file is no longer the database's.
+fn reopen(folder: Path, segment: Segment) -> io.Reader? {
+  file = io.open("{folder}/{segment.file}")
+  header = try file.read_exact(0, header_size)
+  if not header.starts_with(magic) or database_in(header) != segment.database { return none }
+  file.into_reader(header_size)
 }
 
 // Moves on to the next record, which ought to have this number.

@@ -92,6 +92,7 @@ pub fn Replay.start(backup: Backup, table: TableId) -> Replay {
     replay.scratch.load(number, page)
   }
 
+  backup.check_not_overwritten()
   replay
 }
 

@@ -26,6 +26,7 @@ pub fn break_line(found: Break) -> Text {
     :missing(last) => "records {found.lsn} to {last} are missing from the log"
     :damaged(file, damage) => "record {found.lsn} in {file} is damaged: {damage.message}"
     :unreadable(error) => "record {found.lsn} can't be read: {error}"
+    :replaced(file) => "record {found.lsn} can't be read: {file} has just been replaced"
     :contradictory(how) => "record {found.lsn} contradicts what came before it: {how.message}"
   }
 }
@@ -108,6 +109,7 @@ pub fn backup_damage(damage: BackupDamage) -> Text {
   match damage {
     :not_a_backup => "that file isn't a backup"
     :cut_short => "the backup is cut short"
+    :overwritten => "the backup was overwritten while it was being read"
     :header => "the backup's header is damaged"
     :manifest => "the backup's manifest is damaged"
     :owners => "the backup's list of page owners is damaged"

@@ -266,7 +266,8 @@ test "a segment that's replaced by another database's gives none of its rows" {
   expect csv_around(() => {}) == "word\nmine\n"
 
   theirs = one_row_history(2, "secret")
-  expect csv_around(() => io.save("log/0.wal", theirs.segments[0])) fails Break(_)
+  expect csv_around(() => io.save("log/0.wal", theirs.segments[0])) fails Break(found)
+    and found.cause == :replaced("0.wal")
 }
 
 test "a backup that's overwritten by a later one doesn't give an empty table" {
@@ -279,5 +280,5 @@ test "a backup that's overwritten by a later one doesn't give an empty table" {
   expect csv_around(() => {
     var file = io.open_to_write("backup")
     file.write_at(0, later)
-  }) fails BackupDamage(_)
+  }) fails BackupDamage(:overwritten)
 }

@@ -61,7 +61,13 @@ pub fn manifest(tables: [(Int, List<u8>)], open: [(Int, Int)]) -> List<u8> {
 }
 
 // Returns all of a backup that comes before its pages.
-pub fn backup_start(lsn: Int, page_size: Size, manifest: List<u8>, owners: [Int], database: Int = 1) -> List<u8> {
+pub fn backup_start(
+  lsn: Int,
+  page_size: Size,
+  manifest: List<u8>,
+  owners: [Int],
+  database: Int = 1,
+) -> List<u8> {
   sizes = le(4, page_size) + le(4, owners.size) + le(4, manifest.size)
   header = concat(["RJTBAK01", le(8, database), le(8, lsn), sizes])
   [header, manifest, owners.flat_map(owner => le(4, owner))].flat_map(part => part + checksum(part))
