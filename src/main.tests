@@ -185,6 +185,10 @@ fn drop_table(edit toy: Server, id: TableId) {
   toy.commit(transaction, Moment.epoch())
 }
 
+fn sealed(edit toy: Server) -> List<u8> {
+  (toy.seal_segment() else panic("something has been logged")).bytes
+}
+
 fn word(text: Str) -> List<u8> { row.encode([:text(text)]) }
 
 test "the dropper's own delete is undone, and what commits while it waits is kept" with scenarios {
@@ -282,6 +286,30 @@ test "a drop that's aborted past a gap stands in nobody's way" with scenarios {
   )
   expect result.exit_code == 0 and result.stdout == "word\nfirst\n"
   expect result.stderr.contains("warning: records 8 to 9 are missing")
+}
+
+test "a table whose drop may be in a later break isn't mistaken for an earlier one" with scenarios {
+  var toy = Server.new(DatabaseId(1), 64), saved = List<u8>(), parts = List<List<u8>>()
+  toy.write_backup(bytes => saved.extend(bytes))
+  for text in ["first", "second"] {
+    id = add_table(edit toy, "t", [word(text)])
+    parts.push(sealed(edit toy))
+    drop_table(edit toy, id)
+    parts.push(sealed(edit toy))
+    _ = add_table(edit toy, "other {text}", [])
+    parts.push(sealed(edit toy))
+  }
+
+  // The first table's life is whole, and part 4 has the second one's drop. Its header is damaged.
+  kept: List<Int> = each([0, 1, 2, 3, 4], [0, 1, 3, 4], [0, 1, 3, 5], [0, 1, 3, 4, 5])
+  parts[4][20] ^= 1
+  scenarios.run(main, autostart: false, files: [("backup", saved)], () => {
+    for at in kept { scenarios.write_file("log/{at}.wal", parts[at]) }
+    result = run_command("restore backup log t")
+    expect result.exit_code == 1 and result.stdout == ""
+    expect result.stderr.contains("or choose an earlier table of that name with --id")
+    expect run_command("restore backup log t --id 1").stdout == "word\nfirst\n"
+  })
 }
 
 test "one bad row means that no rows are printed" with scenarios {
