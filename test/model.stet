@@ -37,7 +37,15 @@ data Session {
 }
 
 // What one open transaction has done to a table's entry in the catalog.
-data Draft { transaction: Int, names: List<Text> = [], is_drop: Bool = false }
+data Draft {
+  transaction: Int,
+  names: List<Text> = [],
+  mentions: List<Mention> = [],
+  is_drop: Bool = false,
+}
+
+// A record that gives a table's name. The backup counts as record 0.
+pub data Mention { name: Text, lsn: Int }
 
 // The awkward things that can happen to a table.
 pub type Hazard =
@@ -52,6 +60,7 @@ pub data Table {
   id: Int,
   columns: List<Column>,
   names: List<Text> = [],  // Those that it has had since the backup, with the latest last.
+  mentions: List<Mention> = [],
   draft: Draft? = none,
   dropped: Dropped? = none,
   backup_pages: List<Size> = [],
@@ -142,10 +151,11 @@ fn Model.create(edit self, session: Size) {
   count = 1 + @rng.below(if @rng.chance(0.7) { 3 } else { 18 })
   columns = List.filled_by(count, at => Column { name: "c{at}", is_text: @rng.chance(0.5) })
   (id, name) = (@tables.size + 1, names[@rng.below(names.size)])
+  mention = Mention { name, lsn: @records.size + 1 }
   @tables.push(Table {
     id,
     columns,
-    draft: Draft { transaction: @sessions[session].id, names: [name] },
+    draft: Draft { transaction: @sessions[session].id, names: [name], mentions: [mention] },
   })
 
   @log_for(session, 6, le(4, id) + writer.definition(name, columns))
@@ -161,6 +171,7 @@ fn Model.alter(edit self, session: Size) {
   draft.is_drop = is_drop
   if not is_drop { draft.names.push(names[@rng.below(names.size)]) }
   name = copy (table.names + draft.names).last() else panic("a table is created with a name")
+  draft.mentions.push(Mention { name, lsn: @records.size + 1 })
   table.draft = draft
   @log_for(session, if is_drop { 8 } else { 7 }, le(4, id) + sized(1, name))
 }
@@ -236,6 +247,7 @@ fn Model.end(edit self, session: Size, is_commit: Bool) {
     @tables[at].draft = none
     if not is_commit or (draft.is_drop and not @tables[at].exists()) { continue }
     @tables[at].names.extend(draft.names)
+    @tables[at].mentions.extend(draft.mentions)
     if draft.is_drop { @note_drop(at + 1) }
   }
 
@@ -299,6 +311,7 @@ fn Model.back_up(edit self) {
     if @is_rolling_back(at + 1) { @tables[at].hazards.add(:backup_in_rollback) }
     if @tables[at].draft is not none { @tables[at].hazards.add(:backup_in_alteration) }
     @tables[at].names = copy @tables[at].names.last_items(Int(@tables[at].exists()))
+    @tables[at].mentions = @tables[at].names.map(name => Mention { name, lsn: 0 })
   }
 
   open = @sessions.filter_map(session => session.first_lsn.map(first => (session.id, first)))

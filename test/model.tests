@@ -137,6 +137,38 @@ test "a table is restored just when each record that it needs has a readable cop
   }
 }
 
+// Damages about half of the segments after a drop, and then asks for its table by this name.
+fn Model.check_name(self, name: Str, earlier: Dropped, edit rng: random.Rng) {
+  io.remove_tree("log")
+  var readable = @save(edit rng), log_end = 0
+  for edit segment in readable {
+    last = segment.last
+    if segment.first > earlier.lsn and rng.chance(0.5) { segment = @damage(segment, edit rng) }
+    if io.exists(segment.path()) { log_end = last }
+  }
+
+  // Only a name that's wholly lost, or a drop that's after every file, can't be known of.
+  meant = @drops().filter(((table, dropped)) => {
+    dropped.lsn <= log_end and table.mentions.any(each => {
+      each.name == name
+        and (each.lsn == 0 or readable.any(part => part.first <= each.lsn <= part.last))
+    })
+  })
+
+  if meant.size > 1 { expect restored(Request { name }) fails Refusal(_) }
+}
+
+test "a name gives no table if what's left of the log shows two that may be meant" (seed: Int) {
+  var rng = random.new(seed)
+  model = Model.new(seed)
+  for name in names {
+    drops = model.drops().filter(((table, _)) => table.names.has(name))
+    if drops.size < 2 { continue }
+    (_, earliest) = drops.min_by(((_, dropped)) => dropped.lsn) else panic("there are two")
+    for _ in 0..5 { model.check_name(name, earliest, edit rng) }
+  }
+}
+
 test "damage to all of the backup's other pages doesn't matter" (seed: Int) {
   var rng = random.new(seed)
   model = Model.new(seed)
