@@ -26,11 +26,13 @@
   whichever tables it touched, to the commit of the drop. Segments are read from their start, so
   damage earlier in a needed segment stops the restore too.
 - A damaged segment doesn't matter, and isn't reported, if others have readable copies of its records.
-- A gap or damage after the drop is only a warning, unless another table that has had the name still
-  exists there, or is dropped later. Then the earlier table has to be chosen with `--id`. Past a
-  gap, a rename or a drop counts unless it's seen to be aborted.
+- A gap or damage after the drop is only a warning, unless another table that's seen to have had the
+  name may still exist at that break or a later one, or is seen to be dropped. Then the earlier table
+  has to be chosen with `--id`. A create, a rename or a drop whose commit may be lost counts, unless
+  it's seen to be aborted.
 - A `.wal` file that can't be opened, has a damaged header or is another database's is ignored with
-  a warning, and fills no gap. So is a link that leads out of the log's folder.
+  a warning, and fills no gap. So is a link that leads out of the log's folder. Any such file but
+  another database's may be the end of the log, so it also counts as a break after the last record.
 - If the backup is overwritten during a restore, or a segment is replaced by another database's,
   that counts as damage, unless it had been read already.
 - Damage to the backup's other pages isn't noticed, and doesn't matter.

@@ -10,8 +10,9 @@ pub const extension = ".wal"
 
 data Segment { file: Text, database: DatabaseId, first: Lsn, last: Lsn }
 
-// A file whose header can't be used. That only matters if it leaves a gap that a restore runs into.
-pub data IgnoredFile { file: Text, reason: Text }
+// A file whose header can't be used. Unless it's another database's, it may hold any of our
+// records.
+pub data IgnoredFile { file: Text, reason: Text, may_be_ours: Bool = true }
 
 // The first record that can't be used, and why.
 pub data Break { lsn: Lsn, cause: Cause }
@@ -21,6 +22,7 @@ pub type Cause =
   | damaged(file: Text, damage: RecordDamage)
   | unreadable(io.Error)
   | replaced(file: Text)
+  | ignored(file: Text)  // No segment has the record, but the log may go on in this file.
   | contradictory(Contradiction)
 
 pub type Archive {
@@ -51,7 +53,7 @@ fn read_header(folder: Path, file: Str, database: DatabaseId) -> Segment fails I
   last = Lsn.of(header.load_le64(24)) else fail damaged
   if not 1 <= first <= last { fail damaged }
   if database_in(header) != database {
-    fail IgnoredFile { file, reason: "it belongs to another database" }
+    fail IgnoredFile { file, reason: "it belongs to another database", may_be_ours: false }
   }
 
   Segment { file, database, first, last }
@@ -69,6 +71,12 @@ pub fn Archive.open(folder: Path, database: DatabaseId) -> Archive {
 }
 
 pub fn Archive.last_lsn(self) -> Lsn { @segments.max_by(segment => segment.last)?.last else 0 }
+
+// Returns a break if the log may go on after `last`, in a file that can't be used.
+pub fn Archive.break_after(self, last: Lsn) -> Break? {
+  suspect = try @ignored.first_where(each => each.may_be_ours)
+  Break { lsn: try Lsn.of(last + 1), cause: :ignored(suspect.file) }
+}
 
 // Returns where reading can begin again after a break at `lsn`.
 pub fn Archive.next_segment_after(self, lsn: Lsn) -> Lsn? {

@@ -1,6 +1,7 @@
 // These tests run the real main on a simulated machine.
 import server/scenarios { CommandResult, check_concurrent, read_file_bytes, run_command }
 import ./ids { DatabaseId, PageNumber, TableId, TransactionId }
+import ./log
 import ./page { Page }
 import ./record { CatalogChange }
 import ./row
@@ -138,6 +139,19 @@ test "damage after the drop gives only a warning" with scenarios {
       + "does. What happened from there on is unknown\n"
     expect run_command(restore_orders)
       == CommandResult { stdout: orders_csv, stderr: orders_summary + warning }
+  })
+}
+
+test "a last segment that can't be used is a break, unless it's another database's" with scenarios {
+  with_sample(() => {
+    scenarios.write_file("s/log/0000000257.wal", "")
+    expect run_command(restore_orders).stdout == orders_csv
+    expect run_command("restore s/backup s/log carts").stderr.contains(
+      "restore-table: the log may go on at record 257 in 0000000257.wal, which was ignored\n"
+    )
+
+    scenarios.write_file("s/log/0000000257.wal", log.segment_header(DatabaseId(2), 257, 290))
+    expect run_command("restore s/backup s/log carts").stderr.contains("exists at record 256,")
   })
 }
 

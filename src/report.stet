@@ -27,6 +27,7 @@ pub fn break_line(found: Break) -> Text {
     :damaged(file, damage) => "record {found.lsn} in {file} is damaged: {damage.message}"
     :unreadable(error) => "record {found.lsn} can't be read: {error}"
     :replaced(file) => "record {found.lsn} can't be read: {file} has just been replaced"
+    :ignored(file) => "the log may go on at record {found.lsn} in {file}, which was ignored"
     :contradictory(how) => "record {found.lsn} contradicts what came before it: {how.message}"
   }
 }
@@ -80,8 +81,8 @@ pub fn refusal(why: Refusal) -> List<Text> {
 }
 
 fn blocked(found: Break, later_drop: LaterDrop?, earlier: [Table]) -> List<Text> {
-  consequence = if later_drop is some(drop) {
-    "the table's drop is later, at record {drop.lsn}, and its rows may have changed in between"
+  consequence = if later_drop is some(drop) and drop.lsn is some(lsn) {
+    "the table's drop is later, at record {lsn}, and its rows may have changed in between"
   } else {
     "the table's drop isn't before that, and the log can't be replayed past it"
   }

@@ -172,15 +172,9 @@ test "a damaged byte in the log stops exactly the restores that have to get past
   damaged.segments[pick][at] ^= u8(1 + rng.below(255))
   damaged.save()
 
-  // Without its last header, a log that still reaches the backup just seems to end sooner.
-  seems_shorter = at < 36
-    and pick == history.segments.size - 1
-    and segment.load_le64(16) > history.backup.load_le64(16)
   for dropped in history.drops {
     if not dropped.needs_any(record_at(segment, at), Int(segment.load_le64(24))) {
       expect restored(dropped).csv() == history.expected(dropped)
-    } else if seems_shorter {
-      expect restored(dropped) fails Refusal(:not_dropped(_) | :unknown(_))
     } else {
       expect restored(dropped) fails Refusal(:blocked(_, _, _))
     }

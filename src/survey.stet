@@ -6,9 +6,10 @@ import ./log { Archive, Break }
 import ./record { Contradiction, Record }
 import ./row { Name }
 
-// A drop record past a break. It can't be restored, but it may be the one that the user means.
-// `names` has those of the table's names that the catalog may have missed.
-pub data LaterDrop { id: TableId, names: List<Name>, lsn: Lsn }
+// A drop past a break. It can't be restored, but it may be the one that the user means. `names` has
+// those of the table's names that the catalog may have missed, and `lsn` is none if the drop wasn't
+// seen, but may be in a part of the log that's lost.
+pub data LaterDrop { id: TableId, names: List<Name>, lsn: Lsn? = none }
 
 pub data Survey {
   catalog: Catalog,  // As of the first break, or else the end of the log.
@@ -65,6 +66,11 @@ pub fn Survey.new(snapshot: Snapshot, archive: Archive) -> Survey {
   // It stops short of the log's end only at a break.
   claim if result.first_break is none { result.next_lsn > max(archive.last_lsn(), snapshot.lsn) }
 
+  // Nor is the log taken to end while a file that may be the rest of it is unread.
+  claim if result.first_break is none and result.last_lsn < 1 << 62 {
+    every file in archive.ignored { not file.may_be_ours }
+  }
+
   // A table counts as dropped only at the commit of a transaction that dropped it.
   claim result.has_true_drops(snapshot)
 
@@ -75,8 +81,9 @@ pub fn Survey.new(snapshot: Snapshot, archive: Archive) -> Survey {
     last_lsn,
   }
 
-  survey.follow_all(snapshot, archive, last_lsn) catch found {
-    survey.first_break = found
+  survey.follow_all(snapshot, archive, last_lsn) catch found { survey.first_break = found }
+  if survey.first_break is none { survey.first_break = archive.break_after(last_lsn) }
+  if survey.first_break is not none {
     survey.later_drops = drops_after(archive, survey.next_lsn, survey.catalog)
   }
 
@@ -116,38 +123,56 @@ fn Survey.follow(edit self, snapshot: Snapshot, lsn: Lsn, record: Record) fails 
   @records = proof_only(@records + [record])
 }
 
+// A catalog change that the catalog hasn't carried out, since the log broke first.
+data Sighting { transaction: TransactionId, id: TableId, name: Name, lsn: Lsn, is_drop: Bool }
+
 // Looks for drops in as much as can be read of the segments that start after `broken_at`. A commit
 // may have been lost, so a transaction counts unless it's seen to abort.
 fn drops_after(archive: Archive, broken_at: Lsn, catalog: Catalog) -> List<LaterDrop> {
-  var changes = copy catalog.uncommitted, drops = List<(TransactionId, TableId, Lsn)>()
-  each_readable_record(archive, broken_at, (lsn, record) => {
-    if record is :abort(transaction) { _ = changes.swap_remove(transaction) }
+  var seen = List<Sighting>(), aborted = Set<TransactionId>()
+  for transaction, waiting in catalog.uncommitted {
+    for (id, change) in waiting {
+      seen.push(Sighting { transaction, id, name: change.name(), lsn: broken_at, is_drop: false })
+    }
+  }
+
+  last_lost = each_readable_record(archive, broken_at, (lsn, record) => {
+    if record is :abort(transaction) { aborted.add(transaction) }
     if record is :catalog(transaction, id, change) {
-      changes.get_or_insert(transaction, []).push((id, change))
-      if change is :drop(_) { drops.push((transaction, id, lsn)) }
+      seen.push(Sighting { transaction, id, name: change.name(), lsn, is_drop: change is :drop(_) })
     }
   })
 
-  var names = Map<TableId, List<Name>>()
-  for _, made in changes {
-    for (id, change) in made { names.get_or_insert(id, []).push(change.name()) }
+  seen.retain(each => {
+    not aborted.has(each.transaction) and catalog.tables.get(each.id)?.dropped is none
+  })
+
+  // Any table that's seen before a lost record may have been dropped by it.
+  var names = Map<TableId, List<Name>>(), possible = List<LaterDrop>()
+  for each in seen {
+    names.get_or_insert(each.id, []).push(each.name)
+    if each.lsn <= last_lost { possible.push(LaterDrop { id: each.id, names: [each.name] }) }
   }
 
-  // A table can lack names only if the log goes on with a transaction that it has aborted.
-  drops
-    .filter(((transaction, id, _)) => changes.has(transaction) and names.has(id))
-    .map(((_, id, lsn)) => LaterDrop { id, names: names[id], lsn })
+  possible + seen
+    .filter(each => each.is_drop)
+    .map(each => LaterDrop { id: each.id, names: names[each.id], lsn: each.lsn })
 }
 
-fn each_readable_record(archive: Archive, broken_at: Lsn, visit: fn(Lsn, Record)) {
-  var reached = broken_at
+// Returns the number of the last record that's lost, or that may be.
+fn each_readable_record(archive: Archive, broken_at: Lsn, visit: fn(Lsn, Record)) -> Lsn {
+  end = archive.last_lsn()
+  var reached = broken_at, last_lost = broken_at
   while archive.next_segment_after(reached) is some(first) {
-    reached = first
-    archive.each_record(first, archive.last_lsn(), (lsn, record) => {
+    (reached, last_lost) = (first, first - 1)
+    archive.each_record(first, end, (lsn, record) => {
       reached = lsn
       visit(lsn, record)
     }) catch another {
       reached = max(reached, another.lsn)
+      last_lost = reached
     }
   }
+
+  if archive.break_after(end) is some(found) { max(last_lost, found.lsn) } else { last_lost }
 }
