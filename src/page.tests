@@ -61,3 +61,11 @@ test "impossible slots are refused, even under a good checksum" {
   image.store_le32(0, crc.crc32c(0, image[4..]))
   expect decode(image, number, owner) fails :bad_slots
 }
+
+test "an empty slot's offset means nothing" {
+  var image = sample_image()
+  image.store_le16(18, each(u16(0), u16(65), u16(65_535)))
+  image.store_le32(0, crc.crc32c(0, image[4..]))
+  page = decode(image, number, owner)
+  expect [page.row(0), page.row(1), page.row(2)] == ["ab".bytes, [], "c".bytes]
+}

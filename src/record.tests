@@ -60,3 +60,13 @@ test "a missing byte, an extra one or an unknown kind is refused, even under a g
   bytes.store_le32(0, crc.crc32c(0, bytes[4..]))
   expect decode(bytes, 5) fails :malformed
 }
+
+test "a commit is sound whatever its time" {
+  var bytes = encoded(:commit(transaction, Moment.epoch()))
+  micros = each(Int.min_value(), 1 << 60, Int.max_value())
+  bytes.store_le64(bytes.size - 8, u64.wrap(micros))
+  bytes.store_le32(0, crc.crc32c(0, bytes[4..]))
+  expect decode(bytes, 5) is :commit(ended, time)
+    and ended == transaction
+    and time.micros().sign() == micros.sign()
+}
