@@ -176,6 +176,11 @@ fn Model.alter(edit self, session: Size) {
   @log_for(session, if is_drop { 8 } else { 7 }, le(4, id) + sized(1, name))
 }
 
+// Any 64 bits, and often those at an edge.
+fn any_number(edit rng: random.Rng) -> Int {
+  if rng.chance(0.5) { integers[rng.below(integers.size)] } else { Int.wrap(rng.next()) }
+}
+
 fn new_row(edit rng: random.Rng, columns: [Column], database: Int) -> Row {
   var cells = List<Cell>(), shown = List<Text>()
   for column in columns {
@@ -188,7 +193,7 @@ fn new_row(edit rng: random.Rng, columns: [Column], database: Int) -> Row {
     shown.push(if is_null { "" } else if column.is_text { quoted } else { "{number}" })
   }
 
-  Row { bytes: writer.row(cells), line: "{shown.join(",")}\n" }
+  Row { bytes: writer.row(cells, junk: any_number(edit rng)), line: "{shown.join(",")}\n" }
 }
 
 fn Model.pick_page(edit self, is_wanted: fn(Page) -> Bool) -> Size? {
@@ -238,7 +243,11 @@ fn Model.roll_back(edit self, session: Size) {
 
 fn Model.end(edit self, session: Size, is_commit: Bool) {
   id = @sessions[session].id
-  if is_commit { @log_for(session, 2, le(8, 0)) } else { @log_for(session, 3, []) }
+  if is_commit {
+    @log_for(session, 2, le(8, any_number(edit @rng)))
+  } else {
+    @log_for(session, 3, [])
+  }
 
   // The rows are noted before the dropping transaction's own changes become final.
   for at in 0..@tables.size {
@@ -323,9 +332,8 @@ fn Model.back_up(edit self) {
   manifest = writer.manifest(listed, open)
   @backup = writer.backup_start(@records.size, @page_size, manifest, owners, @database)
   for number, page in @pages {
-    @backup.append(
-      writer.page(@page_size, number, page.owner, page.slots.map(slot => slot.row.bytes))
-    )
+    rows = page.slots.map(slot => slot.row.bytes)
+    @backup.append(writer.page(@page_size, number, page.owner, rows, junk: any_number(edit @rng)))
     if page.is_free { continue }
     edit owner = @tables[page.owner - 1]
     owner.backup_pages.push(number)

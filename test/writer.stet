@@ -15,7 +15,8 @@ pub fn definition(name: Str, columns: [Column]) -> List<u8> {
   sized(1, name) + le(2, columns.size) + described
 }
 
-pub fn row(cells: [Cell]) -> List<u8> {
+// In a row and a page, `junk` fills what FORMAT.md gives no meaning.
+pub fn row(cells: [Cell], junk: Int = 0) -> List<u8> {
   var nulls = List<u8>(), values = List<u8>()
   for at, cell in cells {
     if at % 8 == 0 { nulls.push(0) }
@@ -26,6 +27,7 @@ pub fn row(cells: [Cell]) -> List<u8> {
     }
   }
 
+  if cells.size % 8 > 0 { nulls[nulls.size - 1] |= u8.wrap(junk <<% (cells.size % 8)) }
   nulls + values
 }
 
@@ -40,15 +42,15 @@ pub fn segment(first: Int, records: [List<u8>], database: Int = 1) -> List<u8> {
 }
 
 // The program's own pages have their rows at the end, so these have them just after the slots.
-pub fn page(size: Size, number: Int, owner: Int, rows: [List<u8>]) -> List<u8> {
+pub fn page(size: Size, number: Int, owner: Int, rows: [List<u8>], junk: Int = 0) -> List<u8> {
   var rest = le(4, number) + le(4, owner) + le(2, rows.size), offset = 14 + 4 * rows.size
   for bytes in rows {
-    rest.append(le(2, if bytes.is_empty() { 0 } else { offset }) + le(2, bytes.size))
+    rest.append(le(2, if bytes.is_empty() { junk } else { offset }) + le(2, bytes.size))
     offset += bytes.size
   }
 
   rest.append(rows.join([]))
-  rest.grow_by(size - offset, 0xee)
+  rest.grow_by(size - offset, u8.wrap(junk) ^ 0xee)
   checksum(rest) + rest
 }
 
