@@ -36,6 +36,7 @@
 - If the backup is overwritten during a restore, or a segment is replaced by another database's,
   that counts as damage, unless it had been read already.
 - Damage to the backup's other pages isn't noticed, and doesn't matter.
+- A drop's time outside the years 0 to 9999 is shown as the nearest one inside them.
 - Names are compared exactly, including their case.
 - A table that hasn't been dropped isn't restored, and nor is one that a single transaction both
   created and dropped.

@@ -129,10 +129,11 @@ pub fn decode(image: [u8], number: PageNumber, owner: TableId) -> Page fails Pag
   var page = Page.new(image.size)
   page.heap.reserve(image.size)
   for slot in 0..slot_count {
-    offset = Int(image.load_le16(header_size + slot * slot_size))
-    size = Int(image.load_le16(header_size + slot * slot_size + 2))
+    at = header_size + slot * slot_size
+    size = Int(image.load_le16(at + 2))
+    offset = if size == 0 { rows_start } else { Int(image.load_le16(at)) }
     row = image.slice(offset, offset + size) else fail :bad_slots
-    if size > 0 and offset < rows_start { fail :bad_slots }
+    if offset < rows_start { fail :bad_slots }
     if not page.put(u16(slot), row) { fail :bad_slots }
   }
 

@@ -168,6 +168,8 @@ fn read_fields(edit input: Cursor) -> Record {
   }
 }
 
+// A time is only ever shown, so one that's too far off for a Moment becomes the nearest that isn't.
 fn read_time(edit input: Cursor) -> Moment {
-  Moment.checked_from_micros(Int.wrap(input.le64())) else fail Malformed {}
+  micros = Int.wrap(input.le64())
+  Moment.checked_from_micros(micros) else (Moment.epoch() + Duration.from_ms(micros / 1000))
 }

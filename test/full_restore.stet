@@ -40,8 +40,8 @@ fn backup_pages(backup: [u8]) -> Map<u32, Page> {
     image = owners[4 * count + 4 + number * size..]
     var page = Page { owner: owners.load_le32(4 * number) }
     for slot in 0..Int(image.load_le16(12)) {
-      offset = Int(image.load_le16(14 + 4 * slot))
-      page.rows[u16(slot)] = image[offset..offset + image.load_le16(16 + 4 * slot)]
+      (offset, row_size) = (Int(image.load_le16(14 + 4 * slot)), image.load_le16(16 + 4 * slot))
+      if row_size > 0 { page.rows[u16(slot)] = image[offset..offset + row_size] }
     }
 
     pages[u32(number)] = page
