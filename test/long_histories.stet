@@ -19,26 +19,66 @@ type History { records: List<List<u8>> = [] }
 fn History.commit(edit self, changes: [Change]) {
   transaction = le(8, @records.size)
   for (kind, id, rest) in changes {
-    @records.push(writer.record(@records.size + 1, kind, transaction + le(4, id) + rest))
+    @records.push(writer.record(@records.size + 1, kind, concat([transaction, le(4, id), rest])))
   }
 
   @records.push(writer.record(@records.size + 1, 2, transaction + le(8, 0)))
 }
 
-fn main() -> u8 {
-  program = Env.get("PROGRAM") else panic("PROGRAM has to name the built program")
-  var history = History {}
-  history.commit([create(1, "t"), create(2, "live"), create(3, "staging")])
-  for round in 0..rounds {
-    (live, staging) = (2 + round % 2, 3 - round % 2)
-    history.commit([rename(live, "old"), rename(staging, "live"), rename(live, "staging")])
-  }
+type Habit = swapping | new_names | wide_table | one_transaction | short_lives
 
+fn History.repeat(edit self, habit: Habit, round: Int) {
+  (live, staging, new) = (2 + round % 2, 3 - round % 2, 5 + round)
+  match habit {
+    :swapping => @commit([rename(live, "old"), rename(staging, "live"), rename(live, "staging")])
+    :new_names => @commit([rename(2, "live {round}")])
+    :wide_table => @commit([rename(4, "wide")])
+    :one_transaction => if round == 0 {
+      @commit(List.filled_by(rounds, at => create(5 + at, "part {at}")))
+    }
+    :short_lives => {
+      name = if round < rounds { "t" } else { "u" }
+      @commit([create(new, name)])
+      @commit([drop(new, name)])
+    }
+  }
+}
+
+// The table is dropped after the first half of the history, and the second half is past a gap.
+fn save(habit: Habit) {
+  var history = History {}
+  wide = writer.definition("wide", List.filled(65_535, columns[0]))
+  history.commit([create(1, "t"), create(2, "live"), create(3, "staging"), (6, 4, wide)])
+  for round in 0..rounds { history.repeat(habit, round) }
   history.commit([drop(1, "t")])
+  gap = history.records.size
+  history.commit([])
+  for round in rounds..2 * rounds { history.repeat(habit, round) }
+
   io.make_folders("log")
   io.save("backup", writer.backup_start(0, 64, writer.manifest([], []), []))
-  io.save("log/1.wal", writer.segment(1, history.records))
-  restored = exec.output("{program} restore backup log t", timeout: 30s)
-  if restored != "word\n" { return io.report(1, "the table wasn't restored") }
-  0
+  io.save("log/1.wal", writer.segment(1, history.records[..gap]))
+  io.save("log/2.wal", writer.segment(gap + 2, history.records[gap + 1..]))
+}
+
+fn main() -> u8 {
+  program = Env.get("PROGRAM") else panic("PROGRAM has to name the built program")
+  var exit_code = u8(0)
+  for habit in Habit.all {
+    save(habit)
+    result = exec.run("{program} restore backup log t", timeout: 20s) catch e {
+      exit_code = io.report(1, "{habit}: {e}")
+      continue
+    }
+
+    is_right = if habit is :short_lives {
+      result.error.starts_with("restore-table: more than one dropped table")
+    } else {
+      result.output_if_ok() == "word\n"
+    }
+
+    if not is_right { exit_code = io.report(1, "{habit}: the answer is wrong") }
+  }
+
+  exit_code
 }
