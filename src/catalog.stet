@@ -124,28 +124,49 @@ pub fn Catalog.apply(edit self, lsn: Lsn, record: Record) fails Contradiction {
   }
 }
 
-// The changes are made to copies, so that a commit that's refused leaves every table as it was.
+// Refuses a commit that can't be carried out, before it has changed any table.
+fn Catalog.check(self, changes: [Alteration]) fails Contradiction {
+  var is_there = Map<TableId, Bool>()  // A table that has never been created has no entry.
+  for (id, change) in changes {
+    if not is_there.has(id) and @tables.get(id) is some(table) {
+      is_there[id] = table.dropped is none
+    }
+
+    if change is :create(_, _) {
+      if is_there.has(id) { fail :table_exists }
+    } else if is_there.get(id) != true {
+      fail :no_such_table
+    }
+
+    is_there[id] = change is not :drop(_)
+  }
+}
+
+// Tables are changed in place, since a copy would cost as much as all of their columns and names.
 fn Catalog.commit(edit self, changes: [Alteration], now: Drop) fails Contradiction {
-  var changed = Map<TableId, Table>()
+  @check(changes)
+
+  var created = Set<TableId>()
   for at, (id, change) in changes {
     invariant every key: TableId {
-      changed.has(key) == (any (named, _) in changes[..at] { named == key })
-        and creates(changes[..at], key) == (changed.has(key) and not @tables.has(key))
+      @tables.has(key) == ((old @tables).has(key) or created.has(key))
+        and created.has(key) == creates(changes[..at], key)
+        and not (created.has(key) and (old @tables).has(key))
     }
 
-    invariant every key, table in changed {
-      table.id == key and table.follows(@tables.get(key), changes[..at], now)
+    invariant every key, table in @tables {
+      table.id == key and table.follows((old @tables).get(key), changes[..at], now)
     }
 
-    if not changed.has(id) and @tables.get(id) is some(table) { changed[id] = table }
     match change {
       :create(name, columns) => {
-        if changed.has(id) { fail :table_exists }
-        changed[id] = Table { id, name, columns }
+        if @tables.has(id) { panic("the id was checked to be new") }
+        @tables[id] = Table { id, name, columns }
+        created.add(id)
       }
       :rename(name) | :drop(name) => {
-        edit table = changed.get(id) else fail :no_such_table
-        if table.dropped is not none { fail :no_such_table }
+        edit table = @tables.get(id) else panic("the table was checked to exist")
+        if table.dropped is not none { panic("the table was checked to exist") }
         table.rename(name)
         if change is :drop(_) { table.dropped = now }
       }
@@ -153,14 +174,13 @@ fn Catalog.commit(edit self, changes: [Alteration], now: Drop) fails Contradicti
   }
 
   // A table that one transaction both made and dropped never existed for anyone else.
-  for id, table in changed {
+  spec changed = @tables
+  for id in created {
     invariant every key: TableId {
-      is_kept = changed.get(key) is some(made)
-        and not _rest.has(key)
-        and ((old @tables).has(key) or made.dropped is none)
-      @tables.get(key) == if is_kept { changed.get(key) } else { (old @tables).get(key) }
+      is_gone = created.has(key) and not _rest.has(key) and drops(changes, key)
+      @tables.get(key) == if is_gone { none } else { changed.get(key) }
     }
 
-    if @tables.has(id) or table.dropped is none { @tables[id] = table }
+    if @tables[id].dropped is not none { _ = @tables.swap_remove(id) }
   }
 }

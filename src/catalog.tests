@@ -16,6 +16,15 @@ fn tables_after(records: [Record]) -> List<Text> {
   })
 }
 
+// A letter stands for a create, a rename or a drop of the second table.
+fn change_for(letter: u8) -> Record {
+  :catalog(ann, second, match letter {
+    'c' => :create("x", columns)
+    'r' => :rename("y")
+    else => :drop("y")
+  })
+}
+
 test "a table is followed through its renames to the commit of its drop" {
   expect tables_after([
     :catalog(ann, first, :rename("sales")),
@@ -53,6 +62,23 @@ test "an impossible change is refused" {
     :catalog(ann, first, :create("x", columns)),
     commit(ann),
   ]) fails :table_exists
+}
+
+test "any three changes are carried out or refused, as a table's life allows" {
+  var life: Text = each("", "c", "cd"), records = List<Record>()
+  for letter in life.bytes { records.extend([change_for(letter), commit(ann)]) }
+  for _ in 0..3 {
+    letter = each("c", "r", "d")
+    life += letter
+    records.push(change_for(letter[0]))
+  }
+
+  records.push(commit(ann))
+  if life.starts_with("c") and life[1..].trim_suffix("d").bytes.all(letter => letter == 'r') {
+    expect tables_after(records) succeeds
+  } else {
+    expect tables_after(records) fails :table_exists | :no_such_table
+  }
 }
 
 test "a commit that's refused drops nothing" {

@@ -77,7 +77,7 @@ pub fn choose(found: Survey, request: Request) -> (Table, Drop) fails Refusal {
     later_drop = copy found.later_drops.last_where(drop => {
       request.allows(drop.id)
         and (drop.names.any(name => name == request.name)
-          or matching.any(table => table.id == drop.id))
+          or (found.catalog.tables.get(drop.id) is some(table) and request.matches(table)))
     })
 
     // A table that was still there at the break may have been dropped in the part that's lost.
