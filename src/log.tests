@@ -114,3 +114,13 @@ test "a header with impossible numbers is set aside, even under a good checksum"
   expect archive.ignored == [IgnoredFile { file: "0.wal", reason: "its header is damaged" }]
   expect archive.last_lsn() == 0
 }
+
+test "a damaged size doesn't bring the rest of the segment into memory" {
+  var bytes = segment(1, 3)
+  bytes[header_size + 7] ^= 0x40
+  bytes.grow_by(1_000_000, 0)
+  io.save("long.wal", bytes)
+  var reader = io.open("long.wal").into_reader(header_size)
+  expect buffer_record(edit reader) fails RecordDamage(_)
+  expect reader.buffered().size < 100_000
+}
