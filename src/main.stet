@@ -44,6 +44,7 @@ fn open_log(folder: Path, backup: Backup) -> Archive {
 fn restore_table(backup_file: Path, log_folder: Path, request: Request) {
   claim never uses files except [files.read]
   claim never uses Backup.read_page except [Replay.start]
+  claim never uses io.Reader.fill except [log.buffer_record]
   claim never uses Replay.apply except [restore.run]
 
   // No row is printed until the whole restore has succeeded.
