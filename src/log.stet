@@ -176,14 +176,14 @@ fn SegmentReader.current(self, lsn: Lsn) -> Record fails Break {
   }
 }
 
-// Brings the next record into the reader's buffer, and returns its size. The buffer grows only as
-// bytes arrive, so a damaged size costs no more memory than the file has bytes.
+// Brings the next record into the reader's buffer, and returns its size.
 pub fn buffer_record(edit reader: io.Reader) -> Size {
   // Whatever the log says, no more of it is asked for at once than the largest record can need.
   claim before io.Reader.fill(_, wanted) { wanted <= 17_000_000 }
 
   _ = reader.fill(record.frame_size)
   size = record.declared_size(reader.buffered()) else fail RecordDamage.cut_short
+  if size > record.max_size { fail RecordDamage.too_large }
   if reader.fill(size) < size { fail RecordDamage.cut_short }
   size
 }

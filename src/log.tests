@@ -1,5 +1,6 @@
 import system { FakeDisk }
-import ./ids { TransactionId }
+import ./ids { TableId, TransactionId }
+import ./row
 
 with Fs, Disk, FileInfo, FileControl = FakeDisk.new()
 
@@ -121,6 +122,16 @@ test "a damaged size doesn't bring the rest of the segment into memory" {
   bytes.grow_by(1_000_000, 0)
   io.save("long.wal", bytes)
   var reader = io.open("long.wal").into_reader(header_size)
-  expect buffer_record(edit reader) fails RecordDamage(_)
+  expect buffer_record(edit reader) fails RecordDamage(:too_large)
   expect reader.buffered().size < 100_000
+}
+
+test "the largest record that the format allows is read" {
+  name = "n".repeat(255)
+  columns = List.filled(65_535, row.Column { name, kind: :text })
+  largest = Record.catalog(TransactionId(1), TableId(1), :create(name, columns))
+  var bytes = segment_header(database, 1, 1), was_read = false
+  largest.append_to(edit bytes, 1)
+  archive_of([bytes]).each_record(1, 1, (_, visited) => was_read = visited == largest)
+  expect was_read and bytes.size == header_size + record.max_size
 }

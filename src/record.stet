@@ -7,6 +7,9 @@ import ./row { Columns, Malformed, Name }
 // The checksum, the size and the record's number.
 pub const frame_size = 16
 
+// The largest record creates a table with the most columns, where every name is the longest.
+pub const max_size = frame_size + 1 + 8 + 4 + 256 + 2 + 65_535 * 257
+
 // The rows are borrowed from the log's buffer, so a change that's skipped is never copied.
 pub data RowChange {
   transaction: TransactionId,
@@ -38,6 +41,7 @@ pub type Record =
 
 pub table RecordDamage | message: Str {
   cut_short            | "the file ends before the record does"
+  too_large            | "its size is more than any record's can be"
   checksum             | "its checksum is wrong"
   out_of_order         | "another record is in its place"
   malformed            | "its fields are malformed"
