@@ -135,3 +135,11 @@ test "the largest record that the format allows is read" {
   archive_of([bytes]).each_record(1, 1, (_, visited) => was_read = visited == largest)
   expect was_read and bytes.size == header_size + record.max_size
 }
+
+test "of two damaged copies, the one that was read further is blamed" {
+  archive = archive_of([
+    copy segment(1, 9)[..header_size + 6 * record_size],
+    copy segment(2, 9)[..header_size],
+  ])
+  expect numbers(archive, 1, 9) fails Break { lsn: 7, cause: :damaged("0.wal", :cut_short) }
+}
