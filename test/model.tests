@@ -117,6 +117,7 @@ test "a table is restored just when each record that it needs has a readable cop
   var readable = model.save(edit rng)
   has_second_copy = rng.chance(0.7)
   if has_second_copy { readable.append(model.save(edit rng)) }
+  whole = copy readable
   for edit segment in readable {
     if rng.chance(if has_second_copy { 0.3 } else { 0.1 }) {
       segment = model.damage(segment, edit rng)
@@ -125,11 +126,19 @@ test "a table is restored just when each record that it needs has a readable cop
 
   var lost = model.first_needed_lsn
   while readable.any(segment => segment.first <= lost <= segment.last) { lost += 1 }
+
+  // A copy that breaks earlier is blamed only if none was read right up to the lost record.
+  is_reached = readable.any(part => {
+    part.first <= part.last == lost - 1
+      and whole.any(segment => segment.name == part.name and segment.last >= lost)
+  })
+
   for (table, dropped) in model.drops() {
     if dropped.lsn < lost {
       expect csv(restored(table.request())) == dropped.csv
     } else if readable.any(segment => segment.last >= max(segment.first, lost)) {
-      expect restored(table.request()) fails Refusal(:blocked(found, _, _)) and found.lsn <= lost
+      expect restored(table.request()) fails Refusal(:blocked(found, _, _))
+        and (found.lsn == lost or (found.lsn < lost and not is_reached))
     } else {
       // With nothing to read after it, the loss may look like the end of the log.
       expect restored(table.request()) fails Refusal(_)
