@@ -101,7 +101,10 @@ pub fn Archive.each_record(self, first: Lsn, last: Lsn, visit: fn(Lsn, Record) f
   }
 
   if next > last { return }
-  if broken.last_where(((end, _)) => end >= next) is some((_, found)) { fail found }
+
+  // Of the damaged segments that have the record, blame the one that came nearest to it.
+  broken.retain(((end, _)) => end >= next)
+  if broken.max_by(((_, found)) => found.lsn) is some((_, found)) { fail found }
   through = @next_segment_after(next).map(start => min(start - 1, last)) else last
   fail Break { lsn: next, cause: :missing(through) }
 }
