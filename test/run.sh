@@ -29,6 +29,14 @@ expect_exit 0 "$PROGRAM" restore demo/backup demo/log orders
 expect_text out 'serial,table_id,note'
 expect_text err 'skipped'
 
+# A full disk is a failed write.
+if [ -c /dev/full ]; then
+  for command in 'restore demo/backup demo/log orders' 'list demo/backup demo/log'; do
+    expect_exit 2 sh -c "\"\$PROGRAM\" $command > /dev/full"
+    expect_text err 'the disk is full'
+  done
+fi
+
 rm "$(ls demo/log/*.wal | sed -n 4p)"
 expect_exit 1 "$PROGRAM" restore demo/backup demo/log orders
 expect_text err 'are missing from the log'
