@@ -73,9 +73,11 @@ fn list_tables(backup_file: Path, log_folder: Path) {
   backup = Backup.open(backup_file)
   archive = open_log(log_folder, backup)
   found = Survey.new(backup.snapshot, archive)
-  for _, table in found.catalog.tables {
-    Console.print(printf.replace_control_chars(report.table_line(table)))
-  }
+  io.with_stdout(
+    add => for _, table in found.catalog.tables {
+      add("{printf.replace_control_chars(report.table_line(table))}\n")
+    }
+  )
 
   if found.first_break is some(first) { tell([report.break_warning(first)]) }
 }
