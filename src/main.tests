@@ -339,6 +339,19 @@ test "one bad row means that no rows are printed" with scenarios {
   )
 }
 
+test "a name that a table has had many times is shown once" with scenarios {
+  with_history(
+    (edit toy) => {
+      (id, renamer) = (add_table(edit toy, "b", []), toy.begin())
+      for name in ["a", "b", "a", "c"] { toy.alter(renamer, id, :rename(name)) }
+      toy.commit(renamer, Moment.epoch())
+    },
+    () => {
+      expect run_command("list backup log").stdout == "table 1 \"c\" (was \"b\", \"a\")\n"
+    },
+  )
+}
+
 test "a table's name can't control the terminal" with scenarios {
   with_history(
     (edit toy) => _ = add_table(edit toy, "a\n\u{1b}[31m", []),

@@ -10,7 +10,7 @@ import ./survey { LaterDrop, Survey }
 pub fn table_line(table: Table) -> Text {
   var line = "table {u32(table.id)} {quoted(table.name)}"
   if not table.former_names.is_empty() {
-    line.add(" (was {table.former_names.map(name => quoted(name)).join(", ")})")
+    line.add(" (was {Set.of(table.former_names).map(name => quoted(name)).join(", ")})")
   }
 
   if table.dropped is some(drop) {
