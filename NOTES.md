@@ -4,11 +4,24 @@
 - **When is "just before the drop"?** Here it's just before the drop *commits*. Work that others
   commit while the drop waits is kept, and all that the dropping transaction did is removed, so
   `BEGIN; DELETE …; DROP …; COMMIT` gives the deleted rows back.
+- **Should any break after the drop call for `--id`?** A second table that had the name only inside a
+  gap, or in the rest of a damaged segment, can't be seen. The earlier table is then restored, with
+  a warning and exit code 0. The same goes, with just a note, if the newest segments were never
+  copied. Always asking for an id would be safer, and would refuse restores that are nearly all right.
+- **Should a segment be read past a damaged record?** Here it isn't, so one bad byte stops a restore
+  even in a record that's older than the backup needs. Searching for the next good record would
+  save more tables, but a customer's row could be made to look like one.
+- **Can two open transactions alter one table?** FORMAT.md has no lock for that. Here, committing a
+  rename or a drop of a table that's already dropped is a contradiction, and no later drop of any
+  table can be restored from that backup.
+- **Should `--id` be enough without a name?** Here the name is needed too. `list` hides a name's
+  control characters, so such a table is hard to ask for, and one with a NUL can't be.
 - **Which table is meant if several dropped tables have had the name?** The command doesn't guess.
   It lists them, and asks for an id.
 - **Can a dropped table's page be freed while it has locks?** FORMAT.md allows it, though the sample's
   server never does it. Here the locks end with the page, and those changes are never undone.
 - **What form should the rows take?** CSV on standard output, with the counts on standard error.
+  A null in a table of one column is then a blank line, which some CSV readers skip.
 
 ## Rules that must always hold
 1. I get exactly the rows that a full restore to the same moment would give.
@@ -25,7 +38,8 @@
 - The needed log runs from the first record of the oldest transaction that was open in the backup,
   whichever tables it touched, to the commit of the drop. Segments are read from their start, so
   damage earlier in a needed segment stops the restore too.
-- A damaged segment doesn't matter, and isn't reported, if others have readable copies of its records.
+- A damaged record doesn't matter, and isn't reported, if other segments have readable copies of it
+  and of the rest of its segment.
 - A gap or damage after the drop is only a warning, unless another table that's seen to have had the
   name may still exist at that break or a later one, or is seen to be dropped. Then the earlier table
   has to be chosen with `--id`. A create, a rename or a drop whose commit may be lost counts, unless

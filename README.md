@@ -8,7 +8,7 @@ prints the rows that the table had just before its drop, and counts the work tha
 
 LOG is a folder of segments, and [FORMAT.md](FORMAT.md) describes the files. TABLE is any name that
 the table has had since the backup. The exit code is 1 if the table can't be restored, and 2 for a
-wrong command line, a backup or folder that can't be opened, or a failed write.
+wrong command line, a backup or folder that can't be read, or a failed write.
 
 ## Try it
     $ stet build -o tmp/restore-table && cd tmp
@@ -31,7 +31,8 @@ wrong command line, a backup or folder that can't be opened, or a failed write.
 A first pass over the log follows the catalog, to find the table and its drop (src/survey.stet). A
 second loads that table's pages from the backup, and replays their records in a scratch area in
 memory (src/replay.stet). Pages enter and leave it as the table gains and frees them. A table of
-200,000 rows comes out of 1 GB of cached log in under 2 seconds, using 27 MB.
+200,000 rows comes out of 1 GB of cached log in under 2 seconds, using 27 MB. The whole table
+has to fit in memory.
 
 ## What's proved
 The proofs start from records and pages as they've been decoded. They say what holds if a restore
@@ -53,15 +54,20 @@ succeeds, and not that it will.
   its columns and its old names. A table counts as dropped only at the commit of a transaction that
   dropped it.
 - **The right table is chosen** from those that were found. It's chosen just when it's the only
-  dropped one that fits the request, and no other that fits is still there at a break in the log, or
-  is seen to be dropped past it.
+  dropped one that fits the request, and no other that fits is still there at the log's first break,
+  or is found to have a possible drop past it. A `.wal` file that can't be used counts as a break,
+  unless it's another database's.
+- A damaged record can't make a restore ask for more than 17 MB of the log at once.
 - A restore writes no file, and prints no row until the replay has succeeded.
 
 ## What's only tested
 - That sound files are never refused, and that a lost or damaged part stops just the restores that
   need it. A failing disk gives the right rows or none.
 - Decoding the files, and turning a row into a line of CSV.
-- Finding the drops and names that lie past a break.
+- That every table and drop is found, including those that lie past a break or may be inside one.
+- That another database's segments are never read, and that a file which is replaced during a
+  restore is noticed.
+- That a long history of renames and drops doesn't make a restore slow.
 - The counts, the messages and the exit codes.
 
 The tests use random histories from two servers. One is test/model.stet, which shares no code with
