@@ -238,10 +238,11 @@ test "files that are replaced during a restore stop it just when it has yet to r
 
 test "a disk that fails gives the right rows or none, and a second try works" {
   var rng = random.new(1)
-  model = Model.new(1)
+  model = Model.new(3)
   _ = model.save(edit rng)
   (table, dropped) =
     copy model.drops().max_by(((_, each)) => each.rows.size) else panic("it has a drop")
+  expect not dropped.rows.is_empty()
   first_try = simulate(() => some(csv(restored(table.request()))) catch _ { none })
   expect first_try == dropped.csv or (first_try is none and sim.had_generated_fault())
   expect csv(restored(table.request())) == dropped.csv
