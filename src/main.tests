@@ -326,6 +326,36 @@ test "a table whose drop may be in a later break isn't mistaken for an earlier o
   })
 }
 
+test "a table whose whole life is lost isn't mistaken for an earlier one" with scenarios {
+  var toy = Server.new(DatabaseId(1), 64), saved = List<u8>(), parts = List<List<u8>>()
+  toy.write_backup(bytes => saved.extend(bytes))
+  for (name, text) in [("orders", "stale"), ("orders", "fresh"), ("other", "other")] {
+    id = add_table(edit toy, name, [word(text)])
+    drop_table(edit toy, id)
+    parts.push(sealed(edit toy))
+  }
+
+  (rest, the_break) = if each(true, false) {
+    (parts[2][..], "records 8 to 14 are missing from the log")
+  } else {
+    (parts[1][..40], "record 8 in 2.wal is damaged: the file ends before the record does")
+  }
+
+  scenarios.run(main, autostart: false, files: [("backup", saved), ("log/1.wal", parts[0])], () => {
+    scenarios.write_file("log/2.wal", rest)
+    expect run_command("restore backup log orders") == refused([
+      the_break,
+      "another table of that name may have been dropped from there on",
+      "get a good copy of that part of the log, or use a backup from between it and the drop",
+      "or choose an earlier table of that name with --id:",
+      "  table 1 \"orders\", dropped at 1970-01-01T00:00:00.000Z by record 6",
+    ])
+    chosen = run_command("restore backup log orders --id 1")
+    expect chosen.exit_code == 0 and chosen.stdout == "word\nstale\n"
+    expect chosen.stderr.ends_with("warning: {the_break}. What happened from there on is unknown\n")
+  })
+}
+
 test "one bad row means that no rows are printed" with scenarios {
   with_history(
     (edit toy) => {
