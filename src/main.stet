@@ -51,6 +51,11 @@ fn restore_table(backup_file: Path, log_folder: Path, request: Request) {
   claim before io.with_stdout(_) { restore.run returned _ }
   claim never uses Stdout except [io.with_stdout]
 
+  // Nobody can know what a break hides, so a name alone gives rows only if the log has none.
+  claim before io.with_stdout(_) {
+    request.id is not none or (last Survey.new returned surveyed and surveyed.first_break is none)
+  }
+
   // What's printed is the rows of the table that was chosen for this request, and nothing else.
   claim before restore.run(_, _, table, drop) {
     last choice.choose(_, request) returned chosen and chosen == (table, drop)

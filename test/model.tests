@@ -146,35 +146,40 @@ test "a table is restored just when each record that it needs has a readable cop
   }
 }
 
-// Damages about half of the segments after a drop, and then asks for its table by this name.
-fn Model.check_name(self, name: Str, earlier: Dropped, edit rng: random.Rng) {
+// Damages about half of the segments after the first drop of a table that had this name, and then
+// asks for that table.
+fn Model.check_name(self, name: Str, edit rng: random.Rng) {
+  drops = @drops().filter(((table, _)) => table.names.has(name))
+  (table, earliest) = drops.min_by(((_, dropped)) => dropped.lsn) else return
+
+  // Every loss shows, except that of the newest segments if they're simply gone.
   io.remove_tree("log")
-  var readable = @save(edit rng), log_end = 0
-  for edit segment in readable {
-    last = segment.last
-    if segment.first > earlier.lsn and rng.chance(0.5) { segment = @damage(segment, edit rng) }
-    if io.exists(segment.path()) { log_end = last }
+  var has_loss = false, shows_break = false, log_end = 0
+  for segment in @save(edit rng) {
+    if segment.first > earliest.lsn and rng.chance(0.5) {
+      _ = @damage(segment, edit rng)
+      has_loss = true
+    }
+
+    if io.exists(segment.path()) { (shows_break, log_end) = (has_loss, segment.last) }
   }
 
-  // Only a name that's wholly lost, or a drop that's after every file, can't be known of.
-  meant = @drops().filter(((table, dropped)) => {
-    dropped.lsn <= log_end and table.mentions.any(each => {
-      each.name == name
-        and (each.lsn == 0 or readable.any(part => part.first <= each.lsn <= part.last))
-    })
-  })
-
-  if meant.size > 1 { expect restored(Request { name }) fails Refusal(_) }
+  if shows_break {
+    expect restored(Request { name }) fails Refusal(:blocked(_, _, offered))
+      and offered.any(each => u32(each.id) == table.id)
+    expect csv(restored(Request { name, id: u32(table.id) })) == earliest.csv
+  } else if drops.count(((_, dropped)) => dropped.lsn <= log_end) > 1 {
+    expect restored(Request { name }) fails Refusal(:ambiguous(_))
+  } else {
+    expect csv(restored(Request { name })) == earliest.csv
+  }
 }
 
-test "a name gives no table if what's left of the log shows two that may be meant" (seed: Int) {
+test "a name alone gives no table if the log shows any break after its drop" (seed: Int) {
   var rng = random.new(seed)
   model = Model.new(seed)
   for name in names {
-    drops = model.drops().filter(((table, _)) => table.names.has(name))
-    if drops.size < 2 { continue }
-    (_, earliest) = drops.min_by(((_, dropped)) => dropped.lsn) else panic("there are two")
-    for _ in 0..5 { model.check_name(name, earliest, edit rng) }
+    for _ in 0..5 { model.check_name(name, edit rng) }
   }
 }
 
