@@ -4,10 +4,6 @@
 - **When is "just before the drop"?** Here it's just before the drop *commits*. Work that others
   commit while the drop waits is kept, and all that the dropping transaction did is removed, so
   `BEGIN; DELETE …; DROP …; COMMIT` gives the deleted rows back.
-- **Should any break after the drop call for `--id`?** A second table that had the name only inside a
-  gap, or in the rest of a damaged segment, can't be seen. The earlier table is then restored, with
-  a warning and exit code 0. The same goes, with just a note, if the newest segments were never
-  copied. Always asking for an id would be safer, and would refuse restores that are nearly all right.
 - **Should a segment be read past a damaged record?** Here it isn't, so one bad byte stops a restore
   even in a record that's older than the backup needs. Searching for the next good record would
   save more tables, but a customer's row could be made to look like one.
@@ -33,6 +29,7 @@
    and no rows.
 6. Only my table's pages are read from the backup and replayed.
 7. A restore changes no file.
+8. A name alone never gives me rows when the log is known to have a break after the drop.
 
 ## Other rules that a user would notice
 - The needed log runs from the first record of the oldest transaction that was open in the backup,
@@ -40,10 +37,8 @@
   damage earlier in a needed segment stops the restore too.
 - A damaged record doesn't matter, and isn't reported, if other segments have readable copies of it
   and of the rest of its segment.
-- A gap or damage after the drop is only a warning, unless another table that's seen to have had the
-  name may still exist at that break or a later one, or is seen to be dropped. Then the earlier table
-  has to be chosen with `--id`. A create, a rename or a drop whose commit may be lost counts, unless
-  it's seen to be aborted.
+- A refusal for a break mentions a drop of the table that can be seen past it. A create, a rename or
+  a drop whose commit may be lost counts for that, unless it's seen to be aborted.
 - A `.wal` file that can't be opened, has a damaged header or is another database's is ignored with
   a warning, and fills no gap. So is a link that leads out of the log's folder. Any such file but
   another database's may be the end of the log, so it also counts as a break after the last record.

@@ -10,6 +10,12 @@ LOG is a folder of segments, and [FORMAT.md](FORMAT.md) describes the files. TAB
 the table has had since the backup. The exit code is 1 if the table can't be restored, and 2 for a
 wrong command line, a backup or folder that can't be read, or a failed write.
 
+If the log has any break after a table's drop, a name alone doesn't restore it, since another table
+of that name may have been dropped from there on. A break is a record that's missing, damaged or
+contradictory, or an unusable `.wal` file that isn't another database's. The command names the break
+and lists the earlier dropped tables of that name. With `--id`, it restores one and gives a warning.
+**If the newest segments were never copied, a later table of that name can't be noticed.**
+
 ## Try it
     $ stet build -o tmp/restore-table && cd tmp
     $ ./restore-table sample --out demo
@@ -54,9 +60,9 @@ succeeds, and not that it will.
   its columns and its old names. A table counts as dropped only at the commit of a transaction that
   dropped it.
 - **The right table is chosen** from those that were found. It's chosen just when it's the only
-  dropped one that fits the request, and no other that fits is still there at the log's first break,
-  or is found to have a possible drop past it. A `.wal` file that can't be used counts as a break,
-  unless it's another database's.
+  dropped one that fits the request, and either the request has an id or no break was found.
+- **A name alone gives no rows after a break.** The log has to have been followed to its end, and a
+  `.wal` file that can't be used counts as a break, unless it's another database's.
 - A damaged record can't make a restore ask for more than 17 MB of the log at once.
 - A restore writes no file, and prints no row until the replay has succeeded.
 
@@ -64,7 +70,7 @@ succeeds, and not that it will.
 - That sound files are never refused, and that a lost or damaged part stops just the restores that
   need it. A failing disk gives the right rows or none.
 - Decoding the files, and turning a row into a line of CSV.
-- That every table and drop is found, including those that lie past a break or may be inside one.
+- That every table and drop is found, including those that lie past a break.
 - That another database's segments are never read, and that a file which is replaced during a
   restore is noticed.
 - That a long history of renames and drops doesn't make a restore slow.

@@ -3,7 +3,6 @@ import ./catalog { Drop, Table }
 import ./ids { Lsn, TableId }
 import ./log { Break }
 import ./survey { LaterDrop, Survey }
-import ./row { Name }
 
 pub data Request { name: Text, id: u32? = none }
 
@@ -19,32 +18,18 @@ fn Request.allows(self, id: TableId) -> Bool { @id is none or @id == u32(id) }
 fn Request.matches(self, table: Table) -> Bool { @allows(table.id) and table.has_had_name(@name) }
 
 // The claims have their own words for what's asked for, so that a slip above can't change them too.
-spec fn Request.may_mean(self, id: TableId, names: [Name]) -> Bool {
-  (@id is none or @id == u32(id)) and any name in names { name == @name }
-}
-
 spec fn Request.fits(self, table: Table) -> Bool {
-  @may_mean(table.id, table.former_names) or @may_mean(table.id, [table.name])
-}
-
-// A table that was still there at a break may have been dropped in the part that's lost.
-spec fn Request.is_in_doubt(self, found: Survey) -> Bool {
-  tables = found.catalog.tables.values()
-  is_still_there = any table in tables { @fits(table) and table.dropped is none }
-  is_dropped_later = any later in found.later_drops {
-    @may_mean(later.id, later.names)
-      or any table in tables { table.id == later.id and @fits(table) }
-  }
-
-  found.first_break is not none and (is_still_there or is_dropped_later)
+  (@id is none or @id == u32(table.id))
+    and (table.name == @name or any former in table.former_names { former == @name })
 }
 
 pub fn choose(found: Survey, request: Request) -> (Table, Drop) fails Refusal {
   spec tables = found.catalog.tables.values()
   spec drop_count = tables.count(table => request.fits(table) and table.dropped is not none)
+  spec is_in_doubt = found.first_break is not none and request.id is none
 
   // It succeeds just when one dropped table fits, and no break leaves that in doubt.
-  claim succeeds == (drop_count == 1 and not request.is_in_doubt(found))
+  claim succeeds == (drop_count == 1 and not is_in_doubt)
   claim if succeeds {
     tables.has(result.0) and request.fits(result.0) and result.0.dropped == result.1
   }
@@ -67,25 +52,21 @@ pub fn choose(found: Survey, request: Request) -> (Table, Drop) fails Refusal {
 
   // Nobody is sent to mend a break that doesn't matter.
   claim if fails :blocked(blamed, _, _) {
-    found.first_break == blamed and (drop_count == 0 or request.is_in_doubt(found))
+    found.first_break == blamed and (drop_count == 0 or is_in_doubt)
   }
 
   matching = found.catalog.tables.values().filter(table => request.matches(table))
   dropped = matching.filter(table => table.dropped is not none)
 
-  if found.first_break is some(first_break) {
+  // A break may hide the whole life of another table of that name, but an id is never reused.
+  if found.first_break is some(first_break) and (request.id is none or dropped.is_empty()) {
     later_drop = copy found.later_drops.last_where(drop => {
       request.allows(drop.id)
         and (drop.names.any(name => name == request.name)
           or (found.catalog.tables.get(drop.id) is some(table) and request.matches(table)))
     })
 
-    // A table that was still there at the break may have been dropped in the part that's lost.
-    if dropped.is_empty()
-        or later_drop is not none
-        or matching.any(table => table.dropped is none) {
-      fail :blocked(first_break, later_drop, dropped)
-    }
+    fail :blocked(first_break, later_drop, dropped)
   }
 
   if matching.is_empty() { fail :unknown(found.last_lsn) }

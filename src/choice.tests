@@ -41,11 +41,11 @@ test "it takes an id to choose between two dropped tables that had the name" {
   expect chosen_id(found, "orders", 1) == 1 and chosen_id(found, "orders", 2) == 2
 }
 
-test "a gap after a drop matters only if it may hide another of that name" {
+test "it takes an id to choose a table that was dropped before a gap" {
   found = Survey { ..survey_of(replaced), first_break: gap }
-  expect chosen_id(found, "old") == 1
-  expect chosen_id(found, "orders") fails :blocked(_, none, [_])
-  expect chosen_id(found, "orders", 1) == 1
+  name = each("old", "orders")
+  expect chosen_id(found, name) fails :blocked(_, none, [_])
+  expect chosen_id(found, name, 1) == 1
   expect chosen_id(found, "made in the gap") fails :blocked(_, none, [])
 }
 

@@ -86,6 +86,13 @@ fn refused(reasons: [Str]) -> CommandResult {
   CommandResult { exit_code: 1, stderr: reasons.map(each => "restore-table: {each}\n").join("") }
 }
 
+fn asks_for_id(result: CommandResult) -> Bool {
+  result.exit_code == 1
+    and result.stdout == ""
+    and result.stderr.contains("another table of that name may have been dropped from there on")
+    and result.stderr.contains("or choose an earlier table of that name with --id")
+}
+
 test "a table is restored under either of its names" with scenarios {
   with_sample(() => {
     restored = CommandResult { stdout: orders_csv, stderr: orders_summary }
@@ -131,13 +138,14 @@ test "a log that contradicts the backup's page gives an explanation and no rows"
   })
 }
 
-test "damage after the drop gives only a warning" with scenarios {
+test "damage after the drop calls for an id, and then gives only a warning" with scenarios {
   with_sample(() => {
     bytes = read_file_bytes("s/log/0000000257.wal") else panic("it's the sample's last segment")
     scenarios.write_file("s/log/0000000257.wal", bytes[..40])
     warning = "warning: record 257 in 0000000257.wal is damaged: the file ends before the record "
       + "does. What happened from there on is unknown\n"
-    expect run_command(restore_orders)
+    expect asks_for_id(run_command(restore_orders))
+    expect run_command("{restore_orders} --id 1")
       == CommandResult { stdout: orders_csv, stderr: orders_summary + warning }
   })
 }
@@ -145,12 +153,14 @@ test "damage after the drop gives only a warning" with scenarios {
 test "a last segment that can't be used is a break, unless it's another database's" with scenarios {
   with_sample(() => {
     scenarios.write_file("s/log/0000000257.wal", "")
-    expect run_command(restore_orders).stdout == orders_csv
+    expect asks_for_id(run_command(restore_orders))
+    expect run_command("{restore_orders} --id 1").stdout == orders_csv
     expect run_command("restore s/backup s/log carts").stderr.contains(
       "restore-table: the log may go on at record 257 in 0000000257.wal, which was ignored\n"
     )
 
     scenarios.write_file("s/log/0000000257.wal", log.segment_header(DatabaseId(2), 257, 290))
+    expect run_command(restore_orders).stdout == orders_csv
     expect run_command("restore s/backup s/log carts").stderr.contains("exists at record 256,")
   })
 }
@@ -283,12 +293,11 @@ test "a table that's renamed and dropped past a gap isn't mistaken for an earlie
       drop_table(edit toy, second)
     },
   )
-  expect result.exit_code == 1 and result.stdout == ""
+  expect asks_for_id(result)
   expect result.stderr.contains("the table's drop is later, at record 13,")
-  expect result.stderr.contains("or choose an earlier table of that name with --id")
 }
 
-test "a drop that's aborted past a gap stands in nobody's way" with scenarios {
+test "a drop that's aborted past a gap isn't mentioned" with scenarios {
   result = restore_before_gap(
     (edit _toy) => {},
     (edit toy) => {
@@ -298,8 +307,8 @@ test "a drop that's aborted past a gap stands in nobody's way" with scenarios {
       toy.abort(dropper)
     },
   )
-  expect result.exit_code == 0 and result.stdout == "word\nfirst\n"
-  expect result.stderr.contains("warning: records 8 to 9 are missing")
+  expect asks_for_id(result) and not result.stderr.contains("the table's drop is later")
+  expect result.stderr.contains("records 8 to 9 are missing")
 }
 
 test "a table whose drop may be in a later break isn't mistaken for an earlier one" with scenarios {
@@ -319,9 +328,7 @@ test "a table whose drop may be in a later break isn't mistaken for an earlier o
   parts[4][20] ^= 1
   scenarios.run(main, autostart: false, files: [("backup", saved)], () => {
     for at in kept { scenarios.write_file("log/{at}.wal", parts[at]) }
-    result = run_command("restore backup log t")
-    expect result.exit_code == 1 and result.stdout == ""
-    expect result.stderr.contains("or choose an earlier table of that name with --id")
+    expect asks_for_id(run_command("restore backup log t"))
     expect run_command("restore backup log t --id 1").stdout == "word\nfirst\n"
   })
 }

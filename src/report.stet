@@ -81,17 +81,22 @@ pub fn refusal(why: Refusal) -> List<Text> {
 }
 
 fn blocked(found: Break, later_drop: LaterDrop?, earlier: [Table]) -> List<Text> {
-  consequence = if later_drop is some(drop) and drop.lsn is some(lsn) {
-    "the table's drop is later, at record {lsn}, and its rows may have changed in between"
-  } else {
-    "the table's drop isn't before that, and the log can't be replayed past it"
+  var lines: List<Text> = [break_line(found)]
+  if not earlier.is_empty() {
+    lines.push("another table of that name may have been dropped from there on")
   }
 
-  lines: List<Text> = [
-    break_line(found),
-    consequence,
-    "get a good copy of that part of the log, or use a backup from between it and the drop",
-  ]
+  if later_drop is some(drop) {
+    lines.push(
+      "the table's drop is later, at record {drop.lsn}, and its rows may have changed in between"
+    )
+  } else if earlier.is_empty() {
+    lines.push("the table's drop isn't before that, and the log can't be replayed past it")
+  }
+
+  lines.push(
+    "get a good copy of that part of the log, or use a backup from between it and the drop"
+  )
   if earlier.is_empty() { return lines }
   lines + listing("or choose an earlier table of that name with --id:", earlier)
 }

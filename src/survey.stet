@@ -7,9 +7,8 @@ import ./record { Contradiction, Record }
 import ./row { Name }
 
 // A drop past a break. It can't be restored, but it may be the one that the user means. `names` has
-// those of the table's names that the catalog may have missed, and `lsn` is none if the drop wasn't
-// seen, but may be in a part of the log that's lost.
-pub data LaterDrop { id: TableId, names: List<Name>, lsn: Lsn? = none }
+// those of the table's names that the catalog may have missed.
+pub data LaterDrop { id: TableId, names: List<Name>, lsn: Lsn }
 
 pub data Survey {
   catalog: Catalog,  // As of the first break, or else the end of the log.
@@ -136,7 +135,7 @@ fn drops_after(archive: Archive, broken_at: Lsn, catalog: Catalog) -> List<Later
     }
   }
 
-  last_lost = each_readable_record(archive, broken_at, (lsn, record) => {
+  each_readable_record(archive, broken_at, (lsn, record) => {
     if record is :abort(transaction) { aborted.add(transaction) }
     if record is :catalog(transaction, id, change) {
       seen.push(Sighting { transaction, id, name: change.name(), lsn, is_drop: change is :drop(_) })
@@ -147,32 +146,23 @@ fn drops_after(archive: Archive, broken_at: Lsn, catalog: Catalog) -> List<Later
     not aborted.has(each.transaction) and catalog.tables.get(each.id)?.dropped is none
   })
 
-  // Any table that's seen before a lost record may have been dropped by it.
-  var names = Map<TableId, List<Name>>(), possible = List<LaterDrop>()
-  for each in seen {
-    names.get_or_insert(each.id, []).push(each.name)
-    if each.lsn <= last_lost { possible.push(LaterDrop { id: each.id, names: [each.name] }) }
-  }
-
-  possible + seen
+  var names = Map<TableId, List<Name>>()
+  for each in seen { names.get_or_insert(each.id, []).push(each.name) }
+  seen
     .filter(each => each.is_drop)
     .map(each => LaterDrop { id: each.id, names: names[each.id], lsn: each.lsn })
 }
 
-// Returns the number of the last record that's lost, or that may be.
-fn each_readable_record(archive: Archive, broken_at: Lsn, visit: fn(Lsn, Record)) -> Lsn {
+fn each_readable_record(archive: Archive, broken_at: Lsn, visit: fn(Lsn, Record)) {
   end = archive.last_lsn()
-  var reached = broken_at, last_lost = broken_at
+  var reached = broken_at
   while archive.next_segment_after(reached) is some(first) {
-    (reached, last_lost) = (first, first - 1)
+    reached = first
     archive.each_record(first, end, (lsn, record) => {
       reached = lsn
       visit(lsn, record)
     }) catch another {
       reached = max(reached, another.lsn)
-      last_lost = reached
     }
   }
-
-  if archive.break_after(end) is some(found) { max(last_lost, found.lsn) } else { last_lost }
 }

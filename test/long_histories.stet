@@ -66,17 +66,18 @@ fn main() -> u8 {
   var exit_code = u8(0)
   for habit in Habit.all {
     save(habit)
-    result = exec.run("{program} restore backup log t", timeout: 20s) catch e {
+    (by_name, by_id) = (
+      exec.run("{program} restore backup log t", timeout: 20s),
+      exec.run("{program} restore backup log t --id 1", timeout: 20s),
+    ) catch e {
       exit_code = io.report(1, "{habit}: {e}")
       continue
     }
 
-    is_right = if habit is :short_lives {
-      result.error.starts_with("restore-table: more than one dropped table")
-    } else {
-      result.output_if_ok() == "word\n"
-    }
-
+    offered = if habit is :short_lives { rounds + 1 } else { 1 }
+    is_right = by_id.output_if_ok() == "word\n"
+      and by_name.output_if_ok() is none
+      and by_name.error.utf8_lossy().count(", dropped at ") == offered
     if not is_right { exit_code = io.report(1, "{habit}: the answer is wrong") }
   }
 

@@ -146,6 +146,16 @@ test "a table is restored just when each record that it needs has a readable cop
   }
 }
 
+// Whether these parts of the log show that it had the name, and have its drop after `broken_at`.
+fn Table.is_seen_to_drop(self, name: Str, broken_at: Int, readable: [Segment]) -> Bool {
+  seen = @mentions.filter(each => {
+    each.lsn == 0 or readable.any(part => part.first <= each.lsn <= part.last)
+  })
+
+  seen.any(each => each.name == name)
+    and seen.any(each => each == @mentions.last() and each.lsn > broken_at)
+}
+
 // Damages about half of the segments after the first drop of a table that had this name, and then
 // asks for that table.
 fn Model.check_name(self, name: Str, edit rng: random.Rng) {
@@ -154,19 +164,22 @@ fn Model.check_name(self, name: Str, edit rng: random.Rng) {
 
   // Every loss shows, except that of the newest segments if they're simply gone.
   io.remove_tree("log")
-  var has_loss = false, shows_break = false, log_end = 0
-  for segment in @save(edit rng) {
+  var readable = @save(edit rng), has_loss = false, shows_break = false, log_end = 0
+  for edit segment in readable {
+    last = segment.last
     if segment.first > earliest.lsn and rng.chance(0.5) {
-      _ = @damage(segment, edit rng)
+      segment = @damage(segment, edit rng)
       has_loss = true
     }
 
-    if io.exists(segment.path()) { (shows_break, log_end) = (has_loss, segment.last) }
+    if io.exists(segment.path()) { (shows_break, log_end) = (has_loss, last) }
   }
 
   if shows_break {
-    expect restored(Request { name }) fails Refusal(:blocked(_, _, offered))
+    expect restored(Request { name }) fails Refusal(:blocked(found, later_drop, offered))
       and offered.any(each => u32(each.id) == table.id)
+      and (later_drop is not none
+        or not drops.any(((each, _)) => each.is_seen_to_drop(name, found.lsn, readable)))
     expect csv(restored(Request { name, id: u32(table.id) })) == earliest.csv
   } else if drops.count(((_, dropped)) => dropped.lsn <= log_end) > 1 {
     expect restored(Request { name }) fails Refusal(:ambiguous(_))
