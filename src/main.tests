@@ -234,6 +234,37 @@ test "the dropper's own delete is undone, and what commits while it waits is kep
   )
 }
 
+test "a late rename or drop does nothing, and the rest of its transaction counts" with scenarios {
+  change = each(CatalogChange.rename("orders"), CatalogChange.drop("other"))
+  with_history(
+    (edit toy) => {
+      orders = add_table(edit toy, "orders", [word("early")])
+      other = add_table(edit toy, "other", [word("other")])
+      late = toy.begin()
+      toy.alter(late, other, change)
+      toy.alter(late, orders, :rename("sales"))
+      _ = toy.insert(late, orders, word("late"))
+      drop_table(edit toy, other)
+      toy.commit(late, Moment.epoch() + 1s)
+      drop_table(edit toy, orders)
+    },
+    () => {
+      for (name, csv) in [("orders", "word\nearly\nlate\n"), ("other", "word\nother\n")] {
+        result = run_command("restore backup log {name}")
+        expect result.stderr.starts_with("restored") and not result.stderr.contains("warning")
+        expect result.exit_code == 0 and result.stdout == csv
+      }
+
+      listed = """
+        table 1 "sales" (was "orders"), dropped at 1970-01-01T00:00:00.000Z by record 17
+        table 2 "other", dropped at 1970-01-01T00:00:00.000Z by record 13
+
+        """
+      expect run_command("list backup log") == CommandResult { stdout: listed }
+    },
+  )
+}
+
 test "a name that three tables have had" with scenarios {
   with_history(
     (edit toy) => {

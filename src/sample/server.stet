@@ -107,7 +107,7 @@ pub fn Server.commit(edit self, id: TransactionId, time: Moment) {
   for (table, change) in transaction.catalog_changes {
     match change {
       :create(name, columns) => @tables[table] = TableEntry { id: table, name, columns }
-      :rename(name) => @tables[table].name = name
+      :rename(name) => if edit @tables.get(table) is some(entry) { entry.name = name }
       :drop(_) => {
         _ = @tables.swap_remove(table)
         dropped_pages.extend(@pages_of(table))
