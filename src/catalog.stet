@@ -71,6 +71,12 @@ pub spec fn Catalog.pending(self, transaction: TransactionId) -> [Alteration] {
   @uncommitted.get(transaction) else []
 }
 
+spec fn Catalog.reuses_id(self, changes: [Alteration]) -> Bool {
+  any at, (id, change) in changes {
+    change is :create(_, _) and (@tables.has(id) or creates(changes[..at], id))
+  }
+}
+
 pub fn Catalog.new(entries: [TableEntry]) -> Catalog {
   claim result.uncommitted.is_empty() and every entry in entries { result.tables.has(entry.id) }
   claim every _, table in result.tables {
@@ -90,6 +96,15 @@ pub fn Catalog.apply(edit self, lsn: Lsn, record: Record) fails Contradiction {
   // No table appears, changes its name or counts as dropped, except at a commit.
   claim record is :commit(_, _) or (succeeds and identical(@tables, old @tables))
   claim if fails { identical(@tables, old @tables) }
+
+  // Only a create can be refused, so no rename or drop stands in the way of a restore.
+  claim fails
+    == (record is :commit(transaction, _) and (old self).reuses_id((old self).pending(transaction)))
+
+  // A dropped table keeps its names and the moment of its drop, whatever comes later.
+  claim every id, table in old @tables {
+    if table.dropped is not none { @tables.get(id) == table }
+  }
 
   // A change waits with its own transaction, until that ends.
   claim every transaction: TransactionId {

@@ -37,12 +37,7 @@ data Session {
 }
 
 // What one open transaction has done to a table's entry in the catalog.
-data Draft {
-  transaction: Int,
-  names: List<Text> = [],
-  mentions: List<Mention> = [],
-  is_drop: Bool = false,
-}
+data Draft { names: List<Text> = [], mentions: List<Mention> = [], is_drop: Bool = false }
 
 // A record that gives a table's name. The backup counts as record 0.
 pub data Mention { name: Text, lsn: Int }
@@ -53,6 +48,8 @@ pub type Hazard =
   | drop_in_rollback
   | backup_in_alteration
   | inherited_page  // A transaction that's open in the backup changed it under an earlier owner.
+  | late_alteration  // A commit renames or drops another table, which went after the backup.
+  | late_alteration_across_backup  // The same, but it went before the backup.
 
 pub data Dropped { lsn: Int, rows: List<Row>, csv: Text, unfinished_transactions: Size }
 
@@ -61,7 +58,7 @@ pub data Table {
   columns: List<Column>,
   names: List<Text> = [],  // Those that it has had since the backup, with the latest last.
   mentions: List<Mention> = [],
-  draft: Draft? = none,
+  drafts: Map<Int, Draft> = Map(),  // By transaction.
   dropped: Dropped? = none,
   backup_pages: List<Size> = [],
   hazards: Set<Hazard> = Set(),
@@ -70,8 +67,8 @@ pub data Table {
 fn Table.exists(self) -> Bool { not @names.is_empty() and @dropped is none }
 
 fn Table.is_seen_by(self, transaction: Int) -> Bool {
-  if @draft is some(draft) and draft.transaction == transaction {
-    not draft.is_drop
+  if @drafts.get(transaction) is some(draft) {
+    not draft.is_drop and @dropped is none
   } else {
     @exists()
   }
@@ -155,24 +152,27 @@ fn Model.create(edit self, session: Size) {
   @tables.push(Table {
     id,
     columns,
-    draft: Draft { transaction: @sessions[session].id, names: [name], mentions: [mention] },
+    drafts: Map.of_pairs([(@sessions[session].id, Draft { names: [name], mentions: [mention] })]),
   })
 
   @log_for(session, 6, le(4, id) + writer.definition(name, columns))
 }
 
+// Nothing locks a table's entry, so several open transactions can alter it.
 fn Model.alter(edit self, session: Size) {
   id = @pick_table(session) else return
   edit table = @tables[id - 1]
-  var draft = table.draft else Draft { transaction: @sessions[session].id }
-  if draft.transaction != @sessions[session].id { return }
-
+  edit draft = table.drafts.get_or_insert(@sessions[session].id, Draft {})
   is_drop = @rng.chance(0.5)
+  name = if is_drop {
+    copy (table.names + draft.names).last() else panic("a table is created with a name")
+  } else {
+    names[@rng.below(names.size)]
+  }
+
   draft.is_drop = is_drop
-  if not is_drop { draft.names.push(names[@rng.below(names.size)]) }
-  name = copy (table.names + draft.names).last() else panic("a table is created with a name")
+  draft.names.push(name)
   draft.mentions.push(Mention { name, lsn: @records.size + 1 })
-  table.draft = draft
   @log_for(session, if is_drop { 8 } else { 7 }, le(4, id) + sized(1, name))
 }
 
@@ -251,10 +251,14 @@ fn Model.end(edit self, session: Size, is_commit: Bool) {
 
   // The rows are noted before the dropping transaction's own changes become final.
   for at in 0..@tables.size {
-    draft = copy @tables[at].draft else continue
-    if draft.transaction != id { continue }
-    @tables[at].draft = none
-    if not is_commit or (draft.is_drop and not @tables[at].exists()) { continue }
+    draft = @tables[at].drafts.swap_remove(id) else continue
+    if not is_commit { continue }
+    if @tables[at].dropped is not none {
+      @note_late_alteration(at + 1)
+      continue
+    }
+
+    if draft.is_drop and not @tables[at].exists() { continue }
     @tables[at].names.extend(draft.names)
     @tables[at].mentions.extend(draft.mentions)
     if draft.is_drop { @note_drop(at + 1) }
@@ -277,6 +281,17 @@ fn Model.is_rolling_back(self, table: Int) -> Bool {
     held = @slots_of(table).filter(slot => slot.holder == session.id)
     session.is_aborting and 0 < held.count(slot => slot.row == slot.committed) < held.size
   })
+}
+
+fn Model.note_late_alteration(edit self, id: Int) {
+  if @backup.is_empty() { return }
+  went_before_backup = @tables[id - 1].names.is_empty()
+  for edit table in @tables {
+    if not table.exists() { continue }
+    table.hazards.add(
+      if went_before_backup { :late_alteration_across_backup } else { :late_alteration }
+    )
+  }
 }
 
 fn Model.note_drop(edit self, id: Int) {
@@ -318,7 +333,7 @@ fn Model.free_page(edit self) {
 fn Model.back_up(edit self) {
   for at in 0..@tables.size {
     if @is_rolling_back(at + 1) { @tables[at].hazards.add(:backup_in_rollback) }
-    if @tables[at].draft is not none { @tables[at].hazards.add(:backup_in_alteration) }
+    if not @tables[at].drafts.is_empty() { @tables[at].hazards.add(:backup_in_alteration) }
     @tables[at].names = copy @tables[at].names.last_items(Int(@tables[at].exists()))
     @tables[at].mentions = @tables[at].names.map(name => Mention { name, lsn: 0 })
   }

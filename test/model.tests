@@ -4,6 +4,7 @@ import sim
 import system { FakeDisk }
 import /src/backup { Backup }
 import /src/choice { Refusal, Request }
+import /src/ids { TableId }
 import /src/log { Archive }
 import /src/restore { Restored }
 import /src/survey { Survey }
@@ -65,6 +66,23 @@ test "each dropped table has the rows that were committed just before its drop" 
     expect result.unfinished_transactions() == dropped.unfinished_transactions
     expect result.work.pages_read == table.backup_pages.size
     expect result.work.pages_skipped == model.page_count() - table.backup_pages.size
+  }
+}
+
+test "a sound log has no break, and gives each table its names and its first drop" (seed: Int) {
+  var rng = random.new(seed)
+  model = Model.new(seed)
+  _ = model.save(edit rng)
+  backup = Backup.open("backup")
+  found = Survey.new(backup.snapshot, Archive.open("log", backup.snapshot.database))
+  expect found.first_break is none
+
+  expected = model.tables.filter(table => not table.names.is_empty())
+  expect found.catalog.tables.size == expected.size
+  for table in expected {
+    entry = found.catalog.tables[TableId(u32(table.id))]
+    expect entry.name == table.names.last() and entry.dropped?.lsn == table.dropped?.lsn
+    expect names.all(name => entry.has_had_name(name) == table.names.has(name))
   }
 }
 
