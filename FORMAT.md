@@ -47,7 +47,11 @@ is a u64, and a page and a table are each a u32.
   is a u16 size and that many bytes. An insert has no bytes before, and a delete has none after.
 - Transactions interleave, but a slot that one has changed is locked until it ends.
 - A transaction rolls back by logging changes that put its rows back, and then an abort.
-- A create, a rename or a drop takes effect when its transaction commits.
+- A create, a rename or a drop takes effect when its transaction commits, in the order logged.
+- Several open transactions may rename or drop one table. A rename or a drop of a table that isn't
+  there when it commits does nothing, whether the table went before the backup or after. The table
+  keeps the names and the moment of its first committed drop, and all else that the late transaction
+  did counts as committed. That's no break in the log, and gets no warning.
 - Pages are allocated and freed outside of transactions, and an allocation empties the page. Until
   its table's drop has committed, a page is freed only if it has no rows and no locked slots.
   Freeing a page ends its locks, so a rollback leaves out the changes that were on it.

@@ -56,9 +56,11 @@ succeeds, and not that it will.
   once and in order, until just before the drop's commit. Each has to have the right number and
   checksum.
 - **The catalog changes only by commits.** A commit carries out its own transaction's creates,
-  renames and drops, and no others. If it's refused, no table changes. A renamed table keeps its id,
-  its columns and its old names. A table counts as dropped only at the commit of a transaction that
-  dropped it.
+  renames and drops, and no others. It's refused just when it creates a table whose id is taken, and
+  then no table changes. A renamed table keeps its id, its columns and its old names. A table counts
+  as dropped only at the commit of a transaction that dropped it.
+- **A rename or a drop of a table that's gone does nothing.** A dropped table keeps its names and the
+  moment of its drop, and the commit's other changes are carried out.
 - **The right table is chosen** from those that were found. It's chosen just when it's the only
   dropped one that fits the request, and either the request has an id or no break was found.
 - **A name alone gives no rows after a break.** The log has to have been followed to its end, and a

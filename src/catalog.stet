@@ -61,14 +61,38 @@ spec fn Table.follows(self, was: Table?, changes: [Alteration], now: Drop) -> Bo
   has_its_columns and has_its_names and has_its_drop and (is_named or was == self)
 }
 
+pub type Tables = Map<TableId, Table>
+
 pub type Catalog {
-  pub readonly tables: Map<TableId, Table>,
+  pub readonly tables: Tables,
   pub readonly uncommitted: Map<TransactionId, List<Alteration>> = Map(),
 }
   claim every id, table in @tables { table.id == id }
 
 pub spec fn Catalog.pending(self, transaction: TransactionId) -> [Alteration] {
   @uncommitted.get(transaction) else []
+}
+
+// Leaves out each rename or drop whose table isn't there when its turn comes.
+spec fn effective(tables: Tables, changes: [Alteration]) -> [Alteration] {
+  claim every id: TableId {
+    creates(result, id) == creates(changes, id) and if drops(result, id) { drops(changes, id) }
+  }
+
+  (id, change) = changes.last() else return []
+  earlier = effective(tables, changes[..changes.size - 1])
+  was_there = tables.get(id) is some(table) and table.dropped is none
+  is_there = (was_there or creates(earlier, id)) and not drops(earlier, id)
+  if is_there or change is :create(_, _) { earlier + [(id, change)] } else { earlier }
+}
+
+// Whether its tables are what a commit of the `logged` changes makes of the `earlier` ones.
+spec fn Catalog.follows(self, earlier: Tables, logged: [Alteration], now: Drop) -> Bool {
+  changes = effective(earlier, logged)
+  every id: TableId {
+    @tables.has(id) == (earlier.has(id) or (creates(changes, id) and not drops(changes, id)))
+      and if @tables.get(id) is some(table) { table.follows(earlier.get(id), changes, now) }
+  }
 }
 
 spec fn Catalog.reuses_id(self, changes: [Alteration]) -> Bool {
@@ -116,16 +140,9 @@ pub fn Catalog.apply(edit self, lsn: Lsn, record: Record) fails Contradiction {
     }
   }
 
-  // A commit carries out all that its transaction has waiting, and nothing else.
+  // A commit carries out all of its transaction's changes that can take effect, and nothing else.
   claim if succeeds and record is :commit(transaction, time) {
-    changes = (old self).pending(transaction)
-    every id: TableId {
-      @tables.has(id)
-          == ((old @tables).has(id) or (creates(changes, id) and not drops(changes, id)))
-        and if @tables.get(id) is some(table) {
-          table.follows((old @tables).get(id), changes, Drop { lsn, time })
-        }
-    }
+    @follows(old @tables, (old self).pending(transaction), Drop { lsn, time })
   }
 
   match record {
@@ -141,24 +158,23 @@ pub fn Catalog.apply(edit self, lsn: Lsn, record: Record) fails Contradiction {
 
 // Refuses a commit that can't be carried out, before it has changed any table.
 fn Catalog.check(self, changes: [Alteration]) fails Contradiction {
-  var is_there = Map<TableId, Bool>()  // A table that has never been created has no entry.
-  for (id, change) in changes {
-    if not is_there.has(id) and @tables.get(id) is some(table) {
-      is_there[id] = table.dropped is none
-    }
+  claim fails == @reuses_id(changes)
 
-    if change is :create(_, _) {
-      if is_there.has(id) { fail :table_exists }
-    } else if is_there.get(id) != true {
-      fail :no_such_table
-    }
+  var created = Set<TableId>()
+  for at, (id, change) in changes {
+    invariant every key: TableId { created.has(key) == creates(changes[..at], key) }
 
-    is_there[id] = change is not :drop(_)
+    if change is not :create(_, _) { continue }
+    if @tables.has(id) or created.has(id) { fail :table_exists }
+    created.add(id)
   }
 }
 
 // Tables are changed in place, since a copy would cost as much as all of their columns and names.
 fn Catalog.commit(edit self, changes: [Alteration], now: Drop) fails Contradiction {
+  claim fails == (old self).reuses_id(changes)
+  claim if fails { identical(@tables, old @tables) } else { @follows(old @tables, changes, now) }
+
   @check(changes)
 
   var created = Set<TableId>()
@@ -170,8 +186,14 @@ fn Catalog.commit(edit self, changes: [Alteration], now: Drop) fails Contradicti
     }
 
     invariant every key, table in @tables {
-      table.id == key and table.follows((old @tables).get(key), changes[..at], now)
+      table.id == key
+        and table.follows((old @tables).get(key), effective(old @tables, changes[..at]), now)
     }
+
+    spec done = effective(old @tables, changes[..at])
+    spec is_there = @tables.get(id) is some(table) and table.dropped is none
+    prove effective(old @tables, changes[..at + 1])
+      == if is_there or change is :create(_, _) { done + [(id, change)] } else { done }
 
     match change {
       :create(name, columns) => {
@@ -180,8 +202,9 @@ fn Catalog.commit(edit self, changes: [Alteration], now: Drop) fails Contradicti
         created.add(id)
       }
       :rename(name) | :drop(name) => {
-        edit table = @tables.get(id) else panic("the table was checked to exist")
-        if table.dropped is not none { panic("the table was checked to exist") }
+        // The table may be gone by now. It has no entry if it went before the backup.
+        edit table = @tables.get(id) else continue
+        if table.dropped is not none { continue }
         table.rename(name)
         if change is :drop(_) { table.dropped = now }
       }
@@ -192,7 +215,8 @@ fn Catalog.commit(edit self, changes: [Alteration], now: Drop) fails Contradicti
   spec changed = @tables
   for id in created {
     invariant every key: TableId {
-      is_gone = created.has(key) and not _rest.has(key) and drops(changes, key)
+      is_gone =
+        created.has(key) and not _rest.has(key) and drops(effective(old @tables, changes), key)
       @tables.get(key) == if is_gone { none } else { changed.get(key) }
     }
 

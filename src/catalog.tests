@@ -54,17 +54,16 @@ test "a table that lives only inside a transaction isn't remembered" {
   ]) == ["1 orders"]
 }
 
-test "an impossible change is refused" {
-  drop = Record.catalog(ann, first, :drop("orders"))
-  expect tables_after([drop, drop, commit(ann)]) fails :no_such_table
-  expect tables_after([:catalog(ann, second, :rename("x")), commit(ann)]) fails :no_such_table
-  expect tables_after([
-    :catalog(ann, first, :create("x", columns)),
-    commit(ann),
-  ]) fails :table_exists
+test "a rename or a drop of a table that isn't there does nothing" {
+  late = each(CatalogChange.rename("late"), CatalogChange.drop("late"))
+  drop = Record.catalog(bo, first, :drop("orders"))
+  dropped: List<Text> = ["1 orders dropped at 3"]
+  expect tables_after([:catalog(ann, first, late), drop, commit(bo), commit(ann)]) == dropped
+  expect tables_after([drop, :catalog(bo, first, late), commit(bo)]) == dropped
+  expect tables_after([:catalog(bo, second, late), drop, commit(bo)]) == dropped
 }
 
-test "any three changes are carried out or refused, as a table's life allows" {
+test "any three changes are carried out, unless they create a table twice" {
   var life: Text = each("", "c", "cd"), records = List<Record>()
   for letter in life.bytes { records.extend([change_for(letter), commit(ann)]) }
   for _ in 0..3 {
@@ -74,17 +73,17 @@ test "any three changes are carried out or refused, as a table's life allows" {
   }
 
   records.push(commit(ann))
-  if life.starts_with("c") and life[1..].trim_suffix("d").bytes.all(letter => letter == 'r') {
+  if life.count("c") <= 1 {
     expect tables_after(records) succeeds
   } else {
-    expect tables_after(records) fails :table_exists | :no_such_table
+    expect tables_after(records) fails :table_exists
   }
 }
 
 test "a commit that's refused drops nothing" {
   var catalog = Catalog.new([TableEntry { id: first, name: "orders", columns }])
   catalog.apply(1, :catalog(ann, first, :drop("orders")))
-  catalog.apply(2, :catalog(ann, second, :rename("x")))
-  expect catalog.apply(3, commit(ann)) fails :no_such_table
+  catalog.apply(2, :catalog(ann, first, :create("x", columns)))
+  expect catalog.apply(3, commit(ann)) fails :table_exists
   expect catalog.tables[first].dropped is none
 }

@@ -50,7 +50,6 @@ pub table RecordDamage | message: Str {
 // The ways that an intact record can disagree with the backup or the records before it.
 pub table Contradiction | message: Str {
   table_exists          | "it commits the creation of a table whose id is already taken"
-  no_such_table         | "it commits a rename or a drop of a table that doesn't exist"
   wrong_row             | "the row that it changes isn't the one on the page"
   row_locked            | "it changes a row that another transaction has locked"
   page_full             | "its row doesn't fit on the page"

@@ -6,7 +6,9 @@ import ./record { Record }
 with Fs, Disk, FileInfo, FileControl = FakeDisk.new()
 
 const open = TransactionId(1)
-const change: Record = :catalog(open, TableId(1), :drop("t"))
+
+const change: Record =
+  :catalog(open, TableId(1), :create("t", [row.Column { name: "c", kind: :text }]))
 
 // Surveys a log for a backup that has no tables. It was taken at record 2, with a transaction open.
 fn first_break(records: [Record]) -> Break? {
@@ -34,5 +36,5 @@ test "a log that contradicts its backup breaks there" {
   commit = Record.commit(open, Moment.epoch())
   expect first_break([change, commit]) == Break { lsn: 2, cause: :contradictory(:ended_early) }
   expect first_break([change, change, commit])
-    == Break { lsn: 3, cause: :contradictory(:no_such_table) }
+    == Break { lsn: 3, cause: :contradictory(:table_exists) }
 }
