@@ -342,6 +342,27 @@ test "a drop that's aborted past a gap isn't mentioned" with scenarios {
   expect result.stderr.contains("records 8 to 9 are missing")
 }
 
+test "a late rename or drop past a gap isn't mentioned" with scenarios {
+  (name, change) = each(("t", CatalogChange.drop("t")), ("other", CatalogChange.rename("t")))
+  is_logged_first = each(false, true)
+  result = restore_before_gap(
+    (edit _toy) => {},
+    (edit toy) => {
+      (id, late, dropper) = (add_table(edit toy, name, []), toy.begin(), toy.begin())
+      if is_logged_first { toy.alter(late, id, change) }
+      toy.alter(dropper, id, :drop(name))
+      if not is_logged_first { toy.alter(late, id, change) }
+      for transaction in [dropper, late] { toy.commit(transaction, Moment.epoch()) }
+    },
+  )
+  expect asks_for_id(result)
+  expect if name == "t" {
+    result.stderr.contains("the table's drop is later, at record {12 + Int(is_logged_first)},")
+  } else {
+    not result.stderr.contains("the table's drop is later")
+  }
+}
+
 test "a table whose drop may be in a later break isn't mistaken for an earlier one" with scenarios {
   var toy = Server.new(DatabaseId(1), 64), saved = List<u8>(), parts = List<List<u8>>()
   toy.write_backup(bytes => saved.extend(bytes))
