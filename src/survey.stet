@@ -123,34 +123,50 @@ fn Survey.follow(edit self, snapshot: Snapshot, lsn: Lsn, record: Record) fails 
 }
 
 // A catalog change that the catalog hasn't carried out, since the log broke first.
-data Sighting { transaction: TransactionId, id: TableId, name: Name, lsn: Lsn, is_drop: Bool }
+data Sighting { id: TableId, name: Name, drop_lsn: Lsn? = none }
+
+data LaterChanges {
+  names: Map<TableId, List<Name>> = Map(),
+  first_drops: Map<TableId, Lsn> = Map(),
+}
+
+fn LaterChanges.add(edit self, seen: Sighting) {
+  @names.get_or_insert(seen.id, []).push(seen.name)
+  if seen.drop_lsn is some(lsn) and not @first_drops.has(seen.id) { @first_drops[seen.id] = lsn }
+}
 
 // Looks for drops in as much as can be read of the segments that start after `broken_at`. A commit
 // may have been lost, so a transaction counts unless it's seen to abort.
 fn drops_after(archive: Archive, broken_at: Lsn, catalog: Catalog) -> List<LaterDrop> {
-  var seen = List<Sighting>(), aborted = Set<TransactionId>()
+  var unended = Map<TransactionId, List<Sighting>>()
   for transaction, waiting in catalog.uncommitted {
-    for (id, change) in waiting {
-      seen.push(Sighting { transaction, id, name: change.name(), lsn: broken_at, is_drop: false })
-    }
+    unended[transaction] = waiting.map(((id, change)) => Sighting { id, name: change.name() })
   }
 
-  each_readable_record(archive, broken_at, (lsn, record) => {
-    if record is :abort(transaction) { aborted.add(transaction) }
-    if record is :catalog(transaction, id, change) {
-      seen.push(Sighting { transaction, id, name: change.name(), lsn, is_drop: change is :drop(_) })
+  var later = LaterChanges {}
+  each_readable_record(archive, broken_at, (lsn, record) => match record {
+    :catalog(transaction, id, change) => {
+      drop_lsn = if change is :drop(_) { some(lsn) } else { none }
+      unended.get_or_insert(transaction, []).push(Sighting { id, name: change.name(), drop_lsn })
     }
+    :commit(transaction, _) => if unended.swap_remove(transaction) is some(committed) {
+      for each in committed {
+        if not later.first_drops.has(each.id) { later.add(each) }
+      }
+    }
+    :abort(transaction) => _ = unended.swap_remove(transaction)
+    :change(_) | :allocate(_, _) | :free(_, _) => {}
   })
 
-  seen.retain(each => {
-    not aborted.has(each.transaction) and catalog.tables.get(each.id)?.dropped is none
-  })
+  // A lost commit may have come before the table's drop, so these names count regardless.
+  for _, sightings in unended {
+    for each in sightings { later.add(each) }
+  }
 
-  var names = Map<TableId, List<Name>>()
-  for each in seen { names.get_or_insert(each.id, []).push(each.name) }
-  seen
-    .filter(each => each.is_drop)
-    .map(each => LaterDrop { id: each.id, names: names[each.id], lsn: each.lsn })
+  later.first_drops
+    .map((id, lsn) => LaterDrop { id, names: later.names[id], lsn })
+    .filter(drop => catalog.tables.get(drop.id)?.dropped is none)
+    .sorted_by(drop => drop.lsn)
 }
 
 fn each_readable_record(archive: Archive, broken_at: Lsn, visit: fn(Lsn, Record)) {

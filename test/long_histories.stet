@@ -25,7 +25,7 @@ fn History.commit(edit self, changes: [Change]) {
   @records.push(writer.record(@records.size + 1, 2, transaction + le(8, 0)))
 }
 
-type Habit = swapping | new_names | wide_table | one_transaction | short_lives
+type Habit = swapping | new_names | wide_table | one_transaction | short_lives | late_drops
 
 fn History.repeat(edit self, habit: Habit, round: Int) {
   (live, staging, new) = (2 + round % 2, 3 - round % 2, 5 + round)
@@ -41,6 +41,7 @@ fn History.repeat(edit self, habit: Habit, round: Int) {
       @commit([create(new, name)])
       @commit([drop(new, name)])
     }
+    :late_drops => @commit([drop(if round < rounds { 2 } else { 3 }, "gone")])
   }
 }
 
