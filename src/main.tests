@@ -86,10 +86,12 @@ fn refused(reasons: [Str]) -> CommandResult {
   CommandResult { exit_code: 1, stderr: reasons.map(each => "restore-table: {each}\n").join("") }
 }
 
+fn is_refusal(result: CommandResult, reason: Str) -> Bool {
+  result.exit_code == 1 and result.stdout == "" and result.stderr.contains(reason)
+}
+
 fn asks_for_id(result: CommandResult) -> Bool {
-  result.exit_code == 1
-    and result.stdout == ""
-    and result.stderr.contains("another table of that name may have been dropped from there on")
+  is_refusal(result, "another table of that name may have been dropped from there on")
     and result.stderr.contains("or choose an earlier table of that name with --id")
 }
 
@@ -98,6 +100,33 @@ test "a table is restored under either of its names" with scenarios {
     restored = CommandResult { stdout: orders_csv, stderr: orders_summary }
     expect run_command(restore_orders) == restored
     expect run_command("restore s/backup s/log orders_2026 --id 1") == restored
+  })
+}
+
+test "an id alone is enough, and a name that's given too has to fit" with scenarios {
+  scenarios.run(main, autostart: false, () => {
+    expect run_command("sample --out demo --steps 20") == CommandResult {}
+    command = "restore demo/backup demo/log"
+    rows = "serial,table_id,note\n36,1,\n42,1,paid\n47,1,shipped to Zürich\n"
+    by_id = run_command("{command} --id 1")
+    expect by_id == run_command("{command} orders --id 1")
+    expect by_id.exit_code == 0 and by_id.stdout == rows and by_id.stderr.contains("orders_2026")
+    expect is_refusal(run_command("{command} --id 2"), "still exists")
+    for wrong in ["--id 0", "--id 99", "customers --id 1", "'' --id 1"] {
+      expect is_refusal(run_command("{command} {wrong}"), "there's no such table")
+    }
+
+    with_neither = run_command(command)
+    expect with_neither.exit_code == 2 and with_neither.stdout == ""
+
+    scenarios.write_file("demo/log/0000000117.wal", "cut short")
+    expect asks_for_id(run_command("{command} orders"))
+    warned = run_command("{command} --id 1")
+    expect warned == run_command("{command} orders --id 1")
+    expect warned.exit_code == 0 and warned.stdout == rows and warned.stderr.contains("warning")
+
+    scenarios.write_file("demo/log/0000000075.wal", "cut short")
+    expect is_refusal(run_command("{command} --id 1"), "missing")
   })
 }
 
@@ -446,6 +475,20 @@ test "a table's name can't control the terminal" with scenarios {
     (edit toy) => _ = add_table(edit toy, "a\n\u{1b}[31m", []),
     () => {
       expect run_command("list backup log").stdout == "table 1 \"a\u{fffd}\u{fffd}[31m\"\n"
+    },
+  )
+}
+
+test "a table whose name has a NUL is restored by its id, and an empty name is a name"
+    with scenarios {
+  with_history(
+    (edit toy) => for (name, text) in [("a\u{0}b", "nul"), ("", "empty")] {
+      id = add_table(edit toy, name, [word(text)])
+      drop_table(edit toy, id)
+    },
+    () => {
+      expect run_command("restore backup log ''").stdout == "word\nempty\n"
+      expect run_command("restore backup log --id 1").stdout == "word\nnul\n"
     },
   )
 }
