@@ -493,6 +493,27 @@ test "a table whose name has a NUL is restored by its id, and an empty name is a
   )
 }
 
+type FewNames = List<row.Name> where 1 <= it.size <= 3
+
+test "each dropped table that list shows is restored by its id, whatever its name" (names: FewNames)
+    with scenarios {
+  with_history(
+    (edit toy) => for at, name in names {
+      id = add_table(edit toy, name, [word("row {at}")])
+      drop_table(edit toy, id)
+    },
+    () => {
+      listed = run_command("list backup log").stdout
+      expect listed.lines().size == names.size
+      for at, line in listed.lines() {
+        id = line.split(' ').get(1) else panic("a line starts with \"table\" and an id")
+        result = run_command("restore backup log --id {id}")
+        expect result.exit_code == 0 and result.stdout == "word\nrow {at}\n"
+      }
+    },
+  )
+}
+
 test "a page that another table reuses leaves the scratch area, and its records are skipped"
     with scenarios {
   with_history(
