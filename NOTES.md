@@ -7,8 +7,6 @@
 - **Should a segment be read past a damaged record?** Here it isn't, so one bad byte stops a restore
   even in a record that's older than the backup needs. Searching for the next good record would
   save more tables, but a customer's row could be made to look like one.
-- **Should `--id` be enough without a name?** Here the name is needed too. `list` hides a name's
-  control characters, so such a table is hard to ask for, and one with a NUL can't be.
 - **Which table is meant if several dropped tables have had the name?** The command doesn't guess.
   It lists them, and asks for an id.
 - **Can a dropped table's page be freed while it has locks?** FORMAT.md allows it, though the sample's
@@ -28,6 +26,7 @@
 7. A restore changes no file.
 8. A name alone never gives me rows when the log is known to have a break after the drop.
 9. A late rename or drop of a table that's gone never stops a restore or changes its rows.
+10. By its id alone, I can restore any dropped table whose needed log and pages are sound.
 
 ## Other rules that a user would notice
 - The needed log runs from the first record of the oldest transaction that was open in the backup,

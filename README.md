@@ -3,12 +3,14 @@ Recovers one dropped table from a page backup and a log, without restoring the w
 prints the rows that the table had just before its drop, and counts the work that it skipped.
 
     restore-table restore BACKUP LOG TABLE [--id N]   print the table's rows as CSV
+    restore-table restore BACKUP LOG --id N           the same, by the id that list shows
     restore-table list BACKUP LOG                     list the tables, their former names and drops
     restore-table sample --out FOLDER                 write a backup and a log to practice on
 
 LOG is a folder of segments, and [FORMAT.md](FORMAT.md) describes the files. TABLE is any name that
-the table has had since the backup. The exit code is 1 if the table can't be restored, and 2 for a
-wrong command line, a backup or folder that can't be read, or a failed write.
+the table has had since the backup, even an empty one. If both a name and an id are given, both have
+to fit. The exit code is 1 if the table can't be restored, and 2 for a wrong command line, a backup
+or folder that can't be read, or a failed write.
 
 If the log has any break after a table's drop, a name alone doesn't restore it, since another table
 of that name may have been dropped from there on. A break is a record that's missing, damaged or
@@ -71,6 +73,7 @@ succeeds, and not that it will.
 ## What's only tested
 - That sound files are never refused, and that a lost or damaged part stops just the restores that
   need it. A failing disk gives the right rows or none.
+- That any dropped table which `list` shows can be restored by its id alone.
 - Decoding the files, and turning a row into a line of CSV.
 - That every table and drop is found, including those that lie past a break.
 - That another database's segments are never read, and that a file which is replaced during a

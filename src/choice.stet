@@ -1,10 +1,11 @@
-// Decides which dropped table a name means. It refuses whenever another table might be meant.
+// Decides which dropped table a request means. It refuses whenever another table might be meant.
 import ./catalog { Drop, Table }
 import ./ids { Lsn, TableId }
 import ./log { Break }
 import ./survey { LaterDrop, Survey }
 
-pub data Request { name: Text, id: u32? = none }
+// Whichever of these are given have to fit.
+pub data Request { name: Text? = none, id: u32? = none } where name is not none or id is not none
 
 pub type Refusal =
   | unknown(last_lsn: Lsn)
@@ -15,12 +16,16 @@ pub type Refusal =
 
 fn Request.allows(self, id: TableId) -> Bool { @id is none or @id == u32(id) }
 
-fn Request.matches(self, table: Table) -> Bool { @allows(table.id) and table.has_had_name(@name) }
+fn Request.matches(self, table: Table) -> Bool {
+  @allows(table.id) and (@name.map(name => table.has_had_name(name)) else true)
+}
 
 // The claims have their own words for what's asked for, so that a slip above can't change them too.
 spec fn Request.fits(self, table: Table) -> Bool {
   (@id is none or @id == u32(table.id))
-    and (table.name == @name or any former in table.former_names { former == @name })
+    and (@name is none
+      or table.name == @name
+      or any former in table.former_names { former == @name })
 }
 
 pub fn choose(found: Survey, request: Request) -> (Table, Drop) fails Refusal {
@@ -62,7 +67,8 @@ pub fn choose(found: Survey, request: Request) -> (Table, Drop) fails Refusal {
   if found.first_break is some(first_break) and (request.id is none or dropped.is_empty()) {
     later_drop = copy found.later_drops.last_where(drop => {
       request.allows(drop.id)
-        and (drop.names.any(name => name == request.name)
+        and (request.name is none
+          or drop.names.any(name => name == request.name)
           or (found.catalog.tables.get(drop.id) is some(table) and request.matches(table)))
     })
 

@@ -14,14 +14,14 @@ import ./survey { Survey }
 // Recovers one dropped table from a page backup and a log.
 type Command =
   // print a table's rows from just before its drop, as CSV
-  | restore(backup: cli.File, log: cli.File, table: Text, RestoreOptions)
+  | restore(backup: cli.File, log: cli.File, table: Text?, RestoreOptions)
   // list the tables, with their former names and drops
   | list(backup: cli.File, log: cli.File)
   // write a backup and a log to practice on
   | sample(SampleOptions)
 
 data RestoreOptions {
-  id: u32?,  // the table's id, if more than one has had the name
+  id: u32?,  // the table's id, with or in place of its name
 }
 
 data SampleOptions {
@@ -99,8 +99,13 @@ fn stop(exit_code: u8, reasons: [Text]) -> u8 {
 
 fn run(command: Command) {
   match command {
-    :restore(backup, log, name, options) =>
+    :restore(backup, log, name, options) => {
+      if name is none and options.id is none {
+        fail cli.invalid("restore-table", "restore needs a TABLE or an --id")
+      }
+
       restore_table(backup.path(), log.path(), Request { name, id: options.id })
+    }
     :list(backup, log) => list_tables(backup.path(), log.path())
     :sample(options) => story.write(options.out.path(), options.steps, options.seed)
   }
@@ -110,6 +115,7 @@ fn main() -> u8 {
   command = cli.read<Command>("restore-table") catch e { return cli.report(e) }
   run(command) catch e {
     return match e {
+      cli.Error(error) => cli.report(error)
       BackupDamage(damage) => stop(exit_refused, [report.backup_damage(damage)])
       Refusal(refusal) => stop(exit_refused, report.refusal(refusal))
       Break(found) => stop(exit_refused, [report.break_line(found)])

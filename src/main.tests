@@ -145,9 +145,10 @@ test "a table that's unknown or still there isn't restored" with scenarios {
 test "a gap stops the restore, even one before the backup that an open transaction needs"
     with scenarios {
   (file, records) = each(("0000000001", "47 to 49"), ("0000000149", "149 to 184"))
+  table = each("orders", "orders --id 1", "--id 1")
   with_sample(() => {
     scenarios.remove_file("s/log/{file}.wal")
-    expect run_command(restore_orders) == refused([
+    expect run_command("restore s/backup s/log {table}") == refused([
       "records {records} are missing from the log",
       "the table's drop is later, at record 219, and its rows may have changed in between",
       "get a good copy of that part of the log, or use a backup from between it and the drop",

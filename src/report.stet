@@ -53,10 +53,10 @@ pub fn summary(table: Table, restored: Restored) -> List<Text> {
 }
 
 // Gives any reason to wonder whether a table that was restored is the one that the user wanted.
-pub fn caveats(found: Survey, name: Str) -> List<Text> {
+pub fn caveats(found: Survey, requested_name: Text?) -> List<Text> {
   var lines = List<Text>()
   for _, table in found.catalog.tables {
-    if table.dropped is none and table.has_had_name(name) {
+    if requested_name is some(name) and table.dropped is none and table.has_had_name(name) {
       lines.push("note: {table_line(table)} has had that name too, but no drop of it was found")
     }
   }

@@ -69,7 +69,7 @@ fn main() -> u8 {
     save(habit)
     (by_name, by_id) = (
       exec.run("{program} restore backup log t", timeout: 20s),
-      exec.run("{program} restore backup log t --id 1", timeout: 20s),
+      exec.run("{program} restore backup log --id 1", timeout: 20s),
     ) catch e {
       exit_code = io.report(1, "{habit}: {e}")
       continue

@@ -40,7 +40,7 @@ fn Model.save(self, edit rng: random.Rng) -> List<Segment> {
   segments
 }
 
-fn Table.request(self) -> Request { Request { name: @names[0], id: u32(@id) } }
+fn Table.request(self) -> Request { Request { id: u32(@id) } }
 
 fn restored(request: Request) -> Restored {
   backup = Backup.open("backup")
@@ -66,6 +66,10 @@ test "each dropped table has the rows that were committed just before its drop" 
     expect result.unfinished_transactions() == dropped.unfinished_transactions
     expect result.work.pages_read == table.backup_pages.size
     expect result.work.pages_skipped == model.page_count() - table.backup_pages.size
+
+    named = restored(Request { ..table.request(), name: table.names[0] })
+    expect csv(named) == dropped.csv and named.work == result.work
+    expect named.unfinished_transactions() == dropped.unfinished_transactions
   }
 }
 

@@ -29,6 +29,10 @@ expect_exit 0 "$PROGRAM" restore demo/backup demo/log orders
 expect_text out 'serial,table_id,note'
 expect_text err 'skipped'
 
+expect_exit 0 "$PROGRAM" restore demo/backup demo/log --id 1
+expect_exit 1 "$PROGRAM" restore demo/backup demo/log ''
+expect_exit 2 "$PROGRAM" restore demo/backup demo/log
+
 # A full disk is a failed write.
 if [ -c /dev/full ]; then
   for command in 'restore demo/backup demo/log orders' 'list demo/backup demo/log'; do
