@@ -1,18 +1,7 @@
 # Notes
 
 ## Open questions
-- **When is "just before the drop"?** Here it's just before the drop *commits*. Work that others
-  commit while the drop waits is kept, and all that the dropping transaction did is removed, so
-  `BEGIN; DELETE …; DROP …; COMMIT` gives the deleted rows back.
-- **Should a segment be read past a damaged record?** Here it isn't, so one bad byte stops a restore
-  even in a record that's older than the backup needs. Searching for the next good record would
-  save more tables, but a customer's row could be made to look like one.
-- **Which table is meant if several dropped tables have had the name?** The command doesn't guess.
-  It lists them, and asks for an id.
-- **Can a dropped table's page be freed while it has locks?** FORMAT.md allows it, though the sample's
-  server never does it. Here the locks end with the page, and those changes are never undone.
-- **What form should the rows take?** CSV on standard output, with the counts on standard error.
-  A null in a table of one column is then a blank line, which some CSV readers skip.
+None.
 
 ## Rules that must always hold
 1. I get exactly the rows that a full restore to the same moment would give.
@@ -29,9 +18,14 @@
 10. By its id alone, I can restore any dropped table whose needed log and pages are sound.
 
 ## Other rules that a user would notice
+- The moment that's restored is just before the drop *commits*. Work that others commit while the
+  drop waits is kept, and all that the dropping transaction did is removed, so
+  `BEGIN; DELETE …; DROP …; COMMIT` gives the deleted rows back.
+- A name that several dropped tables have had needs `--id`, and the refusal lists them.
+- A freed page's locks end with it, and the changes that held them are never undone.
 - The needed log runs from the first record of the oldest transaction that was open in the backup,
-  whichever tables it touched, to the commit of the drop. Segments are read from their start, so
-  damage earlier in a needed segment stops the restore too.
+  whichever tables it touched, to the commit of the drop. A segment is read from its start, and
+  never past a damaged record, so damage earlier in a needed segment stops the restore too.
 - A damaged record doesn't matter, and isn't reported, if other segments have readable copies of it
   and of the rest of its segment.
 - A refusal for a break mentions a drop of the table that can be seen past it. A create, a rename or
@@ -45,10 +39,14 @@
 - Damage to the backup's other pages isn't noticed, and doesn't matter.
 - A drop's time outside the years 0 to 9999 is shown as the nearest one inside them.
 - Names are compared exactly, including their case.
+- A dropped table is shown under the name in its drop's record. If a rename committed while the drop
+  waited, that name is one of its former ones.
 - A table that hasn't been dropped isn't restored, and nor is one that a single transaction both
   created and dropped.
-- Rows come in the order of their pages and slots, after a line of column names. A null is an empty
-  cell, and an empty text is `""`. Cells aren't altered to make them safe for a spreadsheet.
+- Rows come as CSV on standard output, with the counts on standard error. They're in the order of
+  their pages and slots, after a line of column names. A null is an empty cell, which is a blank line
+  in a table of one column, and an empty text is `""`. Cells aren't altered to make them safe for a
+  spreadsheet.
 - The record counts cover the needed log, apart from the drop's commit. A skipped record is still
   read and checksummed. Unfinished transactions are counted only if they changed this table.
 - `sample` refuses a folder that exists, including one that an interrupted `sample` left behind.

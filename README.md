@@ -18,6 +18,9 @@ contradictory, or an unusable `.wal` file that isn't another database's. The com
 and lists the earlier dropped tables of that name. With `--id`, it restores one and gives a warning.
 **If the newest segments were never copied, a later table of that name can't be noticed.**
 
+A null in a table of one column is a blank line, and some CSV readers skip such a line. So after
+loading the rows, compare their count with the one that the command reports.
+
 ## Try it
     $ stet build -o tmp/restore-table && cd tmp
     $ ./restore-table sample --out demo
