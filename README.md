@@ -13,9 +13,10 @@ to fit. The exit code is 1 if the table can't be restored, and 2 for a wrong com
 or folder that can't be read, or a failed write.
 
 If the log has any break after a table's drop, a name alone doesn't restore it, since another table
-of that name may have been dropped from there on. A break is a record that's missing, damaged or
-contradictory, or an unusable `.wal` file that isn't another database's. The command names the break
-and lists the earlier dropped tables of that name. With `--id`, it restores one and gives a warning.
+of that name may have been dropped from there on. A break is a record that's missing or damaged, one
+that contradicts the catalog, or an unusable `.wal` file that isn't another database's. The command
+names the break and lists the earlier dropped tables of that name. With `--id`, it restores one and
+gives a warning.
 **If the newest segments were never copied, a later table of that name can't be noticed.**
 
 A null in a table of one column is a blank line, and some CSV readers skip such a line. So after
@@ -68,8 +69,9 @@ succeeds, and not that it will.
   moment of its drop, and the commit's other changes are carried out.
 - **The right table is chosen** from those that were found. It's chosen just when it's the only
   dropped one that fits the request, and either the request has an id or no break was found.
-- **A name alone gives no rows after a break.** The log has to have been followed to its end, and a
-  `.wal` file that can't be used counts as a break, unless it's another database's.
+- **A name alone gives no rows after a break.** The log has to have been followed to its end. Unless
+  that's the last record that the format allows, no file that may be more of it can have been
+  ignored. Finding the log's end, and which files may be more of it, is only tested.
 - A damaged record can't make a restore ask for more than 17 MB of the log at once.
 - A restore writes no file, and prints no row until the replay has succeeded.
 
@@ -86,8 +88,9 @@ succeeds, and not that it will.
 
 The tests use random histories from two servers. One is test/model.stet, which shares no code with
 the program and knows each table's rows without reading a log. Its tables have random columns and
-shared names, and its backups and drops can fall partway through a rollback. The other is the
-sample's, which also writes a history of 100 MB. Both are compared with test/full_restore.stet.
+shared names, its backups and drops can fall partway through a rollback, and its renames and drops
+can commit after their table is gone. The other is the sample's, which also writes a history of
+100 MB. Both are compared with test/full_restore.stet.
 
 ## What's checked on each run
 After the backup, each change to the table has to find the row that it expects, and the table's
