@@ -140,10 +140,15 @@ test "a table is restored just when each record that it needs has a readable cop
   has_second_copy = rng.chance(0.7)
   if has_second_copy { readable.append(model.save(edit rng)) }
   whole = copy readable
+  is_end_lost = rng.chance(0.2)  // Scattered damage would seldom hit just the end.
   for edit segment in readable {
-    if rng.chance(if has_second_copy { 0.3 } else { 0.1 }) {
-      segment = model.damage(segment, edit rng)
+    is_damaged = if is_end_lost {
+      segment.last == model.records.size
+    } else {
+      rng.chance(if has_second_copy { 0.3 } else { 0.1 })
     }
+
+    if is_damaged { segment = model.damage(segment, edit rng) }
   }
 
   var lost = model.first_needed_lsn
