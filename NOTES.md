@@ -1,10 +1,14 @@
 # Notes
 
 ## Open questions
-None.
+1. Should a name that a table got only past a break fit it, when `--id` is given too? For now it
+   doesn't, since what happened there is unknown. The id alone works, and the refusal says so.
+2. Is a rename to the table's own name, or one that its transaction takes back, a `rename` in
+   `history`? For now it is. Only the counts leave out what cancels out.
 
 ## Rules that must always hold
-1. I get exactly the rows that a full restore to the same moment would give.
+1. I get exactly the rows that a full restore to the same moment would give. With `--before`, that's
+   the moment that I asked for, or else I get an explanation and no rows, and never another moment.
 2. I never get another table's data, even from a page that my table once had.
 3. I never get work that wasn't committed, and never lose work that was.
 4. My table is found under any name that it has had since the backup, and is never mixed up with
@@ -12,20 +16,42 @@ None.
 5. If part of the log or the backup that my table needs is missing or damaged, I get an explanation
    and no rows.
 6. Only my table's pages are read from the backup and replayed.
-7. A restore changes no file.
-8. A name alone never gives me rows when the log is known to have a break after the drop.
+7. Neither a restore nor a history changes a file.
+8. A name alone never gives me rows or a history when the log is known to have a break.
 9. A late rename or drop of a table that's gone never stops a restore or changes its rows.
 10. By its id alone, I can restore any dropped table whose needed log and pages are sound.
+11. Each line of a history counts exactly the difference between the table just before and just after
+    that commit. Between lines, its rows don't change.
 
 ## Other rules that a user would notice
-- The moment that's restored is just before the drop *commits*. Work that others commit while the
-  drop waits is kept, and all that the dropping transaction did is removed, so
+- Without `--before`, the moment that's restored is just before the drop *commits*. Work that others
+  commit while the drop waits is kept, and all that the dropping transaction did is removed, so
   `BEGIN; DELETE …; DROP …; COMMIT` gives the deleted rows back.
-- A name that several dropped tables have had needs `--id`, and the refusal lists them.
+- A name that several tables have had needs `--id`, and the refusal lists them. `restore` counts the
+  dropped ones, `--before` those that exist at its moment, and `history` all of them.
+- `--before` takes a number from one past the backup's record to one past the log's last, at which
+  the table's create has committed and its drop hasn't. Any other run of digits, even 0 or one too
+  long for a record's number, exits with 1 and gives the range for each table that fits the request.
+- A time stands for the first commit after the backup, by any transaction, whose time is that or
+  later. It's refused if there's none before the log's end or first break, or if it's the very first
+  commit after the backup.
+- A time needs its seconds, and `Z` or an offset such as `+01:00`. A space may stand for the `T`.
+  Every digit of a fraction counts, and a leap second stands for the start of the next day.
+- A history has a line for each commit after the backup that changed the table's committed rows, or
+  created, renamed or dropped it. Rows are compared slot by slot, as bytes, so a row that moves is a
+  delete and an insert. They aren't checked against the table's columns.
+- A table has no rows until its create commits, so that line is the first and counts all of its rows
+  as inserted. The drop's line is the last, and counts those committed before it as deleted.
+- With `--id`, a break at or after the moment of `--before` gives only a warning, and a history goes
+  as far as the first break. Both are refused if the needed log from before the backup is broken.
+- Without `--before`, a restore mentions `history` if it gives 0 rows or the table still exists. A
+  refusal for a break gives the `--id` and `--before` of the latest moment before it, for each table
+  that may be meant and still exists there.
 - A freed page's locks end with it, and the changes that held them are never undone.
 - The needed log runs from the first record of the oldest transaction that was open in the backup,
-  whichever tables it touched, to the commit of the drop. A segment is read from its start, and
-  never past a damaged record, so damage earlier in a needed segment stops the restore too.
+  whichever tables it touched, to the commit of the drop, or to just before the record of
+  `--before`. A segment is read from its start, and never past a damaged record, so damage earlier
+  in a needed segment stops the restore too.
 - A damaged record doesn't matter, and isn't reported, if other segments have readable copies of it
   and of the rest of its segment.
 - A refusal for a break mentions a drop of the table that can be seen past it. A create, a rename or
@@ -37,12 +63,12 @@ None.
 - If the backup is overwritten during a restore, or a segment is replaced by another database's,
   that counts as damage, unless it had been read already.
 - Damage to the backup's other pages isn't noticed, and doesn't matter.
-- A drop's time outside the years 0 to 9999 is shown as the nearest one inside them.
+- A commit's time outside the years 0 to 9999 is shown as the nearest one inside them.
 - Names are compared exactly, including their case.
 - A dropped table is shown under the name in its drop's record. If a rename committed while the drop
   waited, that name is one of its former ones.
-- A table that hasn't been dropped isn't restored, and nor is one that a single transaction both
-  created and dropped.
+- A table that hasn't been dropped is restored only with `--before`. One that a single transaction
+  both created and dropped never existed, and has no history either.
 - Rows come as CSV on standard output, with the counts on standard error. They're in the order of
   their pages and slots, after a line of column names. A null is an empty cell, which is a blank line
   in a table of one column, and an empty text is `""`. Cells aren't altered to make them safe for a
