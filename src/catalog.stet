@@ -1,18 +1,19 @@
-// Follows the catalog through the log, and remembers each table's names and its drop.
+// Follows the catalog through the log, and remembers each table's create, its names and its drop.
 import ./backup { TableEntry }
 import ./ids { Lsn, TableId, TransactionId }
 import ./record { CatalogChange, Contradiction, Record }
 import ./row { Columns, Name }
 
-// The commit that made a drop take effect.
-pub data Drop { lsn: Lsn, time: Moment }
+// The commit that made a create or a drop take effect.
+pub data Commit { lsn: Lsn, time: Moment }
 
 pub data Table {
   id: TableId,
   name: Name,
   columns: Columns,
   former_names: List<Name> = [],
-  dropped: Drop? = none,
+  created: Commit? = none,  // A table that's in the backup has none.
+  dropped: Commit? = none,
 }
 
 pub fn Table.has_had_name(self, name: Str) -> Bool {
@@ -31,7 +32,7 @@ fn Table.rename(edit self, name: Name) {
 
 pub type Alteration = (TableId, CatalogChange)
 
-spec fn creates(changes: [Alteration], table: TableId) -> Bool {
+pub spec fn creates(changes: [Alteration], table: TableId) -> Bool {
   any (id, change) in changes { id == table and change is :create(_, _) }
 }
 
@@ -40,7 +41,7 @@ pub spec fn drops(changes: [Alteration], table: TableId) -> Bool {
 }
 
 // Whether a table is what it `was`, with just its own changes out of these.
-spec fn Table.follows(self, was: Table?, changes: [Alteration], now: Drop) -> Bool {
+spec fn Table.follows(self, was: Table?, changes: [Alteration], now: Commit) -> Bool {
   has_its_columns = was?.columns == @columns or any (id, change) in changes {
     was is none and id == @id and change is :create(_, columns) and columns == @columns
   }
@@ -51,6 +52,7 @@ spec fn Table.follows(self, was: Table?, changes: [Alteration], now: Drop) -> Bo
         or any (id, change) in changes { id == @id and change.name() == name })
   }
 
+  has_its_create = if was is some(earlier) { @created == earlier.created } else { @created == now }
   has_its_drop = if drops(changes, @id) {
     @dropped == now and was?.dropped is none
   } else {
@@ -58,7 +60,11 @@ spec fn Table.follows(self, was: Table?, changes: [Alteration], now: Drop) -> Bo
   }
 
   is_named = any (id, _) in changes { id == @id }
-  has_its_columns and has_its_names and has_its_drop and (is_named or was == self)
+  has_its_columns
+    and has_its_names
+    and has_its_create
+    and has_its_drop
+    and (is_named or was == self)
 }
 
 pub type Tables = Map<TableId, Table>
@@ -87,7 +93,7 @@ spec fn effective(tables: Tables, changes: [Alteration]) -> [Alteration] {
 }
 
 // Whether its tables are what a commit of the `logged` changes makes of the `earlier` ones.
-spec fn Catalog.follows(self, earlier: Tables, logged: [Alteration], now: Drop) -> Bool {
+spec fn Catalog.follows(self, earlier: Tables, logged: [Alteration], now: Commit) -> Bool {
   changes = effective(earlier, logged)
   every id: TableId {
     @tables.has(id) == (earlier.has(id) or (creates(changes, id) and not drops(changes, id)))
@@ -142,14 +148,14 @@ pub fn Catalog.apply(edit self, lsn: Lsn, record: Record) fails Contradiction {
 
   // A commit carries out all of its transaction's changes that can take effect, and nothing else.
   claim if succeeds and record is :commit(transaction, time) {
-    @follows(old @tables, (old self).pending(transaction), Drop { lsn, time })
+    @follows(old @tables, (old self).pending(transaction), Commit { lsn, time })
   }
 
   match record {
     :catalog(transaction, id, change) =>
       @uncommitted.get_or_insert(transaction, []).push((id, change))
     :commit(transaction, time) => if @uncommitted.swap_remove(transaction) is some(changes) {
-      @commit(changes, Drop { lsn, time })
+      @commit(changes, Commit { lsn, time })
     }
     :abort(transaction) => _ = @uncommitted.swap_remove(transaction)
     :change(_) | :allocate(_, _) | :free(_, _) => {}
@@ -171,7 +177,7 @@ fn Catalog.check(self, changes: [Alteration]) fails Contradiction {
 }
 
 // Tables are changed in place, since a copy would cost as much as all of their columns and names.
-fn Catalog.commit(edit self, changes: [Alteration], now: Drop) fails Contradiction {
+fn Catalog.commit(edit self, changes: [Alteration], now: Commit) fails Contradiction {
   claim fails == (old self).reuses_id(changes)
   claim if fails { identical(@tables, old @tables) } else { @follows(old @tables, changes, now) }
 
@@ -198,7 +204,7 @@ fn Catalog.commit(edit self, changes: [Alteration], now: Drop) fails Contradicti
     match change {
       :create(name, columns) => {
         if @tables.has(id) { panic("the id was checked to be new") }
-        @tables[id] = Table { id, name, columns }
+        @tables[id] = Table { id, name, columns, created: now }
         created.add(id)
       }
       :rename(name) | :drop(name) => {

@@ -36,6 +36,16 @@ test "a table is followed through its renames to the commit of its drop" {
   ]) == ["1 orders>sales>old dropped at 6", "2 orders"]
 }
 
+test "a table keeps the commit of its create, unless it's in the backup" {
+  var catalog = Catalog.new([TableEntry { id: first, name: "orders", columns }])
+  for at, each in [change_for('c'), commit(bo), commit(ann), change_for('r'), commit(ann)] {
+    catalog.apply(at + 1, each)
+  }
+
+  expect catalog.tables[first].created is none
+  expect catalog.tables[second].created == Commit { lsn: 3, time: Moment.epoch() }
+}
+
 test "a change that's aborted or unfinished doesn't count" {
   change: Record = each(
     Record.catalog(ann, first, :rename("sales")),

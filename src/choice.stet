@@ -1,5 +1,5 @@
 // Decides which dropped table a request means. It refuses whenever another table might be meant.
-import ./catalog { Drop, Table }
+import ./catalog { Commit, Table }
 import ./ids { Lsn, TableId }
 import ./log { Break }
 import ./survey { LaterDrop, Survey }
@@ -28,7 +28,7 @@ spec fn Request.fits(self, table: Table) -> Bool {
       or any former in table.former_names { former == @name })
 }
 
-pub fn choose(found: Survey, request: Request) -> (Table, Drop) fails Refusal {
+pub fn choose(found: Survey, request: Request) -> (Table, Commit) fails Refusal {
   spec tables = found.catalog.tables.values()
   spec drop_count = tables.count(table => request.fits(table) and table.dropped is not none)
   spec is_in_doubt = found.first_break is not none and request.id is none

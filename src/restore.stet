@@ -1,7 +1,7 @@
 // The second pass over the log, which brings one table's pages up to the moment before its drop.
 import io
 import ./backup { Backup }
-import ./catalog { Drop, Table }
+import ./catalog { Commit, Table }
 import ./ids { PageNumber }
 import ./log { Archive, Break }
 import ./record
@@ -41,7 +41,7 @@ pub type Restored {
       == not @replay.scratch.committed_row(address.page, address.slot).is_empty()
   }
 
-pub fn run(backup: Backup, archive: Archive, table: Table, drop: Drop) -> Restored {
+pub fn run(backup: Backup, archive: Archive, table: Table, drop: Commit) -> Restored {
   require drop.lsn > backup.snapshot.lsn
 
   // There's no gap from the start of any transaction that was open in the backup to the drop.
@@ -81,7 +81,7 @@ pub fn run(backup: Backup, archive: Archive, table: Table, drop: Drop) -> Restor
 }
 
 // Takes a replay from its start to just before the drop's commit.
-fn advance(edit replay: Replay, archive: Archive, drop: Drop, edit work: Work) fails Break {
+fn advance(edit replay: Replay, archive: Archive, drop: Commit, edit work: Work) fails Break {
   proved require replay.records.is_empty(), replay.is_in_step(), drop.lsn > replay.snapshot.lsn
 
   // Each record is replayed just as it was read from the log, under its own number.

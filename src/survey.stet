@@ -33,19 +33,28 @@ spec fn waiting(snapshot: Snapshot, records: [Record], transaction: TransactionI
   }
 }
 
-// Whether record `lsn` is a commit whose transaction was waiting to drop this table.
-spec fn commits_drop(snapshot: Snapshot, records: [Record], lsn: Lsn, table: TableId) -> Bool {
+// The catalog changes that record `lsn` commits, if it's a commit from after the backup.
+spec fn committed_by(snapshot: Snapshot, records: [Record], lsn: Lsn) -> [Alteration] {
   at = lsn - snapshot.first_needed_lsn()
-  0 <= at < records.size
-    and records[at] is :commit(transaction, _)
-    and catalog.drops(waiting(snapshot, records[..at], transaction), table)
+  if lsn > snapshot.lsn and 0 <= at < records.size and records[at] is :commit(transaction, _) {
+    waiting(snapshot, records[..at], transaction)
+  } else {
+    []
+  }
 }
 
-spec fn Survey.has_true_drops(self, snapshot: Snapshot) -> Bool {
+spec fn Survey.has_true_lives(self, snapshot: Snapshot) -> Bool {
   every id, table in @catalog.tables {
-    if table.dropped is some(drop) {
-      drop.lsn > snapshot.lsn and commits_drop(snapshot, @records, drop.lsn, id)
+    has_true_create = if table.created is some(create) {
+      catalog.creates(committed_by(snapshot, @records, create.lsn), id)
+    } else {
+      any entry in snapshot.tables { entry.id == id }
     }
+
+    has_true_create
+      and if table.dropped is some(drop) {
+        catalog.drops(committed_by(snapshot, @records, drop.lsn), id)
+      }
   }
 }
 
@@ -70,8 +79,8 @@ pub fn Survey.new(snapshot: Snapshot, archive: Archive) -> Survey {
     every file in archive.ignored { not file.may_be_ours }
   }
 
-  // A table counts as dropped only at the commit of a transaction that dropped it.
-  claim result.has_true_drops(snapshot)
+  // A table counts as created or dropped only at the commit of a transaction that did that to it.
+  claim result.has_true_lives(snapshot)
 
   last_lsn = max(archive.last_lsn(), snapshot.lsn)
   var survey = Survey {
@@ -91,13 +100,13 @@ pub fn Survey.new(snapshot: Snapshot, archive: Archive) -> Survey {
 
 fn Survey.follow_all(edit self, snapshot: Snapshot, archive: Archive, last_lsn: Lsn) fails Break {
   proved require @next_lsn == snapshot.first_needed_lsn() + @records.size
-  proved require @is_in_step(snapshot), @has_true_drops(snapshot)
+  proved require @is_in_step(snapshot), @has_true_lives(snapshot)
 
-  claim @has_true_drops(snapshot) and if succeeds { @next_lsn > last_lsn }
+  claim @has_true_lives(snapshot) and if succeeds { @next_lsn > last_lsn }
 
   archive.each_record(@next_lsn, last_lsn, (lsn, record) => {
     invariant @next_lsn == snapshot.first_needed_lsn() + @records.size
-    invariant @is_in_step(snapshot) and @has_true_drops(snapshot)
+    invariant @is_in_step(snapshot) and @has_true_lives(snapshot)
 
     @follow(snapshot, lsn, record) catch e { fail Break { lsn, cause: :contradictory(e) } }
   })
@@ -106,9 +115,9 @@ fn Survey.follow_all(edit self, snapshot: Snapshot, archive: Archive, last_lsn: 
 fn Survey.follow(edit self, snapshot: Snapshot, lsn: Lsn, record: Record) fails Contradiction {
   // No record is left out, repeated or out of order.
   proved require lsn == @next_lsn, lsn == snapshot.first_needed_lsn() + @records.size
-  proved require @is_in_step(snapshot), @has_true_drops(snapshot)
+  proved require @is_in_step(snapshot), @has_true_lives(snapshot)
 
-  claim @has_true_drops(snapshot)
+  claim @has_true_lives(snapshot)
   claim if succeeds {
     @next_lsn == lsn + 1 and @records == old @records + [record] and @is_in_step(snapshot)
   }
