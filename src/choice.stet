@@ -1,4 +1,5 @@
-// Decides which dropped table a request means. It refuses whenever another table might be meant.
+// Decides which table a request means, and at which moment. It refuses whenever another table might
+// be meant. A moment is given by the number of the record that it comes just before.
 import ./catalog { Commit, Table }
 import ./ids { Lsn, TableId }
 import ./log { Break }
@@ -7,12 +8,22 @@ import ./survey { LaterDrop, Survey }
 // Whichever of these are given have to fit.
 pub data Request { name: Text? = none, id: u32? = none } where name is not none or id is not none
 
+// The first and last moments at which a table is known to exist.
+pub data Span { table: Table, first: Int, last: Int }
+
+pub fn Span.has(self, moment: Int) -> Bool { @first <= moment <= @last }
+
 pub type Refusal =
   | unknown(last_lsn: Lsn)
   | not_dropped(last_lsn: Lsn)
   | ambiguous(List<Table>)
   // `earlier` has the tables of that name that were dropped before the break.
   | blocked(Break, later_drop: LaterDrop?, earlier: List<Table>)
+  | needs_id(Break, known: List<Table>)
+  | broken_before_backup(Break)
+  | unknown_before(Break)
+  | ambiguous_then(moment: Int, List<Table>)
+  | out_of_range(List<Span>, in_the_way: Break?)
 
 fn Request.allows(self, id: TableId) -> Bool { @id is none or @id == u32(id) }
 
@@ -28,6 +39,23 @@ spec fn Request.fits(self, table: Table) -> Bool {
       or any former in table.former_names { former == @name })
 }
 
+// Whether the log was followed as far as a moment, and the table exists then.
+pub spec fn is_there(found: Survey, table: Table, moment: Int) -> Bool {
+  found.backup_lsn < moment <= found.next_lsn
+    and not (table.created is some(create) and create.lsn >= moment)
+    and not (table.dropped is some(drop) and drop.lsn < moment)
+}
+
+fn span_of(found: Survey, take table: Table) -> Span {
+  claim result.table == table
+  claim every moment: Int { result.has(moment) == is_there(found, table, moment) }
+
+  first = max(found.backup_lsn, table.created?.lsn else 0) + 1
+  last = min(found.next_lsn, table.dropped?.lsn else found.next_lsn)
+  Span { table, first, last }
+}
+
+// Chooses a dropped table.
 pub fn choose(found: Survey, request: Request) -> (Table, Commit) fails Refusal {
   spec tables = found.catalog.tables.values()
   spec drop_count = tables.count(table => request.fits(table) and table.dropped is not none)
@@ -79,4 +107,42 @@ pub fn choose(found: Survey, request: Request) -> (Table, Commit) fails Refusal 
   if dropped.size > 1 { fail :ambiguous(dropped) }
   chosen = dropped.first() else fail :not_dropped(found.last_lsn)
   (chosen, chosen.dropped else panic("it's one of the dropped tables"))
+}
+
+// Returns the tables that fit a request, dropped or not. There's at least one.
+fn candidates(found: Survey, request: Request) -> List<Table> fails Refusal {
+  matching = found.catalog.tables.values().filter(table => request.matches(table))
+  if found.first_break is some(first_break) {
+    if request.id is none { fail :needs_id(first_break, matching) }
+    if found.next_lsn <= found.backup_lsn { fail :broken_before_backup(first_break) }
+    if matching.is_empty() { fail :unknown_before(first_break) }
+  }
+
+  if matching.is_empty() { fail :unknown(found.last_lsn) }
+  matching
+}
+
+// Chooses a table that exists at a moment.
+pub fn choose_at(found: Survey, request: Request, moment: Int) -> Table fails Refusal {
+  spec tables = found.catalog.tables.values()
+  spec is_in_doubt = found.first_break is not none and request.id is none
+
+  // It succeeds just when one table fits and exists then, and no break leaves that in doubt.
+  claim succeeds
+    == (tables.count(table => request.fits(table) and is_there(found, table, moment)) == 1
+      and not is_in_doubt)
+  claim if succeeds {
+    tables.has(result) and request.fits(result) and is_there(found, result, moment)
+  }
+
+  matching = candidates(found, request)
+  existing = matching.filter(table => span_of(found, table).has(moment))
+  if existing.size > 1 { fail :ambiguous_then(moment, existing) }
+  if existing.first() is some(chosen) { return chosen }
+
+  is_cut_off = moment > found.next_lsn and matching.any(table => table.dropped is none)
+  fail :out_of_range(
+    matching.map(table => span_of(found, table)),
+    if is_cut_off { found.first_break } else { none },
+  )
 }

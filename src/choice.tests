@@ -20,7 +20,7 @@ fn survey_of(changes: [(u32, CatalogChange)]) -> Survey {
     followed.apply(2 * at + 2, :commit(TransactionId(u64(at)), Moment.epoch()))
   }
 
-  Survey { catalog: followed, next_lsn: 2 * changes.size + 1, last_lsn: 99 }
+  Survey { catalog: followed, next_lsn: 2 * changes.size + 1, backup_lsn: 0, last_lsn: 99 }
 }
 
 fn chosen_id(found: Survey, name: Str, id: u32? = none) -> u32 {

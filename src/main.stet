@@ -3,17 +3,19 @@ import cli
 import io
 import printf
 import ./backup { Backup, BackupDamage }
+import ./catalog { Table }
 import ./choice { Refusal, Request }
 import ./log { Archive, Break }
+import ./moment
 import ./replay { Replay }
 import ./report
 import ./restore { BadRow }
 import ./sample/story
 import ./survey { Survey }
 
-// Recovers one dropped table from a page backup and a log.
+// Recovers one table from a page backup and a log.
 type Command =
-  // print a table's rows from just before its drop, as CSV
+  // print a table's rows from just before its drop or another moment, as CSV
   | restore(backup: cli.File, log: cli.File, table: Text?, RestoreOptions)
   // list the tables, with their former names and drops
   | list(backup: cli.File, log: cli.File)
@@ -21,7 +23,8 @@ type Command =
   | sample(SampleOptions)
 
 data RestoreOptions {
-  id: u32?,  // the table's id, with or in place of its name
+  id: u32?,       // the table's id, with or in place of its name
+  before: Text?,  // give the rows from just before this record
 }
 
 data SampleOptions {
@@ -31,6 +34,7 @@ data SampleOptions {
 }
 
 Command is cli.Cli
+RestoreOptions is cli.Cli { before as "--before MOMENT" }
 
 const exit_refused = 1
 const exit_file_error = 2
@@ -41,7 +45,7 @@ fn open_log(folder: Path, backup: Backup) -> Archive {
   archive
 }
 
-fn restore_table(backup_file: Path, log_folder: Path, request: Request) {
+fn restore_table(backup_file: Path, log_folder: Path, request: Request, before: Int?) {
   claim never uses files except [files.read]
   claim never uses Backup.read_page except [Replay.start]
   claim never uses io.Reader.fill except [log.buffer_record]
@@ -56,9 +60,14 @@ fn restore_table(backup_file: Path, log_folder: Path, request: Request) {
     request.id is not none or (last Survey.new returned surveyed and surveyed.first_break is none)
   }
 
-  // What's printed is the rows of the table that was chosen for this request, and nothing else.
-  claim before restore.run(_, _, table, drop) {
-    last choice.choose(_, request) returned chosen and chosen == (table, drop)
+  // What's printed is the rows of the table that was chosen for this request, at the moment that
+  // was asked for, and nothing else.
+  claim before restore.run(_, _, table, lsn) {
+    if before is some(asked) {
+      last choice.choose_at(_, request, asked) returned chosen and chosen == table and lsn == asked
+    } else {
+      last choice.choose(_, request) returned chosen and chosen.0 == table and chosen.1.lsn == lsn
+    }
   }
 
   claim if succeeds {
@@ -68,10 +77,19 @@ fn restore_table(backup_file: Path, log_folder: Path, request: Request) {
   backup = Backup.open(backup_file)
   archive = open_log(log_folder, backup)
   found = Survey.new(backup.snapshot, archive)
-  (table, drop) = choice.choose(found, request)
-  restored = restore.run(backup, archive, table, drop)
+  (table, lsn) = choose_table(found, request, before)
+  restored = restore.run(backup, archive, table, lsn)
   restored.print()
-  tell(report.summary(table, restored) + report.caveats(found, request.name))
+  tell(report.summary(table, restored, before))
+  if before is none { tell(report.caveats(found, request.name)) }
+  warn_of_break(found)
+}
+
+// Returns the table to restore, and the record to stop before.
+fn choose_table(found: Survey, request: Request, before: Int?) -> (Table, Int) {
+  if before is some(asked) { return (choice.choose_at(found, request, asked), asked) }
+  (table, drop) = choice.choose(found, request)
+  (table, drop.lsn)
 }
 
 fn list_tables(backup_file: Path, log_folder: Path) {
@@ -84,6 +102,10 @@ fn list_tables(backup_file: Path, log_folder: Path) {
     }
   )
 
+  warn_of_break(found)
+}
+
+fn warn_of_break(found: Survey) {
   if found.first_break is some(first) { tell([report.break_warning(first)]) }
 }
 
@@ -97,6 +119,10 @@ fn stop(exit_code: u8, reasons: [Text]) -> u8 {
   exit_code
 }
 
+fn read_moment(given: Text?) -> Int? {
+  moment.parse(try given) else fail cli.invalid("restore-table", "--before needs a record's number")
+}
+
 fn run(command: Command) {
   match command {
     :restore(backup, log, name, options) => {
@@ -104,7 +130,8 @@ fn run(command: Command) {
         fail cli.invalid("restore-table", "restore needs a TABLE or an --id")
       }
 
-      restore_table(backup.path(), log.path(), Request { name, id: options.id })
+      before = read_moment(options.before)
+      restore_table(backup.path(), log.path(), Request { name, id: options.id }, before)
     }
     :list(backup, log) => list_tables(backup.path(), log.path())
     :sample(options) => story.write(options.out.path(), options.steps, options.seed)

@@ -534,3 +534,110 @@ test "a page that another table reuses leaves the scratch area, and its records 
     },
   )
 }
+
+// Runs a test's commands on the sample that the tickets use. It's backed up at record 49.
+fn with_demo(scene: fn()) {
+  scenarios.run(main, autostart: false, () => {
+    expect run_command("sample --out demo --steps 20") == CommandResult {}
+    scene()
+  })
+}
+
+const restore_demo = "restore demo/backup demo/log"
+const last_orders = "serial,table_id,note\n36,1,\n42,1,paid\n47,1,shipped to Zürich\n"
+
+const demo_orders_line =
+  "table 1 \"orders_2026\" (was \"orders\"), dropped at 2027-01-01T00:01:43.000Z by record 104"
+
+test "a table that was never dropped is restored to just before a record" with scenarios {
+  with_demo(() => {
+    result = run_command("{restore_demo} customers --before 80")
+    expect result.exit_code == 0
+    expect result.stdout == "serial,table_id,note\n28,2,\"fragile, \"\"this way up\"\"\"\n"
+    expect result.stderr.starts_with(
+      "restored table 2 \"customers\"\nmoment: just before record 80\n"
+    )
+    expect result.stderr.lines().size == 7
+  })
+}
+
+test "just before the drop's commit, the rows and counts are a plain restore's" with scenarios {
+  with_sample(() => {
+    summary = orders_summary.replace("\nrows:", "\nmoment: just before record 220\nrows:")
+    expect run_command("{restore_orders} --before 220")
+      == CommandResult { stdout: orders_csv, stderr: summary }
+  })
+}
+
+test "a number that's out of range is refused with those that would work" with scenarios {
+  with_demo(() => {
+    for number in ["0", "49", "105", "99999999999999999999"] {
+      expect run_command("{restore_demo} --id 1 --before {number}") == refused([
+        "no such table is known to exist at that moment, so give --before one of these numbers:",
+        "  50 to 104 for {demo_orders_line}",
+      ])
+    }
+
+    expect run_command("{restore_demo} orders_2026 --before 50").exit_code == 0
+    expect is_refusal(run_command("{restore_demo} oders --before 50"), "there's no such table")
+    for wrong in ["orders --before soon", "orders --before=-1", "orders --before", "--before 80"] {
+      result = run_command("{restore_demo} {wrong}")
+      expect result.exit_code == 2 and result.stdout == ""
+    }
+  })
+}
+
+test "with an id, a break from the moment on gives only a warning" with scenarios {
+  with_demo(() => {
+    scenarios.remove_file("demo/log/0000000084.wal")
+    the_break = "records 84 to 97 are missing from the log"
+    result = run_command("{restore_demo} orders --id 1 --before 84")
+    expect result.exit_code == 0 and result.stdout == last_orders
+    expect result.stderr.ends_with("warning: {the_break}. What happened from there on is unknown\n")
+    expect run_command("{restore_demo} --id 1 --before 85") == refused([
+      the_break,
+      "no such table is known to exist at that moment, so give --before one of these numbers:",
+      "  50 to 84 for table 1 \"orders_2026\" (was \"orders\")",
+    ])
+    expect run_command("{restore_demo} orders --before 60") == refused([
+      the_break,
+      "another table may have had that name from there on",
+      "choose a known table of that name with --id:",
+      "  table 1 \"orders_2026\" (was \"orders\")",
+    ])
+    expect is_refusal(run_command("{restore_demo} oders --before 60"), "no table had it before")
+    expect is_refusal(run_command("{restore_demo} --id 99 --before 60"), the_break)
+
+    scenarios.remove_file("demo/log/0000000034.wal")
+    expect is_refusal(run_command("{restore_demo} --id 1 --before 50"), "was open in the backup")
+  })
+}
+
+test "a name means the table that exists at the moment, and has had it at any time" with scenarios {
+  with_history(
+    (edit toy) => {
+      first = add_table(edit toy, "t", [word("first")])
+      second = add_table(edit toy, "new", [word("second")])
+      drop_table(edit toy, first)
+      renamer = toy.begin()
+      toy.alter(renamer, second, :rename("t"))
+      toy.commit(renamer, Moment.epoch())
+    },
+    () => {
+      first_line = "table 1 \"t\", dropped at 1970-01-01T00:00:00.000Z by record 10"
+      expect run_command("restore backup log t --before 8").stdout == "word\nfirst\n"
+      expect run_command("restore backup log t --before 11").stdout == "word\nsecond\n"
+      expect run_command("restore backup log t --before 9") == refused([
+        "more than one table that has had that name exists just before record 9, so choose one "
+          + "with --id:",
+        "  {first_line}",
+        "  table 2 \"t\" (was \"new\")",
+      ])
+      expect run_command("restore backup log t --before 4") == refused([
+        "no such table is known to exist at that moment, so give --before one of these numbers:",
+        "  5 to 10 for {first_line}",
+        "  9 to 14 for table 2 \"t\" (was \"new\")",
+      ])
+    },
+  )
+}

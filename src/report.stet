@@ -2,7 +2,7 @@
 import time
 import ./backup { BackupDamage }
 import ./catalog { Table }
-import ./choice { Refusal }
+import ./choice { Refusal, Span }
 import ./log { Break, IgnoredFile }
 import ./restore { BadRow, Restored }
 import ./survey { LaterDrop, Survey }
@@ -40,10 +40,12 @@ pub fn ignored_warning(ignored: IgnoredFile) -> Text {
   "warning: {ignored.file} was ignored: {ignored.reason}"
 }
 
-pub fn summary(table: Table, restored: Restored) -> List<Text> {
+pub fn summary(table: Table, restored: Restored, moment: Int?) -> List<Text> {
+  var heading: List<Text> = ["restored {table_line(table)}"]
+  if moment is some(lsn) { heading.push("moment: just before record {lsn}") }
+
   work = restored.work
-  [
-    "restored {table_line(table)}",
+  heading + [
     "rows: {restored.row_count()}",
     "unfinished transactions removed: {restored.unfinished_transactions()}",
     "backup pages: {work.pages_read} read, {work.pages_skipped} skipped",
@@ -52,7 +54,7 @@ pub fn summary(table: Table, restored: Restored) -> List<Text> {
   ]
 }
 
-// Gives any reason to wonder whether a table that was restored is the one that the user wanted.
+// Gives any reason to wonder whether a dropped table is the one that the user meant by its name.
 pub fn caveats(found: Survey, requested_name: Text?) -> List<Text> {
   var lines = List<Text>()
   for _, table in found.catalog.tables {
@@ -61,7 +63,6 @@ pub fn caveats(found: Survey, requested_name: Text?) -> List<Text> {
     }
   }
 
-  if found.first_break is some(first) { lines.push(break_warning(first)) }
   lines
 }
 
@@ -77,7 +78,46 @@ pub fn refusal(why: Refusal) -> List<Text> {
     :ambiguous(tables) =>
       listing("more than one dropped table has had that name, so choose one with --id:", tables)
     :blocked(found, later_drop, earlier) => blocked(found, later_drop, earlier)
+    :needs_id(found, known) => needs_id(found, known)
+    :broken_before_backup(found) => [
+      break_line(found),
+      "that part of the log is needed, since a transaction was open in the backup",
+      "get a good copy of it, or use another backup",
+    ]
+    :unknown_before(found) => [
+      break_line(found),
+      "there's no such table in the backup, or in the log before that",
+      "get a good copy of that part of the log, or if the table got its name later, give --id alone",
+    ]
+    :ambiguous_then(moment, tables) => listing(
+      "more than one table that has had that name exists just before record {moment}, so choose "
+        + "one with --id:",
+      tables,
+    )
+    :out_of_range(spans, in_the_way) =>
+      with_ranges("no such table is known to exist at that moment", spans, in_the_way)
   }
+}
+
+fn needs_id(found: Break, known: [Table]) -> List<Text> {
+  lines: List<Text> = [break_line(found), "another table may have had that name from there on"]
+  lines
+    + if known.is_empty() {
+      ["no table had it before that, so get a good copy of that part of the log, or give an --id"]
+    } else {
+      listing("choose a known table of that name with --id:", known)
+    }
+}
+
+fn with_ranges(reason: Str, spans: [Span], in_the_way: Break?) -> List<Text> {
+  var lines = List<Text>()
+  if in_the_way is some(found) { lines.push(break_line(found)) }
+  lines.push("{reason}, so give --before one of these numbers:")
+  for span in spans {
+    lines.push("  {span.first} to {span.last} for {table_line(span.table)}")
+  }
+
+  lines
 }
 
 fn blocked(found: Break, later_drop: LaterDrop?, earlier: [Table]) -> List<Text> {

@@ -1,7 +1,7 @@
-// The second pass over the log, which brings one table's pages up to the moment before its drop.
+// The second pass over the log, which brings one table's pages up to a moment.
 import io
 import ./backup { Backup }
-import ./catalog { Commit, Table }
+import ./catalog { Table }
 import ./ids { PageNumber }
 import ./log { Archive, Break }
 import ./record
@@ -41,22 +41,22 @@ pub type Restored {
       == not @replay.scratch.committed_row(address.page, address.slot).is_empty()
   }
 
-pub fn run(backup: Backup, archive: Archive, table: Table, drop: Commit) -> Restored {
-  require drop.lsn > backup.snapshot.lsn
+// Restores a table as it was just before the record whose number is `moment`.
+pub fn run(backup: Backup, archive: Archive, table: Table, moment: Int) -> Restored {
+  require moment > backup.snapshot.lsn
 
-  // There's no gap from the start of any transaction that was open in the backup to the drop.
+  // There's no gap from the start of any transaction that was open in the backup to that record.
   claim if succeeds {
-    every lsn in backup.snapshot.first_needed_lsn()..drop.lsn { archive.covers(lsn) }
+    every lsn in backup.snapshot.first_needed_lsn()..moment { archive.covers(lsn) }
   }
 
-  // The replay starts from this table's pages in the backup, and ends just before the drop's
-  // commit.
+  // The replay starts from this table's pages in the backup, and ends just before that record.
   claim if succeeds {
     identical(result.replay.snapshot, backup.snapshot)
       and result.replay.scratch.table == table.id
       and result.columns == table.columns
       and were_loaded(result.replay.pages, table.id)
-      and result.replay.next_lsn == drop.lsn
+      and result.replay.next_lsn == moment
   }
 
   claim never uses Replay.apply except [advance]
@@ -69,7 +69,7 @@ pub fn run(backup: Backup, archive: Archive, table: Table, drop: Commit) -> Rest
     peak_pages: pages_read,
   }
 
-  advance(edit replay, archive, drop, edit work)
+  advance(edit replay, archive, moment, edit work)
   addresses = replay.scratch.row_addresses()
   for address in addresses {
     _ = row.decode(replay.scratch.row(address), table.columns) catch _ {
@@ -80,9 +80,9 @@ pub fn run(backup: Backup, archive: Archive, table: Table, drop: Commit) -> Rest
   Restored { replay, columns: table.columns, addresses, work }
 }
 
-// Takes a replay from its start to just before the drop's commit.
-fn advance(edit replay: Replay, archive: Archive, drop: Commit, edit work: Work) fails Break {
-  proved require replay.records.is_empty(), replay.is_in_step(), drop.lsn > replay.snapshot.lsn
+// Takes a replay from its start to just before the record whose number is `moment`.
+fn advance(edit replay: Replay, archive: Archive, moment: Int, edit work: Work) fails Break {
+  proved require replay.records.is_empty(), replay.is_in_step(), moment > replay.snapshot.lsn
 
   // Each record is replayed just as it was read from the log, under its own number.
   claim before Replay.apply(_, lsn, given) {
@@ -90,18 +90,18 @@ fn advance(edit replay: Replay, archive: Archive, drop: Commit, edit work: Work)
   }
 
   claim if succeeds {
-    every needed in (old replay).next_lsn..drop.lsn { archive.covers(needed) }
+    every needed in (old replay).next_lsn..moment { archive.covers(needed) }
   }
 
-  claim if succeeds { replay.next_lsn == drop.lsn }
+  claim if succeeds { replay.next_lsn == moment }
   claim if succeeds {
     replay.is_in_step() and identical(replay.full(), (old replay).full())
   }
 
   spec full = replay.full()
-  archive.each_record(replay.snapshot.first_needed_lsn(), drop.lsn - 1, (lsn, record) => {
-    // The drop's own commit is never replayed.
-    invariant replay.next_lsn <= drop.lsn
+  archive.each_record(replay.snapshot.first_needed_lsn(), moment - 1, (lsn, record) => {
+    // That record itself is never replayed.
+    invariant replay.next_lsn <= moment
 
     // After each record, the scratch area agrees with a full restore to the same moment.
     invariant replay.is_in_step() and identical(replay.full(), full)

@@ -104,7 +104,7 @@ fn restored(dropped: Dropped) -> Restored {
   archive = Archive.open("log", backup.snapshot.database)
   request = Request { name: dropped.name, id: u32(dropped.id) }
   (table, drop) = choice.choose(Survey.new(backup.snapshot, archive), request)
-  run(backup, archive, table, drop)
+  run(backup, archive, table, drop.lsn)
 }
 
 fn Restored.csv(self) -> Text {
@@ -251,7 +251,7 @@ fn csv_around<E>(meanwhile: fn() fails E) -> Text {
   archive = Archive.open("log", backup.snapshot.database)
   (table, drop) = choice.choose(Survey.new(backup.snapshot, archive), Request { name: "t" })
   meanwhile()
-  run(backup, archive, table, drop).csv()
+  run(backup, archive, table, drop.lsn).csv()
 }
 
 test "a segment that's replaced by another database's gives none of its rows" {

@@ -13,6 +13,7 @@ pub data LaterDrop { id: TableId, names: List<Name>, lsn: Lsn }
 pub data Survey {
   catalog: Catalog,  // As of the first break, or else the end of the log.
   next_lsn: Int,     // The first record that the catalog hasn't had.
+  backup_lsn: Lsn,
   last_lsn: Lsn,
   first_break: Break? = none,
   later_drops: List<LaterDrop> = [],
@@ -64,7 +65,7 @@ spec fn Survey.is_in_step(self, snapshot: Snapshot) -> Bool {
   }
 }
 
-// A break isn't a failure yet, since the drop that's wanted may come before it.
+// A break isn't a failure yet, since the moment that's wanted may come before it.
 pub fn Survey.new(snapshot: Snapshot, archive: Archive) -> Survey {
   // Each record is followed just as it was read from the log, under its own number.
   claim before Survey.follow(_, _, lsn, given) {
@@ -86,6 +87,7 @@ pub fn Survey.new(snapshot: Snapshot, archive: Archive) -> Survey {
   var survey = Survey {
     catalog: Catalog.new(snapshot.tables),
     next_lsn: snapshot.first_needed_lsn(),
+    backup_lsn: snapshot.lsn,
     last_lsn,
   }
 

@@ -46,7 +46,7 @@ fn restored(request: Request) -> Restored {
   backup = Backup.open("backup")
   archive = Archive.open("log", backup.snapshot.database)
   (table, drop) = choice.choose(Survey.new(backup.snapshot, archive), request)
-  restore.run(backup, archive, table, drop)
+  restore.run(backup, archive, table, drop.lsn)
 }
 
 fn csv(result: Restored) -> Text {
@@ -268,7 +268,7 @@ test "files that are replaced during a restore stop it just when it has yet to r
       if is_backup_replaced { replace_file("backup", twin.backup, is_in_place) }
       found = if is_before_survey { Survey.new(backup.snapshot, archive) } else { early }
       (chosen, drop) = choice.choose(found, table.request())
-      some(csv(restore.run(backup, archive, chosen, drop)))
+      some(csv(restore.run(backup, archive, chosen, drop.lsn)))
     } catch _ {
       none
     }
