@@ -53,6 +53,9 @@ pub type Hazard =
 
 pub data Dropped { lsn: Int, rows: List<Row>, csv: Text, unfinished_transactions: Size }
 
+// A table's committed rows, by page and slot, just after a record.
+pub data State { lsn: Int, rows: Map<(Size, Size), Row> }
+
 pub data Table {
   id: Int,
   columns: List<Column>,
@@ -60,11 +63,22 @@ pub data Table {
   mentions: List<Mention> = [],
   drafts: Map<Int, Draft> = Map(),  // By transaction.
   dropped: Dropped? = none,
+  states: List<State> = [],  // At the backup and after each later commit, while it exists.
   backup_pages: List<Size> = [],
   hazards: Set<Hazard> = Set(),
 }
 
 fn Table.exists(self) -> Bool { not @names.is_empty() and @dropped is none }
+
+fn Table.csv(self, rows: [Row]) -> Text {
+  "{@columns.map(column => column.name).join(",")}\n{rows.map(row => row.line).join("")}"
+}
+
+// Returns none if the table doesn't exist just before that record, or that's before the backup.
+pub fn Table.csv_before(self, lsn: Int) -> Text? {
+  if @dropped is some(dropped) and dropped.lsn < lsn { return none }
+  @csv((try @states.last_where(state => state.lsn < lsn)).rows.values())
+}
 
 fn Table.is_seen_by(self, transaction: Int) -> Bool {
   if @drafts.get(transaction) is some(draft) {
@@ -83,6 +97,7 @@ pub type Model {
   pub readonly tables: List<Table> = [],
   pub readonly records: List<List<u8>> = [],
   pub readonly backup: List<u8> = [],
+  pub readonly backup_lsn: Int = 0,
   pub readonly first_needed_lsn: Int = 0,
 }
 
@@ -272,7 +287,23 @@ fn Model.end(edit self, session: Size, is_commit: Bool) {
     }
   }
 
+  if is_commit and not @backup.is_empty() { @note_states() }
   @sessions[session] = Session { id: id + session_count }
+}
+
+fn Model.note_states(edit self) {
+  for edit table in @tables {
+    if not table.exists() { continue }
+    var rows = Map<(Size, Size), Row>()
+    for number, page in @pages {
+      if not page.is_of(table.id) { continue }
+      for at, slot in page.slots {
+        if not slot.committed.bytes.is_empty() { rows[(number, at)] = slot.committed }
+      }
+    }
+
+    table.states.push(State { lsn: @records.size, rows })
+  }
 }
 
 // Whether a rollback has put back some of the table's rows, and has yet to put back others.
@@ -297,11 +328,10 @@ fn Model.note_late_alteration(edit self, id: Int) {
 fn Model.note_drop(edit self, id: Int) {
   slots = @slots_of(id)
   rows = slots.map(slot => slot.committed).filter(row => not row.bytes.is_empty())
-  header = @tables[id - 1].columns.map(column => column.name).join(",")
   if @is_rolling_back(id) { @tables[id - 1].hazards.add(:drop_in_rollback) }
   @tables[id - 1].dropped = Dropped {
     lsn: @records.size,
-    csv: "{header}\n{rows.map(row => row.line).join("")}",
+    csv: @tables[id - 1].csv(rows),
     rows,
     unfinished_transactions: Set.of(slots.filter_map(slot => slot.holder)).size,
   }
@@ -338,6 +368,8 @@ fn Model.back_up(edit self) {
     @tables[at].mentions = @tables[at].names.map(name => Mention { name, lsn: 0 })
   }
 
+  @backup_lsn = @records.size
+  @note_states()
   open = @sessions.filter_map(session => session.first_lsn.map(first => (session.id, first)))
   @first_needed_lsn = open.map(((_, first)) => first).min() else (@records.size + 1)
   listed = @tables

@@ -223,6 +223,91 @@ test "a name alone gives no table if the log shows any break after its drop" (se
   }
 }
 
+fn restored_before(request: Request, moment: Int) -> Restored {
+  backup = Backup.open("backup")
+  archive = Archive.open("log", backup.snapshot.database)
+  table = choice.choose_at(Survey.new(backup.snapshot, archive), request, moment)
+  restore.run(backup, archive, table, moment)
+}
+
+// The tables that have existed since the backup.
+fn Model.known_tables(self) -> List<Table> { @tables.filter(table => not table.states.is_empty()) }
+
+// The moments at which a table exists, if the log can be followed to just before record `end`.
+fn Table.moments(self, end: Int) -> (Int, Int) {
+  (@states[0].lsn + 1, min(@dropped?.lsn else end, end))
+}
+
+// Tries both ends of a table's life, both sides of one commit, and any other moment.
+fn Table.check_moments(self, end: Int, edit rng: random.Rng) {
+  (first, last) = @moments(end)
+  commit = @states[rng.below(@states.size)].lsn
+  for moment in [first - 1, first, commit, commit + 1, rng.below(end), last, last + 1] {
+    if moment <= end and @csv_before(moment) is some(expected) {
+      expect csv(restored_before(@request(), moment)) == expected
+    } else {
+      expect restored_before(@request(), moment) fails Refusal(:out_of_range([span], _))
+        and (span.first, span.last) == (first, last)
+    }
+  }
+}
+
+test "at any moment of its life a table has the rows committed by then, and at no other" (
+  seed: Int,
+) {
+  var rng = random.new(seed)
+  model = Model.new(seed)
+  _ = model.save(edit rng)
+  for table in model.known_tables() { table.check_moments(model.records.size + 1, edit rng) }
+}
+
+test "a name gives the one table that has ever had it and exists at the moment" (seed: Int) {
+  var rng = random.new(seed)
+  model = Model.new(seed)
+  _ = model.save(edit rng)
+  for name in names {
+    (request, moment) = (Request { name }, rng.below(model.records.size + 2))
+    named = model.tables.filter(table => table.names.has(name))
+    existing = named.filter_map(table => table.csv_before(moment))
+    if existing.size == 1 {
+      expect csv(restored_before(request, moment)) == existing[0]
+    } else if existing.size > 1 {
+      expect restored_before(request, moment) fails Refusal(:ambiguous_then(_, listed))
+        and listed.size == existing.size
+    } else if named.is_empty() {
+      expect restored_before(request, moment) fails Refusal(:unknown(_))
+    } else {
+      expect restored_before(request, moment) fails Refusal(:out_of_range(spans, none))
+        and spans.size == named.size
+    }
+  }
+}
+
+// Saves the log with one needed segment damaged, and returns the first record that can't be read.
+// Returns none if that segment is the last, since its loss may not show.
+fn Model.save_with_break(self, edit rng: random.Rng) -> Int? {
+  needed = @save(edit rng).filter(segment => segment.last >= @first_needed_lsn)
+  segment = try rng.choice(needed.filter(each => each.last < @records.size))
+  max(@damage(segment, edit rng).last + 1, @first_needed_lsn)
+}
+
+test "with a break, an id gives every moment up to it, and a name alone gives none" (seed: Int) {
+  var rng = random.new(seed)
+  model = Model.new(seed)
+  lost = model.save_with_break(edit rng) else return
+  for table in model.known_tables() {
+    first = table.states[0].lsn + 1
+    expect restored_before(Request { name: table.names[0] }, first) fails Refusal(:needs_id(_, _))
+    if lost <= model.backup_lsn {
+      expect restored_before(table.request(), first) fails Refusal(:broken_before_backup(_))
+    } else if lost < first {
+      expect restored_before(table.request(), first) fails Refusal(:unknown_before(_))
+    } else {
+      table.check_moments(lost, edit rng)
+    }
+  }
+}
+
 test "damage to all of the backup's other pages doesn't matter" (seed: Int) {
   var rng = random.new(seed)
   model = Model.new(seed)
