@@ -3,6 +3,7 @@
 import ./catalog { Commit, Table }
 import ./ids { Lsn, TableId }
 import ./log { Break }
+import ./moment { Before }
 import ./survey { LaterDrop, Survey }
 
 // Whichever of these are given have to fit.
@@ -12,6 +13,9 @@ pub data Request { name: Text? = none, id: u32? = none } where name is not none 
 pub data Span { table: Table, first: Int, last: Int }
 
 pub fn Span.has(self, moment: Int) -> Bool { @first <= moment <= @last }
+
+// Why --before gives no moment at which the table exists.
+pub type Miss = number | commit(Lsn) | first_commit(Lsn) | no_commit
 
 pub type Refusal =
   | unknown(last_lsn: Lsn)
@@ -23,7 +27,7 @@ pub type Refusal =
   | broken_before_backup(Break)
   | unknown_before(Break)
   | ambiguous_then(moment: Int, List<Table>)
-  | out_of_range(List<Span>, in_the_way: Break?)
+  | out_of_range(Miss, List<Span>, in_the_way: Break?)
 
 fn Request.allows(self, id: TableId) -> Bool { @id is none or @id == u32(id) }
 
@@ -122,27 +126,57 @@ fn candidates(found: Survey, request: Request) -> List<Table> fails Refusal {
   matching
 }
 
-// Chooses a table that exists at a moment.
-pub fn choose_at(found: Survey, request: Request, moment: Int) -> Table fails Refusal {
+// The moment that --before stands for. The backup may be newer than a time that picks the very
+// first commit after it, so that stands for none.
+pub spec fn moment_for(found: Survey, before: Before) -> Int? {
+  if before is :record(number) { return number }
+  search = found.search else return none
+  if search.found is some(lsn) and search.first_commit != lsn { lsn } else { none }
+}
+
+fn find_moment(found: Survey, before: Before) -> Int fails Miss {
+  if before is :record(number) { return number }
+  search = found.search else panic("the survey was given the time")
+  lsn = search.found else fail :no_commit
+  if lsn == search.first_commit { fail :first_commit(lsn) }
+  lsn
+}
+
+// Returns the moment that's asked for, and the table that exists then.
+pub fn choose_at(found: Survey, request: Request, before: Before) -> (Table, Int) fails Refusal {
+  require found.search?.time == before.as_time()
+
   spec tables = found.catalog.tables.values()
   spec is_in_doubt = found.first_break is not none and request.id is none
 
   // It succeeds just when one table fits and exists then, and no break leaves that in doubt.
   claim succeeds
-    == (tables.count(table => request.fits(table) and is_there(found, table, moment)) == 1
-      and not is_in_doubt)
+    == (not is_in_doubt
+      and moment_for(found, before) is some(asked)
+      and tables.count(table => request.fits(table) and is_there(found, table, asked)) == 1)
   claim if succeeds {
-    tables.has(result) and request.fits(result) and is_there(found, result, moment)
+    tables.has(result.0) and request.fits(result.0) and is_there(found, result.0, result.1)
   }
 
+  // It never picks another moment instead.
+  claim if succeeds { moment_for(found, before) == result.1 }
+
   matching = candidates(found, request)
+  moment = find_moment(found, before) catch miss {
+    fail out_of_range(found, matching, miss, is_past_end: miss is :no_commit)
+  }
+
   existing = matching.filter(table => span_of(found, table).has(moment))
   if existing.size > 1 { fail :ambiguous_then(moment, existing) }
-  if existing.first() is some(chosen) { return chosen }
+  if existing.first() is some(chosen) { return (chosen, moment) }
 
-  is_cut_off = moment > found.next_lsn and matching.any(table => table.dropped is none)
-  fail :out_of_range(
-    matching.map(table => span_of(found, table)),
-    if is_cut_off { found.first_break } else { none },
-  )
+  miss: Miss = if before is :time(_) { :commit(moment) } else { :number }
+  fail out_of_range(found, matching, miss, is_past_end: moment > found.next_lsn)
+}
+
+// A break is blamed only if the table may still exist at a moment past it.
+fn out_of_range(found: Survey, tables: [Table], miss: Miss, is_past_end: Bool) -> Refusal {
+  is_cut_off = is_past_end and tables.any(table => table.dropped is none)
+  spans = tables.map(table => span_of(found, table))
+  :out_of_range(miss, spans, if is_cut_off { found.first_break } else { none })
 }

@@ -6,7 +6,7 @@ import ./backup { Backup, BackupDamage }
 import ./catalog { Table }
 import ./choice { Refusal, Request }
 import ./log { Archive, Break }
-import ./moment
+import ./moment { Before }
 import ./replay { Replay }
 import ./report
 import ./restore { BadRow }
@@ -24,7 +24,7 @@ type Command =
 
 data RestoreOptions {
   id: u32?,       // the table's id, with or in place of its name
-  before: Text?,  // give the rows from just before this record
+  before: Text?,  // give the rows from just before this record's number or RFC 3339 time
 }
 
 data SampleOptions {
@@ -45,7 +45,7 @@ fn open_log(folder: Path, backup: Backup) -> Archive {
   archive
 }
 
-fn restore_table(backup_file: Path, log_folder: Path, request: Request, before: Int?) {
+fn restore_table(backup_file: Path, log_folder: Path, request: Request, before: Before?) {
   claim never uses files except [files.read]
   claim never uses Backup.read_page except [Replay.start]
   claim never uses io.Reader.fill except [log.buffer_record]
@@ -64,7 +64,7 @@ fn restore_table(backup_file: Path, log_folder: Path, request: Request, before: 
   // was asked for, and nothing else.
   claim before restore.run(_, _, table, lsn) {
     if before is some(asked) {
-      last choice.choose_at(_, request, asked) returned chosen and chosen == table and lsn == asked
+      last choice.choose_at(_, request, asked) returned chosen and chosen == (table, lsn)
     } else {
       last choice.choose(_, request) returned chosen and chosen.0 == table and chosen.1.lsn == lsn
     }
@@ -76,18 +76,18 @@ fn restore_table(backup_file: Path, log_folder: Path, request: Request, before: 
 
   backup = Backup.open(backup_file)
   archive = open_log(log_folder, backup)
-  found = Survey.new(backup.snapshot, archive)
+  found = Survey.new(backup.snapshot, archive, before?.as_time())
   (table, lsn) = choose_table(found, request, before)
   restored = restore.run(backup, archive, table, lsn)
   restored.print()
-  tell(report.summary(table, restored, before))
+  tell(report.summary(table, restored, before.map(_ => lsn)))
   if before is none { tell(report.caveats(found, request.name)) }
   warn_of_break(found)
 }
 
 // Returns the table to restore, and the record to stop before.
-fn choose_table(found: Survey, request: Request, before: Int?) -> (Table, Int) {
-  if before is some(asked) { return (choice.choose_at(found, request, asked), asked) }
+fn choose_table(found: Survey, request: Request, before: Before?) -> (Table, Int) {
+  if before is some(asked) { return choice.choose_at(found, request, asked) }
   (table, drop) = choice.choose(found, request)
   (table, drop.lsn)
 }
@@ -119,8 +119,9 @@ fn stop(exit_code: u8, reasons: [Text]) -> u8 {
   exit_code
 }
 
-fn read_moment(given: Text?) -> Int? {
-  moment.parse(try given) else fail cli.invalid("restore-table", "--before needs a record's number")
+fn read_moment(given: Text?) -> Before? {
+  moment.parse(try given)
+    else fail cli.invalid("restore-table", "--before needs a record's number or an RFC 3339 time")
 }
 
 fn run(command: Command) {

@@ -573,7 +573,8 @@ test "a number that's out of range is refused with those that would work" with s
   with_demo(() => {
     for number in ["0", "49", "105", "99999999999999999999"] {
       expect run_command("{restore_demo} --id 1 --before {number}") == refused([
-        "no such table is known to exist at that moment, so give --before one of these numbers:",
+        "no such table is known to exist at that moment",
+        "--before can be one of these numbers:",
         "  50 to 104 for {demo_orders_line}",
       ])
     }
@@ -596,7 +597,8 @@ test "with an id, a break from the moment on gives only a warning" with scenario
     expect result.stderr.ends_with("warning: {the_break}. What happened from there on is unknown\n")
     expect run_command("{restore_demo} --id 1 --before 85") == refused([
       the_break,
-      "no such table is known to exist at that moment, so give --before one of these numbers:",
+      "no such table is known to exist at that moment",
+      "--before can be one of these numbers:",
       "  50 to 84 for table 1 \"orders_2026\" (was \"orders\")",
     ])
     expect run_command("{restore_demo} orders --before 60") == refused([
@@ -634,10 +636,36 @@ test "a name means the table that exists at the moment, and has had it at any ti
         "  table 2 \"t\" (was \"new\")",
       ])
       expect run_command("restore backup log t --before 4") == refused([
-        "no such table is known to exist at that moment, so give --before one of these numbers:",
+        "no such table is known to exist at that moment",
+        "--before can be one of these numbers:",
         "  5 to 10 for {first_line}",
         "  9 to 14 for table 2 \"t\" (was \"new\")",
       ])
     },
   )
+}
+
+test "a time stands for the first commit that's at it or later" with scenarios {
+  with_demo(() => {
+    command = "{restore_demo} orders --before"
+    result = run_command("{command} 2027-01-01T01:01:20+01:00")
+    expect result.stdout == "serial,table_id,note\n36,1,\n47,1,shipped to Zürich\n"
+    expect result.exit_code == 0 and result == run_command("{command} 81")
+    expect run_command("{command} 2027-01-01T00:01:20.0000001Z").stdout == last_orders
+
+    for early in ["2027-01-01T00:00:50Z", "2027-01-01T00:00:53Z"] {
+      expect run_command("{command} {early}") == refused([
+        "that time picks record 54, the first commit after the backup, so the backup may be newer",
+        "--before can be one of these numbers:",
+        "  50 to 104 for {demo_orders_line}",
+      ])
+    }
+
+    expect is_refusal(run_command("{command} 2027-01-01T00:01:44Z"), "that time stands for record")
+    expect is_refusal(run_command("{command} 2028-01-01T00:00:00Z"), "no commit after the backup")
+
+    scenarios.remove_file("demo/log/0000000084.wal")
+    expect run_command("{command} 2027-01-01T00:01:20Z --id 1").stdout == result.stdout
+    expect is_refusal(run_command("{command} 2027-01-01T00:01:43Z --id 1"), "84 to 97 are missing")
+  })
 }

@@ -171,7 +171,8 @@ fn read_fields(edit input: Cursor) -> Record {
   }
 }
 
-// A time is only ever shown, so one that's too far off for a Moment becomes the nearest that isn't.
+// A time is only shown, or compared with one that has a year of four digits. So one that's too far
+// off for a Moment becomes the nearest that isn't.
 fn read_time(edit input: Cursor) -> Moment {
   micros = Int.wrap(input.le64())
   Moment.checked_from_micros(micros) else (Moment.epoch() + Duration.from_ms(micros / 1000))

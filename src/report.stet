@@ -2,7 +2,7 @@
 import time
 import ./backup { BackupDamage }
 import ./catalog { Table }
-import ./choice { Refusal, Span }
+import ./choice { Miss, Refusal, Span }
 import ./log { Break, IgnoredFile }
 import ./restore { BadRow, Restored }
 import ./survey { LaterDrop, Survey }
@@ -94,8 +94,7 @@ pub fn refusal(why: Refusal) -> List<Text> {
         + "one with --id:",
       tables,
     )
-    :out_of_range(spans, in_the_way) =>
-      with_ranges("no such table is known to exist at that moment", spans, in_the_way)
+    :out_of_range(miss, spans, in_the_way) => out_of_range(miss, spans, in_the_way)
   }
 }
 
@@ -109,10 +108,20 @@ fn needs_id(found: Break, known: [Table]) -> List<Text> {
     }
 }
 
-fn with_ranges(reason: Str, spans: [Span], in_the_way: Break?) -> List<Text> {
+fn miss_line(miss: Miss) -> Text {
+  match miss {
+    :number => "no such table is known to exist at that moment"
+    :commit(lsn) => "that time stands for record {lsn}, and no such table exists just before it"
+    :first_commit(lsn) =>
+      "that time picks record {lsn}, the first commit after the backup, so the backup may be newer"
+    :no_commit => "no commit after the backup is known to have that time or a later one"
+  }
+}
+
+fn out_of_range(miss: Miss, spans: [Span], in_the_way: Break?) -> List<Text> {
   var lines = List<Text>()
   if in_the_way is some(found) { lines.push(break_line(found)) }
-  lines.push("{reason}, so give --before one of these numbers:")
+  lines.extend([miss_line(miss), "--before can be one of these numbers:"])
   for span in spans {
     lines.push("  {span.first} to {span.last} for {table_line(span.table)}")
   }

@@ -1,8 +1,9 @@
-// The first pass over the log, which follows only the catalog.
+// The first pass over the log, which follows only the catalog and the times of commits.
 import ./backup { Snapshot }
 import ./catalog { Alteration, Catalog }
 import ./ids { Lsn, TableId, TransactionId }
 import ./log { Archive, Break }
+import ./moment { TimeSearch }
 import ./record { Contradiction, Record }
 import ./row { Name }
 
@@ -17,6 +18,7 @@ pub data Survey {
   last_lsn: Lsn,
   first_break: Break? = none,
   later_drops: List<LaterDrop> = [],
+  search: TimeSearch? = none,
   records: ProofOnly<List<Record>> = proof_only([]),
 }
 
@@ -59,6 +61,25 @@ spec fn Survey.has_true_lives(self, snapshot: Snapshot) -> Bool {
   }
 }
 
+// Whether `found` is the first commit after the backup, or else there's none. Only those at `from`
+// or later count, if that's given.
+spec fn is_first_commit(snapshot: Snapshot, records: [Record], from: Moment?, found: Lsn?) -> Bool {
+  first = snapshot.first_needed_lsn()
+  (if found is some(lsn) { first <= lsn < first + records.size }) and every at, record in records {
+    counts = first + at > snapshot.lsn
+      and record is :commit(_, time)
+      and not (from is some(earliest) and time < earliest)
+    if not (found is some(lsn) and lsn < first + at) { counts == (found == first + at) }
+  }
+}
+
+spec fn Survey.has_true_search(self, snapshot: Snapshot) -> Bool {
+  if @search is some(search) {
+    is_first_commit(snapshot, @records, none, search.first_commit)
+      and is_first_commit(snapshot, @records, search.time, search.found)
+  }
+}
+
 spec fn Survey.is_in_step(self, snapshot: Snapshot) -> Bool {
   every transaction: TransactionId {
     @catalog.pending(transaction) == waiting(snapshot, @records, transaction)
@@ -66,7 +87,7 @@ spec fn Survey.is_in_step(self, snapshot: Snapshot) -> Bool {
 }
 
 // A break isn't a failure yet, since the moment that's wanted may come before it.
-pub fn Survey.new(snapshot: Snapshot, archive: Archive) -> Survey {
+pub fn Survey.new(snapshot: Snapshot, archive: Archive, time: Moment? = none) -> Survey {
   // Each record is followed just as it was read from the log, under its own number.
   claim before Survey.follow(_, _, lsn, given) {
     last record.decode(_, lsn) returned decoded and decoded == given
@@ -83,12 +104,16 @@ pub fn Survey.new(snapshot: Snapshot, archive: Archive) -> Survey {
   // A table counts as created or dropped only at the commit of a transaction that did that to it.
   claim result.has_true_lives(snapshot)
 
+  // The commit that's found for a time is the first in the log's order, whatever the clock did.
+  claim result.search?.time == time and result.has_true_search(snapshot)
+
   last_lsn = max(archive.last_lsn(), snapshot.lsn)
   var survey = Survey {
     catalog: Catalog.new(snapshot.tables),
     next_lsn: snapshot.first_needed_lsn(),
     backup_lsn: snapshot.lsn,
     last_lsn,
+    search: time.map(asked => TimeSearch { time: asked }),
   }
 
   survey.follow_all(snapshot, archive, last_lsn) catch found { survey.first_break = found }
@@ -102,13 +127,14 @@ pub fn Survey.new(snapshot: Snapshot, archive: Archive) -> Survey {
 
 fn Survey.follow_all(edit self, snapshot: Snapshot, archive: Archive, last_lsn: Lsn) fails Break {
   proved require @next_lsn == snapshot.first_needed_lsn() + @records.size
-  proved require @is_in_step(snapshot), @has_true_lives(snapshot)
+  proved require @is_in_step(snapshot), @has_true_lives(snapshot), @has_true_search(snapshot)
 
-  claim @has_true_lives(snapshot) and if succeeds { @next_lsn > last_lsn }
+  claim @has_true_lives(snapshot) and @has_true_search(snapshot)
+  claim if succeeds { @next_lsn > last_lsn }
 
   archive.each_record(@next_lsn, last_lsn, (lsn, record) => {
     invariant @next_lsn == snapshot.first_needed_lsn() + @records.size
-    invariant @is_in_step(snapshot) and @has_true_lives(snapshot)
+    invariant @is_in_step(snapshot) and @has_true_lives(snapshot) and @has_true_search(snapshot)
 
     @follow(snapshot, lsn, record) catch e { fail Break { lsn, cause: :contradictory(e) } }
   })
@@ -117,9 +143,9 @@ fn Survey.follow_all(edit self, snapshot: Snapshot, archive: Archive, last_lsn: 
 fn Survey.follow(edit self, snapshot: Snapshot, lsn: Lsn, record: Record) fails Contradiction {
   // No record is left out, repeated or out of order.
   proved require lsn == @next_lsn, lsn == snapshot.first_needed_lsn() + @records.size
-  proved require @is_in_step(snapshot), @has_true_lives(snapshot)
+  proved require @is_in_step(snapshot), @has_true_lives(snapshot), @has_true_search(snapshot)
 
-  claim @has_true_lives(snapshot)
+  claim @has_true_lives(snapshot) and @has_true_search(snapshot)
   claim if succeeds {
     @next_lsn == lsn + 1 and @records == old @records + [record] and @is_in_step(snapshot)
   }
@@ -127,6 +153,7 @@ fn Survey.follow(edit self, snapshot: Snapshot, lsn: Lsn, record: Record) fails 
   if not snapshot.has_settled(lsn, record) {
     if lsn <= snapshot.lsn and record is :commit(_, _) | :abort(_) { fail :ended_early }
     @catalog.apply(lsn, record)
+    if record is :commit(_, time) and edit @search is some(search) { search.note_commit(lsn, time) }
   }
 
   @next_lsn += 1

@@ -56,6 +56,8 @@ pub data Dropped { lsn: Int, rows: List<Row>, csv: Text, unfinished_transactions
 // A table's committed rows, by page and slot, just after a record.
 pub data State { lsn: Int, rows: Map<(Size, Size), Row> }
 
+pub data Commit { lsn: Int, micros: Int }
+
 pub data Table {
   id: Int,
   columns: List<Column>,
@@ -97,6 +99,7 @@ pub type Model {
   pub readonly tables: List<Table> = [],
   pub readonly records: List<List<u8>> = [],
   pub readonly backup: List<u8> = [],
+  pub readonly commits: List<Commit> = [],  // Those after the backup.
   pub readonly backup_lsn: Int = 0,
   pub readonly first_needed_lsn: Int = 0,
 }
@@ -259,7 +262,9 @@ fn Model.roll_back(edit self, session: Size) {
 fn Model.end(edit self, session: Size, is_commit: Bool) {
   id = @sessions[session].id
   if is_commit {
-    @log_for(session, 2, le(8, any_number(edit @rng)))
+    micros = any_number(edit @rng)
+    @log_for(session, 2, le(8, micros))
+    if not @backup.is_empty() { @commits.push(Commit { lsn: @records.size, micros }) }
   } else {
     @log_for(session, 3, [])
   }

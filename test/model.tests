@@ -6,6 +6,7 @@ import /src/backup { Backup }
 import /src/choice { Refusal, Request }
 import /src/ids { TableId }
 import /src/log { Archive }
+import /src/moment { Before }
 import /src/restore { Restored }
 import /src/survey { Survey }
 import ./full_restore
@@ -223,12 +224,15 @@ test "a name alone gives no table if the log shows any break after its drop" (se
   }
 }
 
-fn restored_before(request: Request, moment: Int) -> Restored {
+fn restored_at(request: Request, before: Before) -> Restored {
   backup = Backup.open("backup")
   archive = Archive.open("log", backup.snapshot.database)
-  table = choice.choose_at(Survey.new(backup.snapshot, archive), request, moment)
-  restore.run(backup, archive, table, moment)
+  found = Survey.new(backup.snapshot, archive, before.as_time())
+  (table, lsn) = choice.choose_at(found, request, before)
+  restore.run(backup, archive, table, lsn)
 }
+
+fn restored_before(request: Request, lsn: Int) -> Restored { restored_at(request, :record(lsn)) }
 
 // The tables that have existed since the backup.
 fn Model.known_tables(self) -> List<Table> { @tables.filter(table => not table.states.is_empty()) }
@@ -246,7 +250,7 @@ fn Table.check_moments(self, end: Int, edit rng: random.Rng) {
     if moment <= end and @csv_before(moment) is some(expected) {
       expect csv(restored_before(@request(), moment)) == expected
     } else {
-      expect restored_before(@request(), moment) fails Refusal(:out_of_range([span], _))
+      expect restored_before(@request(), moment) fails Refusal(:out_of_range(_, [span], _))
         and (span.first, span.last) == (first, last)
     }
   }
@@ -277,7 +281,7 @@ test "a name gives the one table that has ever had it and exists at the moment" 
     } else if named.is_empty() {
       expect restored_before(request, moment) fails Refusal(:unknown(_))
     } else {
-      expect restored_before(request, moment) fails Refusal(:out_of_range(spans, none))
+      expect restored_before(request, moment) fails Refusal(:out_of_range(_, spans, none))
         and spans.size == named.size
     }
   }
@@ -304,6 +308,42 @@ test "with a break, an id gives every moment up to it, and a name alone gives no
       expect restored_before(table.request(), first) fails Refusal(:unknown_before(_))
     } else {
       table.check_moments(lost, edit rng)
+    }
+  }
+}
+
+// The model's clock jumps back and forth, and often gives the same time twice.
+test "a time gives the rows from before the first commit that's at it or later" (
+  seed: Int,
+  has_break: Bool,
+) {
+  var rng = random.new(seed), end = 0
+  model = Model.new(seed)
+  if has_break {
+    end = model.save_with_break(edit rng) else return
+  } else {
+    _ = model.save(edit rng)
+    end = model.records.size + 1
+  }
+
+  commits = model.commits.filter(commit => commit.lsn < end)
+  for table in model.known_tables().filter(each => each.states[0].lsn < end) {
+    for micros in [-1, 0, 1, 7, 8, 1 << 32, 1 << 57] {
+      (request, before) = (table.request(), Before.time(Moment.epoch() + 1us * micros))
+      picked = commits.first_where(commit => commit.micros >= micros) else {
+        expect restored_at(request, before) fails Refusal(:out_of_range(:no_commit, _, _))
+        continue
+      }
+
+      if picked == commits[0] {
+        expect restored_at(request, before) fails Refusal(:out_of_range(:first_commit(lsn), _, _))
+          and lsn == picked.lsn
+      } else if table.csv_before(picked.lsn) is some(expected) {
+        expect csv(restored_at(request, before)) == expected
+      } else {
+        expect restored_at(request, before) fails Refusal(:out_of_range(:commit(lsn), _, _))
+          and lsn == picked.lsn
+      }
     }
   }
 }
