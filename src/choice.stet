@@ -26,6 +26,7 @@ pub type Refusal =
   | needs_id(Break, known: List<Table>)
   | broken_before_backup(Break)
   | unknown_before(Break)
+  | ambiguous_ever(List<Table>)
   | ambiguous_then(moment: Int, List<Table>)
   | out_of_range(Miss, List<Span>, in_the_way: Break?)
 
@@ -124,6 +125,24 @@ fn candidates(found: Survey, request: Request) -> List<Table> fails Refusal {
 
   if matching.is_empty() { fail :unknown(found.last_lsn) }
   matching
+}
+
+// Chooses a table for its history, whether or not it has been dropped.
+pub fn choose_any(found: Survey, request: Request) -> Span fails Refusal {
+  spec tables = found.catalog.tables.values()
+  spec is_blocked =
+    found.first_break is not none and (request.id is none or found.next_lsn <= found.backup_lsn)
+
+  // It succeeds just when one table fits, and no break leaves that in doubt or hides its start.
+  claim succeeds == (tables.count(table => request.fits(table)) == 1 and not is_blocked)
+  claim if succeeds { tables.has(result.table) and request.fits(result.table) }
+  claim if succeeds {
+    every moment: Int { result.has(moment) == is_there(found, result.table, moment) }
+  }
+
+  matching = candidates(found, request)
+  if matching.size > 1 { fail :ambiguous_ever(matching) }
+  span_of(found, matching[0])
 }
 
 // The moment that --before stands for. The backup may be newer than a time that picks the very

@@ -89,6 +89,8 @@ pub fn refusal(why: Refusal) -> List<Text> {
       "there's no such table in the backup, or in the log before that",
       "get a good copy of that part of the log, or if the table got its name later, give --id alone",
     ]
+    :ambiguous_ever(tables) =>
+      listing("more than one table has had that name, so choose one with --id:", tables)
     :ambiguous_then(moment, tables) => listing(
       "more than one table that has had that name exists just before record {moment}, so choose "
         + "one with --id:",

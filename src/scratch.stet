@@ -17,6 +17,14 @@ pub spec fn are_ascending(addresses: [Address]) -> Bool {
   }
 }
 
+pub type Effect = inserted | updated | deleted
+
+// The difference between a slot's row at two moments, if there is one.
+pub spec fn difference(before: [u8], after: [u8]) -> Effect? {
+  if before == after { return none }
+  if before.size == 0 { :inserted } else if after.size == 0 { :deleted } else { :updated }
+}
+
 pub type Scratch {
   pub readonly table: TableId,
   page_size: PageSize,
@@ -53,7 +61,7 @@ pub spec fn Scratch.committed_row(self, number: PageNumber, slot: u16) -> [u8] {
 }
 
 // The row as one transaction sees it, with its own changes and nobody else's unfinished ones.
-spec fn Scratch.row_seen_by(
+pub spec fn Scratch.row_seen_by(
   self,
   transaction: TransactionId,
   number: PageNumber,
@@ -183,6 +191,36 @@ fn Scratch.redo(edit self, change: RowChange) -> Bool fails Contradiction {
   held.redo(change)
   @locked_pages.get_or_insert(change.transaction, Set()).add(change.page)
   true
+}
+
+// Returns what a transaction's commit would do to each slot whose committed row it would change.
+pub fn Scratch.effects_of(self, transaction: TransactionId) -> Map<Address, Effect> {
+  claim every address: Address {
+    result.get(address) == difference(
+      @committed_row(address.page, address.slot),
+      @row_seen_by(transaction, address.page, address.slot),
+    )
+  }
+
+  var effects = Map<Address, Effect>()
+  numbers = @locked_pages.get(transaction) else return effects
+  for number in numbers {
+    held = @pages[number]
+    for slot, lock in held.locks {
+      if lock.transaction != transaction { continue }
+      (before, after) = (lock.committed_row[..], held.page.row(slot))
+      if before == after { continue }
+      effects[Address { page: number, slot }] = if before.is_empty() {
+        :inserted
+      } else if after.is_empty() {
+        :deleted
+      } else {
+        :updated
+      }
+    }
+  }
+
+  effects
 }
 
 fn Scratch.commit(edit self, transaction: TransactionId) -> Bool {

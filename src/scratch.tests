@@ -59,3 +59,30 @@ test "a log that breaks the rules of ownership is refused" {
   expect replayed([:free(high, ours)]) fails :page_in_use
   expect replayed([change(ann, high, "old", ""), :free(high, ours)]) fails :page_in_use
 }
+
+test "a commit's effects are its own, and leave out changes that cancel out" {
+  (first, last, effect) = each(
+    ("", "", none),
+    ("a", "a", none),
+    ("", "b", some(Effect.inserted)),
+    ("a", "b", some(Effect.updated)),
+    ("a", "", some(Effect.deleted)),
+  )
+
+  var scratch = Scratch.new(ours, 64), image = Page.new(64)
+  _ = image.put(0, first)
+  scratch.load(high, image)
+  _ = scratch.replay(change(ann, high, first, "between"))
+  _ = scratch.replay(change(ann, high, "between", last))
+  _ = scratch.replay(:change(RowChange {
+    transaction: bo,
+    page: high,
+    slot: 1,
+    before: "",
+    after: "x",
+  }))
+
+  effects = scratch.effects_of(ann)
+  expect effects.get(Address { page: high, slot: 0 }) == effect
+  expect effects.size == Int(effect is not none)
+}

@@ -1,6 +1,7 @@
 // A server that does at random whatever FORMAT.md allows, and shares no code with the program. It
 // keeps each slot's committed row as it goes, so it knows the right answers without reading a log.
 import random
+import time
 import ./writer { Cell, Column, le, sized }
 
 pub const names: List<Text> = ["a", "A", "b", "c", "d", "e", "zoë", ""]
@@ -53,8 +54,9 @@ pub type Hazard =
 
 pub data Dropped { lsn: Int, rows: List<Row>, csv: Text, unfinished_transactions: Size }
 
-// A table's committed rows, by page and slot, just after a record.
-pub data State { lsn: Int, rows: Map<(Size, Size), Row> }
+// A table's committed rows, by page and slot, just after a record. `is_named` says whether that
+// record committed a create or a rename of it.
+pub data State { lsn: Int, rows: Map<(Size, Size), Row>, is_named: Bool }
 
 pub data Commit { lsn: Int, micros: Int }
 
@@ -129,6 +131,36 @@ pub fn Model.drops(self) -> List<(Table, Dropped)> {
   @tables
     .filter(table => not table.names.is_empty())
     .filter_map(table => table.dropped.map(dropped => (table, dropped)))
+}
+
+// The lines of a table's history that come before record `end`, without their header.
+pub fn Model.history(self, table: Table, end: Int) -> List<Text> {
+  var lines = List<Text>(), was = Map<(Size, Size), Row>()
+  for at, state in table.states {
+    if state.lsn >= end { break }
+    now = state.rows
+    inserted = now.count((slot, _) => not was.has(slot))
+    updated = now.count((slot, row) => was.has(slot) and was[slot].bytes != row.bytes)
+    deleted = was.count((slot, _) => not now.has(slot))
+    event = if not state.is_named { "" } else if at == 0 { "create" } else { "rename" }
+    if state.lsn > @backup_lsn and (now != was or state.is_named) {
+      lines.push("{@stamp(state.lsn)},{inserted},{updated},{deleted},{now.size},{event}")
+    }
+
+    was = now
+  }
+
+  if table.dropped is some(dropped) and dropped.lsn < end {
+    lines.push("{@stamp(dropped.lsn)},0,0,{dropped.rows.size},0,drop")
+  }
+
+  lines
+}
+
+// A commit's number and its time.
+fn Model.stamp(self, lsn: Int) -> Text {
+  commit = @commits.first_where(each => each.lsn == lsn) else panic("it's after the backup")
+  "{lsn},{time.format(Moment.epoch() + 1us * commit.micros)}"
 }
 
 pub fn Model.page_count(self) -> Size { Int(@backup.load_le32(28)) }
@@ -270,6 +302,7 @@ fn Model.end(edit self, session: Size, is_commit: Bool) {
   }
 
   // The rows are noted before the dropping transaction's own changes become final.
+  altered = @tables.filter(table => table.drafts.has(id)).map(table => table.id)
   for at in 0..@tables.size {
     draft = @tables[at].drafts.swap_remove(id) else continue
     if not is_commit { continue }
@@ -292,11 +325,11 @@ fn Model.end(edit self, session: Size, is_commit: Bool) {
     }
   }
 
-  if is_commit and not @backup.is_empty() { @note_states() }
+  if is_commit and not @backup.is_empty() { @note_states(altered) }
   @sessions[session] = Session { id: id + session_count }
 }
 
-fn Model.note_states(edit self) {
+fn Model.note_states(edit self, altered: [Int]) {
   for edit table in @tables {
     if not table.exists() { continue }
     var rows = Map<(Size, Size), Row>()
@@ -307,7 +340,7 @@ fn Model.note_states(edit self) {
       }
     }
 
-    table.states.push(State { lsn: @records.size, rows })
+    table.states.push(State { lsn: @records.size, rows, is_named: altered.has(table.id) })
   }
 }
 
@@ -374,7 +407,7 @@ fn Model.back_up(edit self) {
   }
 
   @backup_lsn = @records.size
-  @note_states()
+  @note_states([])
   open = @sessions.filter_map(session => session.first_lsn.map(first => (session.id, first)))
   @first_needed_lsn = open.map(((_, first)) => first).min() else (@records.size + 1)
   listed = @tables

@@ -4,6 +4,7 @@ import sim
 import system { FakeDisk }
 import /src/backup { Backup }
 import /src/choice { Refusal, Request }
+import /src/history
 import /src/ids { TableId }
 import /src/log { Archive }
 import /src/moment { Before }
@@ -348,6 +349,59 @@ test "a time gives the rows from before the first commit that's at it or later" 
   }
 }
 
+fn history_of(request: Request) -> List<Text> {
+  backup = Backup.open("backup")
+  archive = Archive.open("log", backup.snapshot.database)
+  span = choice.choose_any(Survey.new(backup.snapshot, archive), request)
+  history.run(backup, archive, span).map(line => line.csv())
+}
+
+test "a history has each difference between a table's states, and each event" (seed: Int) {
+  var rng = random.new(seed)
+  model = Model.new(seed)
+  _ = model.save(edit rng)
+  for table in model.tables {
+    if table.states.is_empty() {
+      expect history_of(table.request()) fails Refusal(:unknown(_))
+    } else {
+      expect history_of(table.request()) == model.history(table, model.records.size + 1)
+    }
+  }
+}
+
+test "a name gives the history of the one table that has had it, dropped or not" (seed: Int) {
+  var rng = random.new(seed)
+  model = Model.new(seed)
+  _ = model.save(edit rng)
+  for name in names {
+    named = model.tables.filter(table => table.names.has(name))
+    if named.size == 1 {
+      expect history_of(Request { name }) == model.history(named[0], model.records.size + 1)
+    } else if named.size > 1 {
+      expect history_of(Request { name }) fails Refusal(:ambiguous_ever(listed))
+        and listed.map(table => Int(u32(table.id))).sorted() == named.map(table => table.id)
+    } else {
+      expect history_of(Request { name }) fails Refusal(:unknown(_))
+    }
+  }
+}
+
+test "with a break, an id gives the history up to it, and a name alone gives none" (seed: Int) {
+  var rng = random.new(seed)
+  model = Model.new(seed)
+  lost = model.save_with_break(edit rng) else return
+  for table in model.known_tables() {
+    expect history_of(Request { name: table.names[0] }) fails Refusal(:needs_id(_, _))
+    if lost <= model.backup_lsn {
+      expect history_of(table.request()) fails Refusal(:broken_before_backup(_))
+    } else if lost <= table.states[0].lsn {
+      expect history_of(table.request()) fails Refusal(:unknown_before(_))
+    } else {
+      expect history_of(table.request()) == model.history(table, lost)
+    }
+  }
+}
+
 test "damage to all of the backup's other pages doesn't matter" (seed: Int) {
   var rng = random.new(seed)
   model = Model.new(seed)
@@ -361,6 +415,7 @@ test "damage to all of the backup's other pages doesn't matter" (seed: Int) {
 
     io.save("backup", bytes)
     expect csv(restored(table.request())) == dropped.csv
+    expect history_of(table.request()) == model.history(table, model.records.size + 1)
   }
 }
 
