@@ -1,4 +1,5 @@
 // Replays one table through its life, and notes what each commit did to it.
+import io
 import time
 import ./backup { Backup }
 import ./catalog { Commit }
@@ -8,6 +9,8 @@ import ./log { Archive, Break }
 import ./record { Record }
 import ./replay { Replay }
 import ./scratch { Address, Effect }
+
+const header = "record,time,inserted,updated,deleted,rows,event\n"
 
 pub type Event = create | rename | drop
 
@@ -87,5 +90,18 @@ fn History.add_line(edit self, commit: Commit, effects: Map<Address, Effect>, ev
 
 pub fn Line.csv(self) -> Text {
   counts = "{@inserted},{@updated},{@deleted},{@rows}"
-  "{@commit.lsn},{time.format(@commit.time)},{counts},{@event?.name else ""}"
+  "{@commit.lsn},{time.format(@commit.time)},{counts},{@event?.name else ""}\n"
+}
+
+pub spec fn output(lines: [Line]) -> [u8] {
+  header.bytes + lines.flat_map(line => line.csv().bytes)
+}
+
+pub fn print(lines: [Line]) fails io.Error {
+  claim if succeeds { io.printed() == output(lines) }
+
+  io.with_stdout(add => {
+    add(header)
+    for line in lines { add(line.csv()) }
+  })
 }

@@ -5,6 +5,7 @@ import printf
 import ./backup { Backup, BackupDamage }
 import ./catalog { Table }
 import ./choice { Refusal, Request }
+import ./history
 import ./log { Archive, Break }
 import ./moment { Before }
 import ./replay { Replay }
@@ -17,6 +18,8 @@ import ./survey { Survey }
 type Command =
   // print a table's rows from just before its drop or another moment, as CSV
   | restore(backup: cli.File, log: cli.File, table: Text?, RestoreOptions)
+  // print the commits that changed a table, with their counts of rows, as CSV
+  | history(backup: cli.File, log: cli.File, table: Text?, HistoryOptions)
   // list the tables, with their former names and drops
   | list(backup: cli.File, log: cli.File)
   // write a backup and a log to practice on
@@ -25,6 +28,10 @@ type Command =
 data RestoreOptions {
   id: u32?,       // the table's id, with or in place of its name
   before: Text?,  // give the rows from just before this record's number or RFC 3339 time
+}
+
+data HistoryOptions {
+  id: u32?,  // the table's id, with or in place of its name
 }
 
 data SampleOptions {
@@ -92,6 +99,35 @@ fn choose_table(found: Survey, request: Request, before: Before?) -> (Table, Int
   (table, drop.lsn)
 }
 
+fn show_history(backup_file: Path, log_folder: Path, request: Request) {
+  claim never uses files except [files.read]
+  claim never uses Backup.read_page except [Replay.start]
+  claim never uses io.Reader.fill except [log.buffer_record]
+
+  // No line is printed until the whole history is known.
+  claim before io.with_stdout(_) { history.run returned _ }
+  claim never uses Stdout except [io.with_stdout]
+
+  claim before io.with_stdout(_) {
+    request.id is not none or (last Survey.new returned surveyed and surveyed.first_break is none)
+  }
+
+  // What's printed is the history of the table that was chosen for this request, and nothing else.
+  claim before history.run(_, _, span) {
+    last choice.choose_any(_, request) returned chosen and chosen == span
+  }
+
+  claim if succeeds {
+    any history.run returned lines { io.printed() == history.output(lines) }
+  }
+
+  backup = Backup.open(backup_file)
+  archive = open_log(log_folder, backup)
+  found = Survey.new(backup.snapshot, archive)
+  history.print(history.run(backup, archive, choice.choose_any(found, request)))
+  warn_of_break(found)
+}
+
 fn list_tables(backup_file: Path, log_folder: Path) {
   backup = Backup.open(backup_file)
   archive = open_log(log_folder, backup)
@@ -119,6 +155,14 @@ fn stop(exit_code: u8, reasons: [Text]) -> u8 {
   exit_code
 }
 
+fn read_request(command: Literal, name: Text?, id: u32?) -> Request {
+  if name is none and id is none {
+    fail cli.invalid("restore-table", "{command} needs a TABLE or an --id")
+  }
+
+  Request { name, id }
+}
+
 fn read_moment(given: Text?) -> Before? {
   moment.parse(try given)
     else fail cli.invalid("restore-table", "--before needs a record's number or an RFC 3339 time")
@@ -127,13 +171,11 @@ fn read_moment(given: Text?) -> Before? {
 fn run(command: Command) {
   match command {
     :restore(backup, log, name, options) => {
-      if name is none and options.id is none {
-        fail cli.invalid("restore-table", "restore needs a TABLE or an --id")
-      }
-
-      before = read_moment(options.before)
-      restore_table(backup.path(), log.path(), Request { name, id: options.id }, before)
+      request = read_request("restore", name, options.id)
+      restore_table(backup.path(), log.path(), request, read_moment(options.before))
     }
+    :history(backup, log, name, options) =>
+      show_history(backup.path(), log.path(), read_request("history", name, options.id))
     :list(backup, log) => list_tables(backup.path(), log.path())
     :sample(options) => story.write(options.out.path(), options.steps, options.seed)
   }

@@ -1,9 +1,10 @@
 // These tests run the real main on a simulated machine.
 import server/scenarios { CommandResult, check_concurrent, read_file_bytes, run_command }
-import ./ids { DatabaseId, PageNumber, TableId, TransactionId }
+import /test/writer
+import ./ids { DatabaseId, Lsn, PageNumber, TableId, TransactionId }
 import ./log
 import ./page { Page }
-import ./record { CatalogChange }
+import ./record { CatalogChange, Record, RowChange }
 import ./row
 import ./sample/server { RowAddress, Server }
 
@@ -162,9 +163,13 @@ test "a log that contradicts the backup's page gives an explanation and no rows"
     start = bytes.size - 2 * 512
     bytes[start..start + 512].copy_from(Page.new(512).encode(PageNumber(6), TableId(1)))
     scenarios.write_file("s/backup", bytes)
-    expect run_command(restore_orders) == refused([
+    refusal = refused([
       "record 83 contradicts what came before it: the row that it changes isn't the one on the page",
     ])
+    expect run_command(restore_orders) == refusal
+    expect run_command("history s/backup s/log orders") == refusal
+    expect run_command("{restore_orders} --before 84") == refusal
+    expect run_command("{restore_orders} --before 83").exit_code == 0
   })
 }
 
@@ -207,6 +212,8 @@ test "a damaged backup gives an explanation and no rows" with scenarios {
     bytes[at.floor_mod(bytes.size)] ^= 1
     scenarios.write_file("s/backup", bytes)
     expect run_command(restore_orders) == refused([reason])
+    expect run_command("{restore_orders} --before 83") == refused([reason])
+    expect run_command("history s/backup s/log orders") == refused([reason])
   })
 }
 
@@ -667,5 +674,133 @@ test "a time stands for the first commit that's at it or later" with scenarios {
     scenarios.remove_file("demo/log/0000000084.wal")
     expect run_command("{command} 2027-01-01T00:01:20Z --id 1").stdout == result.stdout
     expect is_refusal(run_command("{command} 2027-01-01T00:01:43Z --id 1"), "84 to 97 are missing")
+  })
+}
+
+const history_demo = "history demo/backup demo/log"
+
+fn history_csv(lines: [Str]) -> Text {
+  "record,time,inserted,updated,deleted,rows,event\n" + lines.map(line => "{line}\n").join("")
+}
+
+test "a history has a line for each commit that changed the table" with scenarios {
+  with_demo(() => {
+    stdout = history_csv([
+      "54,2027-01-01T00:00:53.000Z,0,1,0,1,",
+      "76,2027-01-01T00:01:15.000Z,0,0,0,1,rename",
+      "79,2027-01-01T00:01:18.000Z,1,1,0,2,",
+      "81,2027-01-01T00:01:20.000Z,1,0,0,3,",
+      "104,2027-01-01T00:01:43.000Z,0,0,3,0,drop",
+    ])
+    for table in ["orders", "orders_2026", "--id 1", "orders --id 1"] {
+      expect run_command("{history_demo} {table}") == CommandResult { stdout }
+    }
+
+    for wrong in ["oders", "--id 99", "customers --id 1"] {
+      expect is_refusal(run_command("{history_demo} {wrong}"), "there's no such table")
+    }
+
+    for wrong in ["", " orders --before 80"] {
+      result = run_command("{history_demo}{wrong}")
+      expect result.exit_code == 2 and result.stdout == ""
+    }
+  })
+}
+
+test "a history takes an id if the log has a break, and goes as far as that" with scenarios {
+  with_demo(() => {
+    scenarios.write_file("demo/log/0000000084.wal", "cut short")
+    expect run_command("{history_demo} --id 4") == CommandResult {
+      stdout: history_csv([
+        "54,2027-01-01T00:00:53.000Z,1,0,0,2,",
+        "57,2027-01-01T00:00:56.000Z,1,0,0,3,",
+        "79,2027-01-01T00:01:18.000Z,0,1,1,2,",
+        "80,2027-01-01T00:01:19.000Z,0,0,1,1,",
+      ]),
+      stderr: run_command("list demo/backup demo/log").stderr,
+    }
+
+    by_name = run_command("{history_demo} carts")
+    expect is_refusal(by_name, "records 84 to 97 are missing")
+    expect by_name.stderr.ends_with("with --id:\nrestore-table:   table 4 \"carts\"\n")
+
+    scenarios.remove_file("demo/log/0000000034.wal")
+    expect is_refusal(run_command("{history_demo} --id 4"), "was open in the backup")
+  })
+}
+
+test "a table that was emptied and dropped is got back by its history" with scenarios {
+  with_history(
+    (edit toy) => {
+      (id, deleter) = (add_table(edit toy, "t", [word("a"), word("b")]), toy.begin())
+      for slot in 0..2 {
+        _ = toy.put(deleter, RowAddress { page: PageNumber(0), slot: u16(slot) }, [])
+      }
+
+      toy.commit(deleter, Moment.epoch() + 1us)
+      drop_table(edit toy, id)
+      _ = add_table(edit toy, "t", [])
+    },
+    () => {
+      expect run_command("history backup log t") == refused([
+        "more than one table has had that name, so choose one with --id:",
+        "  table 1 \"t\", dropped at 1970-01-01T00:00:00.000Z by record 11",
+        "  table 2 \"t\"",
+      ])
+      expect run_command("history backup log t --id 1").stdout == history_csv([
+        "5,1970-01-01T00:00:00.000Z,2,0,0,2,create",
+        "8,1970-01-01T00:00:00.000001Z,0,0,2,0,",
+        "11,1970-01-01T00:00:00.000Z,0,0,0,0,drop",
+      ])
+      for moment in ["8", "1970-01-01T00:00:00.000001Z"] {
+        expect run_command("restore backup log t --before {moment}").stdout == "word\na\nb\n"
+      }
+    },
+  )
+}
+
+// Runs commands on a backup that has no tables, and on the records that come just after it.
+fn with_records(backup_lsn: Lsn, records: [Record], scene: fn()) {
+  saved = writer.backup_start(backup_lsn, 64, writer.manifest([], []), [])
+  var segment = log.segment_header(DatabaseId(1), backup_lsn + 1, backup_lsn + records.size)
+  for at, each in records { each.append_to(edit segment, backup_lsn + 1 + at) }
+  scenarios.run(main, autostart: false, files: [("backup", saved), ("log/1.wal", segment)], scene)
+}
+
+const create_t: CatalogChange = :create("t", [row.Column { name: "word", kind: :text }])
+
+test "a history starts at the create's commit, and any rename after that counts" with scenarios {
+  (creator, early, later) = (TransactionId(1), TransactionId(2), TransactionId(3))
+  (id, number, after) = (TableId(1), PageNumber(0), word("early"))
+  records: List<Record> = [
+    :catalog(creator, id, create_t),
+    :allocate(number, id),
+    :change(RowChange { transaction: early, page: number, slot: 0, before: [], after }),
+    :catalog(early, id, :rename("u")),
+    :catalog(later, id, :rename("t")),
+    :commit(early, Moment.epoch()),
+    :commit(creator, Moment.epoch()),
+    :commit(later, Moment.epoch()),
+  ]
+
+  with_records(0, records, () => {
+    expect run_command("history backup log t").stdout == history_csv([
+      "7,1970-01-01T00:00:00.000Z,1,0,0,1,create",
+      "8,1970-01-01T00:00:00.000Z,0,0,0,1,rename",
+    ])
+  })
+}
+
+test "a table may be created by the last record that the format allows" with scenarios {
+  (last, creator) = (1 << 62, TransactionId(1))
+  records: List<Record> = [
+    :catalog(creator, TableId(1), create_t),
+    :commit(creator, Moment.epoch()),
+  ]
+  with_records(last - 2, records, () => {
+    expect run_command("history backup log t")
+      == CommandResult { stdout: history_csv(["{last},1970-01-01T00:00:00.000Z,0,0,0,0,create"]) }
+    expect run_command("restore backup log t --before {last + 1}").stdout == "word\n"
+    expect is_refusal(run_command("restore backup log t --before {last + 2}"), "{last + 1} to")
   })
 }

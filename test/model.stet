@@ -144,14 +144,14 @@ pub fn Model.history(self, table: Table, end: Int) -> List<Text> {
     deleted = was.count((slot, _) => not now.has(slot))
     event = if not state.is_named { "" } else if at == 0 { "create" } else { "rename" }
     if state.lsn > @backup_lsn and (now != was or state.is_named) {
-      lines.push("{@stamp(state.lsn)},{inserted},{updated},{deleted},{now.size},{event}")
+      lines.push("{@stamp(state.lsn)},{inserted},{updated},{deleted},{now.size},{event}\n")
     }
 
     was = now
   }
 
   if table.dropped is some(dropped) and dropped.lsn < end {
-    lines.push("{@stamp(dropped.lsn)},0,0,{dropped.rows.size},0,drop")
+    lines.push("{@stamp(dropped.lsn)},0,0,{dropped.rows.size},0,drop\n")
   }
 
   lines

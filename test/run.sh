@@ -35,7 +35,8 @@ expect_exit 2 "$PROGRAM" restore demo/backup demo/log
 
 # A full disk is a failed write.
 if [ -c /dev/full ]; then
-  for command in 'restore demo/backup demo/log orders' 'list demo/backup demo/log'; do
+  for command in 'restore demo/backup demo/log orders' 'list demo/backup demo/log' \
+    'history demo/backup demo/log orders'; do
     expect_exit 2 sh -c "\"\$PROGRAM\" $command > /dev/full"
     expect_text err 'the disk is full'
   done
