@@ -21,8 +21,9 @@ pub type Refusal =
   | unknown(last_lsn: Lsn)
   | not_dropped(last_lsn: Lsn)
   | ambiguous(List<Table>)
-  // `earlier` has the tables of that name that were dropped before the break.
-  | blocked(Break, later_drop: LaterDrop?, earlier: List<Table>)
+  // `earlier` has the tables of that name that were dropped before the break, and `standing` those
+  // that may be meant and still exist there.
+  | blocked(Break, later_drop: LaterDrop?, earlier: List<Table>, standing: List<Span>)
   | needs_id(Break, known: List<Table>)
   | broken_before_backup(Break)
   | unknown_before(Break)
@@ -89,7 +90,7 @@ pub fn choose(found: Survey, request: Request) -> (Table, Commit) fails Refusal 
   claim if fails :not_dropped(_) { found.first_break is none and drop_count == 0 }
 
   // Nobody is sent to mend a break that doesn't matter.
-  claim if fails :blocked(blamed, _, _) {
+  claim if fails :blocked(blamed, _, _, _) {
     found.first_break == blamed and (drop_count == 0 or is_in_doubt)
   }
 
@@ -98,20 +99,30 @@ pub fn choose(found: Survey, request: Request) -> (Table, Commit) fails Refusal 
 
   // A break may hide the whole life of another table of that name, but an id is never reused.
   if found.first_break is some(first_break) and (request.id is none or dropped.is_empty()) {
-    later_drop = copy found.later_drops.last_where(drop => {
+    later = found.later_drops.filter(drop => {
       request.allows(drop.id)
         and (request.name is none
           or drop.names.any(name => name == request.name)
           or (found.catalog.tables.get(drop.id) is some(table) and request.matches(table)))
     })
 
-    fail :blocked(first_break, later_drop, dropped)
+    fail :blocked(first_break, copy later.last(), dropped, standing(found, request, later))
   }
 
   if matching.is_empty() { fail :unknown(found.last_lsn) }
   if dropped.size > 1 { fail :ambiguous(dropped) }
   chosen = dropped.first() else fail :not_dropped(found.last_lsn)
   (chosen, chosen.dropped else panic("it's one of the dropped tables"))
+}
+
+// The tables that exist just before the first break, and fit the request there or by a later drop.
+fn standing(found: Survey, request: Request, later: [LaterDrop]) -> List<Span> {
+  if found.next_lsn <= found.backup_lsn { return [] }
+  dropped_later = Set.of(later.map(drop => drop.id))
+  found.catalog.tables.filter_map((id, table) => {
+    may_be_meant = request.matches(table) or dropped_later.has(id)
+    if may_be_meant and table.dropped is none { span_of(found, table) } else { none }
+  })
 }
 
 // Returns the tables that fit a request, dropped or not. There's at least one.

@@ -44,14 +44,14 @@ test "it takes an id to choose between two dropped tables that had the name" {
 test "it takes an id to choose a table that was dropped before a gap" {
   found = Survey { ..survey_of(replaced), first_break: gap }
   name = each("old", "orders")
-  expect chosen_id(found, name) fails :blocked(_, none, [_])
+  expect chosen_id(found, name) fails :blocked(_, none, [_], _)
   expect chosen_id(found, name, 1) == 1
-  expect chosen_id(found, "made in the gap") fails :blocked(_, none, [])
+  expect chosen_id(found, "made in the gap") fails :blocked(_, none, [], [])
 }
 
 test "a drop that's seen past a gap isn't mistaken for an earlier one" {
   later = LaterDrop { id: TableId(3), names: ["old", "newer"], lsn: 70 }
   found = Survey { ..survey_of(replaced), first_break: gap, later_drops: [later] }
-  expect chosen_id(found, "old") fails :blocked(_, some(_), [_])
+  expect chosen_id(found, "old") fails :blocked(_, some(_), [_], [])
   expect chosen_id(found, "old", 1) == 1
 }

@@ -88,7 +88,7 @@ fn restore_table(backup_file: Path, log_folder: Path, request: Request, before: 
   restored = restore.run(backup, archive, table, lsn)
   restored.print()
   tell(report.summary(table, restored, before.map(_ => lsn)))
-  if before is none { tell(report.caveats(found, request.name)) }
+  if before is none { tell(report.caveats(found, request.name, restored)) }
   warn_of_break(found)
 }
 

@@ -139,21 +139,35 @@ test "a table that's unknown or still there isn't restored" with scenarios {
     expect run_command("restore s/backup s/log carts") == refused([
       "that table still exists at record 290, where the log ends",
       "if it has been dropped since, add the newer segments to the log",
+      "for its earlier rows, history shows the record to give to --before",
     ])
   })
 }
 
 test "a gap stops the restore, even one before the backup that an open transaction needs"
     with scenarios {
+  offer = "or for table 1 \"orders\" as it was before the break, give just --id 1 --before 149"
   (file, records) = each(("0000000001", "47 to 49"), ("0000000149", "149 to 184"))
+  offers: List<Str> = if file == "0000000149" { [offer] } else { [] }
   table = each("orders", "orders --id 1", "--id 1")
   with_sample(() => {
     scenarios.remove_file("s/log/{file}.wal")
-    expect run_command("restore s/backup s/log {table}") == refused([
-      "records {records} are missing from the log",
-      "the table's drop is later, at record 219, and its rows may have changed in between",
-      "get a good copy of that part of the log, or use a backup from between it and the drop",
-    ])
+    expect run_command("restore s/backup s/log {table}") == refused(
+      [
+        "records {records} are missing from the log",
+        "the table's drop is later, at record 219, and its rows may have changed in between",
+        "get a good copy of that part of the log, or use a backup from between it and the drop",
+      ] + offers
+    )
+  })
+}
+
+test "a table that's asked for by a name from past a gap is offered too" with scenarios {
+  with_demo(() => {
+    scenarios.remove_file("demo/log/0000000064.wal")
+    expect is_refusal(run_command("{restore_demo} orders_2026"), "give just --id 1 --before 64\n")
+    expect run_command("{restore_demo} --id 1 --before 64").exit_code == 0
+    expect is_refusal(run_command("{restore_demo} orders_2026 --id 1 --before 64"), "--id alone")
   })
 }
 
@@ -537,7 +551,10 @@ test "a page that another table reuses leaves the scratch area, and its records 
     () => {
       result = run_command("restore backup log t")
       expect result.stdout == "word\n"
-      expect result.stderr.ends_with("6 replayed, 6 skipped\nmost pages in the scratch area: 1\n")
+      expect result.stderr.ends_with(
+        "6 replayed, 6 skipped\nmost pages in the scratch area: 1\n"
+          + "note: if it had rows earlier, history shows the record to give to --before\n"
+      )
     },
   )
 }

@@ -54,9 +54,13 @@ pub fn summary(table: Table, restored: Restored, moment: Int?) -> List<Text> {
   ]
 }
 
-// Gives any reason to wonder whether a dropped table is the one that the user meant by its name.
-pub fn caveats(found: Survey, requested_name: Text?) -> List<Text> {
+// Gives any reason to wonder whether a dropped table's rows are the ones that the user wanted.
+pub fn caveats(found: Survey, requested_name: Text?, restored: Restored) -> List<Text> {
   var lines = List<Text>()
+  if restored.row_count() == 0 {
+    lines.push("note: if it had rows earlier, history shows the record to give to --before")
+  }
+
   for _, table in found.catalog.tables {
     if requested_name is some(name) and table.dropped is none and table.has_had_name(name) {
       lines.push("note: {table_line(table)} has had that name too, but no drop of it was found")
@@ -74,10 +78,12 @@ pub fn refusal(why: Refusal) -> List<Text> {
     :not_dropped(last_lsn) => [
       "that table still exists at record {last_lsn}, where the log ends",
       "if it has been dropped since, add the newer segments to the log",
+      "for its earlier rows, history shows the record to give to --before",
     ]
     :ambiguous(tables) =>
       listing("more than one dropped table has had that name, so choose one with --id:", tables)
-    :blocked(found, later_drop, earlier) => blocked(found, later_drop, earlier)
+    :blocked(found, later_drop, earlier, standing) =>
+      blocked(found, later_drop, earlier) + standing.map(latest_moment)
     :needs_id(found, known) => needs_id(found, known)
     :broken_before_backup(found) => [
       break_line(found),
@@ -150,6 +156,11 @@ fn blocked(found: Break, later_drop: LaterDrop?, earlier: [Table]) -> List<Text>
   )
   if earlier.is_empty() { return lines }
   lines + listing("or choose an earlier table of that name with --id:", earlier)
+}
+
+fn latest_moment(span: Span) -> Text {
+  "or for {table_line(span.table)} as it was before the break, give just "
+    + "--id {u32(span.table.id)} --before {span.last}"
 }
 
 fn listing(heading: Str, tables: [Table]) -> List<Text> {

@@ -176,7 +176,7 @@ test "a damaged byte in the log stops exactly the restores that have to get past
     if not dropped.needs_any(record_at(segment, at), Int(segment.load_le64(24))) {
       expect restored(dropped).csv() == history.expected(dropped)
     } else {
-      expect restored(dropped) fails Refusal(:blocked(_, _, _))
+      expect restored(dropped) fails Refusal(:blocked(_, _, _, _))
     }
   }
 }

@@ -166,7 +166,7 @@ test "a table is restored just when each record that it needs has a readable cop
     if dropped.lsn < lost {
       expect csv(restored(table.request())) == dropped.csv
     } else if readable.any(segment => segment.last >= max(segment.first, lost)) {
-      expect restored(table.request()) fails Refusal(:blocked(found, _, _))
+      expect restored(table.request()) fails Refusal(:blocked(found, _, _, _))
         and (found.lsn == lost or (found.lsn < lost and not is_reached))
     } else {
       // With nothing to read after it, the loss may look like the end of the log.
@@ -205,7 +205,7 @@ fn Model.check_name(self, name: Str, edit rng: random.Rng) {
   }
 
   if shows_break {
-    expect restored(Request { name }) fails Refusal(:blocked(found, later_drop, offered))
+    expect restored(Request { name }) fails Refusal(:blocked(found, later_drop, offered, _))
       and offered.any(each => u32(each.id) == table.id)
       and (later_drop is not none
         or not drops.any(((each, _)) => each.is_seen_to_drop(name, found.lsn, readable)))
@@ -310,6 +310,18 @@ test "with a break, an id gives every moment up to it, and a name alone gives no
     } else {
       table.check_moments(lost, edit rng)
     }
+  }
+}
+
+test "a restore that a break stops is offered the latest moment before it" (seed: Int) {
+  var rng = random.new(seed)
+  model = Model.new(seed)
+  lost = model.save_with_break(edit rng) else return
+  for table in model.known_tables() {
+    if table.dropped is some(dropped) and dropped.lsn < lost { continue }
+    offers: List<(Int, Int)> = if table.csv_before(lost) is none { [] } else { [(table.id, lost)] }
+    expect restored(table.request()) fails Refusal(:blocked(_, _, _, standing))
+      and standing.map(span => (Int(u32(span.table.id)), span.last)) == offers
   }
 }
 
