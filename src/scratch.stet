@@ -206,9 +206,8 @@ pub fn Scratch.effects_of(self, transaction: TransactionId) -> Map<Address, Effe
   numbers = @locked_pages.get(transaction) else return effects
   for number in numbers {
     held = @pages[number]
-    for slot, lock in held.locks {
-      if lock.transaction != transaction { continue }
-      (before, after) = (lock.committed_row[..], held.page.row(slot))
+    for slot in held.slots_locked_by(transaction) {
+      (before, after) = (held.committed_row(slot), held.page.row(slot))
       if before == after { continue }
       effects[Address { page: number, slot }] = if before.is_empty() {
         :inserted

@@ -7,7 +7,18 @@ import ./record { Contradiction, RowChange }
 
 pub data Lock { transaction: TransactionId, committed_row: List<u8> }
 
-pub type ScratchPage { pub readonly page: Page, pub readonly locks: Map<u16, Lock> = Map() }
+pub type ScratchPage {
+  pub readonly page: Page,
+  pub readonly locks: Map<u16, Lock> = Map(),
+  // With this, ending a transaction takes no longer for the locks that others hold.
+  locked_slots: Map<TransactionId, List<u16>> = Map(),
+}
+  claim every transaction: TransactionId {
+    every slot: u16 {
+      (@locked_slots.get(transaction) is some(slots) and slots.has(slot))
+        == (@locks.get(slot) is some(lock) and lock.transaction == transaction)
+    }
+  }
 
 pub fn ScratchPage.new(take page: Page) -> ScratchPage { ScratchPage { page } }
 
@@ -46,6 +57,13 @@ pub spec fn ScratchPage.is_locked_by(self, slot: u16, transaction: TransactionId
   @locks.get(slot) is some(lock) and lock.transaction == transaction
 }
 
+// Returns the slots that a transaction has locked, in the order that it locked them.
+pub fn ScratchPage.slots_locked_by(self, transaction: TransactionId) -> [u16] {
+  claim every slot: u16 { result.has(slot) == @is_locked_by(slot, transaction) }
+
+  @locked_slots.get(transaction) else []
+}
+
 pub fn ScratchPage.is_unused(self) -> Bool { @locks.is_empty() and @page.is_empty() }
 
 // Remembers how to undo a change. That's all there is to do for one that the backup already has.
@@ -65,10 +83,14 @@ pub fn ScratchPage.lock(edit self, change: RowChange) fails Contradiction {
     if lock.transaction != change.transaction { fail :row_locked }
   } else {
     @locks[change.slot] = Lock { transaction: change.transaction, committed_row: change.before }
+    @locked_slots.get_or_insert(change.transaction, []).push(change.slot)
   }
 }
 
-pub fn ScratchPage.forget_locks(edit self) { @locks.clear() }
+pub fn ScratchPage.forget_locks(edit self) {
+  @locks = Map()
+  @locked_slots = Map()
+}
 
 pub fn ScratchPage.redo(edit self, change: RowChange) fails Contradiction {
   if @page.row(change.slot) != change.before { fail :wrong_row }
@@ -95,11 +117,24 @@ pub spec fn ScratchPage.is_after_commit(
 pub fn ScratchPage.commit(edit self, transaction: TransactionId) {
   claim @is_after_commit(old self, transaction)
 
-  @locks.retain((_, lock) => lock.transaction != transaction)
+  slots = @locked_slots.swap_remove(transaction) else return
+
+  // Most pages have no locks, so they shouldn't keep memory for them.
+  if @locked_slots.is_empty() { return @forget_locks() }
+
+  for at, slot in slots {
+    invariant every key: u16 {
+      @locks.get(key) == if slots[..at].has(key) { none } else { (old @locks).get(key) }
+    }
+
+    _ = @locks.swap_remove(slot)
+  }
 }
 
 pub fn ScratchPage.has_rolled_back(self, transaction: TransactionId) -> Bool {
-  @locks.all(
-    (slot, lock) => lock.transaction != transaction or @page.row(slot) == lock.committed_row
-  )
+  claim result == every slot, lock in @locks {
+    lock.transaction != transaction or @page.row(slot) == lock.committed_row
+  }
+
+  @slots_locked_by(transaction).all(slot => @page.row(slot) == @committed_row(slot))
 }

@@ -36,9 +36,13 @@ pub fn record(lsn: Int, kind: Int, fields: [u8]) -> List<u8> {
   checksum(rest) + rest
 }
 
+pub fn segment_header(first: Int, last: Int, database: Int = 1) -> List<u8> {
+  header = concat(["RJTLOG01", le(8, database), le(8, first), le(8, last)])
+  header + checksum(header)
+}
+
 pub fn segment(first: Int, records: [List<u8>], database: Int = 1) -> List<u8> {
-  header = concat(["RJTLOG01", le(8, database), le(8, first), le(8, first + records.size - 1)])
-  header + checksum(header) + records.join([])
+  segment_header(first, first + records.size - 1, database) + records.join([])
 }
 
 // The program's own pages have their rows at the end, so these have them just after the slots.

@@ -122,9 +122,9 @@ pub fn Server.commit(edit self, id: TransactionId, time: Moment) {
 pub fn Server.abort(edit self, id: TransactionId) {
   numbers = (@transactions.get(id) else return).pages
   for number in numbers {
-    for slot, lock in copy @pages[u32(number)].contents.locks {
-      if lock.transaction != id { continue }
-      was_put = @put(id, RowAddress { page: number, slot }, lock.committed_row)
+    for slot in copy @pages[u32(number)].contents.slots_locked_by(id) {
+      row = copy @pages[u32(number)].contents.committed_row(slot)
+      was_put = @put(id, RowAddress { page: number, slot }, row)
       if not was_put { panic("room is kept for a rollback") }
     }
   }
