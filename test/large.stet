@@ -15,5 +15,12 @@ fn main() -> u8 {
   expected = full_restore.csv_before_drop(io.read("large/backup"), segments, orders_id)
   if expected.lines().size < 10_000 { return io.report(1, "the sample's table is too small") }
   if restored != expected { return io.report(1, "the rows differ from a full restore's") }
+
+  // The drop deletes what every earlier line adds up to.
+  history = exec.output("{program} history large/backup large/log orders", timeout: 1m)
+  if not history.ends_with(",0,0,{expected.lines().size - 1},0,drop\n") {
+    return io.report(1, "the history's count of rows differs from a full restore's")
+  }
+
   0
 }

@@ -67,18 +67,24 @@ fn main() -> u8 {
   var exit_code = u8(0)
   for habit in Habit.all {
     save(habit)
-    (by_name, by_id) = (
+    (by_name, by_id, history, earlier) = (
       exec.run("{program} restore backup log t", timeout: 20s),
       exec.run("{program} restore backup log --id 1", timeout: 20s),
+      exec.run("{program} history backup log --id 2", timeout: 20s),
+      exec.run("{program} restore backup log t --before 6", timeout: 20s),
     ) catch e {
       exit_code = io.report(1, "{habit}: {e}")
       continue
     }
 
     offered = if habit is :short_lives { rounds + 1 } else { 1 }
+    renames = if habit is :swapping | :new_names { rounds } else { 0 }
     is_right = by_id.output_if_ok() == "word\n"
       and by_name.output_if_ok() is none
       and by_name.error.utf8_lossy().count(", dropped at ") == offered
+      and history.output_if_ok()?.utf8_lossy().count(",rename\n") == renames
+      and earlier.output_if_ok() is none
+      and earlier.error.utf8_lossy().count(", dropped at ") == offered
     if not is_right { exit_code = io.report(1, "{habit}: the answer is wrong") }
   }
 
