@@ -52,7 +52,6 @@ spec fn Table.follows(self, was: Table?, changes: [Alteration], now: Commit) -> 
         or any (id, change) in changes { id == @id and change.name() == name })
   }
 
-  has_its_create = if was is some(earlier) { @created == earlier.created } else { @created == now }
   has_its_drop = if drops(changes, @id) {
     @dropped == now and was?.dropped is none
   } else {
@@ -60,11 +59,20 @@ spec fn Table.follows(self, was: Table?, changes: [Alteration], now: Commit) -> 
   }
 
   is_named = any (id, _) in changes { id == @id }
-  has_its_columns
-    and has_its_names
-    and has_its_create
-    and has_its_drop
-    and (is_named or was == self)
+  has_its_columns and has_its_names and has_its_drop and (is_named or was == self)
+}
+
+// A change to another table leaves this one as it should be.
+proof fn follows_past(
+  table: Table,
+  was: Table?,
+  done: [Alteration],
+  next: Alteration,
+  now: Commit,
+) {
+  claim if table.id != next.0 and table.follows(was, done, now) {
+    table.follows(was, done + [next], now)
+  }
 }
 
 pub type Tables = Map<TableId, Table>
@@ -98,6 +106,13 @@ spec fn Catalog.follows(self, earlier: Tables, logged: [Alteration], now: Commit
   every id: TableId {
     @tables.has(id) == (earlier.has(id) or (creates(changes, id) and not drops(changes, id)))
       and if @tables.get(id) is some(table) { table.follows(earlier.get(id), changes, now) }
+  }
+}
+
+// Whether the `earlier` tables have kept their creates, and any others were created `now`.
+spec fn have_their_creates(tables: Tables, earlier: Tables, now: Commit) -> Bool {
+  every id, table in tables {
+    if earlier.get(id) is some(was) { table.created == was.created } else { table.created == now }
   }
 }
 
@@ -151,6 +166,10 @@ pub fn Catalog.apply(edit self, lsn: Lsn, record: Record) fails Contradiction {
     @follows(old @tables, (old self).pending(transaction), Commit { lsn, time })
   }
 
+  claim if record is :commit(_, time) {
+    have_their_creates(@tables, old @tables, Commit { lsn, time })
+  }
+
   match record {
     :catalog(transaction, id, change) =>
       @uncommitted.get_or_insert(transaction, []).push((id, change))
@@ -180,6 +199,7 @@ fn Catalog.check(self, changes: [Alteration]) fails Contradiction {
 fn Catalog.commit(edit self, changes: [Alteration], now: Commit) fails Contradiction {
   claim fails == (old self).reuses_id(changes)
   claim if fails { identical(@tables, old @tables) } else { @follows(old @tables, changes, now) }
+  claim have_their_creates(@tables, old @tables, now)
 
   @check(changes)
 
@@ -196,23 +216,34 @@ fn Catalog.commit(edit self, changes: [Alteration], now: Commit) fails Contradic
         and table.follows((old @tables).get(key), effective(old @tables, changes[..at]), now)
     }
 
+    invariant have_their_creates(@tables, old @tables, now)
+
     spec done = effective(old @tables, changes[..at])
     spec is_there = @tables.get(id) is some(table) and table.dropped is none
     prove effective(old @tables, changes[..at + 1])
       == if is_there or change is :create(_, _) { done + [(id, change)] } else { done }
+    prove every key, table in @tables {
+      key == id or table.follows((old @tables).get(key), done + [(id, change)], now)
+    } by {
+      follows_past(table, (old @tables).get(key), done, (id, change), now)
+    }
 
     match change {
       :create(name, columns) => {
         if @tables.has(id) { panic("the id was checked to be new") }
         @tables[id] = Table { id, name, columns, created: now }
         created.add(id)
+        prove every (other, _) in done { other != id }
+        prove @tables[id].follows(none, done + [(id, change)], now)
       }
       :rename(name) | :drop(name) => {
         // The table may be gone by now. It has no entry if it went before the backup.
         edit table = @tables.get(id) else continue
         if table.dropped is not none { continue }
+        prove table.follows((old @tables).get(id), done, now)
         table.rename(name)
         if change is :drop(_) { table.dropped = now }
+        prove table.follows((old @tables).get(id), done + [(id, change)], now)
       }
     }
   }

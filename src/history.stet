@@ -58,6 +58,8 @@ pub fn run(backup: Backup, archive: Archive, span: Span) -> List<Line> {
 
 // Replays a record without giving it a line.
 fn History.apply(edit self, lsn: Lsn, record: Record) fails Break {
+  proved require lsn == @replay.next_lsn
+
   _ = @replay.apply(lsn, record) catch e { fail Break { lsn, cause: :contradictory(e) } }
   match record {
     :catalog(transaction, table, :rename(_)) if table == @replay.scratch.table =>
@@ -69,6 +71,8 @@ fn History.apply(edit self, lsn: Lsn, record: Record) fails Break {
 
 // Replays a record from a time when the table exists, and gives it a line if it changes the table.
 fn History.follow(edit self, lsn: Lsn, record: Record) fails Break {
+  proved require lsn == @replay.next_lsn
+
   if record is :commit(transaction, time) {
     effects = @replay.scratch.effects_of(transaction)
     event: Event? = if @renamers.has(transaction) { :rename } else { none }

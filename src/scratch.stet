@@ -61,7 +61,7 @@ pub spec fn Scratch.committed_row(self, number: PageNumber, slot: u16) -> [u8] {
 }
 
 // The row as one transaction sees it, with its own changes and nobody else's unfinished ones.
-pub spec fn Scratch.row_seen_by(
+spec fn Scratch.row_seen_by(
   self,
   transaction: TransactionId,
   number: PageNumber,
@@ -193,20 +193,33 @@ fn Scratch.redo(edit self, change: RowChange) -> Bool fails Contradiction {
   true
 }
 
+spec fn Scratch.effect_at(self, transaction: TransactionId, address: Address) -> Effect? {
+  (number, slot) = (address.page, address.slot)
+  difference(@committed_row(number, slot), @row_seen_by(transaction, number, slot))
+}
+
 // Returns what a transaction's commit would do to each slot whose committed row it would change.
 pub fn Scratch.effects_of(self, transaction: TransactionId) -> Map<Address, Effect> {
-  claim every address: Address {
-    result.get(address) == difference(
-      @committed_row(address.page, address.slot),
-      @row_seen_by(transaction, address.page, address.slot),
-    )
-  }
+  claim every address: Address { result.get(address) == @effect_at(transaction, address) }
 
   var effects = Map<Address, Effect>()
   numbers = @locked_pages.get(transaction) else return effects
   for number in numbers {
+    invariant every address: Address {
+      is_done = numbers.has(address.page) and not _rest.has(address.page)
+      effects.get(address) == if is_done { @effect_at(transaction, address) } else { none }
+    }
+
+    spec earlier = effects
     held = @pages[number]
-    for slot in held.slots_locked_by(transaction) {
+    slots = held.slots_locked_by(transaction)
+    for at, slot in slots {
+      invariant every address: Address {
+        is_done = address.page == number and slots[..at].has(address.slot)
+        effects.get(address)
+          == if is_done { @effect_at(transaction, address) } else { earlier.get(address) }
+      }
+
       (before, after) = (held.committed_row(slot), held.page.row(slot))
       if before == after { continue }
       effects[Address { page: number, slot }] = if before.is_empty() {

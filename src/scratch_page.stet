@@ -13,10 +13,12 @@ pub type ScratchPage {
   // With this, ending a transaction takes no longer for the locks that others hold.
   locked_slots: Map<TransactionId, List<u16>> = Map(),
 }
-  claim every transaction: TransactionId {
-    every slot: u16 {
-      (@locked_slots.get(transaction) is some(slots) and slots.has(slot))
-        == (@locks.get(slot) is some(lock) and lock.transaction == transaction)
+  claim every slot, lock in @locks {
+    @locked_slots.get(lock.transaction) is some(slots) and slots.has(slot)
+  }
+  claim every transaction, slots in @locked_slots {
+    every slot in slots {
+      @locks.get(slot) is some(lock) and lock.transaction == transaction
     }
   }
 
@@ -117,11 +119,10 @@ pub spec fn ScratchPage.is_after_commit(
 pub fn ScratchPage.commit(edit self, transaction: TransactionId) {
   claim @is_after_commit(old self, transaction)
 
-  slots = @locked_slots.swap_remove(transaction) else return
-
   // Most pages have no locks, so they shouldn't keep memory for them.
-  if @locked_slots.is_empty() { return @forget_locks() }
+  if @locked_slots.all((holder, _) => holder == transaction) { return @forget_locks() }
 
+  slots = @locked_slots.swap_remove(transaction) else return
   for at, slot in slots {
     invariant every key: u16 {
       @locks.get(key) == if slots[..at].has(key) { none } else { (old @locks).get(key) }

@@ -93,6 +93,8 @@ pub fn Survey.new(snapshot: Snapshot, archive: Archive, time: Moment? = none) ->
     last record.decode(_, lsn) returned decoded and decoded == given
   }
 
+  claim result.backup_lsn == snapshot.lsn
+
   // It stops short of the log's end only at a break.
   claim if result.first_break is none { result.next_lsn > max(archive.last_lsn(), snapshot.lsn) }
 
@@ -130,11 +132,12 @@ fn Survey.follow_all(edit self, snapshot: Snapshot, archive: Archive, last_lsn: 
   proved require @is_in_step(snapshot), @has_true_lives(snapshot), @has_true_search(snapshot)
 
   claim @has_true_lives(snapshot) and @has_true_search(snapshot)
-  claim if succeeds { @next_lsn > last_lsn }
+  claim @search?.time == old @search?.time and if succeeds { @next_lsn > last_lsn }
 
   archive.each_record(@next_lsn, last_lsn, (lsn, record) => {
     invariant @next_lsn == snapshot.first_needed_lsn() + @records.size
     invariant @is_in_step(snapshot) and @has_true_lives(snapshot) and @has_true_search(snapshot)
+    invariant @search?.time == old @search?.time
 
     @follow(snapshot, lsn, record) catch e { fail Break { lsn, cause: :contradictory(e) } }
   })
@@ -146,6 +149,7 @@ fn Survey.follow(edit self, snapshot: Snapshot, lsn: Lsn, record: Record) fails 
   proved require @is_in_step(snapshot), @has_true_lives(snapshot), @has_true_search(snapshot)
 
   claim @has_true_lives(snapshot) and @has_true_search(snapshot)
+  claim @search?.time == old @search?.time
   claim if succeeds {
     @next_lsn == lsn + 1 and @records == old @records + [record] and @is_in_step(snapshot)
   }
