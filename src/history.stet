@@ -7,8 +7,8 @@ import ./choice { Span }
 import ./ids { Lsn, TransactionId }
 import ./log { Archive, Break }
 import ./record { Record }
-import ./replay { Replay }
-import ./scratch { Address, Effect }
+import ./replay { Replay, has_full_rows }
+import ./scratch { Address, Effect, Scratch, difference }
 
 const header = "record,time,inserted,updated,deleted,rows,event\n"
 
@@ -23,37 +23,73 @@ pub data Line {
   event: Event? = none,
 }
 
+spec fn Line.counts(self, effects: Map<Address, Effect>) -> Bool {
+  @inserted == effects.values().count(effect => effect is :inserted)
+    and @updated == effects.values().count(effect => effect is :updated)
+    and @deleted == effects.values().count(effect => effect is :deleted)
+}
+
 type History {
   replay: Replay,
   renamers: Set<TransactionId> = Set(),  // The open transactions that have renamed the table.
   rows: Size = 0,
   lines: List<Line> = [],
+  filled: ProofOnly<SpecSet<Address>> = proof_only(SpecSet<Address>()),
+}
+
+// Whether `rows` is the number of slots to which a full restore gives a row.
+spec fn History.has_true_count(self) -> Bool {
+  @rows == @filled.size()
+    and every address: Address { @filled.has(address) == (@replay.full_row(address).size > 0) }
 }
 
 pub fn run(backup: Backup, archive: Archive, span: Span) -> List<Line> {
   require backup.snapshot.lsn < span.first <= span.last
 
+  // Each record is replayed just as it was read from the log, under its own number.
+  claim before Replay.apply(_, lsn, given) {
+    last record.decode(_, lsn) returned decoded and decoded == given
+  }
+
   var history = History { replay: Replay.start(backup, span.table.id) }
   archive.each_record(backup.snapshot.first_needed_lsn(), span.first - 1, (lsn, record) => {
+    invariant history.replay.is_in_step()
+
     history.apply(lsn, record)
   })
 
-  rows = history.replay.scratch.row_addresses().size
-  history.rows = rows
+  history.count_rows()
+  rows = history.rows
   if span.table.created is some(commit) {
     history.lines.push(Line { commit, inserted: rows, rows, event: :create })
   }
 
   if span.first < span.last {
-    archive.each_record(span.first, span.last - 1, (lsn, record) => history.follow(lsn, record))
+    archive.each_record(span.first, span.last - 1, (lsn, record) => {
+      invariant history.replay.is_in_step() and history.has_true_count()
+
+      history.follow(lsn, record)
+    })
   }
 
   // The drop's commit isn't replayed, so its own changes never count.
+  prove history.replay.next_lsn == span.last and history.has_true_count()
   if span.table.dropped is some(commit) {
     history.lines.push(Line { commit, deleted: history.rows, event: :drop })
   }
 
   take history.lines
+}
+
+fn History.count_rows(edit self) {
+  proved require @replay.is_in_step()
+
+  claim @has_true_count() and identical(@replay, old @replay)
+
+  addresses = @replay.scratch.row_addresses()
+  @rows = addresses.size
+  @filled = proof_only(SpecSet.of(addresses))
+  proof has_full_rows(@replay)
 }
 
 // Replays a record without giving it a line.
@@ -71,8 +107,33 @@ fn History.apply(edit self, lsn: Lsn, record: Record) fails Break {
 
 // Replays a record from a time when the table exists, and gives it a line if it changes the table.
 fn History.follow(edit self, lsn: Lsn, record: Record) fails Break {
-  proved require lsn == @replay.next_lsn
+  proved require lsn == @replay.next_lsn, lsn > @replay.snapshot.lsn
+  proved require @replay.is_in_step(), @has_true_count()
 
+  claim if succeeds { @replay.is_in_step() and @has_true_count() }
+
+  // Between lines, a full restore's rows don't change.
+  claim if succeeds and @lines.size == old @lines.size {
+    @lines == old @lines
+      and every address: Address { @replay.full_row(address) == (old @replay).full_row(address) }
+  }
+
+  // A line is this commit's, and counts exactly the difference that it makes to a full restore.
+  claim if succeeds and @lines.size != old @lines.size {
+    @lines.last() is some(line)
+      and @lines == old @lines + [line]
+      and record is :commit(_, time)
+      and line.commit == Commit { lsn, time }
+      and line.rows == @rows
+      and any Scratch.effects_of returned effects {
+        line.counts(effects) and every address: Address {
+          effects.get(address)
+            == difference((old @replay).full_row(address), @replay.full_row(address))
+        }
+      }
+  }
+
+  proof has_full_rows(@replay)
   if record is :commit(transaction, time) {
     effects = @replay.scratch.effects_of(transaction)
     event: Event? = if @renamers.has(transaction) { :rename } else { none }
@@ -82,12 +143,52 @@ fn History.follow(edit self, lsn: Lsn, record: Record) fails Break {
   }
 
   @apply(lsn, record)
+  proof has_full_rows(@replay)
 }
 
 fn History.add_line(edit self, commit: Commit, effects: Map<Address, Effect>, event: Event?) {
-  inserted = effects.count((_, effect) => effect is :inserted)
-  updated = effects.count((_, effect) => effect is :updated)
-  deleted = effects.count((_, effect) => effect is :deleted)
+  proved require @rows == @filled.size()
+  proved require every address, effect in effects {
+    @filled.has(address) == (effect is not :inserted)
+  }
+
+  claim @lines.last() is some(line)
+    and @lines == old @lines + [line]
+    and line.commit == commit
+    and line.rows == @rows
+    and line.counts(effects)
+  claim @rows == @filled.size() and every address: Address {
+    @filled.has(address)
+      == if effects.get(address) is some(effect) {
+        effect is not :deleted
+      } else {
+        (old @filled).has(address)
+      }
+  }
+
+  var inserted = 0, updated = 0, deleted = 0
+  for address, effect in effects {
+    invariant @filled.size() == @rows + inserted - deleted
+    invariant every key: Address {
+      @filled.has(key)
+        == if effects.get(key) is some(done) and not _rest.has(key) {
+          done is not :deleted
+        } else {
+          (old @filled).has(key)
+        }
+    }
+
+    match effect {
+      :inserted => inserted += 1
+      :updated => updated += 1
+      :deleted => deleted += 1
+    }
+
+    @filled = proof_only(
+      if effect is :deleted { @filled.without(address) } else { @filled.with_key(address) }
+    )
+  }
+
   @rows += inserted - deleted
   @lines.push(Line { commit, inserted, updated, deleted, rows: @rows, event })
 }

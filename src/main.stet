@@ -103,6 +103,7 @@ fn show_history(backup_file: Path, log_folder: Path, request: Request) {
   claim never uses files except [files.read]
   claim never uses Backup.read_page except [Replay.start]
   claim never uses io.Reader.fill except [log.buffer_record]
+  claim never uses Replay.apply except [history.run]
 
   // No line is printed until the whole history is known.
   claim before io.with_stdout(_) { history.run returned _ }

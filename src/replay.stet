@@ -4,7 +4,7 @@ import ./full { FullRestore }
 import ./ids { Lsn, PageNumber, TableId }
 import ./page { Page }
 import ./record { Contradiction, Record, RowChange }
-import ./scratch { Scratch }
+import ./scratch { Address, Scratch }
 import ./scratch_page { Lock }
 
 pub type Replay {
@@ -43,6 +43,19 @@ pub spec fn Replay.is_in_step(self) -> Bool {
             and stands_for(@scratch.lock(number, slot), full.unfinished(@records, number, slot))
         }
       }
+  }
+}
+
+// The table's row in a slot, as a full restore to the replay's moment gives it.
+pub spec fn Replay.full_row(self, address: Address) -> [u8] {
+  @full().row(@records, address.page, address.slot)
+}
+
+pub proof fn has_full_rows(replay: Replay) {
+  require replay.is_in_step()
+
+  claim every address: Address {
+    replay.scratch.committed_row(address.page, address.slot) == replay.full_row(address)
   }
 }
 
