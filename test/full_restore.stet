@@ -6,11 +6,16 @@ import cursor
 data Page { owner: u32, rows: Map<u16, List<u8>> = Map() }
 data Change { lsn: u64, transaction: u64, page: u32, slot: u16, before: List<u8> }
 
-// Returns the rows that a table had just before its drop committed. `segments` is the whole log, in
-// order.
-pub fn rows_before_drop(backup: [u8], segments: [List<u8>], table: u32) -> List<List<u8>> {
+// Returns the rows that a table had just before the record `moment`, or else just before its drop
+// committed. `segments` is the whole log, in order.
+pub fn rows_before(
+  backup: [u8],
+  segments: [List<u8>],
+  table: u32,
+  moment: Int? = none,
+) -> List<List<u8>> {
   var pages = backup_pages(backup)
-  unfinished = redo_until_drop(edit pages, backup.load_le64(16), segments, table)
+  unfinished = redo_until(edit pages, backup.load_le64(16), segments, table, moment)
   for change in reverse unfinished { pages[change.page].rows[change.slot] = change.before }
 
   var rows = List<List<u8>>()
@@ -27,8 +32,7 @@ pub fn rows_before_drop(backup: [u8], segments: [List<u8>], table: u32) -> List<
 
 // The same as CSV, for a table that has the sample's columns.
 pub fn csv_before_drop(backup: [u8], segments: [List<u8>], table: u32) -> Text {
-  "serial,table_id,note\n"
-    + rows_before_drop(backup, segments, table).map(row => csv_line(row)).join("")
+  "serial,table_id,note\n" + rows_before(backup, segments, table).map(row => csv_line(row)).join("")
 }
 
 fn backup_pages(backup: [u8]) -> Map<u32, Page> {
@@ -51,16 +55,18 @@ fn backup_pages(backup: [u8]) -> Map<u32, Page> {
 }
 
 // Returns the changes of the transactions that hadn't ended, unless an allocation has wiped them.
-fn redo_until_drop(
+fn redo_until(
   edit pages: Map<u32, Page>,
   backup_lsn: u64,
   segments: [List<u8>],
   table: u32,
+  moment: Int?,
 ) -> List<Change> {
   var changes = List<Change>(), ended = Set<u64>(), droppers = Set<u64>()
   var allocated_at = Map<u32, u64>()
   for record in records(segments) {
     lsn = record.load_le64(8)
+    if moment == Int(lsn) { break }
     is_new = lsn > backup_lsn
     var fields = cursor.new(record[17..])
     match record[16] {
@@ -69,9 +75,7 @@ fn redo_until_drop(
         changes.push(Change { lsn, transaction, page, slot, before: fields.bytes(fields.le16()) })
         if is_new { pages[page].rows[slot] = fields.bytes(fields.le16()) }
       }
-      2 if droppers.has(record.load_le64(17)) => return changes.filter(change => {
-        not ended.has(change.transaction) and change.lsn > (allocated_at.get(change.page) else 0)
-      })
+      2 if droppers.has(record.load_le64(17)) => break
       2 | 3 => ended.add(fields.le64())
       4 => {
         (page, owner) = (fields.le32(), fields.le32())
@@ -84,7 +88,9 @@ fn redo_until_drop(
     }
   }
 
-  panic("the table was never dropped")
+  changes.filter(change => {
+    not ended.has(change.transaction) and change.lsn > (allocated_at.get(change.page) else 0)
+  })
 }
 
 fn records(segments: [List<u8>]) -> List<[u8]> {

@@ -488,11 +488,22 @@ test "a disk that fails gives the right rows or none, and a second try works" {
 test "a full restore gives those rows too" (seed: Int) {
   model = Model.new(seed)
   for (table, dropped) in model.drops() {
-    expect full_restore.rows_before_drop(
-      model.backup,
-      [writer.segment(1, model.records)],
-      u32(table.id),
-    ) == dropped.rows.map(row => row.bytes)
+    expect full_restore.rows_before(model.backup, [writer.segment(1, model.records)], u32(table.id))
+      == dropped.rows.map(row => row.bytes)
+  }
+}
+
+test "a full restore gives the model's rows on both sides of a commit" (seed: Int) {
+  var rng = random.new(seed)
+  model = Model.new(seed)
+  segments: List<List<u8>> = [writer.segment(1, model.records)]
+  for table in model.known_tables().filter(each => each.states.size > 1) {
+    at = 1 + rng.below(table.states.size - 1)
+    commit = table.states[at].lsn
+    for (moment, state) in [(commit, table.states[at - 1]), (commit + 1, table.states[at])] {
+      expect full_restore.rows_before(model.backup, segments, u32(table.id), moment)
+        == state.rows.values().map(row => row.bytes)
+    }
   }
 }
 
