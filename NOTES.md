@@ -20,8 +20,8 @@
 8. A name alone never gives me rows or a history when the log is known to have a break.
 9. A late rename or drop of a table that's gone never stops a restore or changes its rows.
 10. By its id alone, I can restore any dropped table whose needed log and pages are sound.
-11. Each line of a history counts exactly the difference between the table just before and just after
-    that commit. Between lines, its rows don't change.
+11. Each line of a history counts exactly the difference between the table just before and just
+    after that commit. Between lines, its rows don't change.
 
 ## Other rules that a user would notice
 - Without `--before`, the moment that's restored is just before the drop *commits*. Work that others
@@ -70,9 +70,9 @@
 - A table that hasn't been dropped is restored only with `--before`. One that a single transaction
   both created and dropped never existed, and has no history either.
 - Rows come as CSV on standard output, with the counts on standard error. They're in the order of
-  their pages and slots, after a line of column names. A null is an empty cell, which is a blank line
-  in a table of one column, and an empty text is `""`. Cells aren't altered to make them safe for a
-  spreadsheet.
+  their pages and slots, after a line of column names. A null is an empty cell, which is a blank
+  line in a table of one column, and an empty text is `""`. Cells aren't altered to make them safe
+  for a spreadsheet.
 - The record counts cover the needed log, apart from the drop's commit. A skipped record is still
   read and checksummed. Unfinished transactions are counted only if they changed this table.
 - `sample` refuses a folder that exists, including one that an interrupted `sample` left behind.

@@ -1,16 +1,19 @@
 # restore-table
-Recovers one dropped table from a page backup and a log, without restoring the whole server. It
-prints the rows that the table had just before its drop, and counts the work that it skipped.
+Recovers one table from a page backup and a log, without restoring the whole server. It prints the
+rows that the table had just before its drop or at an earlier moment, and counts the work that it
+skipped.
 
     restore-table restore BACKUP LOG TABLE [--id N]   print the table's rows as CSV
     restore-table restore BACKUP LOG --id N           the same, by the id that list shows
+    restore-table restore … --before MOMENT           the rows from just before a record or a time
+    restore-table history BACKUP LOG [TABLE] [--id N] print the commits that changed it as CSV
     restore-table list BACKUP LOG                     list the tables, their former names and drops
     restore-table sample --out FOLDER                 write a backup and a log to practice on
 
 LOG is a folder of segments, and [FORMAT.md](FORMAT.md) describes the files. TABLE is any name that
 the table has had since the backup, even an empty one. If both a name and an id are given, both have
-to fit. The exit code is 1 if the table can't be restored, and 2 for a wrong command line, a backup
-or folder that can't be read, or a failed write.
+to fit. The exit code is 1 if the rows or the history can't be given, and 2 for a wrong command
+line, a backup or folder that can't be read, or a failed write.
 
 If the log has any break after a table's drop, a name alone doesn't restore it, since another table
 of that name may have been dropped from there on. A break is a record that's missing or damaged, one
@@ -21,6 +24,19 @@ gives a warning.
 
 A null in a table of one column is a blank line, and some CSV readers skip such a line. So after
 loading the rows, compare their count with the one that the command reports.
+
+## A table that was emptied or spoiled
+`history` has a line for each commit after the backup that changed the table's rows, or created,
+renamed or dropped it. Find the one that did the harm, and give its record to `restore --before`.
+For both, the table needn't have been dropped.
+
+MOMENT is a record's number, or an RFC 3339 time such as `2027-01-01T09:30:00+01:00`. A time stands
+for the first commit after the backup, by any transaction, whose time is that or later. So if
+commits share a time or the clock went back, use the number. A time that picks the very first commit
+after the backup is refused, since the backup may be newer than it. If the table doesn't exist at
+the moment, the command gives the numbers that would work.
+
+If the log has any break, both need `--id`. They then work as far as the break, with a warning.
 
 ## Try it
     $ stet build -o tmp/restore-table && cd tmp
@@ -33,21 +49,31 @@ loading the rows, compare their count with the one that the command reports.
     log records: 245 replayed, 1223 skipped
     most pages in the scratch area: 5
 
+    $ ./restore-table history demo/backup demo/log orders
+    record,time,inserted,updated,deleted,rows,event
+    758,2027-01-01T00:12:37.000Z,0,1,1,22,
+    …
+    2201,2027-01-01T00:36:40.000Z,1,0,0,42,
+    2217,2027-01-01T00:36:56.000Z,0,0,42,0,drop
+    $ ./restore-table restore demo/backup demo/log orders --before 2201 > earlier.csv
+
     $ rm demo/log/0000001118.wal
     $ ./restore-table restore demo/backup demo/log orders
     restore-table: records 1118 to 1489 are missing from the log
     restore-table: the table's drop is later, at record 2216, and its rows may have changed in between
     restore-table: get a good copy of that part of the log, or use a backup from between it and the drop
+    restore-table: or for table 1 "orders" as it was before the break, give just --id 1 --before 1118
 
 ## How it works
-A first pass over the log follows the catalog, to find the table and its drop (src/survey.stet). A
+A first pass over the log follows the catalog, to find the table and the moment (src/survey.stet). A
 second loads that table's pages from the backup, and replays their records in a scratch area in
 memory (src/replay.stet). Pages enter and leave it as the table gains and frees them. A table of
-200,000 rows comes out of 1 GB of cached log in under 2 seconds, using 27 MB. The whole table
-has to fit in memory.
+200,000 rows comes out of 1 GB of cached log in about 2 seconds, using 25 MB. The whole table
+has to fit in memory. So does a history, which is the same replay with a count at each commit
+(src/history.stet). One of a million lines takes about a second, and 55 MB besides the table.
 
 ## What's proved
-The proofs start from records and pages as they've been decoded. They say what holds if a restore
+The proofs start from records and pages as they've been decoded. They say what holds if a command
 succeeds, and not that it will.
 
 - **The rows are a full restore's.** The output is a header, and then one line for each row that a
@@ -59,40 +85,52 @@ succeeds, and not that it will.
   the table's, if the file doesn't change meanwhile. Each has to have the right number, owner and
   checksum.
 - **No gap is crossed.** Each record from the start of the backup's oldest open transaction is taken
-  once and in order, until just before the drop's commit. Each has to have the right number and
+  once and in order, until just before the moment's record. Each has to have the right number and
   checksum.
 - **The catalog changes only by commits.** A commit carries out its own transaction's creates,
   renames and drops, and no others. It's refused just when it creates a table whose id is taken, and
   then no table changes. A renamed table keeps its id, its columns and its old names. A table counts
-  as dropped only at the commit of a transaction that dropped it.
-- **A rename or a drop of a table that's gone does nothing.** A dropped table keeps its names and the
-  moment of its drop, and the commit's other changes are carried out.
+  as dropped only at the commit of a transaction that dropped it, and unless it's in the backup, as
+  created only at the commit of one that created it.
+- **A rename or a drop of a table that's gone does nothing.** A dropped table keeps its names and
+  the moment of its drop, and the commit's other changes are carried out.
 - **The right table is chosen** from those that were found. It's chosen just when it's the only
-  dropped one that fits the request, and either the request has an id or no break was found.
-- **A name alone gives no rows after a break.** The log has to have been followed to its end. Unless
-  that's the last record that the format allows, no file that may be more of it can have been
-  ignored. Finding the log's end, and which files may be more of it, is only tested.
-- A damaged record can't make a restore ask for more than 17 MB of the log at once.
-- A restore writes no file, and prints no row until the replay has succeeded.
+  dropped one that fits the request, and either the request has an id or no break was found. With
+  `--before` it has to be the only one that fits and exists at the moment. For a history it has to
+  be the only one that fits at all, and the log has to have been followed as far as the backup.
+- **`--before` never picks another moment.** A number stands for itself. A time stands for the first
+  commit after the backup whose time is that or later, and gives no rows if that's the very first
+  commit or there's none. Reading MOMENT from the command line is only tested.
+- **A history counts exact differences.** Between a table's create and its drop, a record gets no
+  line only if it leaves a full restore's rows as they were. A line has its commit's number and
+  time, the numbers of slots that differ between full restores to just before and just after it, and
+  the number of rows in the second. That's proved for each step of the replay. Putting the steps
+  together with the create's and the drop's lines, and `event`, are only tested.
+- **A name alone gives no rows and no history after a break.** The log has to have been followed to
+  its end. Unless that's the last record that the format allows, no file that may be more of it can
+  have been ignored. Finding the log's end, and which files may be more of it, is only tested.
+- A damaged record can't make a restore or a history ask for more than 17 MB of the log at once.
+- Neither writes a file, or prints any CSV until the replay has succeeded.
 
 ## What's only tested
 - That sound files are never refused, and that a lost or damaged part stops just the restores that
   need it. A failing disk gives the right rows or none.
 - That any dropped table which `list` shows can be restored by its id alone.
-- Decoding the files, and turning a row into a line of CSV.
+- Decoding the files, and turning a row or a history's counts into a line of CSV.
 - That every table and drop is found, including those that lie past a break.
 - That another database's segments are never read, and that a file which is replaced during a
   restore is noticed.
-- That a long history of renames and drops doesn't make a restore slow.
-- The counts, the messages and the exit codes.
+- That a long history of renames and drops doesn't make a restore slow, and that a history of a
+  million lines takes seconds.
+- A restore's counts, the messages with their ranges and hints, and the exit codes.
 
 The tests use random histories from two servers. One is test/model.stet, which shares no code with
-the program and knows each table's rows without reading a log. Its tables have random columns and
-shared names, its backups and drops can fall partway through a rollback, and its renames and drops
-can commit after their table is gone. The other is the sample's, which also writes a history of
-100 MB. Both are compared with test/full_restore.stet.
+the program and knows each table's rows after each commit without reading a log. Its tables have
+random columns and shared names, its clock jumps both ways, its backups and drops can fall partway
+through a rollback, and its renames and drops can commit after their table is gone. The other is the
+sample's, which also writes a log of 100 MB. Both are compared with test/full_restore.stet.
 
 ## What's checked on each run
 After the backup, each change to the table has to find the row that it expects, and the table's
-records have to keep the rules on locks and ownership. Every row has to suit the table's columns.
-A change from before the backup isn't compared with the backup's page.
+records have to keep the rules on locks and ownership. Every restored row has to suit the table's
+columns. A change from before the backup isn't compared with the backup's page.
