@@ -473,9 +473,12 @@ test "files that are replaced during a restore stop it just when it has yet to r
   }
 }
 
+// It's built just once, which leaves the simulation time to try every fault.
+const short_model = Model.new(3)
+
 test "a disk that fails gives the right rows or none, and a second try works" {
   var rng = random.new(1)
-  model = Model.new(3)
+  model = short_model
   _ = model.save(edit rng)
   (table, dropped) =
     copy model.drops().max_by(((_, each)) => each.rows.size) else panic("it has a drop")
