@@ -1,10 +1,9 @@
 # Notes
 
 ## Open questions
-1. Should a name that a table got only past a break fit it, when `--id` is given too? For now it
-   doesn't, since what happened there is unknown. The id alone works, and the refusal says so.
-2. Is a rename to the table's own name, or one that its transaction takes back, a `rename` in
-   `history`? For now it is. Only the counts leave out what cancels out.
+1. How should a value be written that's spelled just like the TEXT of `--null`, such as the text
+   `NULL`, or the integer 0 with `--null 0`? The ticket doesn't say. For now it's quoted, as an
+   empty text is, since it would otherwise be loaded back as a null.
 
 ## Rules that must always hold
 1. I get exactly the rows that a full restore to the same moment would give. With `--before`, that's
@@ -22,6 +21,8 @@
 10. By its id alone, I can restore any dropped table whose needed log and pages are sound.
 11. Each line of a history counts exactly the difference between the table just before and just
     after that commit. Between lines, its rows don't change.
+12. With `--null`, every null in the printed rows is written as TEXT, and no other value is.
+13. Without `--null`, every restore gives what it gave before there was such an option.
 
 ## Other rules that a user would notice
 - Without `--before`, the moment that's restored is just before the drop *commits*. Work that others
@@ -29,6 +30,8 @@
   `BEGIN; DELETE …; DROP …; COMMIT` gives the deleted rows back.
 - A name that several tables have had needs `--id`, and the refusal lists them. `restore` counts the
   dropped ones, `--before` those that exist at its moment, and `history` all of them.
+- A name that a table got only past a break doesn't fit it, even with `--id`. The id alone works,
+  and the refusal says so.
 - `--before` takes a number from one past the backup's record to one past the log's last, at which
   the table's create has committed and its drop hasn't. Any other run of digits, even 0 or one too
   long for a record's number, exits with 1 and gives the range for each table that fits the request.
@@ -40,6 +43,8 @@
 - A history has a line for each commit after the backup that changed the table's committed rows, or
   created, renamed or dropped it. Rows are compared slot by slot, as bytes, so a row that moves is a
   delete and an insert. They aren't checked against the table's columns.
+- A rename to the table's own name, or one that its transaction takes back, is a `rename` in
+  `history`.
 - A table has no rows until its create commits, so that line is the first and counts all of its rows
   as inserted. The drop's line is the last, and counts those committed before it as deleted.
 - With `--id`, a break at or after the moment of `--before` gives only a warning, and a history goes
@@ -70,9 +75,13 @@
 - A table that hasn't been dropped is restored only with `--before`. One that a single transaction
   both created and dropped never existed, and has no history either.
 - Rows come as CSV on standard output, with the counts on standard error. They're in the order of
-  their pages and slots, after a line of column names. A null is an empty cell, which is a blank
-  line in a table of one column, and an empty text is `""`. Cells aren't altered to make them safe
-  for a spreadsheet.
+  their pages and slots, after a line of column names. A null is the TEXT of `--null`, or else an
+  empty cell, which is a blank line in a table of one column. An empty text is always `""`. Cells
+  aren't altered to make them safe for a spreadsheet.
+- Only `restore` takes `--null`. Its TEXT is printed byte for byte, even if it isn't UTF-8, and an
+  empty one is the same as none. One with a comma, a double quote, a carriage return or a line feed
+  exits with 2 before any file is read.
+- A value with exactly TEXT's bytes is quoted. A column's name is written the same whatever TEXT is.
 - The record counts cover the needed log, apart from the drop's commit. A skipped record is still
   read and checksummed. Unfinished transactions are counted only if they changed this table.
 - `sample` refuses a folder that exists, including one that an interrupted `sample` left behind.
