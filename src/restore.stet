@@ -116,7 +116,7 @@ pub fn Restored.row_count(self) -> Size { @addresses.size }
 
 pub fn Restored.unfinished_transactions(self) -> Size { @replay.scratch.unfinished_transactions() }
 
-fn Restored.line(self, address: Address) -> Text {
+fn Restored.line(self, address: Address) -> List<u8> {
   claim result == row.csv_line(row.decode(@replay.scratch.row(address), @columns))
 
   values = row.decode(@replay.scratch.row(address), @columns) catch _ {
@@ -132,7 +132,7 @@ pub fn Restored.write_csv<E>(self, add: fn([u8]) fails E) fails E {
 }
 
 pub spec fn Restored.output(self) -> [u8] {
-  row.csv_header(@columns).bytes + @addresses.flat_map(address => @line(address).bytes)
+  row.csv_header(@columns) + @addresses.flat_map(address => @line(address))
 }
 
 pub fn Restored.print(self) fails io.Error {

@@ -1,5 +1,4 @@
 // A table's columns, the encoding of its rows, and their form as CSV.
-import csv
 import cursor { Cursor }
 
 pub type Name = Text where it.size <= 255
@@ -95,21 +94,31 @@ fn read_value(edit input: Cursor, kind: ColumnType) -> Value {
   }
 }
 
-pub fn csv_header(columns: [Column]) -> Text {
+pub fn csv_header(columns: [Column]) -> List<u8> {
   csv_line(columns.map(column => Value.text(column.name)))
 }
 
-// A null is an empty cell, and an empty text is "".
-pub fn csv_line(values: [Value]) -> Text {
-  var line = ""
-  csv.add_row_with_nulls(edit line, values.map(cell), values.map(value => value is :null), ',')
-  line
-}
+pub fn csv_line(values: [Value]) -> List<u8> { values.map(cell).join(",") + "\n" }
 
-fn cell(value: Value) -> Text {
-  match value {
-    :null => ""
+// A null is an empty cell, and an empty text is "".
+fn cell(value: Value) -> List<u8> {
+  spelling = match value {
+    :null => return []
     :integer(number) => "{number}"
     :text(text) => text
   }
+
+  if needs_quotes(spelling) { quoted(spelling) } else { spelling.into_bytes() }
 }
+
+// A reader may drop a bare byte-order mark, and a line of just \. ends a Postgres COPY.
+fn needs_quotes(spelling: [u8]) -> Bool {
+  spelling.is_empty()
+    or has_csv_syntax(spelling)
+    or spelling.starts_with("\u{feff}")
+    or spelling == `\.`
+}
+
+fn has_csv_syntax(bytes: [u8]) -> Bool { bytes.any(byte => byte is ',' | '"' | '\r' | '\n') }
+
+fn quoted(spelling: [u8]) -> List<u8> { concat([`"`, spelling.replace(`"`, `""`), `"`]) }

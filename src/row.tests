@@ -1,3 +1,5 @@
+import csv
+
 fn columns_for(values: [Value]) -> List<Column> {
   values.map(value => Column { name: "c", kind: if value is :text(_) { :text } else { :integer } })
 }
@@ -32,4 +34,33 @@ test "CSV quotes what it must, and tells a null from an empty text" {
     == "-5,,\"\",\"x\n\"\"y\"\"\"\n"
   expect csv_line([:null]) == "\n"
   expect csv_line([:text("")]) == "\"\"\n"
+}
+
+// Restores were first printed by this library, and their output mustn't change.
+fn library_line(values: [Value]) -> List<u8> {
+  cells = values.map(value => match value {
+    :null => ""
+    :integer(number) => "{number}"
+    :text(text) => "{text}"
+  })
+
+  var line = ""
+  csv.add_row_with_nulls(edit line, cells, values.map(value => value is :null), ',')
+  line.into_bytes()
+}
+
+test "any row is written as the CSV library writes it" (values: List<Value>) {
+  expect csv_line(values) == library_line(values)
+}
+
+test "an awkward text is written as the CSV library writes it, wherever it is in a row" {
+  var pieces: List<Text> = ["", "\u{feff}", "é", "\u{85}", "\u{2028}", `\.`, "NULL"]
+  for byte in 0..128 { pieces.push("{Char(u8(byte))}") }
+  for first in pieces {
+    for second in pieces {
+      text = Value.text(first + second)
+      rows: List<List<Value>> = [[text], [text, :null], [:null, text]]
+      for values in rows { expect csv_line(values) == library_line(values) }
+    }
+  }
 }
