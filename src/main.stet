@@ -2,6 +2,7 @@
 import cli
 import io
 import printf
+import system
 import ./backup { Backup, BackupDamage }
 import ./catalog { Table }
 import ./choice { Refusal, Request }
@@ -11,12 +12,13 @@ import ./moment { Before }
 import ./replay { Replay }
 import ./report
 import ./restore { BadRow }
+import ./row { NullText }
 import ./sample/story
 import ./survey { Survey }
 
 // Recovers one table from a page backup and a log.
 type Command =
-  // print a table's rows from just before its drop or another moment, as CSV
+  // print a table's rows from just before its drop or another moment, as CSV (see --null)
   | restore(backup: cli.File, log: cli.File, table: Text?, RestoreOptions)
   // print the commits that changed a table, with their counts of rows, as CSV
   | history(backup: cli.File, log: cli.File, table: Text?, HistoryOptions)
@@ -28,6 +30,7 @@ type Command =
 data RestoreOptions {
   id: u32?,       // the table's id, with or in place of its name
   before: Text?,  // give the rows from just before this record's number or RFC 3339 time
+  null: Text?,    // print this for each null, in place of an empty cell
 }
 
 data HistoryOptions {
@@ -41,7 +44,7 @@ data SampleOptions {
 }
 
 Command is cli.Cli
-RestoreOptions is cli.Cli { before as "--before MOMENT" }
+RestoreOptions is cli.Cli { before as "--before MOMENT", null as "--null TEXT" }
 
 const exit_refused = 1
 const exit_file_error = 2
@@ -52,7 +55,13 @@ fn open_log(folder: Path, backup: Backup) -> Archive {
   archive
 }
 
-fn restore_table(backup_file: Path, log_folder: Path, request: Request, before: Before?) {
+fn restore_table(
+  backup_file: Path,
+  log_folder: Path,
+  request: Request,
+  before: Before?,
+  null: NullText,
+) {
   claim never uses files except [files.read]
   claim never uses Backup.read_page except [Replay.start]
   claim never uses io.Reader.fill except [log.buffer_record]
@@ -78,7 +87,7 @@ fn restore_table(backup_file: Path, log_folder: Path, request: Request, before: 
   }
 
   claim if succeeds {
-    any restore.run returned restored { io.printed() == restored.output() }
+    any restore.run returned restored { io.printed() == restored.output(null) }
   }
 
   backup = Backup.open(backup_file)
@@ -86,7 +95,7 @@ fn restore_table(backup_file: Path, log_folder: Path, request: Request, before: 
   found = Survey.new(backup.snapshot, archive, before?.as_time())
   (table, lsn) = choose_table(found, request, before)
   restored = restore.run(backup, archive, table, lsn)
-  restored.print()
+  restored.print(null)
   tell(report.summary(table, restored, before.map(_ => lsn)))
   if before is none { tell(report.caveats(found, request.name, restored)) }
   warn_of_break(found)
@@ -169,11 +178,19 @@ fn read_moment(given: Text?) -> Before? {
     else fail cli.invalid("restore-table", "--before needs a record's number or an RFC 3339 time")
 }
 
+fn read_null(given: Text?) -> NullText {
+  NullText.of(system.raw_name_bytes(given else "")) else fail cli.invalid(
+    "restore-table",
+    "--null can't have a comma, a double quote or a line break",
+  )
+}
+
 fn run(command: Command) {
   match command {
     :restore(backup, log, name, options) => {
       request = read_request("restore", name, options.id)
-      restore_table(backup.path(), log.path(), request, read_moment(options.before))
+      before = read_moment(options.before)
+      restore_table(backup.path(), log.path(), request, before, read_null(options.null))
     }
     :history(backup, log, name, options) =>
       show_history(backup.path(), log.path(), read_request("history", name, options.id))

@@ -694,6 +694,72 @@ test "a time stands for the first commit that's at it or later" with scenarios {
   })
 }
 
+test "--null gives the text for each null, with a name, an id or a moment" with scenarios {
+  with_demo(() => {
+    plain = run_command("{restore_demo} orders")
+    expect plain.exit_code == 0 and plain.stdout == last_orders
+    expect run_command("{restore_demo} orders --null ''") == plain
+    expect run_command("{restore_demo} orders --null NULL") == CommandResult {
+      stdout: "serial,table_id,note\n36,1,NULL\n42,1,paid\n47,1,shipped to Zürich\n",
+      stderr: plain.stderr,
+    }
+
+    sessions = run_command("{restore_demo} sessions --before 104 --null '\\N'")
+    expect sessions.exit_code == 0 and sessions.stderr.contains("moment")
+    expect sessions.stdout
+      == "serial,table_id,note\n44,6,\"\"\n"
+        + "11,6,\"fragile, \"\"this way up\"\"\"\n19,6,paid\n23,6,\\N\n"
+
+    by_id = run_command("{restore_demo} --id 3 --before 2027-01-01T00:01:19Z --null 'no value'")
+    expect by_id.exit_code == 0
+    expect by_id.stdout == "serial,table_id,note\n16,3,paid\n38,3,paid\n51,3,no value\n"
+
+    scenarios.write_file("demo/log/0000000075.wal", "cut short")
+    expect is_refusal(run_command("{restore_demo} --id 1 --null NULL"), "missing")
+  })
+}
+
+test "a value that's spelled like a null is quoted, and a column's name isn't" with scenarios {
+  with_demo(() => {
+    expect run_command("{restore_demo} orders --null paid").stdout
+      == "serial,table_id,note\n36,1,paid\n42,1,\"paid\"\n47,1,shipped to Zürich\n"
+    expect run_command("{restore_demo} orders --null 42").stdout
+      == "serial,table_id,note\n36,1,42\n\"42\",1,paid\n47,1,shipped to Zürich\n"
+    expect run_command("{restore_demo} orders --null note").stdout
+      == "serial,table_id,note\n36,1,note\n42,1,paid\n47,1,shipped to Zürich\n"
+  })
+}
+
+test "in a table of one column, a null's line is the text just as it was given" with scenarios {
+  with_history(
+    (edit toy) => {
+      id = add_table(edit toy, "t", [row.encode([:null]), word(""), word("NULLS")])
+      drop_table(edit toy, id)
+    },
+    () => for text in ["", "NULL", " ", "-", "-1", "∅", `\.`, "\u{feff}"] {
+      expect run_command("restore backup log t --null '{text}'").stdout
+        == "word\n{text}\n\"\"\nNULLS\n"
+    },
+  )
+}
+
+test "a wrong --null is refused before any file is read" with scenarios {
+  scenarios.run(main, autostart: false, () => {
+    for command in [
+      "restore no-backup no-log t --null a,b",
+      "restore no-backup no-log t --null '\"'",
+      "restore no-backup no-log t --null 'a\r'",
+      "restore no-backup no-log t --null '\na'",
+      "history no-backup no-log t --null NULL",
+      "list no-backup no-log --null NULL",
+    ] {
+      result = run_command(command)
+      expect result.exit_code == 2 and result.stdout == ""
+      expect result.stderr.contains("--null") and not result.stderr.contains("no such file")
+    }
+  })
+}
+
 const history_demo = "history demo/backup demo/log"
 
 fn history_csv(lines: [Str]) -> Text {

@@ -6,7 +6,7 @@ import ./ids { PageNumber }
 import ./log { Archive, Break }
 import ./record
 import ./replay { Replay, were_loaded }
-import ./row { Columns }
+import ./row { Columns, NullText }
 import ./scratch { Address, are_ascending }
 
 // What a restore did, and what it skipped of a full restore to the same moment.
@@ -116,27 +116,27 @@ pub fn Restored.row_count(self) -> Size { @addresses.size }
 
 pub fn Restored.unfinished_transactions(self) -> Size { @replay.scratch.unfinished_transactions() }
 
-fn Restored.line(self, address: Address) -> List<u8> {
-  claim result == row.csv_line(row.decode(@replay.scratch.row(address), @columns))
+fn Restored.line(self, address: Address, null: NullText) -> List<u8> {
+  claim result == row.csv_line(row.decode(@replay.scratch.row(address), @columns), null)
 
   values = row.decode(@replay.scratch.row(address), @columns) catch _ {
     panic("every row has been checked")
   }
 
-  row.csv_line(values)
+  row.csv_line(values, null)
 }
 
-pub fn Restored.write_csv<E>(self, add: fn([u8]) fails E) fails E {
+pub fn Restored.write_csv<E>(self, null: NullText, add: fn([u8]) fails E) fails E {
   add(row.csv_header(@columns))
-  for address in @addresses { add(@line(address)) }
+  for address in @addresses { add(@line(address, null)) }
 }
 
-pub spec fn Restored.output(self) -> [u8] {
-  row.csv_header(@columns) + @addresses.flat_map(address => @line(address))
+pub spec fn Restored.output(self, null: NullText) -> [u8] {
+  row.csv_header(@columns) + @addresses.flat_map(address => @line(address, null))
 }
 
-pub fn Restored.print(self) fails io.Error {
-  claim if succeeds { io.printed() == @output() }
+pub fn Restored.print(self, null: NullText) fails io.Error {
+  claim if succeeds { io.printed() == @output(null) }
 
-  io.with_stdout(add => @write_csv(add))
+  io.with_stdout(add => @write_csv(null, add))
 }

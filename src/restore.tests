@@ -109,7 +109,7 @@ fn restored(dropped: Dropped) -> Restored {
 
 fn Restored.csv(self) -> Text {
   var bytes = List<u8>()
-  @write_csv(line => bytes.extend(line))
+  @write_csv([], line => bytes.extend(line))
   bytes.utf8_lossy()
 }
 

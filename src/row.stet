@@ -9,6 +9,9 @@ pub type Columns = List<Column> where 1 <= it.size <= 65_535
 pub type TextValue = Text where it.size <= 65_535
 pub type Value = null | integer(Int) | text(TextValue)
 
+// What's printed for a null. It's never quoted, so it has to be one cell as it stands.
+pub type NullText = List<u8> where not has_csv_syntax(it)
+
 // The bytes are all there, but mean nothing in the format.
 pub data Malformed {}
 
@@ -95,20 +98,26 @@ fn read_value(edit input: Cursor, kind: ColumnType) -> Value {
 }
 
 pub fn csv_header(columns: [Column]) -> List<u8> {
-  csv_line(columns.map(column => Value.text(column.name)))
+  csv_line(columns.map(column => Value.text(column.name)), null: [])
 }
 
-pub fn csv_line(values: [Value]) -> List<u8> { values.map(cell).join(",") + "\n" }
+pub fn csv_line(values: [Value], null: NullText) -> List<u8> {
+  values.map(value => cell(value, null)).join(",") + "\n"
+}
 
-// A null is an empty cell, and an empty text is "".
-fn cell(value: Value) -> List<u8> {
+// A value that's spelled like a null is quoted, or it would be loaded back as one.
+fn cell(value: Value, null: NullText) -> List<u8> {
   spelling = match value {
-    :null => return []
+    :null => return null
     :integer(number) => "{number}"
     :text(text) => text
   }
 
-  if needs_quotes(spelling) { quoted(spelling) } else { spelling.into_bytes() }
+  if needs_quotes(spelling) or spelling.bytes == null {
+    quoted(spelling)
+  } else {
+    spelling.into_bytes()
+  }
 }
 
 // A reader may drop a bare byte-order mark, and a line of just \. ends a Postgres COPY.

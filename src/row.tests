@@ -30,10 +30,10 @@ test "a row that doesn't suit its columns is refused" {
 
 test "CSV quotes what it must, and tells a null from an empty text" {
   expect csv_header([Column { name: "a,b", kind: :text }]) == "\"a,b\"\n"
-  expect csv_line([:integer(-5), :null, :text(""), :text("x\n\"y\"")])
+  expect csv_line([:integer(-5), :null, :text(""), :text("x\n\"y\"")], null: [])
     == "-5,,\"\",\"x\n\"\"y\"\"\"\n"
-  expect csv_line([:null]) == "\n"
-  expect csv_line([:text("")]) == "\"\"\n"
+  expect csv_line([:null], null: []) == "\n"
+  expect csv_line([:text("")], null: []) == "\"\"\n"
 }
 
 // Restores were first printed by this library, and their output mustn't change.
@@ -50,7 +50,7 @@ fn library_line(values: [Value]) -> List<u8> {
 }
 
 test "any row is written as the CSV library writes it" (values: List<Value>) {
-  expect csv_line(values) == library_line(values)
+  expect csv_line(values, null: []) == library_line(values)
 }
 
 test "an awkward text is written as the CSV library writes it, wherever it is in a row" {
@@ -60,7 +60,7 @@ test "an awkward text is written as the CSV library writes it, wherever it is in
     for second in pieces {
       text = Value.text(first + second)
       rows: List<List<Value>> = [[text], [text, :null], [:null, text]]
-      for values in rows { expect csv_line(values) == library_line(values) }
+      for values in rows { expect csv_line(values, null: []) == library_line(values) }
     }
   }
 }

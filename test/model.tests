@@ -53,7 +53,7 @@ fn restored(request: Request) -> Restored {
 
 fn csv(result: Restored) -> Text {
   var bytes = List<u8>()
-  result.write_csv(line => bytes.extend(line))
+  result.write_csv([], line => bytes.extend(line))
   bytes.utf8_lossy()
 }
 

@@ -33,6 +33,11 @@ expect_exit 0 "$PROGRAM" restore demo/backup demo/log --id 1
 expect_exit 1 "$PROGRAM" restore demo/backup demo/log ''
 expect_exit 2 "$PROGRAM" restore demo/backup demo/log
 
+# The text of --null is printed byte for byte, even if it isn't UTF-8.
+latin_1=$(printf 'n\351ant')
+expect_exit 0 "$PROGRAM" restore demo/backup demo/log orders --null "$latin_1"
+LC_ALL=C grep -q ",$latin_1\$" out
+
 # A full disk is a failed write.
 if [ -c /dev/full ]; then
   for command in 'restore demo/backup demo/log orders' 'list demo/backup demo/log' \
@@ -49,3 +54,6 @@ expect_text err 'are missing from the log'
 
 expect_exit 0 "$PROGRAM" --help
 expect_text out usage
+expect_text out --null
+expect_exit 0 "$PROGRAM" restore --help
+expect_text out '--null TEXT'
