@@ -16,6 +16,12 @@ fn main() -> u8 {
   if expected.lines().size < 10_000 { return io.report(1, "the sample's table is too small") }
   if restored != expected { return io.report(1, "the rows differ from a full restore's") }
 
+  // Only the sample's last column has nulls.
+  marked = exec.output("{program} restore large/backup large/log orders --null NULL", timeout: 1m)
+  if marked == expected or marked != expected.replace(",\n", ",NULL\n") {
+    return io.report(1, "--null didn't change just the nulls")
+  }
+
   // The drop deletes what every earlier line adds up to.
   history = exec.output("{program} history large/backup large/log orders", timeout: 1m)
   if not history.ends_with(",0,0,{expected.lines().size - 1},0,drop\n") {

@@ -22,7 +22,18 @@ const integers: List<Int> = [0, -1, 7, 1 << 32, Int.min_value(), Int.max_value()
 const step_count = 350
 const session_count = 4
 
-pub data Row { bytes: List<u8> = [], line: Text = "" }
+// `shown` has each value's form in CSV, or none for a null.
+pub data Row { bytes: List<u8> = [], shown: List<Text?> = [] }
+
+fn Row.line(self, null: Str) -> Text {
+  cells = @shown.map(value => match value {
+    none => "{null}"
+    some(form) if form == null => "\"{form}\""
+    some(form) => form
+  })
+
+  "{cells.join(",")}\n"
+}
 
 // `room` is the size of the largest row that a rollback may have to put back.
 data Slot { row: Row = Row {}, committed: Row = Row {}, holder: Int? = none, room: Size = 0 }
@@ -74,14 +85,14 @@ pub data Table {
 
 fn Table.exists(self) -> Bool { not @names.is_empty() and @dropped is none }
 
-fn Table.csv(self, rows: [Row]) -> Text {
-  "{@columns.map(column => column.name).join(",")}\n{rows.map(row => row.line).join("")}"
+fn Table.csv(self, rows: [Row], null: Str = "") -> Text {
+  "{@columns.map(column => column.name).join(",")}\n{rows.map(row => row.line(null)).join("")}"
 }
 
 // Returns none if the table doesn't exist just before that record, or that's before the backup.
-pub fn Table.csv_before(self, lsn: Int) -> Text? {
+pub fn Table.csv_before(self, lsn: Int, null: Str = "") -> Text? {
   if @dropped is some(dropped) and dropped.lsn < lsn { return none }
-  @csv((try @states.last_where(state => state.lsn < lsn)).rows.values())
+  @csv((try @states.last_where(state => state.lsn < lsn)).rows.values(), null)
 }
 
 fn Table.is_seen_by(self, transaction: Int) -> Bool {
@@ -232,7 +243,7 @@ fn any_number(edit rng: random.Rng) -> Int {
 }
 
 fn new_row(edit rng: random.Rng, columns: [Column], database: Int) -> Row {
-  var cells = List<Cell>(), shown = List<Text>()
+  var cells = List<Cell>(), shown = List<Text?>()
   for column in columns {
     (text, quoted) = texts[rng.below(texts.size)]
     number = integers[(rng.below(integers.size) + database) % integers.size]
@@ -240,10 +251,10 @@ fn new_row(edit rng: random.Rng, columns: [Column], database: Int) -> Row {
     cells.push(
       if is_null { :null } else if column.is_text { :text(text) } else { :integer(number) }
     )
-    shown.push(if is_null { "" } else if column.is_text { quoted } else { "{number}" })
+    shown.push(if is_null { none } else if column.is_text { quoted } else { "{number}" })
   }
 
-  Row { bytes: writer.row(cells, junk: any_number(edit rng)), line: "{shown.join(",")}\n" }
+  Row { bytes: writer.row(cells, junk: any_number(edit rng)), shown }
 }
 
 fn Model.pick_page(edit self, is_wanted: fn(Page) -> Bool) -> Size? {

@@ -51,9 +51,9 @@ fn restored(request: Request) -> Restored {
   restore.run(backup, archive, table, drop.lsn)
 }
 
-fn csv(result: Restored) -> Text {
+fn csv(result: Restored, null: Str = "") -> Text {
   var bytes = List<u8>()
-  result.write_csv([], line => bytes.extend(line))
+  result.write_csv(null.bytes, line => bytes.extend(line))
   bytes.utf8_lossy()
 }
 
@@ -264,6 +264,21 @@ test "at any moment of its life a table has the rows committed by then, and at n
   model = Model.new(seed)
   _ = model.save(edit rng)
   for table in model.known_tables() { table.check_moments(model.records.size + 1, edit rng) }
+}
+
+test "each null is written as the text that was asked for, and no other value is" (seed: Int) {
+  var rng = random.new(seed)
+  model = Model.new(seed)
+  _ = model.save(edit rng)
+  for table in model.known_tables() {
+    (_, last) = table.moments(model.records.size + 1)
+    result = restored_before(table.request(), last)
+
+    // All but the first two are also values in the model's rows.
+    for null in ["NULL", `\N`, "x", " é ", "0", "-1"] {
+      expect csv(result, null) == table.csv_before(last, null)
+    }
+  }
 }
 
 test "a name gives the one table that has ever had it and exists at the moment" (seed: Int) {
