@@ -102,11 +102,20 @@ pub fn csv_header(columns: [Column]) -> List<u8> {
 }
 
 pub fn csv_line(values: [Value], null: NullText) -> List<u8> {
+  // This carries what's proved of each cell over to the line.
+  claim result == values.map(value => cell(value, null)).join(",") + "\n"
+  claim if values == [:null] { result == null + "\n" }
+
   values.map(value => cell(value, null)).join(",") + "\n"
 }
 
 // A value that's spelled like a null is quoted, or it would be loaded back as one.
 fn cell(value: Value, null: NullText) -> List<u8> {
+  claim if value is :null { result == null }
+
+  // No other value can be mistaken for a null.
+  claim if value is not :null { result != null }
+
   spelling = match value {
     :null => return null
     :integer(number) => "{number}"
@@ -118,6 +127,12 @@ fn cell(value: Value, null: NullText) -> List<u8> {
   } else {
     spelling.into_bytes()
   }
+}
+
+// Choosing a null's text changes no other value's cell, except to quote one that's the same.
+pub proof fn other_values_are_kept(value: Value, null: NullText) {
+  require value is not :null
+  claim cell(value, null) == if cell(value, []) == null { quoted(null) } else { cell(value, []) }
 }
 
 // A reader may drop a bare byte-order mark, and a line of just \. ends a Postgres COPY.
