@@ -6,6 +6,7 @@ skipped.
     restore-table restore BACKUP LOG TABLE [--id N]   print the table's rows as CSV
     restore-table restore BACKUP LOG --id N           the same, by the id that list shows
     restore-table restore … --before MOMENT           the rows from just before a record or a time
+    restore-table restore … --null TEXT               print TEXT for each null
     restore-table history BACKUP LOG [TABLE] [--id N] print the commits that changed it as CSV
     restore-table list BACKUP LOG                     list the tables, their former names and drops
     restore-table sample --out FOLDER                 write a backup and a log to practice on
@@ -22,8 +23,16 @@ names the break and lists the earlier dropped tables of that name. With `--id`, 
 gives a warning.
 **If the newest segments were never copied, a later table of that name can't be noticed.**
 
-A null in a table of one column is a blank line, and some CSV readers skip such a line. So after
-loading the rows, compare their count with the one that the command reports.
+## Nulls
+A null is an empty cell, and an empty text is `""`. Some loaders turn both into an empty text. A
+null in a table of one column is a blank line, and some CSV readers skip such a line. To avoid both,
+give the word that your loader expects, as in `--null NULL` or `--null '\N'`. After loading the
+rows, compare their count with the one that the command reports.
+
+TEXT is printed as it's given, with no quotes, so it can't have a comma, a double quote, a carriage
+return or a line feed. If it looks like an option, write it as in `--null=-NA-`. A text or an
+integer that's spelled just like TEXT is quoted, so `NULL` is a null and `"NULL"` is a text. If your
+loader ignores that difference, choose a TEXT that isn't in the data.
 
 ## A table that was emptied or spoiled
 `history` has a line for each commit after the backup that changed the table's rows, or created,
@@ -79,6 +88,9 @@ succeeds, and not that it will.
 - **The rows are a full restore's.** The output is a header, and then one line for each row that a
   full restore gives the table, once each and in the order of pages and slots. src/full.stet defines
   that restore: redo everything, then undo what's unfinished, even if the backup already had it.
+- **Every null is written as the TEXT of `--null`, and no other value is.** The option changes no
+  other cell, except to quote one that would be the same as TEXT. Reading TEXT from the command line
+  is only tested.
 - **A reused page brings nothing with it.** What was logged on a page before its last allocation has
   no effect on its rows, and a change to a page that the table doesn't own is skipped.
 - **Only the table's pages are read.** The replay starts from exactly those that the backup lists as
@@ -116,7 +128,8 @@ succeeds, and not that it will.
 - That sound files are never refused, and that a lost or damaged part stops just the restores that
   need it. A failing disk gives the right rows or none.
 - That any dropped table which `list` shows can be restored by its id alone.
-- Decoding the files, and turning a row or a history's counts into a line of CSV.
+- Decoding the files, and the rest of turning a row or a history's counts into a line of CSV.
+  Without `--null`, a row's line is compared with the CSV library's, which earlier versions printed.
 - That every table and drop is found, including those that lie past a break.
 - That another database's segments are never read, and that a file which is replaced during a
   restore is noticed.
