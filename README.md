@@ -82,55 +82,54 @@ has to fit in memory. So does a history, which is the same replay with a count a
 (src/history.stet). One of a million lines takes about a second, and 55 MB besides the table.
 
 ## What's proved
-The proofs start from records and pages as they've been decoded. They say what holds if a command
-succeeds, and not that it will.
+The proofs say what holds if a command succeeds, and not that it will. They start from the command
+line, the records, the pages and each row's values as they've been read. Reading those is only
+tested, and that includes TABLE, MOMENT, TEXT and which of a row's values are null.
 
 - **The rows are a full restore's.** The output is a header, and then one line for each row that a
   full restore gives the table, once each and in the order of pages and slots. src/full.stet defines
   that restore: redo everything, then undo what's unfinished, even if the backup already had it.
 - **Every null is written as the TEXT of `--null`, and no other value is.** The option changes no
-  other cell, except to quote one that would be the same as TEXT. Reading TEXT from the command line
-  is only tested.
+  other cell, except to quote a value that would be the same as TEXT.
 - **A reused page brings nothing with it.** What was logged on a page before its last allocation has
   no effect on its rows, and a change to a page that the table doesn't own is skipped.
 - **Only the table's pages are read.** The replay starts from exactly those that the backup lists as
   the table's, if the file doesn't change meanwhile. Each has to have the right number, owner and
   checksum.
-- **No gap is crossed.** Each record from the start of the backup's oldest open transaction is taken
-  once and in order, until just before the moment's record. Each has to have the right number and
-  checksum.
-- **The catalog changes only by commits.** A commit carries out its own transaction's creates,
-  renames and drops, and no others. It's refused just when it creates a table whose id is taken, and
-  then no table changes. A renamed table keeps its id, its columns and its old names. A table counts
-  as dropped only at the commit of a transaction that dropped it, and unless it's in the backup, as
-  created only at the commit of one that created it.
+- **No gap is crossed.** Each record from the backup to just before the moment is taken once and in
+  order. If transactions were open in the backup, that starts from the oldest one's first record.
+  Each has to have the right number and checksum.
+- **Tables are created, renamed and dropped only by commits.** A commit carries out its own
+  transaction's creates, renames and drops, and no others. If one of them creates a table whose id
+  is taken, none is carried out. A renamed table keeps its id, its columns and its old names. That's
+  proved for one commit at a time. Over the whole log, it's proved that each create and drop that's
+  found was committed at that record. Finding them all, and each table's names, is only tested.
 - **A rename or a drop of a table that's gone does nothing.** A dropped table keeps its names and
   the moment of its drop, and the commit's other changes are carried out.
-- **The right table is chosen** from those that were found. It's chosen just when it's the only
-  dropped one that fits the request, and either the request has an id or no break was found. With
-  `--before` it has to be the only one that fits and exists at the moment. For a history it has to
-  be the only one that fits at all, and the log has to have been followed as far as the backup.
+- **The right table is chosen** from those that were found. It fits the name or the id that was
+  given, or both, and is the only dropped table that does. With `--before`, it's the only one that
+  fits and exists at that moment. For a history, it's the only one that fits at all.
 - **`--before` never picks another moment.** A number stands for itself. A time stands for the first
   commit after the backup whose time is that or later, and gives no rows if that's the very first
-  commit or there's none. Reading MOMENT from the command line is only tested.
-- **A history counts exact differences.** Between a table's create and its drop, a record gets no
-  line only if it leaves a full restore's rows as they were. A line has its commit's number and
-  time, the numbers of slots that differ between full restores to just before and just after it, and
-  the number of rows in the second. That's proved for each step of the replay. Putting the steps
-  together with the create's and the drop's lines, and `event`, are only tested.
-- **A name alone gives no rows and no history after a break.** The log has to have been followed to
-  its end. Unless that's the last record that the format allows, no file that may be more of it can
-  have been ignored. Finding the log's end, and which files may be more of it, is only tested.
-- A damaged record can't make a restore or a history ask for more than 17 MB of the log at once.
-- Neither writes a file, or prints any CSV until the replay has succeeded.
+  commit or there's none.
+- **A history counts exact differences.** Between a table's create and its drop, each commit that
+  changes a full restore's rows gets a line. The line has the commit's number and time, how many
+  rows it inserted, updated and deleted, and how many there were after it. That's proved for one
+  record at a time. The rest is only tested: putting the lines together, the create's and the drop's
+  lines, `event`, and leaving out commits that did nothing to the table.
+- **A name alone gives no rows and no history after a break.** The log has to have been read to its
+  end, with no file ignored that may hold more of it. Finding that end, and telling which files may
+  hold more, are only tested.
+- **A restore or a history writes no file,** and prints no CSV until its replay has succeeded. A
+  damaged record can't make it ask for more than 17 MB of the log at once.
 
 ## What's only tested
 - That sound files are never refused, and that a lost or damaged part stops just the restores that
   need it. A failing disk gives the right rows or none.
 - That any dropped table which `list` shows can be restored by its id alone.
-- Decoding the files, and the rest of turning a row or a history's counts into a line of CSV.
-  Without `--null`, a row's line is compared with the CSV library's, which earlier versions printed.
-- That every table and drop is found, including those that lie past a break.
+- How numbers, texts and a history's lines are spelled and quoted as CSV. Without `--null`, a row's
+  line is compared with the CSV library's, which earlier versions printed.
+- That a drop which lies past a break is noticed.
 - That another database's segments are never read, and that a file which is replaced during a
   restore is noticed.
 - That a long history of renames and drops doesn't make a restore slow, and that a history of a
