@@ -669,6 +669,31 @@ test "a name means the table that exists at the moment, and has had it at any ti
   )
 }
 
+test "a time just after a drop doesn't give the table that took the name later" with scenarios {
+  start = Moment.from_seconds(1_798_761_600)
+  with_history(
+    (edit toy) => {
+      orders = add_table(edit toy, "orders", [word("ours")])
+      staging = add_table(edit toy, "staging", [word("theirs")])
+      (dropper, renamer) = (toy.begin(), toy.begin())
+      toy.alter(dropper, orders, :drop("orders"))
+      toy.commit(dropper, start + 1m)
+      toy.alter(renamer, staging, :rename("orders"))
+      toy.commit(renamer, start + 2m)
+    },
+    () => {
+      command = "restore backup log orders --before"
+      expect run_command("{command} 2027-01-01T00:01:01Z") == refused([
+        "more than one table has had that name, so choose one with --id:",
+        "  table 1 \"orders\", dropped at 2027-01-01T00:01:00.000Z by record 10",
+        "  table 2 \"orders\" (was \"staging\")",
+      ])
+      expect run_command("{command} 2027-01-01T00:01:00Z --id 1").stdout == "word\nours\n"
+      expect run_command("{command} 2027-01-01T00:01:01Z --id 2").stdout == "word\ntheirs\n"
+    },
+  )
+}
+
 test "a time stands for the first commit that's at it or later" with scenarios {
   with_demo(() => {
     command = "{restore_demo} orders --before"
