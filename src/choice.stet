@@ -188,6 +188,13 @@ pub fn choose_at(found: Survey, request: Request, before: Before) -> (Table, Int
     tables.has(result.0) and request.fits(result.0) and is_there(found, result.0, result.1)
   }
 
+  // No other known table might be meant, at this moment or at any other.
+  claim if succeeds {
+    every _, table in found.catalog.tables {
+      if request.fits(table) { table == result.0 }
+    }
+  }
+
   // It never picks another moment instead.
   claim if succeeds { moment_for(found, before) == result.1 }
 
