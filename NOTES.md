@@ -23,18 +23,19 @@
     after that commit. Between lines, its rows don't change.
 12. With `--null`, every null in the printed rows is written as TEXT, and no other value is.
 13. Without `--null`, every restore gives what it gave before there was such an option.
+14. With `--before`, a name alone gives rows only if just one known table has had it.
 
 ## Other rules that a user would notice
 - Without `--before`, the moment that's restored is just before the drop *commits*. Work that others
   commit while the drop waits is kept, and all that the dropping transaction did is removed, so
   `BEGIN; DELETE …; DROP …; COMMIT` gives the deleted rows back.
 - A name that several tables have had needs `--id`, and the refusal lists them. `restore` counts the
-  dropped ones, `--before` those that exist at its moment, and `history` all of them.
+  dropped ones. `history` counts all of them, and so does `--before`, whatever its moment.
 - A name that a table got only past a break doesn't fit it, even with `--id`. The id alone works,
   and the refusal says so.
 - `--before` takes a number from one past the backup's record to one past the log's last, at which
   the table's create has committed and its drop hasn't. Any other run of digits, even 0 or one too
-  long for a record's number, exits with 1 and gives the range for each table that fits the request.
+  long for a record's number, exits with 1 and gives the table's range.
 - A time stands for the first commit after the backup, by any transaction, whose time is that or
   later. It's refused if there's none before the log's end or first break, or if it's the very first
   commit after the backup.

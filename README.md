@@ -37,7 +37,8 @@ loader ignores that difference, choose a TEXT that isn't in the data.
 ## A table that was emptied or spoiled
 `history` has a line for each commit after the backup that changed the table's rows, or created,
 renamed or dropped it. Find the one that did the harm, and give its record to `restore --before`.
-For both, the table needn't have been dropped.
+For both, the table needn't have been dropped, and a name that several tables have had since the
+backup needs `--id`.
 
 MOMENT is a record's number, or an RFC 3339 time such as `2027-01-01T09:30:00+01:00`. A time stands
 for the first commit after the backup, by any transaction, whose time is that or later. So if
@@ -107,8 +108,8 @@ tested, and that includes TABLE, MOMENT, TEXT and which of a row's values are nu
 - **A rename or a drop of a table that's gone does nothing.** A dropped table keeps its names and
   the moment of its drop, and the commit's other changes are carried out.
 - **The right table is chosen** from those that were found. It fits the name or the id that was
-  given, or both, and is the only dropped table that does. With `--before`, it's the only one that
-  fits and exists at that moment. For a history, it's the only one that fits at all.
+  given, or both, and is the only dropped table that does. With `--before` or for a history, it's
+  the only one that fits at all, dropped or not, and with `--before` it exists at that moment.
 - **`--before` never picks another moment.** A number stands for itself. A time stands for the first
   commit after the backup whose time is that or later, and gives no rows if that's the very first
   commit or there's none.

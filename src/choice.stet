@@ -28,8 +28,7 @@ pub type Refusal =
   | broken_before_backup(Break)
   | unknown_before(Break)
   | ambiguous_ever(List<Table>)
-  | ambiguous_then(moment: Int, List<Table>)
-  | out_of_range(Miss, List<Span>, in_the_way: Break?)
+  | out_of_range(Miss, Span, in_the_way: Break?)
 
 fn Request.allows(self, id: TableId) -> Bool { @id is none or @id == u32(id) }
 
@@ -125,20 +124,7 @@ fn standing(found: Survey, request: Request, later: [LaterDrop]) -> List<Span> {
   })
 }
 
-// Returns the tables that fit a request, dropped or not. There's at least one.
-fn candidates(found: Survey, request: Request) -> List<Table> fails Refusal {
-  matching = found.catalog.tables.values().filter(table => request.matches(table))
-  if found.first_break is some(first_break) {
-    if request.id is none { fail :needs_id(first_break, matching) }
-    if found.next_lsn <= found.backup_lsn { fail :broken_before_backup(first_break) }
-    if matching.is_empty() { fail :unknown_before(first_break) }
-  }
-
-  if matching.is_empty() { fail :unknown(found.last_lsn) }
-  matching
-}
-
-// Chooses a table for its history, whether or not it has been dropped.
+// Chooses the one table that fits, whether or not it has been dropped.
 pub fn choose_any(found: Survey, request: Request) -> Span fails Refusal {
   spec tables = found.catalog.tables.values()
   spec is_blocked =
@@ -151,7 +137,14 @@ pub fn choose_any(found: Survey, request: Request) -> Span fails Refusal {
     every moment: Int { result.has(moment) == is_there(found, result.table, moment) }
   }
 
-  matching = candidates(found, request)
+  matching = found.catalog.tables.values().filter(table => request.matches(table))
+  if found.first_break is some(first_break) {
+    if request.id is none { fail :needs_id(first_break, matching) }
+    if found.next_lsn <= found.backup_lsn { fail :broken_before_backup(first_break) }
+    if matching.is_empty() { fail :unknown_before(first_break) }
+  }
+
+  if matching.is_empty() { fail :unknown(found.last_lsn) }
   if matching.size > 1 { fail :ambiguous_ever(matching) }
   span_of(found, matching[0])
 }
@@ -172,18 +165,19 @@ fn find_moment(found: Survey, before: Before) -> Int fails Miss {
   lsn
 }
 
-// Returns the moment that's asked for, and the table that exists then.
+// Returns the one table that fits, and the moment that's asked for.
 pub fn choose_at(found: Survey, request: Request, before: Before) -> (Table, Int) fails Refusal {
   require found.search?.time == before.as_time()
 
   spec tables = found.catalog.tables.values()
   spec is_in_doubt = found.first_break is not none and request.id is none
 
-  // It succeeds just when one table fits and exists then, and no break leaves that in doubt.
+  // It succeeds just when one table fits, it exists then, and no break leaves that in doubt.
   claim succeeds
     == (not is_in_doubt
       and moment_for(found, before) is some(asked)
-      and tables.count(table => request.fits(table) and is_there(found, table, asked)) == 1)
+      and tables.count(table => request.fits(table)) == 1
+      and tables.any(table => request.fits(table) and is_there(found, table, asked)))
   claim if succeeds {
     tables.has(result.0) and request.fits(result.0) and is_there(found, result.0, result.1)
   }
@@ -198,22 +192,19 @@ pub fn choose_at(found: Survey, request: Request, before: Before) -> (Table, Int
   // It never picks another moment instead.
   claim if succeeds { moment_for(found, before) == result.1 }
 
-  matching = candidates(found, request)
+  span = choose_any(found, request)
   moment = find_moment(found, before) catch miss {
-    fail out_of_range(found, matching, miss, is_past_end: miss is :no_commit)
+    fail out_of_range(found, span, miss, is_past_end: miss is :no_commit)
   }
 
-  existing = matching.filter(table => span_of(found, table).has(moment))
-  if existing.size > 1 { fail :ambiguous_then(moment, existing) }
-  if existing.first() is some(chosen) { return (chosen, moment) }
+  if span.has(moment) { return (span.table, moment) }
 
   miss: Miss = if before is :time(_) { :commit(moment) } else { :number }
-  fail out_of_range(found, matching, miss, is_past_end: moment > found.next_lsn)
+  fail out_of_range(found, span, miss, is_past_end: moment > found.next_lsn)
 }
 
 // A break is blamed only if the table may still exist at a moment past it.
-fn out_of_range(found: Survey, tables: [Table], miss: Miss, is_past_end: Bool) -> Refusal {
-  is_cut_off = is_past_end and tables.any(table => table.dropped is none)
-  spans = tables.map(table => span_of(found, table))
-  :out_of_range(miss, spans, if is_cut_off { found.first_break } else { none })
+fn out_of_range(found: Survey, span: Span, miss: Miss, is_past_end: Bool) -> Refusal {
+  is_cut_off = is_past_end and span.table.dropped is none
+  :out_of_range(miss, span, if is_cut_off { found.first_break } else { none })
 }

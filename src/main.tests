@@ -639,7 +639,7 @@ test "with an id, a break from the moment on gives only a warning" with scenario
   })
 }
 
-test "a name means the table that exists at the moment, and has had it at any time" with scenarios {
+test "a name that two tables have had needs an id, whatever the moment" with scenarios {
   with_history(
     (edit toy) => {
       first = add_table(edit toy, "t", [word("first")])
@@ -651,20 +651,29 @@ test "a name means the table that exists at the moment, and has had it at any ti
     },
     () => {
       first_line = "table 1 \"t\", dropped at 1970-01-01T00:00:00.000Z by record 10"
-      expect run_command("restore backup log t --before 8").stdout == "word\nfirst\n"
-      expect run_command("restore backup log t --before 11").stdout == "word\nsecond\n"
-      expect run_command("restore backup log t --before 9") == refused([
-        "more than one table that has had that name exists just before record 9, so choose one "
-          + "with --id:",
-        "  {first_line}",
-        "  table 2 \"t\" (was \"new\")",
-      ])
-      expect run_command("restore backup log t --before 4") == refused([
-        "no such table is known to exist at that moment",
-        "--before can be one of these numbers:",
-        "  5 to 10 for {first_line}",
-        "  9 to 14 for table 2 \"t\" (was \"new\")",
-      ])
+      for moment in [
+        "0", "4", "8", "9", "11", "99", "1970-01-01T00:00:00Z", "2027-01-01T00:00:00Z",
+      ] {
+        expect run_command("restore backup log t --before {moment}") == refused([
+          "more than one table has had that name, so choose one with --id:",
+          "  {first_line}",
+          "  table 2 \"t\" (was \"new\")",
+        ])
+      }
+
+      expect run_command("restore backup log t --id 1 --before 8").stdout == "word\nfirst\n"
+      expect run_command("restore backup log t --id 2 --before 11").stdout == "word\nsecond\n"
+      expect run_command("restore backup log new --before 9").stdout == "word\nsecond\n"
+      for (id, range) in [
+        (1, "5 to 10 for {first_line}"),
+        (2, "9 to 14 for table 2 \"t\" (was \"new\")"),
+      ] {
+        expect run_command("restore backup log t --id {id} --before 4") == refused([
+          "no such table is known to exist at that moment",
+          "--before can be one of these numbers:",
+          "  {range}",
+        ])
+      }
     },
   )
 }
@@ -861,7 +870,7 @@ test "a table that was emptied and dropped is got back by its history" with scen
         "11,1970-01-01T00:00:00.000Z,0,0,0,0,drop",
       ])
       for moment in ["8", "1970-01-01T00:00:00.000001Z"] {
-        expect run_command("restore backup log t --before {moment}").stdout == "word\na\nb\n"
+        expect run_command("restore backup log t --id 1 --before {moment}").stdout == "word\na\nb\n"
       }
     },
   )

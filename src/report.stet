@@ -97,12 +97,7 @@ pub fn refusal(why: Refusal) -> List<Text> {
     ]
     :ambiguous_ever(tables) =>
       listing("more than one table has had that name, so choose one with --id:", tables)
-    :ambiguous_then(moment, tables) => listing(
-      "more than one table that has had that name exists just before record {moment}, so choose "
-        + "one with --id:",
-      tables,
-    )
-    :out_of_range(miss, spans, in_the_way) => out_of_range(miss, spans, in_the_way)
+    :out_of_range(miss, span, in_the_way) => out_of_range(miss, span, in_the_way)
   }
 }
 
@@ -126,15 +121,14 @@ fn miss_line(miss: Miss) -> Text {
   }
 }
 
-fn out_of_range(miss: Miss, spans: [Span], in_the_way: Break?) -> List<Text> {
+fn out_of_range(miss: Miss, span: Span, in_the_way: Break?) -> List<Text> {
   var lines = List<Text>()
   if in_the_way is some(found) { lines.push(break_line(found)) }
-  lines.extend([miss_line(miss), "--before can be one of these numbers:"])
-  for span in spans {
-    lines.push("  {span.first} to {span.last} for {table_line(span.table)}")
-  }
-
-  lines
+  lines + [
+    miss_line(miss),
+    "--before can be one of these numbers:",
+    "  {span.first} to {span.last} for {table_line(span.table)}",
+  ]
 }
 
 fn blocked(found: Break, later_drop: LaterDrop?, earlier: [Table]) -> List<Text> {

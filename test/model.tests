@@ -251,7 +251,7 @@ fn Table.check_moments(self, end: Int, edit rng: random.Rng) {
     if moment <= end and @csv_before(moment) is some(expected) {
       expect csv(restored_before(@request(), moment)) == expected
     } else {
-      expect restored_before(@request(), moment) fails Refusal(:out_of_range(_, [span], _))
+      expect restored_before(@request(), moment) fails Refusal(:out_of_range(_, span, _))
         and (span.first, span.last) == (first, last)
     }
   }
@@ -281,24 +281,23 @@ test "each null is written as the text that was asked for, and no other value is
   }
 }
 
-test "a name gives the one table that has ever had it and exists at the moment" (seed: Int) {
+test "at a moment, a name gives rows only if just one table has ever had it" (seed: Int) {
   var rng = random.new(seed)
   model = Model.new(seed)
   _ = model.save(edit rng)
   for name in names {
     (request, moment) = (Request { name }, rng.below(model.records.size + 2))
     named = model.tables.filter(table => table.names.has(name))
-    existing = named.filter_map(table => table.csv_before(moment))
-    if existing.size == 1 {
-      expect csv(restored_before(request, moment)) == existing[0]
-    } else if existing.size > 1 {
-      expect restored_before(request, moment) fails Refusal(:ambiguous_then(_, listed))
-        and listed.size == existing.size
+    if named.size > 1 {
+      expect restored_before(request, moment) fails Refusal(:ambiguous_ever(listed))
+        and listed.map(table => Int(u32(table.id))).sorted() == named.map(table => table.id)
     } else if named.is_empty() {
       expect restored_before(request, moment) fails Refusal(:unknown(_))
+    } else if named[0].csv_before(moment) is some(expected) {
+      expect csv(restored_before(request, moment)) == expected
     } else {
-      expect restored_before(request, moment) fails Refusal(:out_of_range(_, spans, none))
-        and spans.size == named.size
+      expect restored_before(request, moment) fails Refusal(:out_of_range(_, span, none))
+        and u32(span.table.id) == named[0].id
     }
   }
 }
