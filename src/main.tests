@@ -921,3 +921,49 @@ test "a table may be created by the last record that the format allows" with sce
     expect is_refusal(run_command("restore backup log t --before {last + 2}"), "{last + 1} to")
   })
 }
+
+fn last_message(result: CommandResult) -> Text { result.stderr.lines().last() else "" }
+
+test "a log whose newest segment wasn't copied says where it ends" with scenarios {
+  var toy = Server.new(DatabaseId(1), 64), saved = List<u8>(), files = List<(Text, List<u8>)>()
+  toy.write_backup(bytes => saved.extend(bytes))
+  for (file, text) in [("log/0.wal", "older"), ("log/1.wal.partial", "newer")] {
+    id = add_table(edit toy, "t", [word(text)])
+    drop_table(edit toy, id)
+    files.push((file, sealed(edit toy)))
+  }
+
+  scenarios.run(main, autostart: false, files: [("backup", saved)], () => {
+    for (file, bytes) in files { scenarios.write_file(file, bytes) }
+    result = run_command("restore backup log t")
+    expect result.exit_code == 0 and result.stdout == "word\nolder\n"
+    expect last_message(result)
+      == "the log ends at record 7, and its last commit is at 1970-01-01T00:00:00.000Z"
+  })
+}
+
+test "a log with no segments ends at the backup" with scenarios {
+  scenarios.run(main, autostart: false, () => {
+    expect run_command("sample --out z --steps 0") == CommandResult {}
+    scenarios.write_file("copied/0000000010.wal.partial", "cut short")
+    expect run_command("history z/backup copied orders") == CommandResult {
+      stdout: history_csv([]),
+      stderr: "the log ends at record 9, with no commit after the backup\n",
+    }
+  })
+}
+
+test "the log's end is given whatever the moment that's restored" with scenarios {
+  scenarios.run(main, autostart: false, () => {
+    expect run_command("sample --out b --steps 10") == CommandResult {}
+    for (options, rows) in [
+      ("", "24,1,paid\n30,1,paid\n"),
+      (" --before 60", "13,1,\"fragile, \"\"this way up\"\"\"\n"),
+    ] {
+      result = run_command("restore b/backup b/log orders{options}")
+      expect result.exit_code == 0 and result.stdout == "serial,table_id,note\n{rows}"
+      expect last_message(result)
+        == "the log ends at record 98, and its last commit is at 2027-01-01T00:01:29.000Z"
+    }
+  })
+}
