@@ -1,5 +1,8 @@
 // These tests run the real main on a simulated machine.
+import random
+import time
 import server/scenarios { CommandResult, check_concurrent, read_file_bytes, run_command }
+import /test/model { Model }
 import /test/writer
 import ./ids { DatabaseId, Lsn, PageNumber, TableId, TransactionId }
 import ./log
@@ -964,6 +967,55 @@ test "the log's end is given whatever the moment that's restored" with scenarios
       expect result.exit_code == 0 and result.stdout == "serial,table_id,note\n{rows}"
       expect last_message(result)
         == "the log ends at record 98, and its last commit is at 2027-01-01T00:01:29.000Z"
+    }
+  })
+}
+
+// The model's clock jumps back and forth, so its last commit is seldom its latest.
+test "every answer ends by saying where the log ends or breaks" (seed: Int, has_gap: Bool)
+    with scenarios {
+  var rng = random.new(seed)
+  model = Model.new(seed)
+  end = [0, model.backup_lsn, model.records.size, rng.below(model.records.size)][rng.below(4)]
+  gap = if has_gap and end > 1 { 1 + rng.below(end - 1) } else { 0 }
+  log_end = max(end, model.backup_lsn)
+  var lost = model.first_needed_lsn
+  while lost <= end and lost != gap { lost += 1 }
+
+  expected = if lost <= log_end {
+    records = if lost == gap or lost == log_end {
+      "record {lost} is"
+    } else {
+      "records {lost} to {log_end} are"
+    }
+
+    "warning: {records} missing from the log. What happened from there on is unknown"
+  } else if model.commits.last_where(commit => commit.lsn <= end) is some(commit) {
+    stamp = time.format(Moment.epoch() + 1us * commit.micros)
+    "the log ends at record {log_end}, and its last commit is at {stamp}"
+  } else {
+    "the log ends at record {log_end}, with no commit after the backup"
+  }
+
+  table = model.tables[rng.below(model.tables.size)]
+  scenarios.run(main, autostart: false, files: [("backup", model.backup)], () => {
+    scenarios.write_file("log/theirs.wal", writer.segment_header(1, 9999, database: 2))
+    for (first, last) in [(1, gap - 1), (gap + 1, end)] {
+      if first > last { continue }
+      scenarios.write_file("log/{first}.wal", writer.segment(first, model.records[first - 1..last]))
+    }
+
+    expect last_message(run_command("list backup log")) == expected
+    for request in ["--id {table.id}", "'{table.names.first() else "a"}'"] {
+      for command in [
+        "history backup log {request}",
+        "restore backup log {request}",
+        "restore backup log {request} --before {(table.states.first()?.lsn else 0) + 1}",
+      ] {
+        result = run_command(command)
+        expect (result.exit_code == 0 and last_message(result) == expected)
+          or (is_refusal(result, "") and not result.stderr.contains("the log ends at record"))
+      }
     }
   })
 }
