@@ -24,6 +24,7 @@
 12. With `--null`, every null in the printed rows is written as TEXT, and no other value is.
 13. Without `--null`, every restore gives what it gave before there was such an option.
 14. With `--before`, a name alone gives rows only if just one known table has had it.
+15. Whenever I get an answer, I'm told where the log ends or breaks.
 
 ## Other rules that a user would notice
 - Without `--before`, the moment that's restored is just before the drop *commits*. Work that others

@@ -21,7 +21,16 @@ of that name may have been dropped from there on. A break is a record that's mis
 that contradicts the catalog, or an unusable `.wal` file that isn't another database's. The command
 names the break and lists the earlier dropped tables of that name. With `--id`, it restores one and
 gives a warning.
-**If the newest segments were never copied, a later table of that name can't be noticed.**
+
+**If the newest segments were never copied, a later table of that name can't be noticed.** So when
+`restore`, `history` or `list` succeeds and warns of no break, its last line on standard error is
+one of these. Check that it's as late as you expect.
+
+    the log ends at record N, and its last commit is at TIME
+    the log ends at record N, with no commit after the backup
+
+N is the log's last record, or the backup's if that's later. The last commit goes by the log's
+order, and not by the clock.
 
 ## Nulls
 A null is an empty cell, and an empty text is `""`. Some loaders turn both into an empty text. A
@@ -58,6 +67,7 @@ If the log has any break, both need `--id`. They then work as far as the break, 
     backup pages: 2 read, 12 skipped
     log records: 245 replayed, 1223 skipped
     most pages in the scratch area: 5
+    the log ends at record 2972, and its last commit is at 2027-01-01T00:49:30.000Z
 
     $ ./restore-table history demo/backup demo/log orders
     record,time,inserted,updated,deleted,rows,event
@@ -65,6 +75,7 @@ If the log has any break, both need `--id`. They then work as far as the break, 
     …
     2201,2027-01-01T00:36:40.000Z,1,0,0,42,
     2217,2027-01-01T00:36:56.000Z,0,0,42,0,drop
+    the log ends at record 2972, and its last commit is at 2027-01-01T00:49:30.000Z
     $ ./restore-table restore demo/backup demo/log orders --before 2201 > earlier.csv
 
     $ rm demo/log/0000001118.wal

@@ -98,7 +98,7 @@ fn restore_table(
   restored.print(null)
   tell(report.summary(table, restored, before.map(_ => lsn)))
   if before is none { tell(report.caveats(found, request.name, restored)) }
-  warn_of_break(found)
+  tell_log_end(found)
 }
 
 // Returns the table to restore, and the record to stop before.
@@ -135,7 +135,7 @@ fn show_history(backup_file: Path, log_folder: Path, request: Request) {
   archive = open_log(log_folder, backup)
   found = Survey.new(backup.snapshot, archive)
   history.print(history.run(backup, archive, choice.choose_any(found, request)))
-  warn_of_break(found)
+  tell_log_end(found)
 }
 
 fn list_tables(backup_file: Path, log_folder: Path) {
@@ -148,12 +148,10 @@ fn list_tables(backup_file: Path, log_folder: Path) {
     }
   )
 
-  warn_of_break(found)
+  tell_log_end(found)
 }
 
-fn warn_of_break(found: Survey) {
-  if found.first_break is some(first) { tell([report.break_warning(first)]) }
-}
+fn tell_log_end(found: Survey) { tell([report.log_end(found)]) }
 
 // Customers name their tables, so a line may hold characters that a terminal would act on.
 fn tell(lines: [Text]) {

@@ -39,10 +39,13 @@ test "two samples that are written to one folder at once aren't mixed" with scen
 const orders_line =
   "table 1 \"orders_2026\" (was \"orders\"), dropped at 2027-01-01T00:03:39.000Z by record 220"
 
+const sample_end =
+  "the log ends at record 290, and its last commit is at 2027-01-01T00:04:49.000Z\n"
+
 test "list shows each table, with its former names and its drop" with scenarios {
   with_sample(() => {
     listed = run_command("list s/backup s/log")
-    expect listed.exit_code == 0 and listed.stderr == ""
+    expect listed.exit_code == 0 and listed.stderr == sample_end
     expect listed.stdout.starts_with("{orders_line}\ntable 2 \"customers\"\n")
     expect listed.stdout.lines().size == 8
   })
@@ -101,7 +104,7 @@ fn asks_for_id(result: CommandResult) -> Bool {
 
 test "a table is restored under either of its names" with scenarios {
   with_sample(() => {
-    restored = CommandResult { stdout: orders_csv, stderr: orders_summary }
+    restored = CommandResult { stdout: orders_csv, stderr: orders_summary + sample_end }
     expect run_command(restore_orders) == restored
     expect run_command("restore s/backup s/log orders_2026 --id 1") == restored
   })
@@ -314,7 +317,10 @@ test "a late rename or drop does nothing, and the rest of its transaction counts
         table 2 "other", dropped at 1970-01-01T00:00:00.000Z by record 13
 
         """
-      expect run_command("list backup log") == CommandResult { stdout: listed }
+      expect run_command("list backup log") == CommandResult {
+        stdout: listed,
+        stderr: "the log ends at record 18, and its last commit is at 1970-01-01T00:00:00.000Z\n",
+      }
     },
   )
 }
@@ -557,6 +563,7 @@ test "a page that another table reuses leaves the scratch area, and its records 
       expect result.stderr.ends_with(
         "6 replayed, 6 skipped\nmost pages in the scratch area: 1\n"
           + "note: if it had rows earlier, history shows the record to give to --before\n"
+          + "the log ends at record 13, and its last commit is at 1970-01-01T00:00:00.000Z\n"
       )
     },
   )
@@ -571,6 +578,7 @@ fn with_demo(scene: fn()) {
 }
 
 const restore_demo = "restore demo/backup demo/log"
+const demo_end = "the log ends at record 131, and its last commit is at 2027-01-01T00:02:05.000Z\n"
 const last_orders = "serial,table_id,note\n36,1,\n42,1,paid\n47,1,shipped to Zürich\n"
 
 const demo_orders_line =
@@ -584,7 +592,7 @@ test "a table that was never dropped is restored to just before a record" with s
     expect result.stderr.starts_with(
       "restored table 2 \"customers\"\nmoment: just before record 80\n"
     )
-    expect result.stderr.lines().size == 7
+    expect result.stderr.lines().size == 8 and result.stderr.ends_with(demo_end)
   })
 }
 
@@ -592,7 +600,7 @@ test "just before the drop's commit, the rows and counts are a plain restore's" 
   with_sample(() => {
     summary = orders_summary.replace("\nrows:", "\nmoment: just before record 220\nrows:")
     expect run_command("{restore_orders} --before 220")
-      == CommandResult { stdout: orders_csv, stderr: summary }
+      == CommandResult { stdout: orders_csv, stderr: summary + sample_end }
   })
 }
 
@@ -813,7 +821,7 @@ test "a history has a line for each commit that changed the table" with scenario
       "104,2027-01-01T00:01:43.000Z,0,0,3,0,drop",
     ])
     for table in ["orders", "orders_2026", "--id 1", "orders --id 1"] {
-      expect run_command("{history_demo} {table}") == CommandResult { stdout }
+      expect run_command("{history_demo} {table}") == CommandResult { stdout, stderr: demo_end }
     }
 
     for wrong in ["oders", "--id 99", "customers --id 1"] {
@@ -918,8 +926,11 @@ test "a table may be created by the last record that the format allows" with sce
     :commit(creator, Moment.epoch()),
   ]
   with_records(last - 2, records, () => {
-    expect run_command("history backup log t")
-      == CommandResult { stdout: history_csv(["{last},1970-01-01T00:00:00.000Z,0,0,0,0,create"]) }
+    expect run_command("history backup log t") == CommandResult {
+      stdout: history_csv(["{last},1970-01-01T00:00:00.000Z,0,0,0,0,create"]),
+      stderr: "the log ends at record {last}, and its last commit is at 1970-01-01T00:00:00.000Z\n",
+    }
+
     expect run_command("restore backup log t --before {last + 1}").stdout == "word\n"
     expect is_refusal(run_command("restore backup log t --before {last + 2}"), "{last + 1} to")
   })

@@ -32,7 +32,19 @@ pub fn break_line(found: Break) -> Text {
   }
 }
 
-pub fn break_warning(found: Break) -> Text {
+// Newer segments may not have been copied, and only the user can tell, so every answer ends with
+// this.
+pub fn log_end(found: Survey) -> Text {
+  if found.first_break is some(first) { return break_warning(first) }
+  ending = match found.last_commit {
+    some(moment) => "and its last commit is at {time.format(moment)}"
+    none => "with no commit after the backup"
+  }
+
+  "the log ends at record {found.last_lsn}, {ending}"
+}
+
+fn break_warning(found: Break) -> Text {
   "warning: {break_line(found)}. What happened from there on is unknown"
 }
 

@@ -16,6 +16,7 @@ pub data Survey {
   next_lsn: Int,     // The first record that the catalog hasn't had.
   backup_lsn: Lsn,
   last_lsn: Lsn,
+  last_commit: Moment? = none,  // The time of the last one that was followed after the backup.
   first_break: Break? = none,
   later_drops: List<LaterDrop> = [],
   search: TimeSearch? = none,
@@ -157,7 +158,10 @@ fn Survey.follow(edit self, snapshot: Snapshot, lsn: Lsn, record: Record) fails 
   if not snapshot.has_settled(lsn, record) {
     if lsn <= snapshot.lsn and record is :commit(_, _) | :abort(_) { fail :ended_early }
     @catalog.apply(lsn, record)
-    if record is :commit(_, time) and edit @search is some(search) { search.note_commit(lsn, time) }
+    if record is :commit(_, time) {
+      @last_commit = time
+      if edit @search is some(search) { search.note_commit(lsn, time) }
+    }
   }
 
   @next_lsn += 1
