@@ -1,5 +1,6 @@
 // These tests run the real main on a simulated machine.
 import random
+import system
 import time
 import server/scenarios { CommandResult, check_concurrent, read_file_bytes, run_command }
 import /test/model { Model }
@@ -540,6 +541,47 @@ test "each dropped table that list shows is restored by its id, whatever its nam
         id = line.split(' ').get(1) else panic("a line starts with \"table\" and an id")
         result = run_command("restore backup log --id {id}")
         expect result.exit_code == 0 and result.stdout == "word\nrow {at}\n"
+      }
+    },
+  )
+}
+
+// Of these bytes, std escapes those that aren't UTF-8, and also those that spell an escape.
+const name_parts: List<List<u8>> = [
+  "t".bytes,
+  "é".bytes,
+  "\u{fffd}".bytes,
+  "\u{10fe80}".bytes,
+  "\u{10feff}".bytes,
+  "\u{10fef4}\u{10fe8f}\u{10feba}\u{10fe80}".bytes,
+  [0x80],
+  [0xff],
+]
+
+type PartPick = Int where 0 <= it < 8
+type FewPicks = List<PartPick> where it.size <= 3
+
+test "an argument finds just the table whose name has its bytes" (picks: FewPicks, has_own: Bool)
+    with scenarios {
+  asked = picks.flat_map(pick => name_parts[pick])
+  argument = system.decode_file_name(asked)  // This is what a real main is given.
+  lookalikes = Set.of([argument, asked.utf8_lossy(), "other"]).keys()
+  names = lookalikes.filter(name => has_own or name.bytes != asked)
+  with_history(
+    (edit toy) => for name in names {
+      id = add_table(edit toy, name, [word("of {name}")])
+      drop_table(edit toy, id)
+    },
+    () => {
+      own = names.find_where(name => name.bytes == asked)
+      before = "restore backup log --before {7 * (own else 0) + 5}"
+      for command in ["restore backup log", before, "history backup log"] {
+        result = run_command("{command} '{argument}'")
+        if own is some(at) {
+          expect result.exit_code == 0 and result == run_command("{command} --id {at + 1}")
+        } else {
+          expect is_refusal(result, "there's no such table")
+        }
       }
     },
   )
