@@ -71,7 +71,7 @@
   that counts as damage, unless it had been read already.
 - Damage to the backup's other pages isn't noticed, and doesn't matter.
 - A commit's time outside the years 0 to 9999 is shown as the nearest one inside them.
-- Names are compared exactly, including their case.
+- Names are compared byte for byte, so case matters, and a TABLE that isn't UTF-8 fits no table.
 - A dropped table is shown under the name in its drop's record. If a rename committed while the drop
   waited, that name is one of its former ones.
 - A table that hasn't been dropped is restored only with `--before`. One that a single transaction

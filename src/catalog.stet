@@ -16,8 +16,8 @@ pub data Table {
   dropped: Commit? = none,
 }
 
-pub fn Table.has_had_name(self, name: Str) -> Bool {
-  @name == name or @former_names.any(former => former == name)
+pub fn Table.has_had_name(self, name: [u8]) -> Bool {
+  @name.bytes == name or @former_names.any(former => former.bytes == name)
 }
 
 fn Table.rename(edit self, name: Name) {

@@ -6,8 +6,9 @@ import ./log { Break }
 import ./moment { Before }
 import ./survey { LaterDrop, Survey }
 
-// Whichever of these are given have to fit.
-pub data Request { name: Text? = none, id: u32? = none } where name is not none or id is not none
+// Whichever of these are given have to fit. A name that isn't UTF-8 fits no table.
+pub data Request { name: List<u8>? = none, id: u32? = none }
+  where name is not none or id is not none
 
 // The first and last moments at which a table is known to exist.
 pub data Span { table: Table, first: Int, last: Int }
@@ -40,8 +41,8 @@ fn Request.matches(self, table: Table) -> Bool {
 spec fn Request.fits(self, table: Table) -> Bool {
   (@id is none or @id == u32(table.id))
     and (@name is none
-      or table.name == @name
-      or any former in table.former_names { former == @name })
+      or table.name.bytes == @name
+      or any former in table.former_names { former.bytes == @name })
 }
 
 // Whether the log was followed as far as a moment, and the table exists then.
@@ -101,7 +102,7 @@ pub fn choose(found: Survey, request: Request) -> (Table, Commit) fails Refusal 
     later = found.later_drops.filter(drop => {
       request.allows(drop.id)
         and (request.name is none
-          or drop.names.any(name => name == request.name)
+          or drop.names.any(name => name.bytes == request.name)
           or (found.catalog.tables.get(drop.id) is some(table) and request.matches(table)))
     })
 

@@ -24,7 +24,7 @@ fn survey_of(changes: [(u32, CatalogChange)]) -> Survey {
 }
 
 fn chosen_id(found: Survey, name: Str, id: u32? = none) -> u32 {
-  u32(choose(found, Request { name, id }).0.id)
+  u32(choose(found, Request { name: name.bytes, id }).0.id)
 }
 
 test "a dropped table is found under any of its names, even one that's in use again" {

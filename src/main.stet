@@ -168,7 +168,7 @@ fn read_request(command: Literal, name: Text?, id: u32?) -> Request {
     fail cli.invalid("restore-table", "{command} needs a TABLE or an --id")
   }
 
-  Request { name, id }
+  Request { name: name.map(given => system.raw_name_bytes(given)), id }
 }
 
 fn read_moment(given: Text?) -> Before? {

@@ -568,8 +568,8 @@ test "an argument finds just the table whose name has its bytes" (picks: FewPick
   lookalikes = Set.of([argument, asked.utf8_lossy(), "other"]).keys()
   names = lookalikes.filter(name => has_own or name.bytes != asked)
   with_history(
-    (edit toy) => for name in names {
-      id = add_table(edit toy, name, [word("of {name}")])
+    (edit toy) => for at, name in names {
+      id = add_table(edit toy, name, [word("row {at}")])
       drop_table(edit toy, id)
     },
     () => {

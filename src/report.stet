@@ -67,7 +67,7 @@ pub fn summary(table: Table, restored: Restored, moment: Int?) -> List<Text> {
 }
 
 // Gives any reason to wonder whether a dropped table's rows are the ones that the user wanted.
-pub fn caveats(found: Survey, requested_name: Text?, restored: Restored) -> List<Text> {
+pub fn caveats(found: Survey, requested_name: List<u8>?, restored: Restored) -> List<Text> {
   var lines = List<Text>()
   if restored.row_count() == 0 {
     lines.push("note: if it had rows earlier, history shows the record to give to --before")

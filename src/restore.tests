@@ -102,7 +102,7 @@ fn History.expected(self, dropped: Dropped) -> Text {
 fn restored(dropped: Dropped) -> Restored {
   backup = Backup.open("backup")
   archive = Archive.open("log", backup.snapshot.database)
-  request = Request { name: dropped.name, id: u32(dropped.id) }
+  request = Request { name: dropped.name.bytes, id: u32(dropped.id) }
   (table, drop) = choice.choose(Survey.new(backup.snapshot, archive), request)
   run(backup, archive, table, drop.lsn)
 }

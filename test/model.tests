@@ -69,7 +69,7 @@ test "each dropped table has the rows that were committed just before its drop" 
     expect result.work.pages_read == table.backup_pages.size
     expect result.work.pages_skipped == model.page_count() - table.backup_pages.size
 
-    named = restored(Request { ..table.request(), name: table.names[0] })
+    named = restored(Request { ..table.request(), name: table.names[0].bytes })
     expect csv(named) == dropped.csv and named.work == result.work
     expect named.unfinished_transactions() == dropped.unfinished_transactions
   }
@@ -97,7 +97,7 @@ test "a name gives the one dropped table that has had it, or the reason why not"
   model = Model.new(seed)
   _ = model.save(edit rng)
   for name in names {
-    request = Request { name }
+    request = Request { name: name.bytes }
     drops = model.drops().filter(((table, _)) => table.names.has(name))
     if drops.size == 1 {
       expect csv(restored(request)) == drops[0].1.csv
@@ -205,15 +205,17 @@ fn Model.check_name(self, name: Str, edit rng: random.Rng) {
   }
 
   if shows_break {
-    expect restored(Request { name }) fails Refusal(:blocked(found, later_drop, offered, _))
+    expect restored(Request { name: name.bytes }) fails Refusal(
+      :blocked(found, later_drop, offered, _)
+    )
       and offered.any(each => u32(each.id) == table.id)
       and (later_drop is not none
         or not drops.any(((each, _)) => each.is_seen_to_drop(name, found.lsn, readable)))
-    expect csv(restored(Request { name, id: u32(table.id) })) == earliest.csv
+    expect csv(restored(Request { name: name.bytes, id: u32(table.id) })) == earliest.csv
   } else if drops.count(((_, dropped)) => dropped.lsn <= log_end) > 1 {
-    expect restored(Request { name }) fails Refusal(:ambiguous(_))
+    expect restored(Request { name: name.bytes }) fails Refusal(:ambiguous(_))
   } else {
-    expect csv(restored(Request { name })) == earliest.csv
+    expect csv(restored(Request { name: name.bytes })) == earliest.csv
   }
 }
 
@@ -286,7 +288,7 @@ test "at a moment, a name gives rows only if just one table has ever had it" (se
   model = Model.new(seed)
   _ = model.save(edit rng)
   for name in names {
-    (request, moment) = (Request { name }, rng.below(model.records.size + 2))
+    (request, moment) = (Request { name: name.bytes }, rng.below(model.records.size + 2))
     named = model.tables.filter(table => table.names.has(name))
     if named.size > 1 {
       expect restored_before(request, moment) fails Refusal(:ambiguous_ever(listed))
@@ -316,7 +318,9 @@ test "with a break, an id gives every moment up to it, and a name alone gives no
   lost = model.save_with_break(edit rng) else return
   for table in model.known_tables() {
     first = table.states[0].lsn + 1
-    expect restored_before(Request { name: table.names[0] }, first) fails Refusal(:needs_id(_, _))
+    expect restored_before(Request { name: table.names[0].bytes }, first) fails Refusal(
+      :needs_id(_, _)
+    )
     if lost <= model.backup_lsn {
       expect restored_before(table.request(), first) fails Refusal(:broken_before_backup(_))
     } else if lost < first {
@@ -402,12 +406,13 @@ test "a name gives the history of the one table that has had it, dropped or not"
   for name in names {
     named = model.tables.filter(table => table.names.has(name))
     if named.size == 1 {
-      expect history_of(Request { name }) == model.history(named[0], model.records.size + 1)
+      expect history_of(Request { name: name.bytes })
+        == model.history(named[0], model.records.size + 1)
     } else if named.size > 1 {
-      expect history_of(Request { name }) fails Refusal(:ambiguous_ever(listed))
+      expect history_of(Request { name: name.bytes }) fails Refusal(:ambiguous_ever(listed))
         and listed.map(table => Int(u32(table.id))).sorted() == named.map(table => table.id)
     } else {
-      expect history_of(Request { name }) fails Refusal(:unknown(_))
+      expect history_of(Request { name: name.bytes }) fails Refusal(:unknown(_))
     }
   }
 }
@@ -417,7 +422,7 @@ test "with a break, an id gives the history up to it, and a name alone gives non
   model = Model.new(seed)
   lost = model.save_with_break(edit rng) else return
   for table in model.known_tables() {
-    expect history_of(Request { name: table.names[0] }) fails Refusal(:needs_id(_, _))
+    expect history_of(Request { name: table.names[0].bytes }) fails Refusal(:needs_id(_, _))
     if lost <= model.backup_lsn {
       expect history_of(table.request()) fails Refusal(:broken_before_backup(_))
     } else if lost <= table.states[0].lsn {
