@@ -37,6 +37,30 @@ test "two samples that are written to one folder at once aren't mixed" with scen
   })
 }
 
+test "a longer sample's log isn't taken for a shorter one's" with scenarios {
+  scenarios.run(main, autostart: false, () => {
+    expect run_command("sample --out a --steps 4") == CommandResult {}
+    expect run_command("sample --out b --steps 10") == CommandResult {}
+    expect is_refusal(run_command("restore a/backup b/log orders"), "another database")
+
+    listed = """
+      table 1 "orders_2026" (was "orders"), dropped at 2027-01-01T00:00:42.000Z by record 43
+      table 2 "customers"
+      table 3 "products"
+      table 4 "carts"
+      table 5 "reviews"
+      table 6 "sessions"
+      table 7 "events"
+      table 8 "audit"
+
+      """
+    expect run_command("list a/backup a/log") == CommandResult {
+      stdout: listed,
+      stderr: "the log ends at record 53, and its last commit is at 2027-01-01T00:00:42.000Z\n",
+    }
+  })
+}
+
 const orders_line =
   "table 1 \"orders_2026\" (was \"orders\"), dropped at 2027-01-01T00:03:39.000Z by record 220"
 
