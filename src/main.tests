@@ -61,6 +61,29 @@ test "a longer sample's log isn't taken for a shorter one's" with scenarios {
   })
 }
 
+// So few that two samples often share their steps or their seed, or have the same sum of the two.
+type FewSteps = Int where 0 <= it <= 3
+type SmallSeed = Int where -1 <= it <= 2
+
+test "two samples are the same, or else are different databases" (
+  first: (FewSteps, SmallSeed),
+  second: (FewSteps, SmallSeed),
+) with scenarios {
+  scenarios.run(main, autostart: false, () => {
+    for (folder, (steps, seed)) in [("a", first), ("b", second)] {
+      expect run_command("sample --out {folder} --steps {steps} --seed={seed}") == CommandResult {}
+    }
+
+    mixed = run_command("restore a/backup b/log orders")
+    if first == second {
+      expect read_file_bytes("a/backup") == read_file_bytes("b/backup")
+      expect mixed.exit_code == 0 and mixed == run_command("restore a/backup a/log orders")
+    } else {
+      expect is_refusal(mixed, "0000000001.wal was ignored: it belongs to another database")
+    }
+  })
+}
+
 const orders_line =
   "table 1 \"orders_2026\" (was \"orders\"), dropped at 2027-01-01T00:03:39.000Z by record 220"
 
