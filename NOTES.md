@@ -87,3 +87,4 @@
 - The record counts cover the needed log, apart from the drop's commit. A skipped record is still
   read and checksummed. Unfinished transactions are counted only if they changed this table.
 - `sample` refuses a folder that exists, including one that an interrupted `sample` left behind.
+- Samples that differ in their steps or their seed are different databases.

@@ -40,7 +40,7 @@ data HistoryOptions {
 data SampleOptions {
   out: cli.File,      // the folder to create
   steps: Size = 500,  // how much work goes into each of the log's eight segments
-  seed: Int = 1,      // the same seed gives the same files
+  seed: Int = 1,      // the same steps and seed give the same files
 }
 
 Command is cli.Cli

@@ -16,7 +16,7 @@ pub fn write(folder: Path, steps: Size, seed: Int) {
   if io.exists(folder) { fail io.error(folder, :exists) }
   io.make_folders("{folder}/log")
 
-  var server = Server.new(DatabaseId(u64.wrap(seed)), page_size)
+  var server = Server.new(database_id(steps, seed), page_size)
   setup = server.begin()
   orders = server.create(setup, "orders", traffic.columns)
   for name in other_tables { _ = server.create(setup, name, traffic.columns) }
@@ -37,6 +37,12 @@ pub fn write(folder: Path, steps: Size, seed: Int) {
   server.alter(dropper, orders, :drop("orders_2026"))
   traffic.commit(edit server, dropper)
   work(edit server, edit load, steps, folder)
+}
+
+// The records depend on both of these, and one database never gives a number to two records. The
+// factor is odd, so samples that differ in just one of them never share an id.
+fn database_id(steps: Size, seed: Int) -> DatabaseId {
+  DatabaseId(u64.wrap(seed) +% u64(steps + 1) *% 0x9e37_79b9_7f4a_7c15)
 }
 
 // Adds two segments to the log.
