@@ -1119,3 +1119,84 @@ test "every answer ends by saying where the log ends or breaks" (seed: Int, has_
     }
   })
 }
+
+// Asks for "t", which is table 2 in the backup. `records` is the log from record 1, with none for
+// each that's missing, and `open` has each open transaction and its first record.
+fn refusal_for(records: [Record?], backup_lsn: Lsn = 0, open: [(Int, Int)] = []) -> Text {
+  defined = writer.definition("t", [writer.Column { name: "word", is_text: true }])
+  saved = writer.backup_start(backup_lsn, 64, writer.manifest([(2, defined)], open), [])
+  var result = CommandResult {}
+  scenarios.run(main, autostart: false, files: [("backup", saved)], () => {
+    var first = 1
+    for part in records.split_where(each => each is none) {
+      var segment = log.segment_header(DatabaseId(1), first, first + part.size - 1)
+      for at, each in part { each?.append_to(edit segment, first + at) }
+      if not part.is_empty() { scenarios.write_file("log/{first}.wal", segment) }
+      first += part.size + 1
+    }
+
+    result = run_command("restore backup log t")
+  })
+
+  expect is_refusal(result, "")
+  result.stderr
+}
+
+fn drop_by(transaction: u64, table: u32 = 2) -> Record {
+  :catalog(TransactionId(transaction), TableId(table), :drop("t"))
+}
+
+fn create_by(transaction: u64, table: u32) -> Record {
+  :catalog(TransactionId(transaction), TableId(table), create_t)
+}
+
+fn commit_by(transaction: u64) -> Record { :commit(TransactionId(transaction), Moment.epoch()) }
+fn abort_by(transaction: u64) -> Record { :abort(TransactionId(transaction)) }
+
+const no_later_drop = "the table's drop isn't before that"
+
+test "a drop that's logged before a break and commits after it is named by its commit"
+    with scenarios {
+  expect refusal_for([drop_by(1), none, drop_by(2), commit_by(1), commit_by(2)])
+    .contains("the table's drop is later, at record 4,")
+  expect refusal_for([drop_by(1), none, commit_by(1)])
+    .contains("the table's drop is later, at record 3,")
+}
+
+test "a drop whose commit can't be seen is named by its own record" with scenarios {
+  expect refusal_for([none, drop_by(1), drop_by(2)])
+    .contains("the table's drop is later, at record 2,")
+  expect refusal_for([drop_by(1), none, commit_by(2)])
+    .contains("the table's drop is at record 1, but its commit isn't before the break")
+  expect refusal_for([drop_by(1), none, abort_by(1)]).contains(no_later_drop)
+}
+
+test "a drop that follows a contradiction in the same segment is named" with scenarios {
+  said = refusal_for([create_by(1, 2), commit_by(1), drop_by(2), commit_by(2)])
+  expect said.contains("record 2 contradicts") and said.contains("drop is later, at record 4,")
+}
+
+test "an earlier table that went before the backup has no drop to name" with scenarios {
+  idle = Record.catalog(TransactionId(1), TableId(2), :rename("t"))
+  (gone, late) = (drop_by(2, table: 1), drop_by(1, table: 1))
+  records: List<Record?> = each(
+    [idle, none, gone, commit_by(2)],
+    [idle, none, gone, none, commit_by(1)],
+    [late, none, gone, commit_by(2), commit_by(1)],
+    [late, gone, commit_by(2), abort_by(3), none, commit_by(1)],
+    [idle, gone, none, late, commit_by(1)],
+    [idle, none, gone, late, commit_by(1)],
+  )
+  expect refusal_for(records, backup_lsn: 4, open: [(1, 1)]).contains(no_later_drop)
+}
+
+test "a drop isn't named if its table is seen not to be there" with scenarios {
+  (create, own, other) = (create_by(1, 3), drop_by(1, table: 3), drop_by(2, table: 3))
+  records: List<Record?> = each(
+    [create, own, none, commit_by(1)],
+    [none, create, own],
+    [none, create, other, abort_by(1), commit_by(2)],
+    [none, create, other, commit_by(2), commit_by(1)],
+  )
+  expect refusal_for(records).contains(no_later_drop)
+}
