@@ -61,9 +61,12 @@
   in a needed segment stops the restore too.
 - A damaged record doesn't matter, and isn't reported, if other segments have readable copies of it
   and of the rest of its segment.
-- A refusal for a break mentions a drop of the table that can be seen past it. A create, a rename or
-  a drop whose commit may be lost counts for that, unless it's seen to be aborted. One that's seen
-  to commit after its table's drop doesn't.
+- A refusal for a break mentions a drop of the table that may commit past it, and after the backup.
+  It gives the record of the table's first drop that's seen to commit, as `list` would. If there's
+  none, it gives the first drop's own record, even one from before the break.
+- A create, a rename or a drop whose commit may be lost counts for that, unless it's seen to be
+  aborted or had ended by the backup. One that's seen to commit after its table's drop doesn't, and
+  nor does the drop of a table that's seen to have gone before the backup, or never to have existed.
 - A `.wal` file that can't be opened, has a damaged header or is another database's is ignored with
   a warning, and fills no gap. So is a link that leads out of the log's folder. Any such file but
   another database's may be the end of the log, so it also counts as a break after the last record.

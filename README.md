@@ -81,7 +81,7 @@ If the log has any break, both need `--id`. They then work as far as the break, 
     $ rm demo/log/0000001118.wal
     $ ./restore-table restore demo/backup demo/log orders
     restore-table: records 1118 to 1489 are missing from the log
-    restore-table: the table's drop is later, at record 2216, and its rows may have changed in between
+    restore-table: the table's drop is later, at record 2217, and its rows may have changed in between
     restore-table: get a good copy of that part of the log, or use a backup from between it and the drop
     restore-table: or for table 1 "orders" as it was before the break, give just --id 1 --before 1118
 

@@ -4,7 +4,8 @@ import ./catalog { Commit, Table }
 import ./ids { Lsn, TableId }
 import ./log { Break }
 import ./moment { Before }
-import ./survey { LaterDrop, Survey }
+import ./sightings { LaterDrop }
+import ./survey { Survey }
 
 // Whichever of these are given have to fit. A name that isn't UTF-8 fits no table.
 pub data Request { name: List<u8>? = none, id: u32? = none }

@@ -209,7 +209,7 @@ test "a gap stops the restore, even one before the backup that an open transacti
     expect run_command("restore s/backup s/log {table}") == refused(
       [
         "records {records} are missing from the log",
-        "the table's drop is later, at record 219, and its rows may have changed in between",
+        "the table's drop is later, at record 220, and its rows may have changed in between",
         "get a good copy of that part of the log, or use a backup from between it and the drop",
       ] + offers
     )
@@ -433,7 +433,7 @@ test "a table that's renamed and dropped past a gap isn't mistaken for an earlie
     },
   )
   expect asks_for_id(result)
-  expect result.stderr.contains("the table's drop is later, at record 13,")
+  expect result.stderr.contains("the table's drop is later, at record 14,")
 }
 
 test "a drop that's aborted past a gap isn't mentioned" with scenarios {
@@ -465,7 +465,7 @@ test "a late rename or drop past a gap isn't mentioned" with scenarios {
   )
   expect asks_for_id(result)
   expect if name == "t" {
-    result.stderr.contains("the table's drop is later, at record {12 + Int(is_logged_first)},")
+    result.stderr.contains("the table's drop is later, at record 14,")
   } else {
     not result.stderr.contains("the table's drop is later")
   }

@@ -5,7 +5,8 @@ import ./catalog { Table }
 import ./choice { Miss, Refusal, Span }
 import ./log { Break, IgnoredFile }
 import ./restore { BadRow, Restored }
-import ./survey { LaterDrop, Survey }
+import ./sightings { LaterDrop }
+import ./survey { Survey }
 
 pub fn table_line(table: Table) -> Text {
   var line = "table {u32(table.id)} {quoted(table.name)}"
@@ -151,7 +152,11 @@ fn blocked(found: Break, later_drop: LaterDrop?, earlier: [Table]) -> List<Text>
 
   if later_drop is some(drop) {
     lines.push(
-      "the table's drop is later, at record {drop.lsn}, and its rows may have changed in between"
+      if drop.lsn < found.lsn {
+        "the table's drop is at record {drop.lsn}, but its commit isn't before the break"
+      } else {
+        "the table's drop is later, at record {drop.lsn}, and its rows may have changed in between"
+      }
     )
   } else if earlier.is_empty() {
     lines.push("the table's drop isn't before that, and the log can't be replayed past it")

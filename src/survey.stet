@@ -1,15 +1,11 @@
 // The first pass over the log, which follows only the catalog and the times of commits.
 import ./backup { Snapshot }
 import ./catalog { Alteration, Catalog }
-import ./ids { Lsn, TableId, TransactionId }
+import ./ids { Lsn, TransactionId }
 import ./log { Archive, Break }
 import ./moment { TimeSearch }
 import ./record { Contradiction, Record }
-import ./row { Name }
-
-// A drop past a break. It can't be restored, but it may be the one that the user means. `names` has
-// those of the table's names that the catalog may have missed.
-pub data LaterDrop { id: TableId, names: List<Name>, lsn: Lsn }
+import ./sightings { LaterDrop, LoggedDrops }
 
 pub data Survey {
   catalog: Catalog,  // As of the first break, or else the end of the log.
@@ -18,6 +14,7 @@ pub data Survey {
   last_lsn: Lsn,
   last_commit: Moment? = none,  // The time of the last one that was followed after the backup.
   first_break: Break? = none,
+  logged_drops: LoggedDrops = Map(),
   later_drops: List<LaterDrop> = [],
   search: TimeSearch? = none,
   records: ProofOnly<List<Record>> = proof_only([]),
@@ -121,8 +118,14 @@ pub fn Survey.new(snapshot: Snapshot, archive: Archive, time: Moment? = none) ->
 
   survey.follow_all(snapshot, archive, last_lsn) catch found { survey.first_break = found }
   if survey.first_break is none { survey.first_break = archive.break_after(last_lsn) }
-  if survey.first_break is not none {
-    survey.later_drops = drops_after(archive, survey.next_lsn, survey.catalog)
+  if survey.first_break is some(found) {
+    survey.later_drops = sightings.later_drops(
+      snapshot,
+      archive,
+      Break { ..found, lsn: survey.next_lsn },
+      survey.catalog,
+      survey.logged_drops,
+    )
   }
 
   survey
@@ -164,67 +167,10 @@ fn Survey.follow(edit self, snapshot: Snapshot, lsn: Lsn, record: Record) fails 
     }
   }
 
+  if record is :catalog(transaction, id, :drop(_)) {
+    _ = @logged_drops.get_or_insert((transaction, id), lsn)
+  }
+
   @next_lsn += 1
   @records = proof_only(@records + [record])
-}
-
-// A catalog change that the catalog hasn't carried out, since the log broke first.
-data Sighting { id: TableId, name: Name, drop_lsn: Lsn? = none }
-
-data LaterChanges {
-  names: Map<TableId, List<Name>> = Map(),
-  first_drops: Map<TableId, Lsn> = Map(),
-}
-
-fn LaterChanges.add(edit self, seen: Sighting) {
-  @names.get_or_insert(seen.id, []).push(seen.name)
-  if seen.drop_lsn is some(lsn) and not @first_drops.has(seen.id) { @first_drops[seen.id] = lsn }
-}
-
-// Looks for drops in as much as can be read of the segments that start after `broken_at`. A commit
-// may have been lost, so a transaction counts unless it's seen to abort.
-fn drops_after(archive: Archive, broken_at: Lsn, catalog: Catalog) -> List<LaterDrop> {
-  var unended = Map<TransactionId, List<Sighting>>()
-  for transaction, waiting in catalog.uncommitted {
-    unended[transaction] = waiting.map(((id, change)) => Sighting { id, name: change.name() })
-  }
-
-  var later = LaterChanges {}
-  each_readable_record(archive, broken_at, (lsn, record) => match record {
-    :catalog(transaction, id, change) => {
-      drop_lsn = if change is :drop(_) { some(lsn) } else { none }
-      unended.get_or_insert(transaction, []).push(Sighting { id, name: change.name(), drop_lsn })
-    }
-    :commit(transaction, _) => if unended.swap_remove(transaction) is some(committed) {
-      for each in committed {
-        if not later.first_drops.has(each.id) { later.add(each) }
-      }
-    }
-    :abort(transaction) => _ = unended.swap_remove(transaction)
-    :change(_) | :allocate(_, _) | :free(_, _) => {}
-  })
-
-  // A lost commit may have come before the table's drop, so these names count regardless.
-  for _, sightings in unended {
-    for each in sightings { later.add(each) }
-  }
-
-  later.first_drops
-    .map((id, lsn) => LaterDrop { id, names: later.names[id], lsn })
-    .filter(drop => catalog.tables.get(drop.id)?.dropped is none)
-    .sorted_by(drop => drop.lsn)
-}
-
-fn each_readable_record(archive: Archive, broken_at: Lsn, visit: fn(Lsn, Record)) {
-  end = archive.last_lsn()
-  var reached = broken_at
-  while archive.next_segment_after(reached) is some(first) {
-    reached = first
-    archive.each_record(first, end, (lsn, record) => {
-      reached = lsn
-      visit(lsn, record)
-    }) catch another {
-      reached = max(reached, another.lsn)
-    }
-  }
 }

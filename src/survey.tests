@@ -1,7 +1,8 @@
 import io
 import system { FakeDisk }
-import ./ids { DatabaseId, TransactionId }
+import ./ids { DatabaseId, TableId, TransactionId }
 import ./record { Record }
+import ./row
 
 with Fs, Disk, FileInfo, FileControl = FakeDisk.new()
 
