@@ -1200,3 +1200,27 @@ test "a drop isn't named if its table is seen not to be there" with scenarios {
   )
   expect refusal_for(records).contains(no_later_drop)
 }
+
+test "damage that a copy made up for is named, and what's unknown starts after the copy"
+    with scenarios {
+  defined = writer.definition("t", [writer.Column { name: "word", is_text: true }])
+  saved = writer.backup_start(0, 64, writer.manifest([(1, defined)], []), [])
+  var records = List.filled_by(13, at => writer.record(at + 1, 3, writer.le(8, at)))
+  sound = writer.segment(1, records[..9])
+  records[5][20] ^= 1
+  scenarios.run(main, autostart: false, files: [("backup", saved), ("log/a.wal", sound)], () => {
+    scenarios.write_file("log/b.wal", writer.segment(6, records[5..]))
+    the_break = "record 6 in b.wal is damaged: its checksum is wrong"
+    expect run_command("history backup log --id 1") == CommandResult {
+      stdout: history_csv([]),
+      stderr: "warning: {the_break}. What happened from record 10 on is unknown\n",
+    }
+
+    expect run_command("history backup log t") == refused([
+      the_break,
+      "another table may have had that name from record 10 on",
+      "choose a known table of that name with --id:",
+      "  table 1 \"t\"",
+    ])
+  })
+}
