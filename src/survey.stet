@@ -101,6 +101,9 @@ pub fn Survey.new(snapshot: Snapshot, archive: Archive, time: Moment? = none) ->
     every file in archive.ignored { not file.may_be_ours }
   }
 
+  // A break is at the first record that wasn't followed, so all before it is known.
+  claim if result.first_break is some(found) { found.lsn == result.next_lsn }
+
   // A table counts as created or dropped only at the commit of a transaction that did that to it.
   claim result.has_true_lives(snapshot)
 
