@@ -60,7 +60,8 @@
   `--before`. A segment is read from its start, and never past a damaged record, so damage earlier
   in a needed segment stops the restore too.
 - A damaged record doesn't matter, and isn't reported, if other segments have readable copies of it
-  and of the rest of its segment.
+  and of the rest of its segment. If they run out sooner, the damaged record is named, and the break
+  is at the first needed record that has no readable copy.
 - A refusal for a break mentions a drop of the table that may commit past it, and after the backup.
   It gives the record of the table's first drop that's seen to commit, as `list` would. If there's
   none, it gives the first drop's own record, even one from before the break.

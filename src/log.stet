@@ -14,8 +14,9 @@ data Segment { file: Text, database: DatabaseId, first: Lsn, last: Lsn }
 // records.
 pub data IgnoredFile { file: Text, reason: Text, may_be_ours: Bool = true }
 
-// The first record that can't be used, and why.
-pub data Break { lsn: Lsn, cause: Cause }
+// The first record that can't be used, and why. A segment is read from its start, so the cause may
+// lie in an earlier record, which wasn't needed or had a good copy.
+pub data Break { lsn: Lsn, cause: Cause, earlier_fault: Lsn? = none }
 
 pub type Cause =
   | missing(through: Lsn)
@@ -104,7 +105,11 @@ pub fn Archive.each_record(self, first: Lsn, last: Lsn, visit: fn(Lsn, Record) f
 
   // Of the damaged segments that have the record, blame the one that came nearest to it.
   broken.retain(((end, _)) => end >= next)
-  if broken.max_by(((_, found)) => found.lsn) is some((_, found)) { fail found }
+  if broken.max_by(((_, found)) => found.lsn) is some((_, found)) {
+    earlier_fault = if found.lsn < next { found.lsn } else { none }
+    fail Break { lsn: next, cause: found.cause, earlier_fault }
+  }
+
   through = @next_segment_after(next).map(start => min(start - 1, last)) else last
   fail Break { lsn: next, cause: :missing(through) }
 }

@@ -72,6 +72,7 @@ test "a record that's cut out of a segment is noticed" {
   expect numbers(archive_of([bytes]), 1, 2) fails Break {
     lsn: 2,
     cause: :damaged("0.wal", :out_of_order),
+    earlier_fault: none,
   }
 }
 
@@ -84,7 +85,7 @@ test "a file that can't be used is set aside, and fills no gap" {
     "2.wal: its header is damaged",
     "3.wal: it isn't a log segment",
   ]
-  expect numbers(archive, 1, 6) fails Break { lsn: 3, cause: :missing(4) }
+  expect numbers(archive, 1, 6) fails Break { lsn: 3, cause: :missing(4), earlier_fault: none }
   expect archive.next_segment_after(3) == 5 and archive.last_lsn() == 6
 }
 
@@ -92,18 +93,22 @@ test "a good copy makes up for a damaged segment, whichever is named first" {
   (good, cut) = (segment(1, 3), copy segment(1, 4)[..header_size + record_size])
   archive = archive_of(each([good, cut], [cut, good]))
   expect numbers(archive, 1, 3) == [1, 2, 3]
-  expect numbers(archive, 1, 4) fails Break { lsn: 2, cause: :damaged(_, :cut_short) }
+  expect numbers(archive, 1, 4) fails Break {
+    lsn: 4,
+    cause: :damaged(_, :cut_short),
+    earlier_fault: some(2),
+  }
 }
 
 test "damage that a copy made up for isn't blamed for a later gap" {
   archive = archive_of([copy segment(1, 2)[..header_size], segment(1, 2), segment(5, 6)])
-  expect numbers(archive, 1, 6) fails Break { lsn: 3, cause: :missing(4) }
+  expect numbers(archive, 1, 6) fails Break { lsn: 3, cause: :missing(4), earlier_fault: none }
 }
 
 test "a segment that vanishes is a break" {
   archive = archive_of([segment(1, 2), segment(3, 4)])
   io.remove("log/1.wal")
-  expect numbers(archive, 1, 4) fails Break { lsn: 3, cause: :unreadable(_) }
+  expect numbers(archive, 1, 4) fails Break { lsn: 3, cause: :unreadable(_), earlier_fault: none }
 }
 
 test "a header with impossible numbers is set aside, even under a good checksum" {
@@ -141,5 +146,9 @@ test "of two damaged copies, the one that was read further is blamed" {
     copy segment(1, 9)[..header_size + 6 * record_size],
     copy segment(2, 9)[..header_size],
   ])
-  expect numbers(archive, 1, 9) fails Break { lsn: 7, cause: :damaged("0.wal", :cut_short) }
+  expect numbers(archive, 1, 9) fails Break {
+    lsn: 7,
+    cause: :damaged("0.wal", :cut_short),
+    earlier_fault: none,
+  }
 }

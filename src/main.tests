@@ -1222,5 +1222,8 @@ test "damage that a copy made up for is named, and what's unknown starts after t
       "choose a known table of that name with --id:",
       "  table 1 \"t\"",
     ])
+    for command in ["restore backup log t", "history backup log u", "history backup log --id 2"] {
+      expect is_refusal(run_command(command), " before record 10")
+    }
   })
 }

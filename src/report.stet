@@ -22,15 +22,21 @@ pub fn table_line(table: Table) -> Text {
 }
 
 pub fn break_line(found: Break) -> Text {
+  lsn = found.earlier_fault else found.lsn
   match found.cause {
-    :missing(last) if last == found.lsn => "record {last} is missing from the log"
-    :missing(last) => "records {found.lsn} to {last} are missing from the log"
-    :damaged(file, damage) => "record {found.lsn} in {file} is damaged: {damage.message}"
-    :unreadable(error) => "record {found.lsn} can't be read: {error}"
-    :replaced(file) => "record {found.lsn} can't be read: {file} has just been replaced"
-    :ignored(file) => "the log may go on at record {found.lsn} in {file}, which was ignored"
-    :contradictory(how) => "record {found.lsn} contradicts what came before it: {how.message}"
+    :missing(last) if last == lsn => "record {last} is missing from the log"
+    :missing(last) => "records {lsn} to {last} are missing from the log"
+    :damaged(file, damage) => "record {lsn} in {file} is damaged: {damage.message}"
+    :unreadable(error) => "record {lsn} can't be read: {error}"
+    :replaced(file) => "record {lsn} can't be read: {file} has just been replaced"
+    :ignored(file) => "the log may go on at record {lsn} in {file}, which was ignored"
+    :contradictory(how) => "record {lsn} contradicts what came before it: {how.message}"
   }
+}
+
+// Refers to a break by this word, unless its break_line has named an earlier record.
+fn place(found: Break, word: Str) -> Text {
+  if found.earlier_fault is none { word } else { "record {found.lsn}" }
 }
 
 // Newer segments may not have been copied, and only the user can tell, so every answer ends with
@@ -46,7 +52,7 @@ pub fn log_end(found: Survey) -> Text {
 }
 
 fn break_warning(found: Break) -> Text {
-  "warning: {break_line(found)}. What happened from there on is unknown"
+  "warning: {break_line(found)}. What happened from {place(found, "there")} on is unknown"
 }
 
 pub fn ignored_warning(ignored: IgnoredFile) -> Text {
@@ -105,7 +111,7 @@ pub fn refusal(why: Refusal) -> List<Text> {
     ]
     :unknown_before(found) => [
       break_line(found),
-      "there's no such table in the backup, or in the log before that",
+      "there's no such table in the backup, or in the log before {place(found, "that")}",
       "get a good copy of that part of the log, or if the table got its name later, give --id alone",
     ]
     :ambiguous_ever(tables) =>
@@ -115,10 +121,16 @@ pub fn refusal(why: Refusal) -> List<Text> {
 }
 
 fn needs_id(found: Break, known: [Table]) -> List<Text> {
-  lines: List<Text> = [break_line(found), "another table may have had that name from there on"]
+  lines: List<Text> = [
+    break_line(found),
+    "another table may have had that name from {place(found, "there")} on",
+  ]
   lines
     + if known.is_empty() {
-      ["no table had it before that, so get a good copy of that part of the log, or give an --id"]
+      [
+        "no table had it before {place(found, "that")}, so get a good copy of that part of the "
+          + "log, or give an --id",
+      ]
     } else {
       listing("choose a known table of that name with --id:", known)
     }
@@ -147,7 +159,7 @@ fn out_of_range(miss: Miss, span: Span, in_the_way: Break?) -> List<Text> {
 fn blocked(found: Break, later_drop: LaterDrop?, earlier: [Table]) -> List<Text> {
   var lines: List<Text> = [break_line(found)]
   if not earlier.is_empty() {
-    lines.push("another table of that name may have been dropped from there on")
+    lines.push("another table of that name may have been dropped from {place(found, "there")} on")
   }
 
   if later_drop is some(drop) {
@@ -159,7 +171,9 @@ fn blocked(found: Break, later_drop: LaterDrop?, earlier: [Table]) -> List<Text>
       }
     )
   } else if earlier.is_empty() {
-    lines.push("the table's drop isn't before that, and the log can't be replayed past it")
+    lines.push(
+      "the table's drop isn't before {place(found, "that")}, and the log can't be replayed past it"
+    )
   }
 
   lines.push(

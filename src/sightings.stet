@@ -121,12 +121,8 @@ fn each_readable_record(archive: Archive, first_break: Break, visit: fn(Lsn, Rec
   }
 
   while start is some(first) {
-    var reached = first
-    archive.each_record(first, end, (lsn, record) => {
-      reached = lsn
-      visit(lsn, record)
-    }) catch another {
-      start = archive.next_segment_after(max(reached, another.lsn))
+    archive.each_record(first, end, (lsn, record) => visit(lsn, record)) catch another {
+      start = archive.next_segment_after(another.lsn)
       continue
     }
 

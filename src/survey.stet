@@ -122,13 +122,8 @@ pub fn Survey.new(snapshot: Snapshot, archive: Archive, time: Moment? = none) ->
   survey.follow_all(snapshot, archive, last_lsn) catch found { survey.first_break = found }
   if survey.first_break is none { survey.first_break = archive.break_after(last_lsn) }
   if survey.first_break is some(found) {
-    survey.later_drops = sightings.later_drops(
-      snapshot,
-      archive,
-      Break { ..found, lsn: survey.next_lsn },
-      survey.catalog,
-      survey.logged_drops,
-    )
+    survey.later_drops =
+      sightings.later_drops(snapshot, archive, found, survey.catalog, survey.logged_drops)
   }
 
   survey

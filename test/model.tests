@@ -167,7 +167,8 @@ test "a table is restored just when each record that it needs has a readable cop
       expect csv(restored(table.request())) == dropped.csv
     } else if readable.any(segment => segment.last >= max(segment.first, lost)) {
       expect restored(table.request()) fails Refusal(:blocked(found, _, _, _))
-        and (found.lsn == lost or (found.lsn < lost and not is_reached))
+        and found.lsn == lost
+        and not (found.earlier_fault is some(fault) and (fault >= lost or is_reached))
     } else {
       // With nothing to read after it, the loss may look like the end of the log.
       expect restored(table.request()) fails Refusal(_)
