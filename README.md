@@ -132,6 +132,10 @@ tested, and that includes TABLE, MOMENT, TEXT and which of a row's values are nu
 - **A name alone gives no rows and no history after a break.** The log has to have been read to its
   end, with no file ignored that may hold more of it. Finding that end, and telling which files may
   hold more, are only tested.
+- **Every answer ends by saying where the log ends or breaks.** It's the last message of `restore`,
+  `history` and `list`. It's made from a first pass whose break is at the first record that wasn't
+  followed, and whose last commit is the last after the backup in the log's order. Putting those
+  into words is only tested.
 - **A restore or a history writes no file,** and prints no CSV until its replay has succeeded. A
   damaged record can't make it ask for more than 17 MB of the log at once.
 
@@ -141,9 +145,9 @@ tested, and that includes TABLE, MOMENT, TEXT and which of a row's values are nu
 - That any dropped table which `list` shows can be restored by its id alone.
 - How numbers, texts and a history's lines are spelled and quoted as CSV. Without `--null`, a row's
   line is compared with the CSV library's, which earlier versions printed.
-- That a drop which lies past a break is noticed.
+- Which drop a refusal for a break names, and which damaged record is blamed.
 - That another database's segments are never read, and that a file which is replaced during a
-  restore is noticed.
+  restore is noticed. Samples with other steps or another seed are other databases.
 - That a long history of renames and drops doesn't make a restore slow, and that a history of a
   million lines takes seconds.
 - A restore's counts, the messages with their ranges and hints, and the exit codes.

@@ -184,6 +184,13 @@ fn read_null(given: Text?) -> NullText {
 }
 
 fn run(command: Command) {
+  // Whichever command gives an answer, its last message says where the log ends or breaks.
+  claim if succeeds and command is not :sample(_) {
+    last Survey.new returned surveyed
+      and last io.print_error(line) returned _
+      and line == printf.replace_control_chars(report.log_end(surveyed))
+  }
+
   match command {
     :restore(backup, log, name, options) => {
       request = read_request("restore", name, options.id)

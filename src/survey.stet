@@ -71,11 +71,20 @@ spec fn is_first_commit(snapshot: Snapshot, records: [Record], from: Moment?, fo
   }
 }
 
-spec fn Survey.has_true_search(self, snapshot: Snapshot) -> Bool {
-  if @search is some(search) {
-    is_first_commit(snapshot, @records, none, search.first_commit)
-      and is_first_commit(snapshot, @records, search.time, search.found)
-  }
+// The time of the last commit after the backup, in the log's order.
+spec fn last_commit_time(snapshot: Snapshot, records: [Record]) -> Moment? {
+  latest = records.last() else return none
+  if snapshot.first_needed_lsn() + records.size - 1 <= snapshot.lsn { return none }
+  if latest is :commit(_, time) { return time }
+  last_commit_time(snapshot, records[..records.size - 1])
+}
+
+spec fn Survey.has_true_times(self, snapshot: Snapshot) -> Bool {
+  @last_commit == last_commit_time(snapshot, @records)
+    and if @search is some(search) {
+      is_first_commit(snapshot, @records, none, search.first_commit)
+        and is_first_commit(snapshot, @records, search.time, search.found)
+    }
 }
 
 spec fn Survey.is_in_step(self, snapshot: Snapshot) -> Bool {
@@ -94,7 +103,8 @@ pub fn Survey.new(snapshot: Snapshot, archive: Archive, time: Moment? = none) ->
   claim result.backup_lsn == snapshot.lsn
 
   // It stops short of the log's end only at a break.
-  claim if result.first_break is none { result.next_lsn > max(archive.last_lsn(), snapshot.lsn) }
+  claim result.last_lsn == max(archive.last_lsn(), snapshot.lsn)
+  claim if result.first_break is none { result.next_lsn == result.last_lsn + 1 }
 
   // Nor is the log taken to end while a file that may be the rest of it is unread.
   claim if result.first_break is none and result.last_lsn < 1 << 62 {
@@ -107,8 +117,9 @@ pub fn Survey.new(snapshot: Snapshot, archive: Archive, time: Moment? = none) ->
   // A table counts as created or dropped only at the commit of a transaction that did that to it.
   claim result.has_true_lives(snapshot)
 
-  // The commit that's found for a time is the first in the log's order, whatever the clock did.
-  claim result.search?.time == time and result.has_true_search(snapshot)
+  // The commit that's found for a time is the first in the log's order, and the last commit is
+  // the last in that order, whatever the clock did.
+  claim result.search?.time == time and result.has_true_times(snapshot)
 
   last_lsn = max(archive.last_lsn(), snapshot.lsn)
   var survey = Survey {
@@ -130,15 +141,16 @@ pub fn Survey.new(snapshot: Snapshot, archive: Archive, time: Moment? = none) ->
 }
 
 fn Survey.follow_all(edit self, snapshot: Snapshot, archive: Archive, last_lsn: Lsn) fails Break {
-  proved require @next_lsn == snapshot.first_needed_lsn() + @records.size
-  proved require @is_in_step(snapshot), @has_true_lives(snapshot), @has_true_search(snapshot)
+  proved require @next_lsn == snapshot.first_needed_lsn() + @records.size, @next_lsn <= last_lsn + 1
+  proved require @is_in_step(snapshot), @has_true_lives(snapshot), @has_true_times(snapshot)
 
-  claim @has_true_lives(snapshot) and @has_true_search(snapshot)
-  claim @search?.time == old @search?.time and if succeeds { @next_lsn > last_lsn }
+  claim @has_true_lives(snapshot) and @has_true_times(snapshot)
+  claim @search?.time == old @search?.time and if succeeds { @next_lsn == last_lsn + 1 }
+  claim if fails Break { lsn, .. } { lsn == @next_lsn }
 
   archive.each_record(@next_lsn, last_lsn, (lsn, record) => {
     invariant @next_lsn == snapshot.first_needed_lsn() + @records.size
-    invariant @is_in_step(snapshot) and @has_true_lives(snapshot) and @has_true_search(snapshot)
+    invariant @is_in_step(snapshot) and @has_true_lives(snapshot) and @has_true_times(snapshot)
     invariant @search?.time == old @search?.time
 
     @follow(snapshot, lsn, record) catch e { fail Break { lsn, cause: :contradictory(e) } }
@@ -148,10 +160,10 @@ fn Survey.follow_all(edit self, snapshot: Snapshot, archive: Archive, last_lsn: 
 fn Survey.follow(edit self, snapshot: Snapshot, lsn: Lsn, record: Record) fails Contradiction {
   // No record is left out, repeated or out of order.
   proved require lsn == @next_lsn, lsn == snapshot.first_needed_lsn() + @records.size
-  proved require @is_in_step(snapshot), @has_true_lives(snapshot), @has_true_search(snapshot)
+  proved require @is_in_step(snapshot), @has_true_lives(snapshot), @has_true_times(snapshot)
 
-  claim @has_true_lives(snapshot) and @has_true_search(snapshot)
-  claim @search?.time == old @search?.time
+  claim @has_true_lives(snapshot) and @has_true_times(snapshot)
+  claim @search?.time == old @search?.time and if fails { @next_lsn == lsn }
   claim if succeeds {
     @next_lsn == lsn + 1 and @records == old @records + [record] and @is_in_step(snapshot)
   }
