@@ -1,9 +1,7 @@
 # Notes
 
 ## Open questions
-1. How should a value be written that's spelled just like the TEXT of `--null`, such as the text
-   `NULL`, or the integer 0 with `--null 0`? The ticket doesn't say. For now it's quoted, as an
-   empty text is, since it would otherwise be loaded back as a null.
+None.
 
 ## Rules that must always hold
 1. I get exactly the rows that a full restore to the same moment would give. With `--before`, that's
@@ -22,7 +20,7 @@
 11. Each line of a history counts exactly the difference between the table just before and just
     after that commit. Between lines, its rows don't change.
 12. With `--null`, every null in the printed rows is written as TEXT, and no other value is.
-13. Without `--null`, every restore gives what it gave before there was such an option.
+13. Without `--null`, rows are spelled just as they were before there was such an option.
 14. With `--before`, a name alone gives rows only if just one known table has had it.
 15. Whenever I get an answer, I'm told where the log ends or breaks.
 

@@ -57,6 +57,15 @@ the moment, the command gives the numbers that would work.
 
 If the log has any break, both need `--id`. They then work as far as the break, with a warning.
 
+## What it doesn't notice
+Each of these can give the wrong rows, with no warning.
+- **A backup that mixes pages of two backups,** as after an interrupted copy over an older file.
+  Nothing in the format ties a page to its backup.
+- **Overlapping segments that disagree.** Each record is read from one of them, and the copies
+  aren't compared.
+- **A commit that's stamped far ahead.** It captures later `--before` times: any time up to its stamp
+  stops at that commit, if no earlier commit has reached it. Use a record's number instead.
+
 ## Try it
     $ stet build -o tmp/restore-table && cd tmp
     $ ./restore-table sample --out demo
