@@ -63,8 +63,8 @@ Each of these can give the wrong rows, with no warning.
   Nothing in the format ties a page to its backup.
 - **Overlapping segments that disagree.** Each record is read from one of them, and the copies
   aren't compared.
-- **A commit that's stamped far ahead.** It captures later `--before` times: any time up to its stamp
-  stops at that commit, if no earlier commit has reached it. Use a record's number instead.
+- **A commit that's stamped far ahead.** It captures later `--before` times, since a time stands for
+  the first commit that's at it or later. Use a record's number instead.
 
 ## Try it
     $ stet build -o tmp/restore-table && cd tmp
