@@ -12,17 +12,48 @@ import ./record { CatalogChange, Record, RowChange }
 import ./row
 import ./sample/server { RowAddress, Server }
 
+// A sample, with what `list` and `restore` say of its "orders" table and of the end of its log.
+data Sample { steps: Size, orders_line: Text, orders_csv: Text, log_end: Text }
+
+// It's backed up at record 49, and its segments start at 1, 34, 50, 64, 75, 84, 98 and 117.
+const small = Sample {
+  steps: 20,
+  orders_line: `table 1 "orders_2026" (was "orders"), dropped at 2027-01-01T00:01:43.000Z`
+    + " by record 104",
+  orders_csv: "serial,table_id,note\n36,1,\n42,1,paid\n47,1,shipped to Zürich\n",
+  log_end: "the log ends at record 131, and its last commit is at 2027-01-01T00:02:05.000Z\n",
+}
+
+// In its backup, "orders" has just page 6, out of 8 pages of 512 bytes.
+const large = Sample {
+  steps: 40,
+  orders_line: `table 1 "orders_2026" (was "orders"), dropped at 2027-01-01T00:03:39.000Z`
+    + " by record 220",
+  orders_csv: "serial,table_id,note\n79,1,\"\"\n22,1,shipped to Zürich\n"
+    + "60,1,\"fragile, \"\"this way up\"\"\"\n71,1,\"\"\n117,1,shipped to Zürich\n",
+  log_end: "the log ends at record 290, and its last commit is at 2027-01-01T00:04:49.000Z\n",
+}
+
+const restore_sample = "restore s/backup s/log"
+const history_sample = "history s/backup s/log"
+
+fn with_no_files(scene: fn()) { scenarios.run(main, autostart: false, scene) }
+
+fn write_sample(folder: Str, steps: Size) {
+  expect run_command("sample --out {folder} --steps {steps}") == CommandResult {}
+}
+
 // Runs a test's commands on a machine that has the sample in the folder s.
-fn with_sample(scene: fn()) {
-  scenarios.run(main, autostart: false, () => {
-    expect run_command("sample --out s --steps 40") == CommandResult {}
+fn with_sample(sample: Sample, scene: fn()) {
+  with_no_files(() => {
+    write_sample("s", sample.steps)
     scene()
   })
 }
 
 test "the sample is the same each time, and never overwrites a folder" with scenarios {
-  with_sample(() => {
-    expect run_command("sample --out again --steps 40") == CommandResult {}
+  with_sample(large, () => {
+    write_sample("again", steps: 40)
     expect run_command("sample --out s --seed 2").exit_code == 2
     expect read_file_bytes("s/backup") is not none
     expect read_file_bytes("s/backup") == read_file_bytes("again/backup")
@@ -30,7 +61,7 @@ test "the sample is the same each time, and never overwrites a folder" with scen
 }
 
 test "two samples that are written to one folder at once aren't mixed" with scenarios {
-  scenarios.run(main, autostart: false, () => {
+  with_no_files(() => {
     check_concurrent("sample --out s --steps 0", "sample --out s --steps 0 --seed 2", busy: [
       "already exists",
     ])
@@ -38,9 +69,9 @@ test "two samples that are written to one folder at once aren't mixed" with scen
 }
 
 test "a longer sample's log isn't taken for a shorter one's" with scenarios {
-  scenarios.run(main, autostart: false, () => {
-    expect run_command("sample --out a --steps 4") == CommandResult {}
-    expect run_command("sample --out b --steps 10") == CommandResult {}
+  with_no_files(() => {
+    write_sample("a", steps: 4)
+    write_sample("b", steps: 10)
     expect is_refusal(run_command("restore a/backup b/log orders"), "another database")
 
     listed = """
@@ -69,7 +100,7 @@ test "two samples are the same, or else are different databases" (
   first: (FewSteps, SmallSeed),
   second: (FewSteps, SmallSeed),
 ) with scenarios {
-  scenarios.run(main, autostart: false, () => {
+  with_no_files(() => {
     for (folder, (steps, seed)) in [("a", first), ("b", second)] {
       expect run_command("sample --out {folder} --steps {steps} --seed={seed}") == CommandResult {}
     }
@@ -84,23 +115,17 @@ test "two samples are the same, or else are different databases" (
   })
 }
 
-const orders_line =
-  "table 1 \"orders_2026\" (was \"orders\"), dropped at 2027-01-01T00:03:39.000Z by record 220"
-
-const sample_end =
-  "the log ends at record 290, and its last commit is at 2027-01-01T00:04:49.000Z\n"
-
 test "list shows each table, with its former names and its drop" with scenarios {
-  with_sample(() => {
+  with_sample(large, () => {
     listed = run_command("list s/backup s/log")
-    expect listed.exit_code == 0 and listed.stderr == sample_end
-    expect listed.stdout.starts_with("{orders_line}\ntable 2 \"customers\"\n")
+    expect listed.exit_code == 0 and listed.stderr == large.log_end
+    expect listed.stdout.starts_with("{large.orders_line}\ntable 2 \"customers\"\n")
     expect listed.stdout.lines().size == 8
   })
 }
 
 test "list goes only as far as a gap, and says so" with scenarios {
-  with_sample(() => {
+  with_sample(large, () => {
     scenarios.write_file("s/log/0000000185.wal", "")
     listed = run_command("list s/backup s/log")
     expect listed.stdout.starts_with("table 1 \"orders_2026\" (was \"orders\")\n")
@@ -113,7 +138,7 @@ test "list goes only as far as a gap, and says so" with scenarios {
 }
 
 test "a wrong file or a missing one is reported" with scenarios {
-  with_sample(() => {
+  with_sample(large, () => {
     expect run_command("list s/log/0000000001.wal s/log")
       == CommandResult { exit_code: 1, stderr: "restore-table: that file isn't a backup\n" }
     expect run_command("list s/backup x")
@@ -121,14 +146,8 @@ test "a wrong file or a missing one is reported" with scenarios {
   })
 }
 
-// In the backup, "orders" has just page 6, out of 8 pages of 512 bytes.
-const restore_orders = "restore s/backup s/log orders"
-
-const orders_csv = "serial,table_id,note\n79,1,\"\"\n22,1,shipped to Zürich\n"
-  + "60,1,\"fragile, \"\"this way up\"\"\"\n71,1,\"\"\n117,1,shipped to Zürich\n"
-
-const orders_summary = """
-  restored {orders_line}
+const large_summary = """
+  restored {large.orders_line}
   rows: 5
   unfinished transactions removed: 3
   backup pages: 1 read, 7 skipped
@@ -151,46 +170,47 @@ fn asks_for_id(result: CommandResult) -> Bool {
 }
 
 test "a table is restored under either of its names" with scenarios {
-  with_sample(() => {
-    restored = CommandResult { stdout: orders_csv, stderr: orders_summary + sample_end }
-    expect run_command(restore_orders) == restored
-    expect run_command("restore s/backup s/log orders_2026 --id 1") == restored
+  with_sample(large, () => {
+    restored = CommandResult { stdout: large.orders_csv, stderr: large_summary + large.log_end }
+    expect run_command("{restore_sample} orders") == restored
+    expect run_command("{restore_sample} orders_2026 --id 1") == restored
   })
 }
 
 test "an id alone is enough, and a name that's given too has to fit" with scenarios {
-  scenarios.run(main, autostart: false, () => {
-    expect run_command("sample --out demo --steps 20") == CommandResult {}
-    command = "restore demo/backup demo/log"
-    rows = "serial,table_id,note\n36,1,\n42,1,paid\n47,1,shipped to Zürich\n"
-    by_id = run_command("{command} --id 1")
-    expect by_id == run_command("{command} orders --id 1")
-    expect by_id.exit_code == 0 and by_id.stdout == rows and by_id.stderr.contains("orders_2026")
-    expect is_refusal(run_command("{command} --id 2"), "still exists")
+  with_sample(small, () => {
+    by_id = run_command("{restore_sample} --id 1")
+    expect by_id == run_command("{restore_sample} orders --id 1")
+    expect by_id.exit_code == 0
+      and by_id.stdout == small.orders_csv
+      and by_id.stderr.contains("orders_2026")
+    expect is_refusal(run_command("{restore_sample} --id 2"), "still exists")
     for wrong in ["--id 0", "--id 99", "customers --id 1", "'' --id 1"] {
-      expect is_refusal(run_command("{command} {wrong}"), "there's no such table")
+      expect is_refusal(run_command("{restore_sample} {wrong}"), "there's no such table")
     }
 
-    with_neither = run_command(command)
+    with_neither = run_command(restore_sample)
     expect with_neither.exit_code == 2 and with_neither.stdout == ""
 
-    scenarios.write_file("demo/log/0000000117.wal", "cut short")
-    expect asks_for_id(run_command("{command} orders"))
-    warned = run_command("{command} --id 1")
-    expect warned == run_command("{command} orders --id 1")
-    expect warned.exit_code == 0 and warned.stdout == rows and warned.stderr.contains("warning")
+    scenarios.write_file("s/log/0000000117.wal", "cut short")
+    expect asks_for_id(run_command("{restore_sample} orders"))
+    warned = run_command("{restore_sample} --id 1")
+    expect warned == run_command("{restore_sample} orders --id 1")
+    expect warned.exit_code == 0
+      and warned.stdout == small.orders_csv
+      and warned.stderr.contains("warning")
 
-    scenarios.write_file("demo/log/0000000075.wal", "cut short")
-    expect is_refusal(run_command("{command} --id 1"), "missing")
+    scenarios.write_file("s/log/0000000075.wal", "cut short")
+    expect is_refusal(run_command("{restore_sample} --id 1"), "missing")
   })
 }
 
 test "a table that's unknown or still there isn't restored" with scenarios {
-  with_sample(() => {
-    expect run_command("restore s/backup s/log oders") == refused([
+  with_sample(large, () => {
+    expect run_command("{restore_sample} oders") == refused([
       "there's no such table in the backup, or in the log as far as its end at record 290",
     ])
-    expect run_command("restore s/backup s/log carts") == refused([
+    expect run_command("{restore_sample} carts") == refused([
       "that table still exists at record 290, where the log ends",
       "if it has been dropped since, add the newer segments to the log",
       "for its earlier rows, history shows the record to give to --before",
@@ -204,9 +224,9 @@ test "a gap stops the restore, even one before the backup that an open transacti
   (file, records) = each(("0000000001", "47 to 49"), ("0000000149", "149 to 184"))
   offers: List<Str> = if file == "0000000149" { [offer] } else { [] }
   table = each("orders", "orders --id 1", "--id 1")
-  with_sample(() => {
+  with_sample(large, () => {
     scenarios.remove_file("s/log/{file}.wal")
-    expect run_command("restore s/backup s/log {table}") == refused(
+    expect run_command("{restore_sample} {table}") == refused(
       [
         "records {records} are missing from the log",
         "the table's drop is later, at record 220, and its rows may have changed in between",
@@ -217,16 +237,16 @@ test "a gap stops the restore, even one before the backup that an open transacti
 }
 
 test "a table that's asked for by a name from past a gap is offered too" with scenarios {
-  with_demo(() => {
-    scenarios.remove_file("demo/log/0000000064.wal")
-    expect is_refusal(run_command("{restore_demo} orders_2026"), "give just --id 1 --before 64\n")
-    expect run_command("{restore_demo} --id 1 --before 64").exit_code == 0
-    expect is_refusal(run_command("{restore_demo} orders_2026 --id 1 --before 64"), "--id alone")
+  with_sample(small, () => {
+    scenarios.remove_file("s/log/0000000064.wal")
+    expect is_refusal(run_command("{restore_sample} orders_2026"), "give just --id 1 --before 64\n")
+    expect run_command("{restore_sample} --id 1 --before 64").exit_code == 0
+    expect is_refusal(run_command("{restore_sample} orders_2026 --id 1 --before 64"), "--id alone")
   })
 }
 
 test "a log that contradicts the backup's page gives an explanation and no rows" with scenarios {
-  with_sample(() => {
+  with_sample(large, () => {
     var bytes = read_file_bytes("s/backup") else panic("the sample has a backup")
     start = bytes.size - 2 * 512
     bytes[start..start + 512].copy_from(Page.new(512).encode(PageNumber(6), TableId(1)))
@@ -234,37 +254,37 @@ test "a log that contradicts the backup's page gives an explanation and no rows"
     refusal = refused([
       "record 83 contradicts what came before it: the row that it changes isn't the one on the page",
     ])
-    expect run_command(restore_orders) == refusal
-    expect run_command("history s/backup s/log orders") == refusal
-    expect run_command("{restore_orders} --before 84") == refusal
-    expect run_command("{restore_orders} --before 83").exit_code == 0
+    expect run_command("{restore_sample} orders") == refusal
+    expect run_command("{history_sample} orders") == refusal
+    expect run_command("{restore_sample} orders --before 84") == refusal
+    expect run_command("{restore_sample} orders --before 83").exit_code == 0
   })
 }
 
 test "damage after the drop calls for an id, and then gives only a warning" with scenarios {
-  with_sample(() => {
+  with_sample(large, () => {
     bytes = read_file_bytes("s/log/0000000257.wal") else panic("it's the sample's last segment")
     scenarios.write_file("s/log/0000000257.wal", bytes[..40])
     warning = "warning: record 257 in 0000000257.wal is damaged: the file ends before the record "
       + "does. What happened from there on is unknown\n"
-    expect asks_for_id(run_command(restore_orders))
-    expect run_command("{restore_orders} --id 1")
-      == CommandResult { stdout: orders_csv, stderr: orders_summary + warning }
+    expect asks_for_id(run_command("{restore_sample} orders"))
+    expect run_command("{restore_sample} orders --id 1")
+      == CommandResult { stdout: large.orders_csv, stderr: large_summary + warning }
   })
 }
 
 test "a last segment that can't be used is a break, unless it's another database's" with scenarios {
-  with_sample(() => {
+  with_sample(large, () => {
     scenarios.write_file("s/log/0000000257.wal", "")
-    expect asks_for_id(run_command(restore_orders))
-    expect run_command("{restore_orders} --id 1").stdout == orders_csv
-    expect run_command("restore s/backup s/log carts").stderr.contains(
+    expect asks_for_id(run_command("{restore_sample} orders"))
+    expect run_command("{restore_sample} orders --id 1").stdout == large.orders_csv
+    expect run_command("{restore_sample} carts").stderr.contains(
       "restore-table: the log may go on at record 257 in 0000000257.wal, which was ignored\n"
     )
 
     scenarios.write_file("s/log/0000000257.wal", log.segment_header(DatabaseId(2), 257, 290))
-    expect run_command(restore_orders).stdout == orders_csv
-    expect run_command("restore s/backup s/log carts").stderr.contains("exists at record 256,")
+    expect run_command("{restore_sample} orders").stdout == large.orders_csv
+    expect run_command("{restore_sample} carts").stderr.contains("exists at record 256,")
   })
 }
 
@@ -275,13 +295,13 @@ test "a damaged backup gives an explanation and no rows" with scenarios {
     (-8 * 512 - 5, "the backup's list of page owners is damaged"),
     (-2 * 512, "page 6 of the backup is damaged: its checksum is wrong"),
   )
-  with_sample(() => {
+  with_sample(large, () => {
     var bytes = read_file_bytes("s/backup") else panic("the sample has a backup")
     bytes[at.floor_mod(bytes.size)] ^= 1
     scenarios.write_file("s/backup", bytes)
-    expect run_command(restore_orders) == refused([reason])
-    expect run_command("{restore_orders} --before 83") == refused([reason])
-    expect run_command("history s/backup s/log orders") == refused([reason])
+    expect run_command("{restore_sample} orders") == refused([reason])
+    expect run_command("{restore_sample} orders --before 83") == refused([reason])
+    expect run_command("{history_sample} orders") == refused([reason])
   })
 }
 
@@ -658,84 +678,69 @@ test "a page that another table reuses leaves the scratch area, and its records 
   )
 }
 
-// Runs a test's commands on the sample that the tickets use. It's backed up at record 49.
-fn with_demo(scene: fn()) {
-  scenarios.run(main, autostart: false, () => {
-    expect run_command("sample --out demo --steps 20") == CommandResult {}
-    scene()
-  })
-}
-
-const restore_demo = "restore demo/backup demo/log"
-const demo_end = "the log ends at record 131, and its last commit is at 2027-01-01T00:02:05.000Z\n"
-const last_orders = "serial,table_id,note\n36,1,\n42,1,paid\n47,1,shipped to Zürich\n"
-
-const demo_orders_line =
-  "table 1 \"orders_2026\" (was \"orders\"), dropped at 2027-01-01T00:01:43.000Z by record 104"
-
 test "a table that was never dropped is restored to just before a record" with scenarios {
-  with_demo(() => {
-    result = run_command("{restore_demo} customers --before 80")
+  with_sample(small, () => {
+    result = run_command("{restore_sample} customers --before 80")
     expect result.exit_code == 0
     expect result.stdout == "serial,table_id,note\n28,2,\"fragile, \"\"this way up\"\"\"\n"
     expect result.stderr.starts_with(
       "restored table 2 \"customers\"\nmoment: just before record 80\n"
     )
-    expect result.stderr.lines().size == 8 and result.stderr.ends_with(demo_end)
+    expect result.stderr.lines().size == 8 and result.stderr.ends_with(small.log_end)
   })
 }
 
 test "just before the drop's commit, the rows and counts are a plain restore's" with scenarios {
-  with_sample(() => {
-    summary = orders_summary.replace("\nrows:", "\nmoment: just before record 220\nrows:")
-    expect run_command("{restore_orders} --before 220")
-      == CommandResult { stdout: orders_csv, stderr: summary + sample_end }
+  with_sample(large, () => {
+    summary = large_summary.replace("\nrows:", "\nmoment: just before record 220\nrows:")
+    expect run_command("{restore_sample} orders --before 220")
+      == CommandResult { stdout: large.orders_csv, stderr: summary + large.log_end }
   })
 }
 
 test "a number that's out of range is refused with those that would work" with scenarios {
-  with_demo(() => {
+  with_sample(small, () => {
     for number in ["0", "49", "105", "99999999999999999999"] {
-      expect run_command("{restore_demo} --id 1 --before {number}") == refused([
+      expect run_command("{restore_sample} --id 1 --before {number}") == refused([
         "no such table is known to exist at that moment",
         "--before can be one of these numbers:",
-        "  50 to 104 for {demo_orders_line}",
+        "  50 to 104 for {small.orders_line}",
       ])
     }
 
-    expect run_command("{restore_demo} orders_2026 --before 50").exit_code == 0
-    expect is_refusal(run_command("{restore_demo} oders --before 50"), "there's no such table")
+    expect run_command("{restore_sample} orders_2026 --before 50").exit_code == 0
+    expect is_refusal(run_command("{restore_sample} oders --before 50"), "there's no such table")
     for wrong in ["orders --before soon", "orders --before=-1", "orders --before", "--before 80"] {
-      result = run_command("{restore_demo} {wrong}")
+      result = run_command("{restore_sample} {wrong}")
       expect result.exit_code == 2 and result.stdout == ""
     }
   })
 }
 
 test "with an id, a break from the moment on gives only a warning" with scenarios {
-  with_demo(() => {
-    scenarios.remove_file("demo/log/0000000084.wal")
+  with_sample(small, () => {
+    scenarios.remove_file("s/log/0000000084.wal")
     the_break = "records 84 to 97 are missing from the log"
-    result = run_command("{restore_demo} orders --id 1 --before 84")
-    expect result.exit_code == 0 and result.stdout == last_orders
+    result = run_command("{restore_sample} orders --id 1 --before 84")
+    expect result.exit_code == 0 and result.stdout == small.orders_csv
     expect result.stderr.ends_with("warning: {the_break}. What happened from there on is unknown\n")
-    expect run_command("{restore_demo} --id 1 --before 85") == refused([
+    expect run_command("{restore_sample} --id 1 --before 85") == refused([
       the_break,
       "no such table is known to exist at that moment",
       "--before can be one of these numbers:",
       "  50 to 84 for table 1 \"orders_2026\" (was \"orders\")",
     ])
-    expect run_command("{restore_demo} orders --before 60") == refused([
+    expect run_command("{restore_sample} orders --before 60") == refused([
       the_break,
       "another table may have had that name from there on",
       "choose a known table of that name with --id:",
       "  table 1 \"orders_2026\" (was \"orders\")",
     ])
-    expect is_refusal(run_command("{restore_demo} oders --before 60"), "no table had it before")
-    expect is_refusal(run_command("{restore_demo} --id 99 --before 60"), the_break)
+    expect is_refusal(run_command("{restore_sample} oders --before 60"), "no table had it before")
+    expect is_refusal(run_command("{restore_sample} --id 99 --before 60"), the_break)
 
-    scenarios.remove_file("demo/log/0000000034.wal")
-    expect is_refusal(run_command("{restore_demo} --id 1 --before 50"), "was open in the backup")
+    scenarios.remove_file("s/log/0000000034.wal")
+    expect is_refusal(run_command("{restore_sample} --id 1 --before 50"), "was open in the backup")
   })
 }
 
@@ -804,62 +809,62 @@ test "a time just after a drop doesn't give the table that took the name later" 
 }
 
 test "a time stands for the first commit that's at it or later" with scenarios {
-  with_demo(() => {
-    command = "{restore_demo} orders --before"
+  with_sample(small, () => {
+    command = "{restore_sample} orders --before"
     result = run_command("{command} 2027-01-01T01:01:20+01:00")
     expect result.stdout == "serial,table_id,note\n36,1,\n47,1,shipped to Zürich\n"
     expect result.exit_code == 0 and result == run_command("{command} 81")
-    expect run_command("{command} 2027-01-01T00:01:20.0000001Z").stdout == last_orders
+    expect run_command("{command} 2027-01-01T00:01:20.0000001Z").stdout == small.orders_csv
 
     for early in ["2027-01-01T00:00:50Z", "2027-01-01T00:00:53Z"] {
       expect run_command("{command} {early}") == refused([
         "that time picks record 54, the first commit after the backup, so the backup may be newer",
         "--before can be one of these numbers:",
-        "  50 to 104 for {demo_orders_line}",
+        "  50 to 104 for {small.orders_line}",
       ])
     }
 
     expect is_refusal(run_command("{command} 2027-01-01T00:01:44Z"), "that time stands for record")
     expect is_refusal(run_command("{command} 2028-01-01T00:00:00Z"), "no commit after the backup")
 
-    scenarios.remove_file("demo/log/0000000084.wal")
+    scenarios.remove_file("s/log/0000000084.wal")
     expect run_command("{command} 2027-01-01T00:01:20Z --id 1").stdout == result.stdout
     expect is_refusal(run_command("{command} 2027-01-01T00:01:43Z --id 1"), "84 to 97 are missing")
   })
 }
 
 test "--null gives the text for each null, with a name, an id or a moment" with scenarios {
-  with_demo(() => {
-    plain = run_command("{restore_demo} orders")
-    expect plain.exit_code == 0 and plain.stdout == last_orders
-    expect run_command("{restore_demo} orders --null ''") == plain
-    expect run_command("{restore_demo} orders --null NULL") == CommandResult {
+  with_sample(small, () => {
+    plain = run_command("{restore_sample} orders")
+    expect plain.exit_code == 0 and plain.stdout == small.orders_csv
+    expect run_command("{restore_sample} orders --null ''") == plain
+    expect run_command("{restore_sample} orders --null NULL") == CommandResult {
       stdout: "serial,table_id,note\n36,1,NULL\n42,1,paid\n47,1,shipped to Zürich\n",
       stderr: plain.stderr,
     }
 
-    sessions = run_command("{restore_demo} sessions --before 104 --null '\\N'")
+    sessions = run_command("{restore_sample} sessions --before 104 --null '\\N'")
     expect sessions.exit_code == 0 and sessions.stderr.contains("moment")
     expect sessions.stdout
       == "serial,table_id,note\n44,6,\"\"\n"
         + "11,6,\"fragile, \"\"this way up\"\"\"\n19,6,paid\n23,6,\\N\n"
 
-    by_id = run_command("{restore_demo} --id 3 --before 2027-01-01T00:01:19Z --null 'no value'")
+    by_id = run_command("{restore_sample} --id 3 --before 2027-01-01T00:01:19Z --null 'no value'")
     expect by_id.exit_code == 0
     expect by_id.stdout == "serial,table_id,note\n16,3,paid\n38,3,paid\n51,3,no value\n"
 
-    scenarios.write_file("demo/log/0000000075.wal", "cut short")
-    expect is_refusal(run_command("{restore_demo} --id 1 --null NULL"), "missing")
+    scenarios.write_file("s/log/0000000075.wal", "cut short")
+    expect is_refusal(run_command("{restore_sample} --id 1 --null NULL"), "missing")
   })
 }
 
 test "a value that's spelled like a null is quoted, and a column's name isn't" with scenarios {
-  with_demo(() => {
-    expect run_command("{restore_demo} orders --null paid").stdout
+  with_sample(small, () => {
+    expect run_command("{restore_sample} orders --null paid").stdout
       == "serial,table_id,note\n36,1,paid\n42,1,\"paid\"\n47,1,shipped to Zürich\n"
-    expect run_command("{restore_demo} orders --null 42").stdout
+    expect run_command("{restore_sample} orders --null 42").stdout
       == "serial,table_id,note\n36,1,42\n\"42\",1,paid\n47,1,shipped to Zürich\n"
-    expect run_command("{restore_demo} orders --null note").stdout
+    expect run_command("{restore_sample} orders --null note").stdout
       == "serial,table_id,note\n36,1,note\n42,1,paid\n47,1,shipped to Zürich\n"
   })
 }
@@ -878,7 +883,7 @@ test "in a table of one column, a null's line is the text just as it was given" 
 }
 
 test "a wrong --null is refused before any file is read" with scenarios {
-  scenarios.run(main, autostart: false, () => {
+  with_no_files(() => {
     for command in [
       "restore no-backup no-log t --null a,b",
       "restore no-backup no-log t --null '\"'",
@@ -894,14 +899,12 @@ test "a wrong --null is refused before any file is read" with scenarios {
   })
 }
 
-const history_demo = "history demo/backup demo/log"
-
 fn history_csv(lines: [Str]) -> Text {
   "record,time,inserted,updated,deleted,rows,event\n" + lines.map(line => "{line}\n").join("")
 }
 
 test "a history has a line for each commit that changed the table" with scenarios {
-  with_demo(() => {
+  with_sample(small, () => {
     stdout = history_csv([
       "54,2027-01-01T00:00:53.000Z,0,1,0,1,",
       "76,2027-01-01T00:01:15.000Z,0,0,0,1,rename",
@@ -910,39 +913,40 @@ test "a history has a line for each commit that changed the table" with scenario
       "104,2027-01-01T00:01:43.000Z,0,0,3,0,drop",
     ])
     for table in ["orders", "orders_2026", "--id 1", "orders --id 1"] {
-      expect run_command("{history_demo} {table}") == CommandResult { stdout, stderr: demo_end }
+      expect run_command("{history_sample} {table}")
+        == CommandResult { stdout, stderr: small.log_end }
     }
 
     for wrong in ["oders", "--id 99", "customers --id 1"] {
-      expect is_refusal(run_command("{history_demo} {wrong}"), "there's no such table")
+      expect is_refusal(run_command("{history_sample} {wrong}"), "there's no such table")
     }
 
     for wrong in ["", " orders --before 80"] {
-      result = run_command("{history_demo}{wrong}")
+      result = run_command("{history_sample}{wrong}")
       expect result.exit_code == 2 and result.stdout == ""
     }
   })
 }
 
 test "a history takes an id if the log has a break, and goes as far as that" with scenarios {
-  with_demo(() => {
-    scenarios.write_file("demo/log/0000000084.wal", "cut short")
-    expect run_command("{history_demo} --id 4") == CommandResult {
+  with_sample(small, () => {
+    scenarios.write_file("s/log/0000000084.wal", "cut short")
+    expect run_command("{history_sample} --id 4") == CommandResult {
       stdout: history_csv([
         "54,2027-01-01T00:00:53.000Z,1,0,0,2,",
         "57,2027-01-01T00:00:56.000Z,1,0,0,3,",
         "79,2027-01-01T00:01:18.000Z,0,1,1,2,",
         "80,2027-01-01T00:01:19.000Z,0,0,1,1,",
       ]),
-      stderr: run_command("list demo/backup demo/log").stderr,
+      stderr: run_command("list s/backup s/log").stderr,
     }
 
-    by_name = run_command("{history_demo} carts")
+    by_name = run_command("{history_sample} carts")
     expect is_refusal(by_name, "records 84 to 97 are missing")
     expect by_name.stderr.ends_with("with --id:\nrestore-table:   table 4 \"carts\"\n")
 
-    scenarios.remove_file("demo/log/0000000034.wal")
-    expect is_refusal(run_command("{history_demo} --id 4"), "was open in the backup")
+    scenarios.remove_file("s/log/0000000034.wal")
+    expect is_refusal(run_command("{history_sample} --id 4"), "was open in the backup")
   })
 }
 
@@ -1046,8 +1050,8 @@ test "a log whose newest segment wasn't copied says where it ends" with scenario
 }
 
 test "a log with no segments ends at the backup" with scenarios {
-  scenarios.run(main, autostart: false, () => {
-    expect run_command("sample --out z --steps 0") == CommandResult {}
+  with_no_files(() => {
+    write_sample("z", steps: 0)
     scenarios.write_file("copied/0000000010.wal.partial", "cut short")
     expect run_command("history z/backup copied orders") == CommandResult {
       stdout: history_csv([]),
@@ -1057,8 +1061,8 @@ test "a log with no segments ends at the backup" with scenarios {
 }
 
 test "the log's end is given whatever the moment that's restored" with scenarios {
-  scenarios.run(main, autostart: false, () => {
-    expect run_command("sample --out b --steps 10") == CommandResult {}
+  with_no_files(() => {
+    write_sample("b", steps: 10)
     for (options, rows) in [
       ("", "24,1,paid\n30,1,paid\n"),
       (" --before 60", "13,1,\"fragile, \"\"this way up\"\"\"\n"),
