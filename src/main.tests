@@ -3,6 +3,10 @@ import random
 import system
 import time
 import server/scenarios { CommandResult, check_concurrent, read_file_bytes, run_command }
+import /test/fixtures {
+  add_and_drop, add_table, backup_at, drop_table, new_server, sealed, segment_of, word,
+  word_columns,
+}
 import /test/model { Model }
 import /test/writer
 import ./ids { DatabaseId, Lsn, PageNumber, TableId, TransactionId }
@@ -319,27 +323,6 @@ fn with_history(history: fn(edit Server), scene: fn()) {
   )
 }
 
-// Commits a table that has one column of text, with these rows.
-fn add_table(edit toy: Server, name: row.Name, rows: [List<u8>]) -> TableId {
-  transaction = toy.begin()
-  id = toy.create(transaction, name, [row.Column { name: "word", kind: :text }])
-  for bytes in rows { _ = toy.insert(transaction, id, bytes) }
-  toy.commit(transaction, Moment.epoch())
-  id
-}
-
-fn drop_table(edit toy: Server, id: TableId) {
-  transaction = toy.begin()
-  toy.alter(transaction, id, :drop(toy.tables[id].name))
-  toy.commit(transaction, Moment.epoch())
-}
-
-fn sealed(edit toy: Server) -> List<u8> {
-  (toy.seal_segment() else panic("something has been logged")).bytes
-}
-
-fn word(text: Str) -> List<u8> { row.encode([:text(text)]) }
-
 test "the dropper's own delete is undone, and what commits while it waits is kept" with scenarios {
   with_history(
     (edit toy) => {
@@ -396,10 +379,7 @@ test "a late rename or drop does nothing, and the rest of its transaction counts
 test "a name that three tables have had" with scenarios {
   with_history(
     (edit toy) => {
-      for text in ["first", "second"] {
-        id = add_table(edit toy, "t", [word(text)])
-        drop_table(edit toy, id)
-      }
+      for text in ["first", "second"] { add_and_drop(edit toy, "t", [word(text)]) }
 
       _ = add_table(edit toy, "t", [word("third")])
     },
@@ -420,8 +400,7 @@ test "a name that three tables have had" with scenarios {
 fn restore_before_gap(pending: fn(edit Server), later: fn(edit Server)) -> CommandResult {
   var toy = Server.new(DatabaseId(1), 64), saved = List<u8>(), result = CommandResult {}
   toy.write_backup(bytes => saved.extend(bytes))
-  id = add_table(edit toy, "t", [word("first")])
-  drop_table(edit toy, id)
+  add_and_drop(edit toy, "t", [word("first")])
   pending(edit toy)
   early = toy.seal_segment() else panic("a table was dropped")
   _ = add_table(edit toy, "lost", [])
@@ -441,7 +420,7 @@ fn restore_before_gap(pending: fn(edit Server), later: fn(edit Server)) -> Comma
 test "a table that's renamed and dropped past a gap isn't mistaken for an earlier one"
     with scenarios {
   (creator, second) = (TransactionId(99), TableId(99))
-  create: CatalogChange = :create("t", [row.Column { name: "word", kind: :text }])
+  create: CatalogChange = :create("t", word_columns)
   is_created_early = each(false, true)
   result = restore_before_gap(
     (edit toy) => if is_created_early { toy.alter(creator, second, create) },
@@ -517,8 +496,7 @@ test "a table whose whole life is lost isn't mistaken for an earlier one" with s
   var toy = Server.new(DatabaseId(1), 64), saved = List<u8>(), parts = List<List<u8>>()
   toy.write_backup(bytes => saved.extend(bytes))
   for (name, text) in [("orders", "stale"), ("orders", "fresh"), ("other", "other")] {
-    id = add_table(edit toy, name, [word(text)])
-    drop_table(edit toy, id)
+    add_and_drop(edit toy, name, [word(text)])
     parts.push(sealed(edit toy))
   }
 
@@ -545,10 +523,7 @@ test "a table whose whole life is lost isn't mistaken for an earlier one" with s
 
 test "one bad row means that no rows are printed" with scenarios {
   with_history(
-    (edit toy) => {
-      id = add_table(edit toy, "t", [word("good"), [0, 9]])
-      drop_table(edit toy, id)
-    },
+    (edit toy) => { add_and_drop(edit toy, "t", [word("good"), [0, 9]]) },
     () => {
       expect run_command("restore backup log t")
         == refused(["the row in slot 1 of page 0 doesn't suit the table's columns"])
@@ -582,8 +557,7 @@ test "a table whose name has a NUL is restored by its id, and an empty name is a
     with scenarios {
   with_history(
     (edit toy) => for (name, text) in [("a\u{0}b", "nul"), ("", "empty")] {
-      id = add_table(edit toy, name, [word(text)])
-      drop_table(edit toy, id)
+      add_and_drop(edit toy, name, [word(text)])
     },
     () => {
       expect run_command("restore backup log ''").stdout == "word\nempty\n"
@@ -597,10 +571,7 @@ type FewNames = List<row.Name> where 1 <= it.size <= 3
 test "each dropped table that list shows is restored by its id, whatever its name" (names: FewNames)
     with scenarios {
   with_history(
-    (edit toy) => for at, name in names {
-      id = add_table(edit toy, name, [word("row {at}")])
-      drop_table(edit toy, id)
-    },
+    (edit toy) => for at, name in names { add_and_drop(edit toy, name, [word("row {at}")]) },
     () => {
       listed = run_command("list backup log").stdout
       expect listed.lines().size == names.size
@@ -635,10 +606,7 @@ test "an argument finds just the table whose name has its bytes" (picks: FewPick
   lookalikes = Set.of([argument, asked.utf8_lossy(), "other"]).keys()
   names = lookalikes.filter(name => has_own or name.bytes != asked)
   with_history(
-    (edit toy) => for at, name in names {
-      id = add_table(edit toy, name, [word("row {at}")])
-      drop_table(edit toy, id)
-    },
+    (edit toy) => for at, name in names { add_and_drop(edit toy, name, [word("row {at}")]) },
     () => {
       own = names.find_where(name => name.bytes == asked)
       before = "restore backup log --before {7 * (own else 0) + 5}"
@@ -872,8 +840,7 @@ test "a value that's spelled like a null is quoted, and a column's name isn't" w
 test "in a table of one column, a null's line is the text just as it was given" with scenarios {
   with_history(
     (edit toy) => {
-      id = add_table(edit toy, "t", [row.encode([:null]), word(""), word("NULLS")])
-      drop_table(edit toy, id)
+      add_and_drop(edit toy, "t", [row.encode([:null]), word(""), word("NULLS")])
     },
     () => for text in ["", "NULL", " ", "-", "-1", "∅", `\.`, "\u{feff}"] {
       expect run_command("restore backup log t --null '{text}'").stdout
@@ -982,13 +949,11 @@ test "a table that was emptied and dropped is got back by its history" with scen
 
 // Runs commands on a backup that has no tables, and on the records that come just after it.
 fn with_records(backup_lsn: Lsn, records: [Record], scene: fn()) {
-  saved = writer.backup_start(backup_lsn, 64, writer.manifest([], []), [])
-  var segment = log.segment_header(DatabaseId(1), backup_lsn + 1, backup_lsn + records.size)
-  for at, each in records { each.append_to(edit segment, backup_lsn + 1 + at) }
+  (saved, segment) = (backup_at(backup_lsn), segment_of(records, backup_lsn + 1))
   scenarios.run(main, autostart: false, files: [("backup", saved), ("log/1.wal", segment)], scene)
 }
 
-const create_t: CatalogChange = :create("t", [row.Column { name: "word", kind: :text }])
+const create_t: CatalogChange = :create("t", word_columns)
 
 test "a history starts at the create's commit, and any rename after that counts" with scenarios {
   (creator, early, later) = (TransactionId(1), TransactionId(2), TransactionId(3))
@@ -1035,8 +1000,7 @@ test "a log whose newest segment wasn't copied says where it ends" with scenario
   var toy = Server.new(DatabaseId(1), 64), saved = List<u8>(), files = List<(Text, List<u8>)>()
   toy.write_backup(bytes => saved.extend(bytes))
   for (file, text) in [("log/0.wal", "older"), ("log/1.wal.partial", "newer")] {
-    id = add_table(edit toy, "t", [word(text)])
-    drop_table(edit toy, id)
+    add_and_drop(edit toy, "t", [word(text)])
     files.push((file, sealed(edit toy)))
   }
 
@@ -1127,15 +1091,15 @@ test "every answer ends by saying where the log ends or breaks" (seed: Int, has_
 // Asks for "t", which is table 2 in the backup. `records` is the log from record 1, with none for
 // each that's missing, and `open` has each open transaction and its first record.
 fn refusal_for(records: [Record?], backup_lsn: Lsn = 0, open: [(Int, Int)] = []) -> Text {
-  defined = writer.definition("t", [writer.Column { name: "word", is_text: true }])
-  saved = writer.backup_start(backup_lsn, 64, writer.manifest([(2, defined)], open), [])
+  saved = backup_at(backup_lsn, tables: [(2, "t")], open: open)
   var result = CommandResult {}
   scenarios.run(main, autostart: false, files: [("backup", saved)], () => {
     var first = 1
     for part in records.split_where(each => each is none) {
-      var segment = log.segment_header(DatabaseId(1), first, first + part.size - 1)
-      for at, each in part { each?.append_to(edit segment, first + at) }
-      if not part.is_empty() { scenarios.write_file("log/{first}.wal", segment) }
+      if not part.is_empty() {
+        scenarios.write_file("log/{first}.wal", segment_of(part.filter_map(each => each), first))
+      }
+
       first += part.size + 1
     }
 
@@ -1207,8 +1171,7 @@ test "a drop isn't named if its table is seen not to be there" with scenarios {
 
 test "damage that a copy made up for is named, and what's unknown starts after the copy"
     with scenarios {
-  defined = writer.definition("t", [writer.Column { name: "word", is_text: true }])
-  saved = writer.backup_start(0, 64, writer.manifest([(1, defined)], []), [])
+  saved = backup_at(0, tables: [(1, "t")])
   var records = List.filled_by(13, at => writer.record(at + 1, 3, writer.le(8, at)))
   sound = writer.segment(1, records[..9])
   records[5][20] ^= 1

@@ -2,6 +2,7 @@
 import io
 import random
 import system { FakeDisk }
+import /test/fixtures { add_table, backup_at, drop_table, new_server, sealed, segment_of, word }
 import /test/full_restore
 import /test/writer
 import ./backup { BackupDamage }
@@ -207,7 +208,7 @@ test "a damaged byte in the backup stops every restore, or just that of its page
 test "a page that was freed with a lock before the backup gives no row of its earlier owner" {
   (theirs, ours, number) = (TableId(1), TableId(2), PageNumber(0))
   (idler, first, second) = (TransactionId(1), TransactionId(2), TransactionId(3))
-  (secret, mine) = (row.encode([:text("secret")]), row.encode([:text("mine")]))
+  (secret, mine) = (word("secret"), word("mine"))
   records: List<Record> = [
     :change(RowChange { transaction: idler, page: number, slot: 0, before: secret, after: [] }),
     :catalog(first, theirs, :drop("theirs")),
@@ -220,11 +221,8 @@ test "a page that was freed with a lock before the backup gives no row of its ea
     :commit(idler, Moment.epoch()),
   ]
 
-  var segment = log.segment_header(DatabaseId(1), 1, records.size)
-  for at, each in records { each.append_to(edit segment, at + 1) }
-  defined = writer.definition("ours", [writer.Column { name: "word", is_text: true }])
-  saved = writer.backup_start(7, 64, writer.manifest([(2, defined)], [(1, 1)]), [2])
-  History { backup: saved + writer.page(64, 0, 2, [mine]), segments: [segment] }.save()
+  saved = backup_at(7, tables: [(2, "ours")], open: [(1, 1)], owners: [2])
+  History { backup: saved + writer.page(64, 0, 2, [mine]), segments: [segment_of(records)] }.save()
 
   result = restored(Dropped { id: ours, name: "ours", lsn: 9 })
   expect result.csv() == "word\nmine\n"
@@ -232,16 +230,12 @@ test "a page that was freed with a lock before the backup gives no row of its ea
 }
 
 // A server whose table "t" has one row, which is backed up at record 4 and dropped at record 6.
-fn one_row_history(database: u64, word: Str) -> History {
-  var toy = Server.new(DatabaseId(database), 64), history = History {}
-  (creator, dropper) = (toy.begin(), toy.begin())
-  id = toy.create(creator, "t", [row.Column { name: "word", kind: :text }])
-  _ = toy.insert(creator, id, row.encode([:text(word)]))
-  toy.commit(creator, Moment.epoch())
+fn one_row_history(database: u64, text: Str) -> History {
+  var toy = new_server(database), history = History {}
+  id = add_table(edit toy, "t", [word(text)])
   toy.write_backup(bytes => history.backup.extend(bytes))
-  toy.alter(dropper, id, :drop("t"))
-  toy.commit(dropper, Moment.epoch())
-  history.segments.push((toy.seal_segment() else panic("it has logged a drop")).bytes)
+  drop_table(edit toy, id)
+  history.segments.push(sealed(edit toy))
   history
 }
 
@@ -255,8 +249,7 @@ fn csv_around<E>(meanwhile: fn() fails E) -> Text {
 }
 
 test "a segment that's replaced by another database's gives none of its rows" {
-  empty = writer.backup_start(0, 64, writer.manifest([], []), [])
-  History { ..one_row_history(1, "mine"), backup: empty }.save()
+  History { ..one_row_history(1, "mine"), backup: backup_at(0) }.save()
   expect csv_around(() => {}) == "word\nmine\n"
 
   theirs = one_row_history(2, "secret")
@@ -269,8 +262,7 @@ test "a backup that's overwritten by a later one doesn't give an empty table" {
   expect csv_around(() => {}) == "word\nmine\n"
 
   // By then the page is free, and the customer has made the table again.
-  defined = writer.definition("t", [writer.Column { name: "word", is_text: true }])
-  later = writer.backup_start(9, 64, writer.manifest([(2, defined)], []), [0])
+  later = backup_at(9, tables: [(2, "t")], owners: [0])
   expect csv_around(() => {
     var file = io.open_to_write("backup")
     file.write_at(0, later)

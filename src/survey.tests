@@ -1,5 +1,6 @@
 import io
 import system { FakeDisk }
+import /test/fixtures { segment_of }
 import ./ids { DatabaseId, TableId, TransactionId }
 import ./record { Record }
 import ./row
@@ -21,10 +22,8 @@ fn first_break(records: [Record]) -> Break? {
     open_transactions: Map.of_pairs([(open, Lsn(1))]),
   }
 
-  var segment = log.segment_header(snapshot.database, 1, records.size)
-  for at, each in records { each.append_to(edit segment, at + 1) }
   io.make_folders("log")
-  io.save("log/1.wal", segment)
+  io.save("log/1.wal", segment_of(records))
   Survey.new(snapshot, Archive.open("log", snapshot.database)).first_break
 }
 
