@@ -309,111 +309,91 @@ test "a damaged backup gives an explanation and no rows" with scenarios {
   })
 }
 
-// Runs commands on the files "backup" and "log" of a server that's backed up while it's empty.
-fn with_history(history: fn(edit Server), scene: fn()) {
-  var toy = Server.new(DatabaseId(1), 64), saved = List<u8>()
-  toy.write_backup(bytes => saved.extend(bytes))
-  history(edit toy)
-  segment = toy.seal_segment() else panic("the history logs something")
-  scenarios.run(
-    main,
-    autostart: false,
-    files: [("backup", saved), ("log/1.wal", segment.bytes)],
-    scene,
-  )
+// Runs a test's commands on a machine that has the file "backup", and these segments in the folder
+// "log", as 1.wal, 2.wal and so on.
+fn with_log(segments: [List<u8>], backup: List<u8> = backup_at(0), scene: fn()) {
+  var files: List<(Text, List<u8>)> = [("backup", backup)]
+  for at, segment in segments { files.push(("log/{at + 1}.wal", segment)) }
+  scenarios.run(main, autostart: false, files: files.map(file => (file.0[..], file.1[..])), scene)
 }
 
 test "the dropper's own delete is undone, and what commits while it waits is kept" with scenarios {
-  with_history(
-    (edit toy) => {
-      id = add_table(edit toy, "t", [word("deleted")])
-      (dropper, writer, idler) = (toy.begin(), toy.begin(), toy.begin())
-      expect toy.put(dropper, RowAddress { page: PageNumber(0), slot: 0 }, [])
-      _ = toy.insert(writer, id, word("late"))
-      _ = toy.insert(idler, id, word("too late"))
-      toy.alter(dropper, id, :drop("t"))
-      for transaction in [writer, dropper, idler] { toy.commit(transaction, Moment.epoch()) }
-    },
-    () => {
-      result = run_command("restore backup log t")
-      expect result.stdout == "word\ndeleted\nlate\n"
-      expect result.stderr.contains("unfinished transactions removed: 2\n")
-    },
-  )
+  var toy = new_server()
+  id = add_table(edit toy, "t", [word("deleted")])
+  (dropper, writer, idler) = (toy.begin(), toy.begin(), toy.begin())
+  expect toy.put(dropper, RowAddress { page: PageNumber(0), slot: 0 }, [])
+  _ = toy.insert(writer, id, word("late"))
+  _ = toy.insert(idler, id, word("too late"))
+  toy.alter(dropper, id, :drop("t"))
+  for transaction in [writer, dropper, idler] { toy.commit(transaction, Moment.epoch()) }
+
+  with_log([sealed(edit toy)], () => {
+    result = run_command("restore backup log t")
+    expect result.stdout == "word\ndeleted\nlate\n"
+    expect result.stderr.contains("unfinished transactions removed: 2\n")
+  })
 }
 
 test "a late rename or drop does nothing, and the rest of its transaction counts" with scenarios {
   change = each(CatalogChange.rename("orders"), CatalogChange.drop("other"))
-  with_history(
-    (edit toy) => {
-      orders = add_table(edit toy, "orders", [word("early")])
-      other = add_table(edit toy, "other", [word("other")])
-      late = toy.begin()
-      toy.alter(late, other, change)
-      toy.alter(late, orders, :rename("sales"))
-      _ = toy.insert(late, orders, word("late"))
-      drop_table(edit toy, other)
-      toy.commit(late, Moment.epoch() + 1s)
-      drop_table(edit toy, orders)
-    },
-    () => {
-      for (name, csv) in [("orders", "word\nearly\nlate\n"), ("other", "word\nother\n")] {
-        result = run_command("restore backup log {name}")
-        expect result.stderr.starts_with("restored") and not result.stderr.contains("warning")
-        expect result.exit_code == 0 and result.stdout == csv
-      }
+  var toy = new_server()
+  orders = add_table(edit toy, "orders", [word("early")])
+  other = add_table(edit toy, "other", [word("other")])
+  late = toy.begin()
+  toy.alter(late, other, change)
+  toy.alter(late, orders, :rename("sales"))
+  _ = toy.insert(late, orders, word("late"))
+  drop_table(edit toy, other)
+  toy.commit(late, Moment.epoch() + 1s)
+  drop_table(edit toy, orders)
 
-      listed = """
-        table 1 "sales" (was "orders"), dropped at 1970-01-01T00:00:00.000Z by record 17
-        table 2 "other", dropped at 1970-01-01T00:00:00.000Z by record 13
+  with_log([sealed(edit toy)], () => {
+    for (name, csv) in [("orders", "word\nearly\nlate\n"), ("other", "word\nother\n")] {
+      result = run_command("restore backup log {name}")
+      expect result.stderr.starts_with("restored") and not result.stderr.contains("warning")
+      expect result.exit_code == 0 and result.stdout == csv
+    }
 
-        """
-      expect run_command("list backup log") == CommandResult {
-        stdout: listed,
-        stderr: "the log ends at record 18, and its last commit is at 1970-01-01T00:00:00.000Z\n",
-      }
-    },
-  )
+    listed = """
+      table 1 "sales" (was "orders"), dropped at 1970-01-01T00:00:00.000Z by record 17
+      table 2 "other", dropped at 1970-01-01T00:00:00.000Z by record 13
+
+      """
+    expect run_command("list backup log") == CommandResult {
+      stdout: listed,
+      stderr: "the log ends at record 18, and its last commit is at 1970-01-01T00:00:00.000Z\n",
+    }
+  })
 }
 
 test "a name that three tables have had" with scenarios {
-  with_history(
-    (edit toy) => {
-      for text in ["first", "second"] { add_and_drop(edit toy, "t", [word(text)]) }
+  var toy = new_server()
+  for text in ["first", "second"] { add_and_drop(edit toy, "t", [word(text)]) }
+  _ = add_table(edit toy, "t", [word("third")])
 
-      _ = add_table(edit toy, "t", [word("third")])
-    },
-    () => {
-      expect run_command("restore backup log t") == refused([
-        "more than one dropped table has had that name, so choose one with --id:",
-        "  table 1 \"t\", dropped at 1970-01-01T00:00:00.000Z by record 6",
-        "  table 2 \"t\", dropped at 1970-01-01T00:00:00.000Z by record 13",
-      ])
-      result = run_command("restore backup log t --id 2")
-      expect result.stdout == "word\nsecond\n"
-      expect result.stderr.contains("note: table 3 \"t\" has had that name too")
-    },
-  )
+  with_log([sealed(edit toy)], () => {
+    expect run_command("restore backup log t") == refused([
+      "more than one dropped table has had that name, so choose one with --id:",
+      "  table 1 \"t\", dropped at 1970-01-01T00:00:00.000Z by record 6",
+      "  table 2 \"t\", dropped at 1970-01-01T00:00:00.000Z by record 13",
+    ])
+    result = run_command("restore backup log t --id 2")
+    expect result.stdout == "word\nsecond\n"
+    expect result.stderr.contains("note: table 3 \"t\" has had that name too")
+  })
 }
 
 // Restores a table called "t", whose drop is followed by `pending`, a lost segment and `later`.
 fn restore_before_gap(pending: fn(edit Server), later: fn(edit Server)) -> CommandResult {
-  var toy = Server.new(DatabaseId(1), 64), saved = List<u8>(), result = CommandResult {}
-  toy.write_backup(bytes => saved.extend(bytes))
+  var toy = new_server(), result = CommandResult {}
   add_and_drop(edit toy, "t", [word("first")])
   pending(edit toy)
-  early = toy.seal_segment() else panic("a table was dropped")
+  early = sealed(edit toy)
   _ = add_table(edit toy, "lost", [])
-  _ = toy.seal_segment()
+  _ = sealed(edit toy)
   later(edit toy)
-  late = toy.seal_segment() else panic("the history logs something")
 
-  scenarios.run(
-    main,
-    autostart: false,
-    files: [("backup", saved), ("log/1.wal", early.bytes), ("log/3.wal", late.bytes)],
-    () => result = run_command("restore backup log t"),
-  )
+  with_log([early, sealed(edit toy)], () => result = run_command("restore backup log t"))
   result
 }
 
@@ -471,8 +451,7 @@ test "a late rename or drop past a gap isn't mentioned" with scenarios {
 }
 
 test "a table whose drop may be in a later break isn't mistaken for an earlier one" with scenarios {
-  var toy = Server.new(DatabaseId(1), 64), saved = List<u8>(), parts = List<List<u8>>()
-  toy.write_backup(bytes => saved.extend(bytes))
+  var toy = new_server(), parts = List<List<u8>>()
   for text in ["first", "second"] {
     id = add_table(edit toy, "t", [word(text)])
     parts.push(sealed(edit toy))
@@ -485,16 +464,14 @@ test "a table whose drop may be in a later break isn't mistaken for an earlier o
   // The first table's life is whole, and part 4 has the second one's drop. Its header is damaged.
   kept: List<Int> = each([0, 1, 2, 3, 4], [0, 1, 3, 4], [0, 1, 3, 5], [0, 1, 3, 4, 5])
   parts[4][20] ^= 1
-  scenarios.run(main, autostart: false, files: [("backup", saved)], () => {
-    for at in kept { scenarios.write_file("log/{at}.wal", parts[at]) }
+  with_log(kept.map(at => parts[at]), () => {
     expect asks_for_id(run_command("restore backup log t"))
     expect run_command("restore backup log t --id 1").stdout == "word\nfirst\n"
   })
 }
 
 test "a table whose whole life is lost isn't mistaken for an earlier one" with scenarios {
-  var toy = Server.new(DatabaseId(1), 64), saved = List<u8>(), parts = List<List<u8>>()
-  toy.write_backup(bytes => saved.extend(bytes))
+  var toy = new_server(), parts = List<List<u8>>()
   for (name, text) in [("orders", "stale"), ("orders", "fresh"), ("other", "other")] {
     add_and_drop(edit toy, name, [word(text)])
     parts.push(sealed(edit toy))
@@ -506,8 +483,7 @@ test "a table whose whole life is lost isn't mistaken for an earlier one" with s
     (parts[1][..40], "record 8 in 2.wal is damaged: the file ends before the record does")
   }
 
-  scenarios.run(main, autostart: false, files: [("backup", saved), ("log/1.wal", parts[0])], () => {
-    scenarios.write_file("log/2.wal", rest)
+  with_log([parts[0], rest], () => {
     expect run_command("restore backup log orders") == refused([
       the_break,
       "another table of that name may have been dropped from there on",
@@ -522,66 +498,64 @@ test "a table whose whole life is lost isn't mistaken for an earlier one" with s
 }
 
 test "one bad row means that no rows are printed" with scenarios {
-  with_history(
-    (edit toy) => { add_and_drop(edit toy, "t", [word("good"), [0, 9]]) },
-    () => {
-      expect run_command("restore backup log t")
-        == refused(["the row in slot 1 of page 0 doesn't suit the table's columns"])
-    },
-  )
+  var toy = new_server()
+  add_and_drop(edit toy, "t", [word("good"), [0, 9]])
+
+  with_log([sealed(edit toy)], () => {
+    expect run_command("restore backup log t")
+      == refused(["the row in slot 1 of page 0 doesn't suit the table's columns"])
+  })
 }
 
 test "a name that a table has had many times is shown once" with scenarios {
-  with_history(
-    (edit toy) => {
-      (id, renamer) = (add_table(edit toy, "b", []), toy.begin())
-      for name in ["a", "b", "a", "c"] { toy.alter(renamer, id, :rename(name)) }
-      toy.commit(renamer, Moment.epoch())
-    },
-    () => {
-      expect run_command("list backup log").stdout == "table 1 \"c\" (was \"b\", \"a\")\n"
-    },
-  )
+  var toy = new_server()
+  (id, renamer) = (add_table(edit toy, "b", []), toy.begin())
+  for name in ["a", "b", "a", "c"] { toy.alter(renamer, id, :rename(name)) }
+  toy.commit(renamer, Moment.epoch())
+
+  with_log([sealed(edit toy)], () => {
+    expect run_command("list backup log").stdout == "table 1 \"c\" (was \"b\", \"a\")\n"
+  })
 }
 
 test "a table's name can't control the terminal" with scenarios {
-  with_history(
-    (edit toy) => _ = add_table(edit toy, "a\n\u{1b}[31m", []),
-    () => {
-      expect run_command("list backup log").stdout == "table 1 \"a\u{fffd}\u{fffd}[31m\"\n"
-    },
-  )
+  var toy = new_server()
+  _ = add_table(edit toy, "a\n\u{1b}[31m", [])
+
+  with_log([sealed(edit toy)], () => {
+    expect run_command("list backup log").stdout == "table 1 \"a\u{fffd}\u{fffd}[31m\"\n"
+  })
 }
 
 test "a table whose name has a NUL is restored by its id, and an empty name is a name"
     with scenarios {
-  with_history(
-    (edit toy) => for (name, text) in [("a\u{0}b", "nul"), ("", "empty")] {
-      add_and_drop(edit toy, name, [word(text)])
-    },
-    () => {
-      expect run_command("restore backup log ''").stdout == "word\nempty\n"
-      expect run_command("restore backup log --id 1").stdout == "word\nnul\n"
-    },
-  )
+  var toy = new_server()
+  for (name, text) in [("a\u{0}b", "nul"), ("", "empty")] {
+    add_and_drop(edit toy, name, [word(text)])
+  }
+
+  with_log([sealed(edit toy)], () => {
+    expect run_command("restore backup log ''").stdout == "word\nempty\n"
+    expect run_command("restore backup log --id 1").stdout == "word\nnul\n"
+  })
 }
 
 type FewNames = List<row.Name> where 1 <= it.size <= 3
 
 test "each dropped table that list shows is restored by its id, whatever its name" (names: FewNames)
     with scenarios {
-  with_history(
-    (edit toy) => for at, name in names { add_and_drop(edit toy, name, [word("row {at}")]) },
-    () => {
-      listed = run_command("list backup log").stdout
-      expect listed.lines().size == names.size
-      for at, line in listed.lines() {
-        id = line.split(' ').get(1) else panic("a line starts with \"table\" and an id")
-        result = run_command("restore backup log --id {id}")
-        expect result.exit_code == 0 and result.stdout == "word\nrow {at}\n"
-      }
-    },
-  )
+  var toy = new_server()
+  for at, name in names { add_and_drop(edit toy, name, [word("row {at}")]) }
+
+  with_log([sealed(edit toy)], () => {
+    listed = run_command("list backup log").stdout
+    expect listed.lines().size == names.size
+    for at, line in listed.lines() {
+      id = line.split(' ').get(1) else panic("a line starts with \"table\" and an id")
+      result = run_command("restore backup log --id {id}")
+      expect result.exit_code == 0 and result.stdout == "word\nrow {at}\n"
+    }
+  })
 }
 
 // Of these bytes, std escapes those that aren't UTF-8, and also those that spell an escape.
@@ -605,45 +579,43 @@ test "an argument finds just the table whose name has its bytes" (picks: FewPick
   argument = system.decode_file_name(asked)  // This is what a real main is given.
   lookalikes = Set.of([argument, asked.utf8_lossy(), "other"]).keys()
   names = lookalikes.filter(name => has_own or name.bytes != asked)
-  with_history(
-    (edit toy) => for at, name in names { add_and_drop(edit toy, name, [word("row {at}")]) },
-    () => {
-      own = names.find_where(name => name.bytes == asked)
-      before = "restore backup log --before {7 * (own else 0) + 5}"
-      for command in ["restore backup log", before, "history backup log"] {
-        result = run_command("{command} '{argument}'")
-        if own is some(at) {
-          expect result.exit_code == 0 and result == run_command("{command} --id {at + 1}")
-        } else {
-          expect is_refusal(result, "there's no such table")
-        }
+  var toy = new_server()
+  for at, name in names { add_and_drop(edit toy, name, [word("row {at}")]) }
+
+  with_log([sealed(edit toy)], () => {
+    own = names.find_where(name => name.bytes == asked)
+    before = "restore backup log --before {7 * (own else 0) + 5}"
+    for command in ["restore backup log", before, "history backup log"] {
+      result = run_command("{command} '{argument}'")
+      if own is some(at) {
+        expect result.exit_code == 0 and result == run_command("{command} --id {at + 1}")
+      } else {
+        expect is_refusal(result, "there's no such table")
       }
-    },
-  )
+    }
+  })
 }
 
 test "a page that another table reuses leaves the scratch area, and its records are skipped"
     with scenarios {
-  with_history(
-    (edit toy) => {
-      id = add_table(edit toy, "t", [word("gone")])
-      deleter = toy.begin()
-      expect toy.put(deleter, RowAddress { page: PageNumber(0), slot: 0 }, [])
-      toy.commit(deleter, Moment.epoch())
-      other = add_table(edit toy, "other", [word("secret")])
-      expect toy.pages_of(other) == [PageNumber(0)]
-      drop_table(edit toy, id)
-    },
-    () => {
-      result = run_command("restore backup log t")
-      expect result.stdout == "word\n"
-      expect result.stderr.ends_with(
-        "6 replayed, 6 skipped\nmost pages in the scratch area: 1\n"
-          + "note: if it had rows earlier, history shows the record to give to --before\n"
-          + "the log ends at record 13, and its last commit is at 1970-01-01T00:00:00.000Z\n"
-      )
-    },
-  )
+  var toy = new_server()
+  id = add_table(edit toy, "t", [word("gone")])
+  deleter = toy.begin()
+  expect toy.put(deleter, RowAddress { page: PageNumber(0), slot: 0 }, [])
+  toy.commit(deleter, Moment.epoch())
+  other = add_table(edit toy, "other", [word("secret")])
+  expect toy.pages_of(other) == [PageNumber(0)]
+  drop_table(edit toy, id)
+
+  with_log([sealed(edit toy)], () => {
+    result = run_command("restore backup log t")
+    expect result.stdout == "word\n"
+    expect result.stderr.ends_with(
+      "6 replayed, 6 skipped\nmost pages in the scratch area: 1\n"
+        + "note: if it had rows earlier, history shows the record to give to --before\n"
+        + "the log ends at record 13, and its last commit is at 1970-01-01T00:00:00.000Z\n"
+    )
+  })
 }
 
 test "a table that was never dropped is restored to just before a record" with scenarios {
@@ -713,67 +685,61 @@ test "with an id, a break from the moment on gives only a warning" with scenario
 }
 
 test "a name that two tables have had needs an id, whatever the moment" with scenarios {
-  with_history(
-    (edit toy) => {
-      first = add_table(edit toy, "t", [word("first")])
-      second = add_table(edit toy, "new", [word("second")])
-      drop_table(edit toy, first)
-      renamer = toy.begin()
-      toy.alter(renamer, second, :rename("t"))
-      toy.commit(renamer, Moment.epoch())
-    },
-    () => {
-      first_line = "table 1 \"t\", dropped at 1970-01-01T00:00:00.000Z by record 10"
-      for moment in [
-        "0", "4", "8", "9", "11", "99", "1970-01-01T00:00:00Z", "2027-01-01T00:00:00Z",
-      ] {
-        expect run_command("restore backup log t --before {moment}") == refused([
-          "more than one table has had that name, so choose one with --id:",
-          "  {first_line}",
-          "  table 2 \"t\" (was \"new\")",
-        ])
-      }
+  var toy = new_server()
+  first = add_table(edit toy, "t", [word("first")])
+  second = add_table(edit toy, "new", [word("second")])
+  drop_table(edit toy, first)
+  renamer = toy.begin()
+  toy.alter(renamer, second, :rename("t"))
+  toy.commit(renamer, Moment.epoch())
 
-      expect run_command("restore backup log t --id 1 --before 8").stdout == "word\nfirst\n"
-      expect run_command("restore backup log t --id 2 --before 11").stdout == "word\nsecond\n"
-      expect run_command("restore backup log new --before 9").stdout == "word\nsecond\n"
-      for (id, range) in [
-        (1, "5 to 10 for {first_line}"),
-        (2, "9 to 14 for table 2 \"t\" (was \"new\")"),
-      ] {
-        expect run_command("restore backup log t --id {id} --before 4") == refused([
-          "no such table is known to exist at that moment",
-          "--before can be one of these numbers:",
-          "  {range}",
-        ])
-      }
-    },
-  )
+  with_log([sealed(edit toy)], () => {
+    first_line = "table 1 \"t\", dropped at 1970-01-01T00:00:00.000Z by record 10"
+    for moment in ["0", "4", "8", "9", "11", "99", "1970-01-01T00:00:00Z", "2027-01-01T00:00:00Z"] {
+      expect run_command("restore backup log t --before {moment}") == refused([
+        "more than one table has had that name, so choose one with --id:",
+        "  {first_line}",
+        "  table 2 \"t\" (was \"new\")",
+      ])
+    }
+
+    expect run_command("restore backup log t --id 1 --before 8").stdout == "word\nfirst\n"
+    expect run_command("restore backup log t --id 2 --before 11").stdout == "word\nsecond\n"
+    expect run_command("restore backup log new --before 9").stdout == "word\nsecond\n"
+    for (id, range) in [
+      (1, "5 to 10 for {first_line}"),
+      (2, "9 to 14 for table 2 \"t\" (was \"new\")"),
+    ] {
+      expect run_command("restore backup log t --id {id} --before 4") == refused([
+        "no such table is known to exist at that moment",
+        "--before can be one of these numbers:",
+        "  {range}",
+      ])
+    }
+  })
 }
 
 test "a time just after a drop doesn't give the table that took the name later" with scenarios {
   start = Moment.from_seconds(1_798_761_600)
-  with_history(
-    (edit toy) => {
-      orders = add_table(edit toy, "orders", [word("ours")])
-      staging = add_table(edit toy, "staging", [word("theirs")])
-      (dropper, renamer) = (toy.begin(), toy.begin())
-      toy.alter(dropper, orders, :drop("orders"))
-      toy.commit(dropper, start + 1m)
-      toy.alter(renamer, staging, :rename("orders"))
-      toy.commit(renamer, start + 2m)
-    },
-    () => {
-      command = "restore backup log orders --before"
-      expect run_command("{command} 2027-01-01T00:01:01Z") == refused([
-        "more than one table has had that name, so choose one with --id:",
-        "  table 1 \"orders\", dropped at 2027-01-01T00:01:00.000Z by record 10",
-        "  table 2 \"orders\" (was \"staging\")",
-      ])
-      expect run_command("{command} 2027-01-01T00:01:00Z --id 1").stdout == "word\nours\n"
-      expect run_command("{command} 2027-01-01T00:01:01Z --id 2").stdout == "word\ntheirs\n"
-    },
-  )
+  var toy = new_server()
+  orders = add_table(edit toy, "orders", [word("ours")])
+  staging = add_table(edit toy, "staging", [word("theirs")])
+  (dropper, renamer) = (toy.begin(), toy.begin())
+  toy.alter(dropper, orders, :drop("orders"))
+  toy.commit(dropper, start + 1m)
+  toy.alter(renamer, staging, :rename("orders"))
+  toy.commit(renamer, start + 2m)
+
+  with_log([sealed(edit toy)], () => {
+    command = "restore backup log orders --before"
+    expect run_command("{command} 2027-01-01T00:01:01Z") == refused([
+      "more than one table has had that name, so choose one with --id:",
+      "  table 1 \"orders\", dropped at 2027-01-01T00:01:00.000Z by record 10",
+      "  table 2 \"orders\" (was \"staging\")",
+    ])
+    expect run_command("{command} 2027-01-01T00:01:00Z --id 1").stdout == "word\nours\n"
+    expect run_command("{command} 2027-01-01T00:01:01Z --id 2").stdout == "word\ntheirs\n"
+  })
 }
 
 test "a time stands for the first commit that's at it or later" with scenarios {
@@ -838,15 +804,15 @@ test "a value that's spelled like a null is quoted, and a column's name isn't" w
 }
 
 test "in a table of one column, a null's line is the text just as it was given" with scenarios {
-  with_history(
-    (edit toy) => {
-      add_and_drop(edit toy, "t", [row.encode([:null]), word(""), word("NULLS")])
-    },
-    () => for text in ["", "NULL", " ", "-", "-1", "∅", `\.`, "\u{feff}"] {
+  var toy = new_server()
+  add_and_drop(edit toy, "t", [row.encode([:null]), word(""), word("NULLS")])
+
+  with_log([sealed(edit toy)], () => {
+    for text in ["", "NULL", " ", "-", "-1", "∅", `\.`, "\u{feff}"] {
       expect run_command("restore backup log t --null '{text}'").stdout
         == "word\n{text}\n\"\"\nNULLS\n"
-    },
-  )
+    }
+  })
 }
 
 test "a wrong --null is refused before any file is read" with scenarios {
@@ -918,39 +884,31 @@ test "a history takes an id if the log has a break, and goes as far as that" wit
 }
 
 test "a table that was emptied and dropped is got back by its history" with scenarios {
-  with_history(
-    (edit toy) => {
-      (id, deleter) = (add_table(edit toy, "t", [word("a"), word("b")]), toy.begin())
-      for slot in 0..2 {
-        _ = toy.put(deleter, RowAddress { page: PageNumber(0), slot: u16(slot) }, [])
-      }
+  var toy = new_server()
+  (id, deleter) = (add_table(edit toy, "t", [word("a"), word("b")]), toy.begin())
+  for slot in 0..2 {
+    _ = toy.put(deleter, RowAddress { page: PageNumber(0), slot: u16(slot) }, [])
+  }
 
-      toy.commit(deleter, Moment.epoch() + 1us)
-      drop_table(edit toy, id)
-      _ = add_table(edit toy, "t", [])
-    },
-    () => {
-      expect run_command("history backup log t") == refused([
-        "more than one table has had that name, so choose one with --id:",
-        "  table 1 \"t\", dropped at 1970-01-01T00:00:00.000Z by record 11",
-        "  table 2 \"t\"",
-      ])
-      expect run_command("history backup log t --id 1").stdout == history_csv([
-        "5,1970-01-01T00:00:00.000Z,2,0,0,2,create",
-        "8,1970-01-01T00:00:00.000001Z,0,0,2,0,",
-        "11,1970-01-01T00:00:00.000Z,0,0,0,0,drop",
-      ])
-      for moment in ["8", "1970-01-01T00:00:00.000001Z"] {
-        expect run_command("restore backup log t --id 1 --before {moment}").stdout == "word\na\nb\n"
-      }
-    },
-  )
-}
+  toy.commit(deleter, Moment.epoch() + 1us)
+  drop_table(edit toy, id)
+  _ = add_table(edit toy, "t", [])
 
-// Runs commands on a backup that has no tables, and on the records that come just after it.
-fn with_records(backup_lsn: Lsn, records: [Record], scene: fn()) {
-  (saved, segment) = (backup_at(backup_lsn), segment_of(records, backup_lsn + 1))
-  scenarios.run(main, autostart: false, files: [("backup", saved), ("log/1.wal", segment)], scene)
+  with_log([sealed(edit toy)], () => {
+    expect run_command("history backup log t") == refused([
+      "more than one table has had that name, so choose one with --id:",
+      "  table 1 \"t\", dropped at 1970-01-01T00:00:00.000Z by record 11",
+      "  table 2 \"t\"",
+    ])
+    expect run_command("history backup log t --id 1").stdout == history_csv([
+      "5,1970-01-01T00:00:00.000Z,2,0,0,2,create",
+      "8,1970-01-01T00:00:00.000001Z,0,0,2,0,",
+      "11,1970-01-01T00:00:00.000Z,0,0,0,0,drop",
+    ])
+    for moment in ["8", "1970-01-01T00:00:00.000001Z"] {
+      expect run_command("restore backup log t --id 1 --before {moment}").stdout == "word\na\nb\n"
+    }
+  })
 }
 
 const create_t: CatalogChange = :create("t", word_columns)
@@ -969,7 +927,7 @@ test "a history starts at the create's commit, and any rename after that counts"
     :commit(later, Moment.epoch()),
   ]
 
-  with_records(0, records, () => {
+  with_log([segment_of(records)], () => {
     expect run_command("history backup log t").stdout == history_csv([
       "7,1970-01-01T00:00:00.000Z,1,0,0,1,create",
       "8,1970-01-01T00:00:00.000Z,0,0,0,1,rename",
@@ -983,7 +941,8 @@ test "a table may be created by the last record that the format allows" with sce
     :catalog(creator, TableId(1), create_t),
     :commit(creator, Moment.epoch()),
   ]
-  with_records(last - 2, records, () => {
+
+  with_log([segment_of(records, last - 1)], backup_at(last - 2), () => {
     expect run_command("history backup log t") == CommandResult {
       stdout: history_csv(["{last},1970-01-01T00:00:00.000Z,0,0,0,0,create"]),
       stderr: "the log ends at record {last}, and its last commit is at 1970-01-01T00:00:00.000Z\n",
@@ -997,15 +956,14 @@ test "a table may be created by the last record that the format allows" with sce
 fn last_message(result: CommandResult) -> Text { result.stderr.lines().last() else "" }
 
 test "a log whose newest segment wasn't copied says where it ends" with scenarios {
-  var toy = Server.new(DatabaseId(1), 64), saved = List<u8>(), files = List<(Text, List<u8>)>()
-  toy.write_backup(bytes => saved.extend(bytes))
-  for (file, text) in [("log/0.wal", "older"), ("log/1.wal.partial", "newer")] {
-    add_and_drop(edit toy, "t", [word(text)])
-    files.push((file, sealed(edit toy)))
-  }
+  var toy = new_server()
+  add_and_drop(edit toy, "t", [word("older")])
+  copied = sealed(edit toy)
+  add_and_drop(edit toy, "t", [word("newer")])
+  partial = sealed(edit toy)
 
-  scenarios.run(main, autostart: false, files: [("backup", saved)], () => {
-    for (file, bytes) in files { scenarios.write_file(file, bytes) }
+  with_log([copied], () => {
+    scenarios.write_file("log/2.wal.partial", partial)
     result = run_command("restore backup log t")
     expect result.exit_code == 0 and result.stdout == "word\nolder\n"
     expect last_message(result)
@@ -1066,13 +1024,11 @@ test "every answer ends by saying where the log ends or breaks" (seed: Int, has_
   }
 
   table = model.tables[rng.below(model.tables.size)]
-  scenarios.run(main, autostart: false, files: [("backup", model.backup)], () => {
-    scenarios.write_file("log/theirs.wal", writer.segment_header(1, 9999, database: 2))
-    for (first, last) in [(1, gap - 1), (gap + 1, end)] {
-      if first > last { continue }
-      scenarios.write_file("log/{first}.wal", writer.segment(first, model.records[first - 1..last]))
-    }
+  ours = [(1, gap - 1), (gap + 1, end)]
+    .filter(((first, last)) => first <= last)
+    .map(((first, last)) => writer.segment(first, model.records[first - 1..last]))
 
+  with_log(ours + [writer.segment_header(1, 9999, database: 2)], model.backup, () => {
     expect last_message(run_command("list backup log")) == expected
     for request in ["--id {table.id}", "'{table.names.first() else "a"}'"] {
       for command in [
@@ -1091,21 +1047,17 @@ test "every answer ends by saying where the log ends or breaks" (seed: Int, has_
 // Asks for "t", which is table 2 in the backup. `records` is the log from record 1, with none for
 // each that's missing, and `open` has each open transaction and its first record.
 fn refusal_for(records: [Record?], backup_lsn: Lsn = 0, open: [(Int, Int)] = []) -> Text {
-  saved = backup_at(backup_lsn, tables: [(2, "t")], open: open)
-  var result = CommandResult {}
-  scenarios.run(main, autostart: false, files: [("backup", saved)], () => {
-    var first = 1
-    for part in records.split_where(each => each is none) {
-      if not part.is_empty() {
-        scenarios.write_file("log/{first}.wal", segment_of(part.filter_map(each => each), first))
-      }
-
-      first += part.size + 1
+  var segments = List<List<u8>>(), first = 1, result = CommandResult {}
+  for part in records.split_where(each => each is none) {
+    if not part.is_empty() {
+      segments.push(segment_of(part.filter_map(each => each), first))
     }
 
-    result = run_command("restore backup log t")
-  })
+    first += part.size + 1
+  }
 
+  backup = backup_at(backup_lsn, tables: [(2, "t")], open: open)
+  with_log(segments, backup, () => result = run_command("restore backup log t"))
   expect is_refusal(result, "")
   result.stderr
 }
@@ -1171,13 +1123,12 @@ test "a drop isn't named if its table is seen not to be there" with scenarios {
 
 test "damage that a copy made up for is named, and what's unknown starts after the copy"
     with scenarios {
-  saved = backup_at(0, tables: [(1, "t")])
   var records = List.filled_by(13, at => writer.record(at + 1, 3, writer.le(8, at)))
   sound = writer.segment(1, records[..9])
   records[5][20] ^= 1
-  scenarios.run(main, autostart: false, files: [("backup", saved), ("log/a.wal", sound)], () => {
-    scenarios.write_file("log/b.wal", writer.segment(6, records[5..]))
-    the_break = "record 6 in b.wal is damaged: its checksum is wrong"
+
+  with_log([sound, writer.segment(6, records[5..])], backup_at(0, tables: [(1, "t")]), () => {
+    the_break = "record 6 in 2.wal is damaged: its checksum is wrong"
     expect run_command("history backup log --id 1") == CommandResult {
       stdout: history_csv([]),
       stderr: "warning: {the_break}. What happened from record 10 on is unknown\n",
