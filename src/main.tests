@@ -2,9 +2,13 @@
 import random
 import system
 import time
-import server/scenarios { CommandResult, check_concurrent, read_file_bytes, run_command }
+import server/scenarios { CommandResult, read_file_bytes, run_command }
+import /test/commands/machine {
+  asks_for_id, history_csv, history_sample, is_refusal, large, large_summary, refused,
+  restore_sample, small, with_log, with_no_files, with_sample, write_sample,
+}
 import /test/fixtures {
-  add_and_drop, add_table, backup_at, drop_table, new_server, sealed, segment_of, word,
+  add_and_drop, add_table, backup_at, create_t, drop_table, new_server, sealed, segment_of, word,
   word_columns,
 }
 import /test/model { Model }
@@ -15,118 +19,6 @@ import ./page { Page }
 import ./record { CatalogChange, Record, RowChange }
 import ./row
 import ./sample/server { RowAddress, Server }
-
-// A sample, with what `list` and `restore` say of its "orders" table and of the end of its log.
-data Sample { steps: Size, orders_line: Text, orders_csv: Text, log_end: Text }
-
-// It's backed up at record 49, and its segments start at 1, 34, 50, 64, 75, 84, 98 and 117.
-const small = Sample {
-  steps: 20,
-  orders_line: `table 1 "orders_2026" (was "orders"), dropped at 2027-01-01T00:01:43.000Z`
-    + " by record 104",
-  orders_csv: "serial,table_id,note\n36,1,\n42,1,paid\n47,1,shipped to Zürich\n",
-  log_end: "the log ends at record 131, and its last commit is at 2027-01-01T00:02:05.000Z\n",
-}
-
-// In its backup, "orders" has just page 6, out of 8 pages of 512 bytes.
-const large = Sample {
-  steps: 40,
-  orders_line: `table 1 "orders_2026" (was "orders"), dropped at 2027-01-01T00:03:39.000Z`
-    + " by record 220",
-  orders_csv: "serial,table_id,note\n79,1,\"\"\n22,1,shipped to Zürich\n"
-    + "60,1,\"fragile, \"\"this way up\"\"\"\n71,1,\"\"\n117,1,shipped to Zürich\n",
-  log_end: "the log ends at record 290, and its last commit is at 2027-01-01T00:04:49.000Z\n",
-}
-
-const restore_sample = "restore s/backup s/log"
-const history_sample = "history s/backup s/log"
-
-fn with_no_files(scene: fn()) { scenarios.run(main, autostart: false, scene) }
-
-fn write_sample(folder: Str, steps: Size) {
-  expect run_command("sample --out {folder} --steps {steps}") == CommandResult {}
-}
-
-// Runs a test's commands on a machine that has the sample in the folder s.
-fn with_sample(sample: Sample, scene: fn()) {
-  with_no_files(() => {
-    write_sample("s", sample.steps)
-    scene()
-  })
-}
-
-test "the sample is the same each time, and never overwrites a folder" with scenarios {
-  with_sample(large, () => {
-    write_sample("again", steps: 40)
-    expect run_command("sample --out s --seed 2").exit_code == 2
-    expect read_file_bytes("s/backup") is not none
-    expect read_file_bytes("s/backup") == read_file_bytes("again/backup")
-  })
-}
-
-test "two samples that are written to one folder at once aren't mixed" with scenarios {
-  with_no_files(() => {
-    check_concurrent("sample --out s --steps 0", "sample --out s --steps 0 --seed 2", busy: [
-      "already exists",
-    ])
-  })
-}
-
-test "a longer sample's log isn't taken for a shorter one's" with scenarios {
-  with_no_files(() => {
-    write_sample("a", steps: 4)
-    write_sample("b", steps: 10)
-    expect is_refusal(run_command("restore a/backup b/log orders"), "another database")
-
-    listed = """
-      table 1 "orders_2026" (was "orders"), dropped at 2027-01-01T00:00:42.000Z by record 43
-      table 2 "customers"
-      table 3 "products"
-      table 4 "carts"
-      table 5 "reviews"
-      table 6 "sessions"
-      table 7 "events"
-      table 8 "audit"
-
-      """
-    expect run_command("list a/backup a/log") == CommandResult {
-      stdout: listed,
-      stderr: "the log ends at record 53, and its last commit is at 2027-01-01T00:00:42.000Z\n",
-    }
-  })
-}
-
-// So few that two samples often share their steps or their seed, or have the same sum of the two.
-type FewSteps = Int where 0 <= it <= 3
-type SmallSeed = Int where -1 <= it <= 2
-
-test "two samples are the same, or else are different databases" (
-  first: (FewSteps, SmallSeed),
-  second: (FewSteps, SmallSeed),
-) with scenarios {
-  with_no_files(() => {
-    for (folder, (steps, seed)) in [("a", first), ("b", second)] {
-      expect run_command("sample --out {folder} --steps {steps} --seed={seed}") == CommandResult {}
-    }
-
-    mixed = run_command("restore a/backup b/log orders")
-    if first == second {
-      expect read_file_bytes("a/backup") == read_file_bytes("b/backup")
-      expect mixed.exit_code == 0 and mixed == run_command("restore a/backup a/log orders")
-    } else {
-      expect is_refusal(mixed, "0000000001.wal was ignored: it belongs to another database")
-    }
-  })
-}
-
-test "list shows each table, with its former names and its drop" with scenarios {
-  with_sample(large, () => {
-    listed = run_command("list s/backup s/log")
-    expect listed.exit_code == 0 and listed.stderr == large.log_end
-    expect listed.stdout.starts_with("{large.orders_line}\ntable 2 \"customers\"\n")
-    expect listed.stdout.lines().size == 8
-  })
-}
 
 test "list goes only as far as a gap, and says so" with scenarios {
   with_sample(large, () => {
@@ -148,29 +40,6 @@ test "a wrong file or a missing one is reported" with scenarios {
     expect run_command("list s/backup x")
       == CommandResult { exit_code: 2, stderr: "restore-table: \"x\": no such file or folder\n" }
   })
-}
-
-const large_summary = """
-  restored {large.orders_line}
-  rows: 5
-  unfinished transactions removed: 3
-  backup pages: 1 read, 7 skipped
-  log records: 31 replayed, 142 skipped
-  most pages in the scratch area: 1
-
-  """
-
-fn refused(reasons: [Str]) -> CommandResult {
-  CommandResult { exit_code: 1, stderr: reasons.map(each => "restore-table: {each}\n").join("") }
-}
-
-fn is_refusal(result: CommandResult, reason: Str) -> Bool {
-  result.exit_code == 1 and result.stdout == "" and result.stderr.contains(reason)
-}
-
-fn asks_for_id(result: CommandResult) -> Bool {
-  is_refusal(result, "another table of that name may have been dropped from there on")
-    and result.stderr.contains("or choose an earlier table of that name with --id")
 }
 
 test "a table is restored under either of its names" with scenarios {
@@ -307,14 +176,6 @@ test "a damaged backup gives an explanation and no rows" with scenarios {
     expect run_command("{restore_sample} orders --before 83") == refused([reason])
     expect run_command("{history_sample} orders") == refused([reason])
   })
-}
-
-// Runs a test's commands on a machine that has the file "backup", and these segments in the folder
-// "log", as 1.wal, 2.wal and so on.
-fn with_log(segments: [List<u8>], backup: List<u8> = backup_at(0), scene: fn()) {
-  var files: List<(Text, List<u8>)> = [("backup", backup)]
-  for at, segment in segments { files.push(("log/{at + 1}.wal", segment)) }
-  scenarios.run(main, autostart: false, files: files.map(file => (file.0[..], file.1[..])), scene)
 }
 
 test "the dropper's own delete is undone, and what commits while it waits is kept" with scenarios {
@@ -504,26 +365,6 @@ test "one bad row means that no rows are printed" with scenarios {
   with_log([sealed(edit toy)], () => {
     expect run_command("restore backup log t")
       == refused(["the row in slot 1 of page 0 doesn't suit the table's columns"])
-  })
-}
-
-test "a name that a table has had many times is shown once" with scenarios {
-  var toy = new_server()
-  (id, renamer) = (add_table(edit toy, "b", []), toy.begin())
-  for name in ["a", "b", "a", "c"] { toy.alter(renamer, id, :rename(name)) }
-  toy.commit(renamer, Moment.epoch())
-
-  with_log([sealed(edit toy)], () => {
-    expect run_command("list backup log").stdout == "table 1 \"c\" (was \"b\", \"a\")\n"
-  })
-}
-
-test "a table's name can't control the terminal" with scenarios {
-  var toy = new_server()
-  _ = add_table(edit toy, "a\n\u{1b}[31m", [])
-
-  with_log([sealed(edit toy)], () => {
-    expect run_command("list backup log").stdout == "table 1 \"a\u{fffd}\u{fffd}[31m\"\n"
   })
 }
 
@@ -832,10 +673,6 @@ test "a wrong --null is refused before any file is read" with scenarios {
   })
 }
 
-fn history_csv(lines: [Str]) -> Text {
-  "record,time,inserted,updated,deleted,rows,event\n" + lines.map(line => "{line}\n").join("")
-}
-
 test "a history has a line for each commit that changed the table" with scenarios {
   with_sample(small, () => {
     stdout = history_csv([
@@ -910,8 +747,6 @@ test "a table that was emptied and dropped is got back by its history" with scen
     }
   })
 }
-
-const create_t: CatalogChange = :create("t", word_columns)
 
 test "a history starts at the create's commit, and any rename after that counts" with scenarios {
   (creator, early, later) = (TransactionId(1), TransactionId(2), TransactionId(3))

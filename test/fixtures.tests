@@ -1,12 +1,13 @@
 // Builds small backups and logs for the tests. Their tables have one column of text, called "word".
 import /src/ids { DatabaseId, Lsn, TableId }
 import /src/log
-import /src/record { Record }
+import /src/record { CatalogChange, Record }
 import /src/row { Columns, Name }
 import /src/sample/server { Server }
 import ./writer
 
 pub const word_columns: Columns = [row.Column { name: "word", kind: :text }]
+pub const create_t: CatalogChange = :create("t", word_columns)
 
 pub fn word(text: Str) -> List<u8> { row.encode([:text(text)]) }
 
