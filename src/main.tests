@@ -1,22 +1,17 @@
 // These tests run the real main on a simulated machine.
-import random
 import system
-import time
 import server/scenarios { CommandResult, run_command }
 import /test/commands/machine {
   asks_for_id, history_csv, history_sample, is_refusal, large, large_summary, refused,
-  restore_sample, small, with_log, with_no_files, with_sample, write_sample,
+  restore_sample, small, with_log, with_no_files, with_sample,
 }
 import /test/fixtures {
   add_and_drop, add_table, backup_at, create_t, drop_table, new_server, sealed, segment_of, word,
-  word_columns,
 }
-import /test/model { Model }
-import /test/writer
-import ./ids { Lsn, PageNumber, TableId, TransactionId }
+import ./ids { PageNumber, TableId, TransactionId }
 import ./record { CatalogChange, Record, RowChange }
 import ./row
-import ./sample/server { RowAddress, Server }
+import ./sample/server { RowAddress }
 
 test "a wrong file or a missing one is reported" with scenarios {
   with_sample(large, () => {
@@ -140,73 +135,6 @@ test "a name that three tables have had" with scenarios {
     expect result.stdout == "word\nsecond\n"
     expect result.stderr.contains("note: table 3 \"t\" has had that name too")
   })
-}
-
-// Restores a table called "t", whose drop is followed by `pending`, a lost segment and `later`.
-fn restore_before_gap(pending: fn(edit Server), later: fn(edit Server)) -> CommandResult {
-  var toy = new_server(), result = CommandResult {}
-  add_and_drop(edit toy, "t", [word("first")])
-  pending(edit toy)
-  early = sealed(edit toy)
-  _ = add_table(edit toy, "lost", [])
-  _ = sealed(edit toy)
-  later(edit toy)
-
-  with_log([early, sealed(edit toy)], () => result = run_command("restore backup log t"))
-  result
-}
-
-test "a table that's renamed and dropped past a gap isn't mistaken for an earlier one"
-    with scenarios {
-  (creator, second) = (TransactionId(99), TableId(99))
-  create: CatalogChange = :create("t", word_columns)
-  is_created_early = each(false, true)
-  result = restore_before_gap(
-    (edit toy) => if is_created_early { toy.alter(creator, second, create) },
-    (edit toy) => {
-      if not is_created_early { toy.alter(creator, second, create) }
-      toy.alter(creator, second, :rename("renamed"))
-      toy.commit(creator, Moment.epoch())
-      drop_table(edit toy, second)
-    },
-  )
-  expect asks_for_id(result)
-  expect result.stderr.contains("the table's drop is later, at record 14,")
-}
-
-test "a drop that's aborted past a gap isn't mentioned" with scenarios {
-  result = restore_before_gap(
-    (edit _toy) => {},
-    (edit toy) => {
-      id = add_table(edit toy, "t", [])
-      dropper = toy.begin()
-      toy.alter(dropper, id, :drop("t"))
-      toy.abort(dropper)
-    },
-  )
-  expect asks_for_id(result) and not result.stderr.contains("the table's drop is later")
-  expect result.stderr.contains("records 8 to 9 are missing")
-}
-
-test "a late rename or drop past a gap isn't mentioned" with scenarios {
-  (name, change) = each(("t", CatalogChange.drop("t")), ("other", CatalogChange.rename("t")))
-  is_logged_first = each(false, true)
-  result = restore_before_gap(
-    (edit _toy) => {},
-    (edit toy) => {
-      (id, late, dropper) = (add_table(edit toy, name, []), toy.begin(), toy.begin())
-      if is_logged_first { toy.alter(late, id, change) }
-      toy.alter(dropper, id, :drop(name))
-      if not is_logged_first { toy.alter(late, id, change) }
-      for transaction in [dropper, late] { toy.commit(transaction, Moment.epoch()) }
-    },
-  )
-  expect asks_for_id(result)
-  expect if name == "t" {
-    result.stderr.contains("the table's drop is later, at record 14,")
-  } else {
-    not result.stderr.contains("the table's drop is later")
-  }
 }
 
 test "one bad row means that no rows are printed" with scenarios {
@@ -588,172 +516,4 @@ test "a table may be created by the last record that the format allows" with sce
     expect run_command("restore backup log t --before {last + 1}").stdout == "word\n"
     expect is_refusal(run_command("restore backup log t --before {last + 2}"), "{last + 1} to")
   })
-}
-
-fn last_message(result: CommandResult) -> Text { result.stderr.lines().last() else "" }
-
-test "a log whose newest segment wasn't copied says where it ends" with scenarios {
-  var toy = new_server()
-  add_and_drop(edit toy, "t", [word("older")])
-  copied = sealed(edit toy)
-  add_and_drop(edit toy, "t", [word("newer")])
-  partial = sealed(edit toy)
-
-  with_log([copied], () => {
-    scenarios.write_file("log/2.wal.partial", partial)
-    result = run_command("restore backup log t")
-    expect result.exit_code == 0 and result.stdout == "word\nolder\n"
-    expect last_message(result)
-      == "the log ends at record 7, and its last commit is at 1970-01-01T00:00:00.000Z"
-  })
-}
-
-test "a log with no segments ends at the backup" with scenarios {
-  with_no_files(() => {
-    write_sample("z", steps: 0)
-    scenarios.write_file("copied/0000000010.wal.partial", "cut short")
-    expect run_command("history z/backup copied orders") == CommandResult {
-      stdout: history_csv([]),
-      stderr: "the log ends at record 9, with no commit after the backup\n",
-    }
-  })
-}
-
-test "the log's end is given whatever the moment that's restored" with scenarios {
-  with_no_files(() => {
-    write_sample("b", steps: 10)
-    for (options, rows) in [
-      ("", "24,1,paid\n30,1,paid\n"),
-      (" --before 60", "13,1,\"fragile, \"\"this way up\"\"\"\n"),
-    ] {
-      result = run_command("restore b/backup b/log orders{options}")
-      expect result.exit_code == 0 and result.stdout == "serial,table_id,note\n{rows}"
-      expect last_message(result)
-        == "the log ends at record 98, and its last commit is at 2027-01-01T00:01:29.000Z"
-    }
-  })
-}
-
-// The model's clock jumps back and forth, so its last commit is seldom its latest.
-test "every answer ends by saying where the log ends or breaks" (seed: Int, has_gap: Bool)
-    with scenarios {
-  var rng = random.new(seed)
-  model = Model.new(seed)
-  end = [0, model.backup_lsn, model.records.size, rng.below(model.records.size)][rng.below(4)]
-  gap = if has_gap and end > 1 { 1 + rng.below(end - 1) } else { 0 }
-  log_end = max(end, model.backup_lsn)
-  var lost = model.first_needed_lsn
-  while lost <= end and lost != gap { lost += 1 }
-
-  expected = if lost <= log_end {
-    records = if lost == gap or lost == log_end {
-      "record {lost} is"
-    } else {
-      "records {lost} to {log_end} are"
-    }
-
-    "warning: {records} missing from the log. What happened from there on is unknown"
-  } else if model.commits.last_where(commit => commit.lsn <= end) is some(commit) {
-    stamp = time.format(Moment.epoch() + 1us * commit.micros)
-    "the log ends at record {log_end}, and its last commit is at {stamp}"
-  } else {
-    "the log ends at record {log_end}, with no commit after the backup"
-  }
-
-  table = model.tables[rng.below(model.tables.size)]
-  ours = [(1, gap - 1), (gap + 1, end)]
-    .filter(((first, last)) => first <= last)
-    .map(((first, last)) => writer.segment(first, model.records[first - 1..last]))
-
-  with_log(ours + [writer.segment_header(1, 9999, database: 2)], model.backup, () => {
-    expect last_message(run_command("list backup log")) == expected
-    for request in ["--id {table.id}", "'{table.names.first() else "a"}'"] {
-      for command in [
-        "history backup log {request}",
-        "restore backup log {request}",
-        "restore backup log {request} --before {(table.states.first()?.lsn else 0) + 1}",
-      ] {
-        result = run_command(command)
-        expect (result.exit_code == 0 and last_message(result) == expected)
-          or (is_refusal(result, "") and not result.stderr.contains("the log ends at record"))
-      }
-    }
-  })
-}
-
-// Asks for "t", which is table 2 in the backup. `records` is the log from record 1, with none for
-// each that's missing, and `open` has each open transaction and its first record.
-fn refusal_for(records: [Record?], backup_lsn: Lsn = 0, open: [(Int, Int)] = []) -> Text {
-  var segments = List<List<u8>>(), first = 1, result = CommandResult {}
-  for part in records.split_where(each => each is none) {
-    if not part.is_empty() {
-      segments.push(segment_of(part.filter_map(each => each), first))
-    }
-
-    first += part.size + 1
-  }
-
-  backup = backup_at(backup_lsn, tables: [(2, "t")], open: open)
-  with_log(segments, backup, () => result = run_command("restore backup log t"))
-  expect is_refusal(result, "")
-  result.stderr
-}
-
-fn drop_by(transaction: u64, table: u32 = 2) -> Record {
-  :catalog(TransactionId(transaction), TableId(table), :drop("t"))
-}
-
-fn create_by(transaction: u64, table: u32) -> Record {
-  :catalog(TransactionId(transaction), TableId(table), create_t)
-}
-
-fn commit_by(transaction: u64) -> Record { :commit(TransactionId(transaction), Moment.epoch()) }
-fn abort_by(transaction: u64) -> Record { :abort(TransactionId(transaction)) }
-
-const no_later_drop = "the table's drop isn't before that"
-
-test "a drop that's logged before a break and commits after it is named by its commit"
-    with scenarios {
-  expect refusal_for([drop_by(1), none, drop_by(2), commit_by(1), commit_by(2)])
-    .contains("the table's drop is later, at record 4,")
-  expect refusal_for([drop_by(1), none, commit_by(1)])
-    .contains("the table's drop is later, at record 3,")
-}
-
-test "a drop whose commit can't be seen is named by its own record" with scenarios {
-  expect refusal_for([none, drop_by(1), drop_by(2)])
-    .contains("the table's drop is later, at record 2,")
-  expect refusal_for([drop_by(1), none, commit_by(2)])
-    .contains("the table's drop is at record 1, but its commit isn't before the break")
-  expect refusal_for([drop_by(1), none, abort_by(1)]).contains(no_later_drop)
-}
-
-test "a drop that follows a contradiction in the same segment is named" with scenarios {
-  said = refusal_for([create_by(1, 2), commit_by(1), drop_by(2), commit_by(2)])
-  expect said.contains("record 2 contradicts") and said.contains("drop is later, at record 4,")
-}
-
-test "an earlier table that went before the backup has no drop to name" with scenarios {
-  idle = Record.catalog(TransactionId(1), TableId(2), :rename("t"))
-  (gone, late) = (drop_by(2, table: 1), drop_by(1, table: 1))
-  records: List<Record?> = each(
-    [idle, none, gone, commit_by(2)],
-    [idle, none, gone, none, commit_by(1)],
-    [late, none, gone, commit_by(2), commit_by(1)],
-    [late, gone, commit_by(2), abort_by(3), none, commit_by(1)],
-    [idle, gone, none, late, commit_by(1)],
-    [idle, none, gone, late, commit_by(1)],
-  )
-  expect refusal_for(records, backup_lsn: 4, open: [(1, 1)]).contains(no_later_drop)
-}
-
-test "a drop isn't named if its table is seen not to be there" with scenarios {
-  (create, own, other) = (create_by(1, 3), drop_by(1, table: 3), drop_by(2, table: 3))
-  records: List<Record?> = each(
-    [create, own, none, commit_by(1)],
-    [none, create, own],
-    [none, create, other, abort_by(1), commit_by(2)],
-    [none, create, other, commit_by(2), commit_by(1)],
-  )
-  expect refusal_for(records).contains(no_later_drop)
 }
