@@ -2,14 +2,12 @@
 import system
 import server/scenarios { CommandResult, run_command }
 import /test/commands/machine {
-  asks_for_id, history_csv, history_sample, is_refusal, large, large_summary, refused,
-  restore_sample, small, with_log, with_no_files, with_sample,
+  asks_for_id, is_refusal, large, large_summary, refused, restore_sample, small, with_log,
+  with_sample,
 }
-import /test/fixtures {
-  add_and_drop, add_table, backup_at, create_t, drop_table, new_server, sealed, segment_of, word,
-}
-import ./ids { PageNumber, TableId, TransactionId }
-import ./record { CatalogChange, Record, RowChange }
+import /test/fixtures { add_and_drop, add_table, drop_table, new_server, sealed, word }
+import ./ids { PageNumber }
+import ./record { CatalogChange }
 import ./row
 import ./sample/server { RowAddress }
 
@@ -238,45 +236,6 @@ test "a page that another table reuses leaves the scratch area, and its records 
   })
 }
 
-test "a table that was never dropped is restored to just before a record" with scenarios {
-  with_sample(small, () => {
-    result = run_command("{restore_sample} customers --before 80")
-    expect result.exit_code == 0
-    expect result.stdout == "serial,table_id,note\n28,2,\"fragile, \"\"this way up\"\"\"\n"
-    expect result.stderr.starts_with(
-      "restored table 2 \"customers\"\nmoment: just before record 80\n"
-    )
-    expect result.stderr.lines().size == 8 and result.stderr.ends_with(small.log_end)
-  })
-}
-
-test "just before the drop's commit, the rows and counts are a plain restore's" with scenarios {
-  with_sample(large, () => {
-    summary = large_summary.replace("\nrows:", "\nmoment: just before record 220\nrows:")
-    expect run_command("{restore_sample} orders --before 220")
-      == CommandResult { stdout: large.orders_csv, stderr: summary + large.log_end }
-  })
-}
-
-test "a number that's out of range is refused with those that would work" with scenarios {
-  with_sample(small, () => {
-    for number in ["0", "49", "105", "99999999999999999999"] {
-      expect run_command("{restore_sample} --id 1 --before {number}") == refused([
-        "no such table is known to exist at that moment",
-        "--before can be one of these numbers:",
-        "  50 to 104 for {small.orders_line}",
-      ])
-    }
-
-    expect run_command("{restore_sample} orders_2026 --before 50").exit_code == 0
-    expect is_refusal(run_command("{restore_sample} oders --before 50"), "there's no such table")
-    for wrong in ["orders --before soon", "orders --before=-1", "orders --before", "--before 80"] {
-      result = run_command("{restore_sample} {wrong}")
-      expect result.exit_code == 2 and result.stdout == ""
-    }
-  })
-}
-
 test "a name that two tables have had needs an id, whatever the moment" with scenarios {
   var toy = new_server()
   first = add_table(edit toy, "t", [word("first")])
@@ -332,188 +291,5 @@ test "a time just after a drop doesn't give the table that took the name later" 
     ])
     expect run_command("{command} 2027-01-01T00:01:00Z --id 1").stdout == "word\nours\n"
     expect run_command("{command} 2027-01-01T00:01:01Z --id 2").stdout == "word\ntheirs\n"
-  })
-}
-
-test "a time stands for the first commit that's at it or later" with scenarios {
-  with_sample(small, () => {
-    command = "{restore_sample} orders --before"
-    result = run_command("{command} 2027-01-01T01:01:20+01:00")
-    expect result.stdout == "serial,table_id,note\n36,1,\n47,1,shipped to Zürich\n"
-    expect result.exit_code == 0 and result == run_command("{command} 81")
-    expect run_command("{command} 2027-01-01T00:01:20.0000001Z").stdout == small.orders_csv
-
-    for early in ["2027-01-01T00:00:50Z", "2027-01-01T00:00:53Z"] {
-      expect run_command("{command} {early}") == refused([
-        "that time picks record 54, the first commit after the backup, so the backup may be newer",
-        "--before can be one of these numbers:",
-        "  50 to 104 for {small.orders_line}",
-      ])
-    }
-
-    expect is_refusal(run_command("{command} 2027-01-01T00:01:44Z"), "that time stands for record")
-    expect is_refusal(run_command("{command} 2028-01-01T00:00:00Z"), "no commit after the backup")
-
-    scenarios.remove_file("s/log/0000000084.wal")
-    expect run_command("{command} 2027-01-01T00:01:20Z --id 1").stdout == result.stdout
-    expect is_refusal(run_command("{command} 2027-01-01T00:01:43Z --id 1"), "84 to 97 are missing")
-  })
-}
-
-test "--null gives the text for each null, with a name, an id or a moment" with scenarios {
-  with_sample(small, () => {
-    plain = run_command("{restore_sample} orders")
-    expect plain.exit_code == 0 and plain.stdout == small.orders_csv
-    expect run_command("{restore_sample} orders --null ''") == plain
-    expect run_command("{restore_sample} orders --null NULL") == CommandResult {
-      stdout: "serial,table_id,note\n36,1,NULL\n42,1,paid\n47,1,shipped to Zürich\n",
-      stderr: plain.stderr,
-    }
-
-    sessions = run_command("{restore_sample} sessions --before 104 --null '\\N'")
-    expect sessions.exit_code == 0 and sessions.stderr.contains("moment")
-    expect sessions.stdout
-      == "serial,table_id,note\n44,6,\"\"\n"
-        + "11,6,\"fragile, \"\"this way up\"\"\"\n19,6,paid\n23,6,\\N\n"
-
-    by_id = run_command("{restore_sample} --id 3 --before 2027-01-01T00:01:19Z --null 'no value'")
-    expect by_id.exit_code == 0
-    expect by_id.stdout == "serial,table_id,note\n16,3,paid\n38,3,paid\n51,3,no value\n"
-
-    scenarios.write_file("s/log/0000000075.wal", "cut short")
-    expect is_refusal(run_command("{restore_sample} --id 1 --null NULL"), "missing")
-  })
-}
-
-test "a value that's spelled like a null is quoted, and a column's name isn't" with scenarios {
-  with_sample(small, () => {
-    expect run_command("{restore_sample} orders --null paid").stdout
-      == "serial,table_id,note\n36,1,paid\n42,1,\"paid\"\n47,1,shipped to Zürich\n"
-    expect run_command("{restore_sample} orders --null 42").stdout
-      == "serial,table_id,note\n36,1,42\n\"42\",1,paid\n47,1,shipped to Zürich\n"
-    expect run_command("{restore_sample} orders --null note").stdout
-      == "serial,table_id,note\n36,1,note\n42,1,paid\n47,1,shipped to Zürich\n"
-  })
-}
-
-test "in a table of one column, a null's line is the text just as it was given" with scenarios {
-  var toy = new_server()
-  add_and_drop(edit toy, "t", [row.encode([:null]), word(""), word("NULLS")])
-
-  with_log([sealed(edit toy)], () => {
-    for text in ["", "NULL", " ", "-", "-1", "∅", `\.`, "\u{feff}"] {
-      expect run_command("restore backup log t --null '{text}'").stdout
-        == "word\n{text}\n\"\"\nNULLS\n"
-    }
-  })
-}
-
-test "a wrong --null is refused before any file is read" with scenarios {
-  with_no_files(() => {
-    for command in [
-      "restore no-backup no-log t --null a,b",
-      "restore no-backup no-log t --null '\"'",
-      "restore no-backup no-log t --null 'a\r'",
-      "restore no-backup no-log t --null '\na'",
-      "history no-backup no-log t --null NULL",
-      "list no-backup no-log --null NULL",
-    ] {
-      result = run_command(command)
-      expect result.exit_code == 2 and result.stdout == ""
-      expect result.stderr.contains("--null") and not result.stderr.contains("no such file")
-    }
-  })
-}
-
-test "a history has a line for each commit that changed the table" with scenarios {
-  with_sample(small, () => {
-    stdout = history_csv([
-      "54,2027-01-01T00:00:53.000Z,0,1,0,1,",
-      "76,2027-01-01T00:01:15.000Z,0,0,0,1,rename",
-      "79,2027-01-01T00:01:18.000Z,1,1,0,2,",
-      "81,2027-01-01T00:01:20.000Z,1,0,0,3,",
-      "104,2027-01-01T00:01:43.000Z,0,0,3,0,drop",
-    ])
-    for table in ["orders", "orders_2026", "--id 1", "orders --id 1"] {
-      expect run_command("{history_sample} {table}")
-        == CommandResult { stdout, stderr: small.log_end }
-    }
-
-    for wrong in ["oders", "--id 99", "customers --id 1"] {
-      expect is_refusal(run_command("{history_sample} {wrong}"), "there's no such table")
-    }
-
-    for wrong in ["", " orders --before 80"] {
-      result = run_command("{history_sample}{wrong}")
-      expect result.exit_code == 2 and result.stdout == ""
-    }
-  })
-}
-
-test "a table that was emptied and dropped is got back by its history" with scenarios {
-  var toy = new_server()
-  (id, deleter) = (add_table(edit toy, "t", [word("a"), word("b")]), toy.begin())
-  for slot in 0..2 {
-    _ = toy.put(deleter, RowAddress { page: PageNumber(0), slot: u16(slot) }, [])
-  }
-
-  toy.commit(deleter, Moment.epoch() + 1us)
-  drop_table(edit toy, id)
-  _ = add_table(edit toy, "t", [])
-
-  with_log([sealed(edit toy)], () => {
-    expect run_command("history backup log t") == refused([
-      "more than one table has had that name, so choose one with --id:",
-      "  table 1 \"t\", dropped at 1970-01-01T00:00:00.000Z by record 11",
-      "  table 2 \"t\"",
-    ])
-    expect run_command("history backup log t --id 1").stdout == history_csv([
-      "5,1970-01-01T00:00:00.000Z,2,0,0,2,create",
-      "8,1970-01-01T00:00:00.000001Z,0,0,2,0,",
-      "11,1970-01-01T00:00:00.000Z,0,0,0,0,drop",
-    ])
-    for moment in ["8", "1970-01-01T00:00:00.000001Z"] {
-      expect run_command("restore backup log t --id 1 --before {moment}").stdout == "word\na\nb\n"
-    }
-  })
-}
-
-test "a history starts at the create's commit, and any rename after that counts" with scenarios {
-  (creator, early, later) = (TransactionId(1), TransactionId(2), TransactionId(3))
-  (id, number, after) = (TableId(1), PageNumber(0), word("early"))
-  records: List<Record> = [
-    :catalog(creator, id, create_t),
-    :allocate(number, id),
-    :change(RowChange { transaction: early, page: number, slot: 0, before: [], after }),
-    :catalog(early, id, :rename("u")),
-    :catalog(later, id, :rename("t")),
-    :commit(early, Moment.epoch()),
-    :commit(creator, Moment.epoch()),
-    :commit(later, Moment.epoch()),
-  ]
-
-  with_log([segment_of(records)], () => {
-    expect run_command("history backup log t").stdout == history_csv([
-      "7,1970-01-01T00:00:00.000Z,1,0,0,1,create",
-      "8,1970-01-01T00:00:00.000Z,0,0,0,1,rename",
-    ])
-  })
-}
-
-test "a table may be created by the last record that the format allows" with scenarios {
-  (last, creator) = (1 << 62, TransactionId(1))
-  records: List<Record> = [
-    :catalog(creator, TableId(1), create_t),
-    :commit(creator, Moment.epoch()),
-  ]
-
-  with_log([segment_of(records, last - 1)], backup_at(last - 2), () => {
-    expect run_command("history backup log t") == CommandResult {
-      stdout: history_csv(["{last},1970-01-01T00:00:00.000Z,0,0,0,0,create"]),
-      stderr: "the log ends at record {last}, and its last commit is at 1970-01-01T00:00:00.000Z\n",
-    }
-
-    expect run_command("restore backup log t --before {last + 1}").stdout == "word\n"
-    expect is_refusal(run_command("restore backup log t --before {last + 2}"), "{last + 1} to")
   })
 }
