@@ -20,6 +20,14 @@ test "a table that was never dropped is restored to just before a record" with s
   })
 }
 
+test "one past the log's last record gives the rows as the log leaves them" with scenarios {
+  with_sample(small, () => {
+    result = run_command("{restore_sample} carts --before 132")
+    expect result.exit_code == 0 and result.stderr.contains("moment: just before record 132")
+    expect result.stdout == "serial,table_id,note\n62,4,paid\n70,4,\"\"\n"
+  })
+}
+
 test "just before the drop's commit, the rows and counts are a plain restore's" with scenarios {
   with_sample(large, () => {
     summary = large_summary.replace("\nrows:", "\nmoment: just before record 220\nrows:")
@@ -64,7 +72,10 @@ test "a time stands for the first commit that's at it or later" with scenarios {
     }
 
     expect is_refusal(run_command("{command} 2027-01-01T00:01:44Z"), "that time stands for record")
-    expect is_refusal(run_command("{command} 2028-01-01T00:00:00Z"), "no commit after the backup")
+    expect is_refusal(
+      run_command("{command} 2028-01-01T00:00:00Z"),
+      "no commit after the backup is known to have that time or a later one",
+    )
 
     scenarios.remove_file("s/log/0000000084.wal")
     expect run_command("{command} 2027-01-01T00:01:20Z --id 1").stdout == result.stdout

@@ -174,6 +174,36 @@ test "list goes only as far as a gap, and says so" with scenarios {
   })
 }
 
+test "a segment whose header is cut short is a gap for every command" with scenarios {
+  with_sample(small, () => {
+    scenarios.write_file("s/log/0000000084.wal", "cut short")
+    expect is_refusal(run_command("{restore_sample} orders"), "drop is later, at record 104,")
+    expect is_refusal(run_command("{history_sample} carts"), "choose a known table of that name")
+
+    listed = run_command("list s/backup s/log")
+    expect listed.exit_code == 0 and listed.stdout == """
+      table 1 "orders_2026" (was "orders")
+      table 2 "customers"
+      table 3 "products"
+      table 4 "carts"
+      table 5 "reviews"
+      table 6 "sessions"
+      table 7 "events"
+      table 8 "audit"
+
+      """
+    expect listed.stderr.contains(
+      "warning: records 84 to 97 are missing from the log. What happened from there on is unknown"
+    )
+
+    scenarios.write_file("s/log/0000000034.wal", "cut short")
+    expect is_refusal(
+      run_command("{history_sample} --id 4"),
+      "a transaction was open in the backup",
+    )
+  })
+}
+
 test "damage that a copy made up for is named, and what's unknown starts after the copy"
     with scenarios {
   var records = List.filled_by(13, at => writer.record(at + 1, 3, writer.le(8, at)))

@@ -31,8 +31,9 @@ test "--null gives the text for each null, with a name, an id or a moment" with 
 
 test "a value that's spelled like a null is quoted, and a column's name isn't" with scenarios {
   with_sample(small, () => {
-    expect run_command("{restore_sample} orders --null paid").stdout
-      == "serial,table_id,note\n36,1,paid\n42,1,\"paid\"\n47,1,shipped to Zürich\n"
+    paid = run_command("{restore_sample} orders --null paid")
+    expect paid.exit_code == 0 and paid.stderr.contains("rows: 3")
+    expect paid.stdout == "serial,table_id,note\n36,1,paid\n42,1,\"paid\"\n47,1,shipped to Zürich\n"
     expect run_command("{restore_sample} orders --null 42").stdout
       == "serial,table_id,note\n36,1,42\n\"42\",1,paid\n47,1,shipped to Zürich\n"
     expect run_command("{restore_sample} orders --null note").stdout
