@@ -4,6 +4,7 @@ import random
 import system { FakeDisk }
 import /test/fixtures { add_table, backup_at, drop_table, new_server, sealed, segment_of, word }
 import /test/full_restore
+import /test/saved { csv, restored, surveyed }
 import /test/writer
 import ./backup { BackupDamage }
 import ./choice { Refusal, Request }
@@ -11,7 +12,6 @@ import ./ids { DatabaseId, Lsn, TableId, TransactionId }
 import ./record { CatalogChange, Record, RowChange }
 import ./sample/server { Server }
 import ./sample/traffic { Traffic }
-import ./survey { Survey }
 
 with Fs, Disk, FileInfo, FileControl = FakeDisk.new()
 
@@ -100,26 +100,14 @@ fn History.expected(self, dropped: Dropped) -> Text {
   full_restore.csv_before_drop(@backup, @segments, u32(dropped.id))
 }
 
-fn restored(dropped: Dropped) -> Restored {
-  backup = Backup.open("backup")
-  archive = Archive.open("log", backup.snapshot.database)
-  request = Request { name: dropped.name.bytes, id: u32(dropped.id) }
-  (table, drop) = choice.choose(Survey.new(backup.snapshot, archive), request)
-  run(backup, archive, table, drop.lsn)
-}
-
-fn Restored.csv(self) -> Text {
-  var bytes = List<u8>()
-  @write_csv([], line => bytes.extend(line))
-  bytes.utf8_lossy()
-}
+fn Dropped.request(self) -> Request { Request { name: @name.bytes, id: u32(@id) } }
 
 test "the rows are a full restore's, and are all the table's own" (seed: Int) {
   history = random_history(seed)
   history.save()
   for dropped in history.drops {
-    result = restored(dropped)
-    text = result.csv()
+    result = restored(dropped.request())
+    text = csv(result)
     expect text == history.expected(dropped)
     rows = text.lines()[1..]
     expect rows.size == result.row_count()
@@ -143,9 +131,9 @@ test "a lost segment stops exactly the restores that need it" (seed: Int, pick: 
   (first, last) = (history.segments[lost].load_le64(16), history.segments[lost].load_le64(24))
   for dropped in history.drops {
     if dropped.needs_any(Int(first), Int(last)) {
-      expect restored(dropped) fails Refusal(_)
+      expect restored(dropped.request()) fails Refusal(_)
     } else {
-      expect restored(dropped).csv() == history.expected(dropped)
+      expect csv(restored(dropped.request())) == history.expected(dropped)
     }
   }
 }
@@ -175,9 +163,9 @@ test "a damaged byte in the log stops exactly the restores that have to get past
 
   for dropped in history.drops {
     if not dropped.needs_any(record_at(segment, at), Int(segment.load_le64(24))) {
-      expect restored(dropped).csv() == history.expected(dropped)
+      expect csv(restored(dropped.request())) == history.expected(dropped)
     } else {
-      expect restored(dropped) fails Refusal(:blocked(_, _, _, _))
+      expect restored(dropped.request()) fails Refusal(:blocked(_, _, _, _))
     }
   }
 }
@@ -198,9 +186,9 @@ test "a damaged byte in the backup stops every restore, or just that of its page
   owners = bytes[pages_start - 4 - 4 * page_count..]
   for dropped in history.drops {
     if at < pages_start or owners.load_le32((at - pages_start) / page_size * 4) == u32(dropped.id) {
-      expect restored(dropped) fails BackupDamage(_)
+      expect restored(dropped.request()) fails BackupDamage(_)
     } else {
-      expect restored(dropped).csv() == history.expected(dropped)
+      expect csv(restored(dropped.request())) == history.expected(dropped)
     }
   }
 }
@@ -221,11 +209,11 @@ test "a page that was freed with a lock before the backup gives no row of its ea
     :commit(idler, Moment.epoch()),
   ]
 
-  saved = backup_at(7, tables: [(2, "ours")], open: [(1, 1)], owners: [2])
-  History { backup: saved + writer.page(64, 0, 2, [mine]), segments: [segment_of(records)] }.save()
+  start = backup_at(7, tables: [(2, "ours")], open: [(1, 1)], owners: [2])
+  History { backup: start + writer.page(64, 0, 2, [mine]), segments: [segment_of(records)] }.save()
 
-  result = restored(Dropped { id: ours, name: "ours", lsn: 9 })
-  expect result.csv() == "word\nmine\n"
+  result = restored(Request { name: "ours", id: u32(ours) })
+  expect csv(result) == "word\nmine\n"
   expect result.unfinished_transactions() == 0
 }
 
@@ -241,11 +229,9 @@ fn one_row_history(database: u64, text: Str) -> History {
 
 // Restores "t", with something else happening between the two passes over the log.
 fn csv_around<E>(meanwhile: fn() fails E) -> Text {
-  backup = Backup.open("backup")
-  archive = Archive.open("log", backup.snapshot.database)
-  (table, drop) = choice.choose(Survey.new(backup.snapshot, archive), Request { name: "t" })
+  files = surveyed()
   meanwhile()
-  run(backup, archive, table, drop.lsn).csv()
+  csv(files.restored(Request { name: "t" }))
 }
 
 test "a segment that's replaced by another database's gives none of its rows" {

@@ -2,15 +2,12 @@
 import io
 import sim
 import system { FakeDisk }
-import /src/backup { Backup }
 import /src/choice { Refusal, Request }
-import /src/history
 import /src/ids { TableId }
-import /src/log { Archive }
 import /src/moment { Before }
-import /src/restore { Restored }
 import /src/survey { Survey }
 import ./full_restore
+import ./saved { Surveyed, csv, history_of, restored, restored_before, surveyed }
 
 with Fs, Disk, FileInfo, FileControl = FakeDisk.new()
 
@@ -44,19 +41,6 @@ fn Model.save(self, edit rng: random.Rng) -> List<Segment> {
 
 fn Table.request(self) -> Request { Request { id: u32(@id) } }
 
-fn restored(request: Request) -> Restored {
-  backup = Backup.open("backup")
-  archive = Archive.open("log", backup.snapshot.database)
-  (table, drop) = choice.choose(Survey.new(backup.snapshot, archive), request)
-  restore.run(backup, archive, table, drop.lsn)
-}
-
-fn csv(result: Restored, null: Str = "") -> Text {
-  var bytes = List<u8>()
-  result.write_csv(null.bytes, line => bytes.extend(line))
-  bytes.utf8_lossy()
-}
-
 test "each dropped table has the rows that were committed just before its drop" (seed: Int) {
   var rng = random.new(seed)
   model = Model.new(seed)
@@ -79,14 +63,13 @@ test "a sound log has no break, and gives each table its names and its first dro
   var rng = random.new(seed)
   model = Model.new(seed)
   _ = model.save(edit rng)
-  backup = Backup.open("backup")
-  found = Survey.new(backup.snapshot, Archive.open("log", backup.snapshot.database))
-  expect found.first_break is none
+  Surveyed { survey, .. } = surveyed()
+  expect survey.first_break is none
 
   expected = model.tables.filter(table => not table.names.is_empty())
-  expect found.catalog.tables.size == expected.size
+  expect survey.catalog.tables.size == expected.size
   for table in expected {
-    entry = found.catalog.tables[TableId(u32(table.id))]
+    entry = survey.catalog.tables[TableId(u32(table.id))]
     expect entry.name == table.names.last() and entry.dropped?.lsn == table.dropped?.lsn
     expect names.all(name => entry.has_had_name(name) == table.names.has(name))
   }
@@ -292,10 +275,9 @@ test "a refusal names the table's real drop if that can be seen, and none that c
     }
 
     logged = model.logged_in(readable)
-    backup = Backup.open("backup")
-    found = Survey.new(backup.snapshot, Archive.open("log", backup.snapshot.database))
+    Surveyed { survey, .. } = surveyed()
     for table in model.tables {
-      _ = choice.choose(found, table.request()) catch refusal {
+      _ = choice.choose(survey, table.request()) catch refusal {
         if refusal is :blocked(_, later_drop, _, _) {
           model.check_named_drop(table, later_drop?.lsn, logged, all)
         }
@@ -303,16 +285,6 @@ test "a refusal names the table's real drop if that can be seen, and none that c
     }
   }
 }
-
-fn restored_at(request: Request, before: Before) -> Restored {
-  backup = Backup.open("backup")
-  archive = Archive.open("log", backup.snapshot.database)
-  found = Survey.new(backup.snapshot, archive, before.as_time())
-  (table, lsn) = choice.choose_at(found, request, before)
-  restore.run(backup, archive, table, lsn)
-}
-
-fn restored_before(request: Request, lsn: Int) -> Restored { restored_at(request, :record(lsn)) }
 
 // The tables that have existed since the backup.
 fn Model.known_tables(self) -> List<Table> { @tables.filter(table => not table.states.is_empty()) }
@@ -328,9 +300,9 @@ fn Table.check_moments(self, end: Int, edit rng: random.Rng) {
   commit = @states[rng.below(@states.size)].lsn
   for moment in [first - 1, first, commit, commit + 1, rng.below(end), last, last + 1] {
     if moment <= end and @csv_before(moment) is some(expected) {
-      expect csv(restored_before(@request(), moment)) == expected
+      expect csv(restored_before(@request(), :record(moment))) == expected
     } else {
-      expect restored_before(@request(), moment) fails Refusal(:out_of_range(_, span, _))
+      expect restored_before(@request(), :record(moment)) fails Refusal(:out_of_range(_, span, _))
         and (span.first, span.last) == (first, last)
     }
   }
@@ -351,7 +323,7 @@ test "each null is written as the text that was asked for, and no other value is
   _ = model.save(edit rng)
   for table in model.known_tables() {
     (_, last) = table.moments(model.records.size + 1)
-    result = restored_before(table.request(), last)
+    result = restored_before(table.request(), :record(last))
 
     // All but the first two are also values in the model's rows.
     for null in ["NULL", `\N`, "x", " é ", "0", "-1"] {
@@ -368,14 +340,14 @@ test "at a moment, a name gives rows only if just one table has ever had it" (se
     (request, moment) = (Request { name: name.bytes }, rng.below(model.records.size + 2))
     named = model.tables.filter(table => table.names.has(name))
     if named.size > 1 {
-      expect restored_before(request, moment) fails Refusal(:ambiguous_ever(listed))
+      expect restored_before(request, :record(moment)) fails Refusal(:ambiguous_ever(listed))
         and listed.map(table => Int(u32(table.id))).sorted() == named.map(table => table.id)
     } else if named.is_empty() {
-      expect restored_before(request, moment) fails Refusal(:unknown(_))
+      expect restored_before(request, :record(moment)) fails Refusal(:unknown(_))
     } else if named[0].csv_before(moment) is some(expected) {
-      expect csv(restored_before(request, moment)) == expected
+      expect csv(restored_before(request, :record(moment))) == expected
     } else {
-      expect restored_before(request, moment) fails Refusal(:out_of_range(_, span, none))
+      expect restored_before(request, :record(moment)) fails Refusal(:out_of_range(_, span, none))
         and u32(span.table.id) == named[0].id
     }
   }
@@ -395,13 +367,15 @@ test "with a break, an id gives every moment up to it, and a name alone gives no
   lost = model.save_with_break(edit rng) else return
   for table in model.known_tables() {
     first = table.states[0].lsn + 1
-    expect restored_before(Request { name: table.names[0].bytes }, first) fails Refusal(
+    expect restored_before(Request { name: table.names[0].bytes }, :record(first)) fails Refusal(
       :needs_id(_, _)
     )
     if lost <= model.backup_lsn {
-      expect restored_before(table.request(), first) fails Refusal(:broken_before_backup(_))
+      expect restored_before(table.request(), :record(first)) fails Refusal(
+        :broken_before_backup(_)
+      )
     } else if lost < first {
-      expect restored_before(table.request(), first) fails Refusal(:unknown_before(_))
+      expect restored_before(table.request(), :record(first)) fails Refusal(:unknown_before(_))
     } else {
       table.check_moments(lost, edit rng)
     }
@@ -439,28 +413,22 @@ test "a time gives the rows from before the first commit that's at it or later" 
     for micros in [-1, 0, 1, 7, 8, 1 << 32, 1 << 57] {
       (request, before) = (table.request(), Before.time(Moment.epoch() + 1us * micros))
       picked = commits.first_where(commit => commit.micros >= micros) else {
-        expect restored_at(request, before) fails Refusal(:out_of_range(:no_commit, _, _))
+        expect restored_before(request, before) fails Refusal(:out_of_range(:no_commit, _, _))
         continue
       }
 
       if picked == commits[0] {
-        expect restored_at(request, before) fails Refusal(:out_of_range(:first_commit(lsn), _, _))
-          and lsn == picked.lsn
+        expect restored_before(request, before) fails Refusal(
+          :out_of_range(:first_commit(lsn), _, _)
+        ) and lsn == picked.lsn
       } else if table.csv_before(picked.lsn) is some(expected) {
-        expect csv(restored_at(request, before)) == expected
+        expect csv(restored_before(request, before)) == expected
       } else {
-        expect restored_at(request, before) fails Refusal(:out_of_range(:commit(lsn), _, _))
+        expect restored_before(request, before) fails Refusal(:out_of_range(:commit(lsn), _, _))
           and lsn == picked.lsn
       }
     }
   }
-}
-
-fn history_of(request: Request) -> List<Text> {
-  backup = Backup.open("backup")
-  archive = Archive.open("log", backup.snapshot.database)
-  span = choice.choose_any(Survey.new(backup.snapshot, archive), request)
-  history.run(backup, archive, span).map(line => line.csv())
 }
 
 test "a history has each difference between a table's states, and each event" (seed: Int) {
@@ -546,17 +514,17 @@ test "files that are replaced during a restore stop it just when it has yet to r
     replaced = segments.filter(_ => rng.chance(0.1))
     is_backup_replaced = rng.chance(0.3)
     outcome = {
-      backup = Backup.open("backup")
-      archive = Archive.open("log", backup.snapshot.database)
-      early = Survey.new(backup.snapshot, archive)
+      var files = surveyed()
       for segment in replaced {
         replace_file(segment.path(), twin.bytes_of(segment), is_in_place)
       }
 
       if is_backup_replaced { replace_file("backup", twin.backup, is_in_place) }
-      found = if is_before_survey { Survey.new(backup.snapshot, archive) } else { early }
-      (chosen, drop) = choice.choose(found, table.request())
-      some(csv(restore.run(backup, archive, chosen, drop.lsn)))
+      if is_before_survey {
+        files.survey = Survey.new(files.backup.snapshot, files.archive)
+      }
+
+      some(csv(files.restored(table.request())))
     } catch _ {
       none
     }

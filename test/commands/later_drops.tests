@@ -5,7 +5,6 @@ import /src/record { CatalogChange, Record }
 import /src/sample/server { Server }
 import /test/fixtures {
   add_and_drop, add_table, backup_at, create_t, drop_table, new_server, sealed, segment_of, word,
-  word_columns,
 }
 import ./machine { asks_for_id, is_refusal, with_log }
 
@@ -57,12 +56,11 @@ fn abort_by(transaction: u64) -> Record { :abort(TransactionId(transaction)) }
 test "a table that's renamed and dropped past a gap isn't mistaken for an earlier one"
     with scenarios {
   (creator, second) = (TransactionId(99), TableId(99))
-  create: CatalogChange = :create("t", word_columns)
   is_created_early = each(false, true)
   result = restore_before_gap(
-    (edit toy) => if is_created_early { toy.alter(creator, second, create) },
+    (edit toy) => if is_created_early { toy.alter(creator, second, create_t) },
     (edit toy) => {
-      if not is_created_early { toy.alter(creator, second, create) }
+      if not is_created_early { toy.alter(creator, second, create_t) }
       toy.alter(creator, second, :rename("renamed"))
       toy.commit(creator, Moment.epoch())
       drop_table(edit toy, second)
