@@ -71,12 +71,19 @@ pub data State { lsn: Int, rows: Map<(Size, Size), Row>, is_named: Bool }
 
 pub data Commit { lsn: Int, micros: Int }
 
+// A transaction's commit or abort.
+pub data Ending { lsn: Int, is_commit: Bool }
+
+// A drop's own record, whatever became of its transaction.
+pub data LoggedDrop { lsn: Int, transaction: Int }
+
 pub data Table {
   id: Int,
   columns: List<Column>,
   names: List<Text> = [],  // Those that it has had since the backup, with the latest last.
   mentions: List<Mention> = [],
   drafts: Map<Int, Draft> = Map(),  // By transaction.
+  logged_drops: List<LoggedDrop> = [],
   dropped: Dropped? = none,
   states: List<State> = [],  // At the backup and after each later commit, while it exists.
   backup_pages: List<Size> = [],
@@ -112,7 +119,8 @@ pub type Model {
   pub readonly tables: List<Table> = [],
   pub readonly records: List<List<u8>> = [],
   pub readonly backup: List<u8> = [],
-  pub readonly commits: List<Commit> = [],  // Those after the backup.
+  pub readonly commits: List<Commit> = [],         // Those after the backup.
+  pub readonly endings: Map<Int, Ending> = Map(),  // By transaction.
   pub readonly backup_lsn: Int = 0,
   pub readonly first_needed_lsn: Int = 0,
 }
@@ -234,6 +242,13 @@ fn Model.alter(edit self, session: Size) {
   draft.is_drop = is_drop
   draft.names.push(name)
   draft.mentions.push(Mention { name, lsn: @records.size + 1 })
+  if is_drop {
+    table.logged_drops.push(LoggedDrop {
+      lsn: @records.size + 1,
+      transaction: @sessions[session].id,
+    })
+  }
+
   @log_for(session, if is_drop { 8 } else { 7 }, le(4, id) + sized(1, name))
 }
 
@@ -311,6 +326,8 @@ fn Model.end(edit self, session: Size, is_commit: Bool) {
   } else {
     @log_for(session, 3, [])
   }
+
+  @endings[id] = Ending { lsn: @records.size, is_commit }
 
   // The rows are noted before the dropping transaction's own changes become final.
   altered = @tables.filter(table => table.drafts.has(id)).map(table => table.id)

@@ -211,50 +211,28 @@ test "a name alone gives no table if the log shows any break after its drop" (se
   }
 }
 
-// The first fields of a record. `table` only means something in a create, a rename or a drop.
-data Logged { lsn: Int, kind: u8, transaction: u64, table: u32? }
-
-// Those of the needed records that can be read, apart from the ones that are about pages.
-fn Model.logged_in(self, readable: [Segment]) -> List<Logged> {
-  var logged = List<Logged>()
-  for lsn in @first_needed_lsn..@records.size + 1 {
-    bytes = @records[lsn - 1]
-    if bytes[16] is 1 | 4 | 5 or not readable.any(part => part.first <= lsn <= part.last) {
-      continue
-    }
-
-    logged.push(Logged {
-      lsn,
-      kind: bytes[16],
-      transaction: bytes.load_le64(17),
-      table: bytes.le32(25),
-    })
-  }
-
-  logged
+// Whether a record is in the needed log, and can still be read.
+fn Model.is_seen(self, lsn: Int, readable: [Segment]) -> Bool {
+  lsn >= @first_needed_lsn and readable.any(part => part.first <= lsn <= part.last)
 }
 
 // Checks the record that a refusal gives for a table's drop, against what really became of it.
-fn Model.check_named_drop(self, table: Table, named: Int?, logged: [Logged], all: [Logged]) {
-  drops = logged.filter(each => each.kind == 8 and each.table == u32(table.id))
-  ends = Map.of(logged.filter(each => each.kind <= 3), end => (end.transaction, end))
-  settled = Set.of(
-    all.filter(each => each.kind <= 3 and each.lsn <= @backup_lsn).map(end => end.transaction)
-  )
+fn Model.check_named_drop(self, table: Table, named: Int?, readable: [Segment]) {
+  drops = table.logged_drops.filter(drop => @is_seen(drop.lsn, readable))
 
   // It's the commit of a drop after the backup, or else a drop whose end can't be seen.
-  expect named is none or drops.any(drop => {
-    not settled.has(drop.transaction) and match ends.get(drop.transaction) {
-      some(end) => end.kind == 2 and named == end.lsn
-      none => named == drop.lsn
-    }
+  expect named is none or drops.any(drop => match @endings.get(drop.transaction) {
+    some(end) if end.lsn <= @backup_lsn => false
+    some(end) if @is_seen(end.lsn, readable) => end.is_commit and named == end.lsn
+    else => named == drop.lsn
   })
 
+  // The rest is about the drop that took effect, if its own record can be seen.
   dropped = table.dropped else return
-  if not drops.any(drop => drop.transaction == @records[dropped.lsn - 1].load_le64(17)) { return }
+  if not drops.any(drop => @endings.get(drop.transaction)?.lsn == dropped.lsn) { return }
   if dropped.lsn <= @backup_lsn {
     expect named is none
-  } else if logged.any(each => each.lsn == dropped.lsn) {
+  } else if @is_seen(dropped.lsn, readable) {
     expect named == dropped.lsn
   } else {
     expect named is not none
@@ -269,17 +247,15 @@ test "a refusal names the table's real drop if that can be seen, and none that c
   for _ in 0..5 {
     io.remove_tree("log")
     var readable = model.save(edit rng)
-    all = model.logged_in(readable)
     for edit segment in readable {
       if rng.chance(0.3) { segment = model.damage(segment, edit rng) }
     }
 
-    logged = model.logged_in(readable)
     Surveyed { survey, .. } = surveyed()
     for table in model.tables {
       _ = choice.choose(survey, table.request()) catch refusal {
         if refusal is :blocked(_, later_drop, _, _) {
-          model.check_named_drop(table, later_drop?.lsn, logged, all)
+          model.check_named_drop(table, later_drop?.lsn, readable)
         }
       }
     }
