@@ -47,26 +47,26 @@ spec fn Request.fits(self, table: Table) -> Bool {
 }
 
 // Whether the log was followed as far as a moment, and the table exists then.
-pub spec fn is_there(found: Survey, table: Table, moment: Int) -> Bool {
-  found.backup_lsn < moment <= found.next_lsn
+pub spec fn is_there(survey: Survey, table: Table, moment: Int) -> Bool {
+  survey.backup_lsn < moment <= survey.next_lsn
     and not (table.created is some(create) and create.lsn >= moment)
     and not (table.dropped is some(drop) and drop.lsn < moment)
 }
 
-fn span_of(found: Survey, take table: Table) -> Span {
+fn span_of(survey: Survey, take table: Table) -> Span {
   claim result.table == table
-  claim every moment: Int { result.has(moment) == is_there(found, table, moment) }
+  claim every moment: Int { result.has(moment) == is_there(survey, table, moment) }
 
-  first = max(found.backup_lsn, table.created?.lsn else 0) + 1
-  last = min(found.next_lsn, table.dropped?.lsn else found.next_lsn)
+  first = max(survey.backup_lsn, table.created?.lsn else 0) + 1
+  last = min(survey.next_lsn, table.dropped?.lsn else survey.next_lsn)
   Span { table, first, last }
 }
 
 // Chooses a dropped table.
-pub fn choose(found: Survey, request: Request) -> (Table, Commit) fails Refusal {
-  spec tables = found.catalog.tables.values()
+pub fn choose(survey: Survey, request: Request) -> (Table, Commit) fails Refusal {
+  spec tables = survey.catalog.tables.values()
   spec drop_count = tables.count(table => request.fits(table) and table.dropped is not none)
-  spec is_in_doubt = found.first_break is not none and request.id is none
+  spec is_in_doubt = survey.first_break is not none and request.id is none
 
   // It succeeds just when one dropped table fits, and no break leaves that in doubt.
   claim succeeds == (drop_count == 1 and not is_in_doubt)
@@ -76,8 +76,8 @@ pub fn choose(found: Survey, request: Request) -> (Table, Commit) fails Refusal 
 
   // No other table that might be meant is known to be dropped, or is last seen at a break.
   claim if succeeds {
-    every _, table in found.catalog.tables {
-      if request.fits(table) and (table.dropped is not none or found.first_break is not none) {
+    every _, table in survey.catalog.tables {
+      if request.fits(table) and (table.dropped is not none or survey.first_break is not none) {
         table == result.0
       }
     }
@@ -85,128 +85,128 @@ pub fn choose(found: Survey, request: Request) -> (Table, Commit) fails Refusal 
 
   // Nobody is told that there's nothing to restore while a break may be hiding it.
   claim if fails :unknown(_) {
-    found.first_break is none and not tables.any(table => request.fits(table))
+    survey.first_break is none and not tables.any(table => request.fits(table))
   }
 
-  claim if fails :not_dropped(_) { found.first_break is none and drop_count == 0 }
+  claim if fails :not_dropped(_) { survey.first_break is none and drop_count == 0 }
 
   // Nobody is sent to mend a break that doesn't matter.
   claim if fails :blocked(blamed, _, _, _) {
-    found.first_break == blamed and (drop_count == 0 or is_in_doubt)
+    survey.first_break == blamed and (drop_count == 0 or is_in_doubt)
   }
 
-  matching = found.catalog.tables.values().filter(table => request.matches(table))
+  matching = survey.catalog.tables.values().filter(table => request.matches(table))
   dropped = matching.filter(table => table.dropped is not none)
 
   // A break may hide the whole life of another table of that name, but an id is never reused.
-  if found.first_break is some(first_break) and (request.id is none or dropped.is_empty()) {
-    later = found.later_drops.filter(drop => {
+  if survey.first_break is some(first_break) and (request.id is none or dropped.is_empty()) {
+    later = survey.later_drops.filter(drop => {
       request.allows(drop.id)
         and (request.name is none
           or drop.names.any(name => name.bytes == request.name)
-          or (found.catalog.tables.get(drop.id) is some(table) and request.matches(table)))
+          or (survey.catalog.tables.get(drop.id) is some(table) and request.matches(table)))
     })
 
-    fail :blocked(first_break, copy later.last(), dropped, standing(found, request, later))
+    fail :blocked(first_break, copy later.last(), dropped, standing(survey, request, later))
   }
 
-  if matching.is_empty() { fail :unknown(found.last_lsn) }
+  if matching.is_empty() { fail :unknown(survey.last_lsn) }
   if dropped.size > 1 { fail :ambiguous(dropped) }
-  chosen = dropped.first() else fail :not_dropped(found.last_lsn)
+  chosen = dropped.first() else fail :not_dropped(survey.last_lsn)
   (chosen, chosen.dropped else panic("it's one of the dropped tables"))
 }
 
 // The tables that exist just before the first break, and fit the request there or by a later drop.
-fn standing(found: Survey, request: Request, later: [LaterDrop]) -> List<Span> {
-  if found.next_lsn <= found.backup_lsn { return [] }
+fn standing(survey: Survey, request: Request, later: [LaterDrop]) -> List<Span> {
+  if survey.next_lsn <= survey.backup_lsn { return [] }
   dropped_later = Set.of(later.map(drop => drop.id))
-  found.catalog.tables.filter_map((id, table) => {
+  survey.catalog.tables.filter_map((id, table) => {
     may_be_meant = request.matches(table) or dropped_later.has(id)
-    if may_be_meant and table.dropped is none { span_of(found, table) } else { none }
+    if may_be_meant and table.dropped is none { span_of(survey, table) } else { none }
   })
 }
 
 // Chooses the one table that fits, whether or not it has been dropped.
-pub fn choose_any(found: Survey, request: Request) -> Span fails Refusal {
-  spec tables = found.catalog.tables.values()
+pub fn choose_any(survey: Survey, request: Request) -> Span fails Refusal {
+  spec tables = survey.catalog.tables.values()
   spec is_blocked =
-    found.first_break is not none and (request.id is none or found.next_lsn <= found.backup_lsn)
+    survey.first_break is not none and (request.id is none or survey.next_lsn <= survey.backup_lsn)
 
   // It succeeds just when one table fits, and no break leaves that in doubt or hides its start.
   claim succeeds == (tables.count(table => request.fits(table)) == 1 and not is_blocked)
   claim if succeeds { tables.has(result.table) and request.fits(result.table) }
   claim if succeeds {
-    every moment: Int { result.has(moment) == is_there(found, result.table, moment) }
+    every moment: Int { result.has(moment) == is_there(survey, result.table, moment) }
   }
 
-  matching = found.catalog.tables.values().filter(table => request.matches(table))
-  if found.first_break is some(first_break) {
+  matching = survey.catalog.tables.values().filter(table => request.matches(table))
+  if survey.first_break is some(first_break) {
     if request.id is none { fail :needs_id(first_break, matching) }
-    if found.next_lsn <= found.backup_lsn { fail :broken_before_backup(first_break) }
+    if survey.next_lsn <= survey.backup_lsn { fail :broken_before_backup(first_break) }
     if matching.is_empty() { fail :unknown_before(first_break) }
   }
 
-  if matching.is_empty() { fail :unknown(found.last_lsn) }
+  if matching.is_empty() { fail :unknown(survey.last_lsn) }
   if matching.size > 1 { fail :ambiguous_ever(matching) }
-  span_of(found, matching[0])
+  span_of(survey, matching[0])
 }
 
 // The moment that --before stands for. The backup may be newer than a time that picks the very
 // first commit after it, so that stands for none.
-pub spec fn moment_for(found: Survey, before: Before) -> Int? {
+pub spec fn moment_for(survey: Survey, before: Before) -> Int? {
   if before is :record(number) { return number }
-  search = found.search else return none
-  if search.found is some(lsn) and search.first_commit != lsn { lsn } else { none }
+  search = survey.search else return none
+  if search.picked_commit is some(lsn) and search.first_commit != lsn { lsn } else { none }
 }
 
-fn find_moment(found: Survey, before: Before) -> Int fails Miss {
+fn find_moment(survey: Survey, before: Before) -> Int fails Miss {
   if before is :record(number) { return number }
-  search = found.search else panic("the survey was given the time")
-  lsn = search.found else fail :no_commit
+  search = survey.search else panic("the survey was given the time")
+  lsn = search.picked_commit else fail :no_commit
   if lsn == search.first_commit { fail :first_commit(lsn) }
   lsn
 }
 
 // Returns the one table that fits, and the moment that's asked for.
-pub fn choose_at(found: Survey, request: Request, before: Before) -> (Table, Int) fails Refusal {
-  require found.search?.time == before.as_time()
+pub fn choose_at(survey: Survey, request: Request, before: Before) -> (Table, Int) fails Refusal {
+  require survey.search?.time == before.as_time()
 
-  spec tables = found.catalog.tables.values()
-  spec is_in_doubt = found.first_break is not none and request.id is none
+  spec tables = survey.catalog.tables.values()
+  spec is_in_doubt = survey.first_break is not none and request.id is none
 
   // It succeeds just when one table fits, it exists then, and no break leaves that in doubt.
   claim succeeds
     == (not is_in_doubt
-      and moment_for(found, before) is some(asked)
+      and moment_for(survey, before) is some(asked)
       and tables.count(table => request.fits(table)) == 1
-      and tables.any(table => request.fits(table) and is_there(found, table, asked)))
+      and tables.any(table => request.fits(table) and is_there(survey, table, asked)))
   claim if succeeds {
-    tables.has(result.0) and request.fits(result.0) and is_there(found, result.0, result.1)
+    tables.has(result.0) and request.fits(result.0) and is_there(survey, result.0, result.1)
   }
 
   // No other known table might be meant, at this moment or at any other.
   claim if succeeds {
-    every _, table in found.catalog.tables {
+    every _, table in survey.catalog.tables {
       if request.fits(table) { table == result.0 }
     }
   }
 
   // It never picks another moment instead.
-  claim if succeeds { moment_for(found, before) == result.1 }
+  claim if succeeds { moment_for(survey, before) == result.1 }
 
-  span = choose_any(found, request)
-  moment = find_moment(found, before) catch miss {
-    fail out_of_range(found, span, miss, is_past_end: miss is :no_commit)
+  span = choose_any(survey, request)
+  moment = find_moment(survey, before) catch miss {
+    fail out_of_range(survey, span, miss, is_past_end: miss is :no_commit)
   }
 
   if span.has(moment) { return (span.table, moment) }
 
   miss: Miss = if before is :time(_) { :commit(moment) } else { :number }
-  fail out_of_range(found, span, miss, is_past_end: moment > found.next_lsn)
+  fail out_of_range(survey, span, miss, is_past_end: moment > survey.next_lsn)
 }
 
 // A break is blamed only if the table may still exist at a moment past it.
-fn out_of_range(found: Survey, span: Span, miss: Miss, is_past_end: Bool) -> Refusal {
+fn out_of_range(survey: Survey, span: Span, miss: Miss, is_past_end: Bool) -> Refusal {
   is_cut_off = is_past_end and span.table.dropped is none
-  :out_of_range(miss, span, if is_cut_off { found.first_break } else { none })
+  :out_of_range(miss, span, if is_cut_off { survey.first_break } else { none })
 }

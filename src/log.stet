@@ -96,8 +96,8 @@ pub fn Archive.each_record(self, first: Lsn, last: Lsn, visit: fn(Lsn, Record) f
   for segment in @segments {
     if next > last or segment.first > next { break }
     if segment.last < next { continue }
-    if @read_segment(segment, edit next, min(segment.last, last), visit) is some(found) {
-      broken.push((segment.last, found))
+    if @read_segment(segment, edit next, min(segment.last, last), visit) is some(log_break) {
+      broken.push((segment.last, log_break))
     }
   }
 
@@ -105,9 +105,9 @@ pub fn Archive.each_record(self, first: Lsn, last: Lsn, visit: fn(Lsn, Record) f
 
   // Of the damaged segments that have the record, blame the one that came nearest to it.
   broken.retain(((end, _)) => end >= next)
-  if broken.max_by(((_, found)) => found.lsn) is some((_, found)) {
-    earlier_fault = if found.lsn < next { found.lsn } else { none }
-    fail Break { lsn: next, cause: found.cause, earlier_fault }
+  if broken.max_by(((_, log_break)) => log_break.lsn) is some((_, log_break)) {
+    earlier_fault = if log_break.lsn < next { log_break.lsn } else { none }
+    fail Break { lsn: next, cause: log_break.cause, earlier_fault }
   }
 
   through = @next_segment_after(next).map(start => min(start - 1, last)) else last
@@ -125,10 +125,10 @@ fn Archive.read_segment(
 ) -> Break? fails Break {
   require segment.first <= next <= last
 
-  var reader = SegmentReader.open(@folder, segment, next) catch found { return found }
+  var reader = SegmentReader.open(@folder, segment, next) catch log_break { return log_break }
   for lsn in next..last + 1 {
-    reader.move_to(lsn) catch found { return found }
-    decoded = reader.current(lsn) catch found { return found }
+    reader.move_to(lsn) catch log_break { return log_break }
+    decoded = reader.current(lsn) catch log_break { return log_break }
     visit(lsn, decoded)
     next += 1
   }

@@ -92,19 +92,19 @@ fn restore_table(
 
   backup = Backup.open(backup_file)
   archive = open_log(log_folder, backup)
-  found = Survey.new(backup.snapshot, archive, before?.as_time())
-  (table, lsn) = choose_table(found, request, before)
+  survey = Survey.new(backup.snapshot, archive, before?.as_time())
+  (table, lsn) = choose_table(survey, request, before)
   restored = restore.run(backup, archive, table, lsn)
   restored.print(null)
   tell(report.summary(table, restored, before.map(_ => lsn)))
-  if before is none { tell(report.caveats(found, request.name, restored)) }
-  tell_log_end(found)
+  if before is none { tell(report.caveats(survey, request.name, restored)) }
+  tell_log_end(survey)
 }
 
 // Returns the table to restore, and the record to stop before.
-fn choose_table(found: Survey, request: Request, before: Before?) -> (Table, Int) {
-  if before is some(asked) { return choice.choose_at(found, request, asked) }
-  (table, drop) = choice.choose(found, request)
+fn choose_table(survey: Survey, request: Request, before: Before?) -> (Table, Int) {
+  if before is some(asked) { return choice.choose_at(survey, request, asked) }
+  (table, drop) = choice.choose(survey, request)
   (table, drop.lsn)
 }
 
@@ -133,25 +133,25 @@ fn show_history(backup_file: Path, log_folder: Path, request: Request) {
 
   backup = Backup.open(backup_file)
   archive = open_log(log_folder, backup)
-  found = Survey.new(backup.snapshot, archive)
-  history.print(history.run(backup, archive, choice.choose_any(found, request)))
-  tell_log_end(found)
+  survey = Survey.new(backup.snapshot, archive)
+  history.print(history.run(backup, archive, choice.choose_any(survey, request)))
+  tell_log_end(survey)
 }
 
 fn list_tables(backup_file: Path, log_folder: Path) {
   backup = Backup.open(backup_file)
   archive = open_log(log_folder, backup)
-  found = Survey.new(backup.snapshot, archive)
+  survey = Survey.new(backup.snapshot, archive)
   io.with_stdout(
-    add => for _, table in found.catalog.tables {
+    add => for _, table in survey.catalog.tables {
       add("{printf.replace_control_chars(report.table_line(table))}\n")
     }
   )
 
-  tell_log_end(found)
+  tell_log_end(survey)
 }
 
-fn tell_log_end(found: Survey) { tell([report.log_end(found)]) }
+fn tell_log_end(survey: Survey) { tell([report.log_end(survey)]) }
 
 // Customers name their tables, so a line may hold characters that a terminal would act on.
 fn tell(lines: [Text]) {
@@ -211,7 +211,7 @@ fn main() -> u8 {
       cli.Error(error) => cli.report(error)
       BackupDamage(damage) => stop(exit_refused, [report.backup_damage(damage)])
       Refusal(refusal) => stop(exit_refused, report.refusal(refusal))
-      Break(found) => stop(exit_refused, [report.break_line(found)])
+      Break(log_break) => stop(exit_refused, [report.break_line(log_break)])
       BadRow(bad) => stop(exit_refused, [report.bad_row(bad)])
       io.Error(error) => stop(exit_file_error, ["{error}"])
     }

@@ -37,10 +37,10 @@ fn parse_time(text: Str) -> Moment? {
   if decimals.trim_end_chars("0").size > 6 { moment + 1us } else { moment }
 }
 
-// Of the commits after the backup, `found` is the first whose time is `time` or later.
-pub data TimeSearch { time: Moment, first_commit: Lsn? = none, found: Lsn? = none }
+// Of the commits after the backup, `picked_commit` is the first whose time is `time` or later.
+pub data TimeSearch { time: Moment, first_commit: Lsn? = none, picked_commit: Lsn? = none }
 
 pub fn TimeSearch.note_commit(edit self, lsn: Lsn, committed_at: Moment) {
   if @first_commit is none { @first_commit = lsn }
-  if @found is none and committed_at >= @time { @found = lsn }
+  if @picked_commit is none and committed_at >= @time { @picked_commit = lsn }
 }

@@ -21,9 +21,9 @@ pub fn table_line(table: Table) -> Text {
   line
 }
 
-pub fn break_line(found: Break) -> Text {
-  lsn = found.earlier_fault else found.lsn
-  match found.cause {
+pub fn break_line(log_break: Break) -> Text {
+  lsn = log_break.earlier_fault else log_break.lsn
+  match log_break.cause {
     :missing(last) if last == lsn => "record {last} is missing from the log"
     :missing(last) => "records {lsn} to {last} are missing from the log"
     :damaged(file, damage) => "record {lsn} in {file} is damaged: {damage.message}"
@@ -35,24 +35,24 @@ pub fn break_line(found: Break) -> Text {
 }
 
 // Refers to a break by this word, unless its break_line has named an earlier record.
-fn place(found: Break, word: Str) -> Text {
-  if found.earlier_fault is none { word } else { "record {found.lsn}" }
+fn place(log_break: Break, word: Str) -> Text {
+  if log_break.earlier_fault is none { word } else { "record {log_break.lsn}" }
 }
 
 // Newer segments may not have been copied, and only the user can tell, so every answer ends with
 // this.
-pub fn log_end(found: Survey) -> Text {
-  if found.first_break is some(first) { return break_warning(first) }
-  ending = match found.last_commit {
+pub fn log_end(survey: Survey) -> Text {
+  if survey.first_break is some(first_break) { return break_warning(first_break) }
+  ending = match survey.last_commit {
     some(moment) => "and its last commit is at {time.format(moment)}"
     none => "with no commit after the backup"
   }
 
-  "the log ends at record {found.last_lsn}, {ending}"
+  "the log ends at record {survey.last_lsn}, {ending}"
 }
 
-fn break_warning(found: Break) -> Text {
-  "warning: {break_line(found)}. What happened from {place(found, "there")} on is unknown"
+fn break_warning(log_break: Break) -> Text {
+  "warning: {break_line(log_break)}. What happened from {place(log_break, "there")} on is unknown"
 }
 
 pub fn ignored_warning(ignored: IgnoredFile) -> Text {
@@ -74,13 +74,13 @@ pub fn summary(table: Table, restored: Restored, moment: Int?) -> List<Text> {
 }
 
 // Gives any reason to wonder whether a dropped table's rows are the ones that the user wanted.
-pub fn caveats(found: Survey, requested_name: List<u8>?, restored: Restored) -> List<Text> {
+pub fn caveats(survey: Survey, requested_name: List<u8>?, restored: Restored) -> List<Text> {
   var lines = List<Text>()
   if restored.row_count() == 0 {
     lines.push("note: if it had rows earlier, history shows the record to give to --before")
   }
 
-  for _, table in found.catalog.tables {
+  for _, table in survey.catalog.tables {
     if requested_name is some(name) and table.dropped is none and table.has_had_name(name) {
       lines.push("note: {table_line(table)} has had that name too, but no drop of it was found")
     }
@@ -101,17 +101,17 @@ pub fn refusal(why: Refusal) -> List<Text> {
     ]
     :ambiguous(tables) =>
       listing("more than one dropped table has had that name, so choose one with --id:", tables)
-    :blocked(found, later_drop, earlier, standing) =>
-      blocked(found, later_drop, earlier) + standing.map(latest_moment)
-    :needs_id(found, known) => needs_id(found, known)
-    :broken_before_backup(found) => [
-      break_line(found),
+    :blocked(log_break, later_drop, earlier, standing) =>
+      blocked(log_break, later_drop, earlier) + standing.map(latest_moment)
+    :needs_id(log_break, known) => needs_id(log_break, known)
+    :broken_before_backup(log_break) => [
+      break_line(log_break),
       "that part of the log is needed, since a transaction was open in the backup",
       "get a good copy of it, or use another backup",
     ]
-    :unknown_before(found) => [
-      break_line(found),
-      "there's no such table in the backup, or in the log before {place(found, "that")}",
+    :unknown_before(log_break) => [
+      break_line(log_break),
+      "there's no such table in the backup, or in the log before {place(log_break, "that")}",
       "get a good copy of that part of the log, or if the table got its name later, give --id alone",
     ]
     :ambiguous_ever(tables) =>
@@ -120,15 +120,15 @@ pub fn refusal(why: Refusal) -> List<Text> {
   }
 }
 
-fn needs_id(found: Break, known: [Table]) -> List<Text> {
+fn needs_id(log_break: Break, known: [Table]) -> List<Text> {
   lines: List<Text> = [
-    break_line(found),
-    "another table may have had that name from {place(found, "there")} on",
+    break_line(log_break),
+    "another table may have had that name from {place(log_break, "there")} on",
   ]
   lines
     + if known.is_empty() {
       [
-        "no table had it before {place(found, "that")}, so get a good copy of that part of the "
+        "no table had it before {place(log_break, "that")}, so get a good copy of that part of the "
           + "log, or give an --id",
       ]
     } else {
@@ -148,7 +148,7 @@ fn miss_line(miss: Miss) -> Text {
 
 fn out_of_range(miss: Miss, span: Span, in_the_way: Break?) -> List<Text> {
   var lines = List<Text>()
-  if in_the_way is some(found) { lines.push(break_line(found)) }
+  if in_the_way is some(log_break) { lines.push(break_line(log_break)) }
   lines + [
     miss_line(miss),
     "--before can be one of these numbers:",
@@ -156,15 +156,17 @@ fn out_of_range(miss: Miss, span: Span, in_the_way: Break?) -> List<Text> {
   ]
 }
 
-fn blocked(found: Break, later_drop: LaterDrop?, earlier: [Table]) -> List<Text> {
-  var lines: List<Text> = [break_line(found)]
+fn blocked(log_break: Break, later_drop: LaterDrop?, earlier: [Table]) -> List<Text> {
+  var lines: List<Text> = [break_line(log_break)]
   if not earlier.is_empty() {
-    lines.push("another table of that name may have been dropped from {place(found, "there")} on")
+    lines.push(
+      "another table of that name may have been dropped from {place(log_break, "there")} on"
+    )
   }
 
   if later_drop is some(drop) {
     lines.push(
-      if drop.lsn < found.lsn {
+      if drop.lsn < log_break.lsn {
         "the table's drop is at record {drop.lsn}, but its commit isn't before the break"
       } else {
         "the table's drop is later, at record {drop.lsn}, and its rows may have changed in between"
@@ -172,7 +174,7 @@ fn blocked(found: Break, later_drop: LaterDrop?, earlier: [Table]) -> List<Text>
     )
   } else if earlier.is_empty() {
     lines.push(
-      "the table's drop isn't before {place(found, "that")}, and the log can't be replayed past it"
+      "the table's drop isn't before {place(log_break, "that")}, and the log can't be replayed past it"
     )
   }
 

@@ -239,8 +239,8 @@ test "a segment that's replaced by another database's gives none of its rows" {
   expect csv_around(() => {}) == "word\nmine\n"
 
   theirs = one_row_history(2, "secret")
-  expect csv_around(() => io.save("log/0.wal", theirs.segments[0])) fails Break(found)
-    and found.cause == :replaced("0.wal")
+  expect csv_around(() => io.save("log/0.wal", theirs.segments[0])) fails Break(log_break)
+    and log_break.cause == :replaced("0.wal")
 }
 
 test "a backup that's overwritten by a later one doesn't give an empty table" {

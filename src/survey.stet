@@ -59,15 +59,20 @@ spec fn Survey.has_true_lives(self, snapshot: Snapshot) -> Bool {
   }
 }
 
-// Whether `found` is the first commit after the backup, or else there's none. Only those at `from`
+// Whether `commit` is the first commit after the backup, or else there's none. Only those at `from`
 // or later count, if that's given.
-spec fn is_first_commit(snapshot: Snapshot, records: [Record], from: Moment?, found: Lsn?) -> Bool {
+spec fn is_first_commit(
+  snapshot: Snapshot,
+  records: [Record],
+  from: Moment?,
+  commit: Lsn?,
+) -> Bool {
   first = snapshot.first_needed_lsn()
-  (if found is some(lsn) { first <= lsn < first + records.size }) and every at, record in records {
+  (if commit is some(lsn) { first <= lsn < first + records.size }) and every at, record in records {
     counts = first + at > snapshot.lsn
       and record is :commit(_, time)
       and not (from is some(earliest) and time < earliest)
-    if not (found is some(lsn) and lsn < first + at) { counts == (found == first + at) }
+    if not (commit is some(lsn) and lsn < first + at) { counts == (commit == first + at) }
   }
 }
 
@@ -83,7 +88,7 @@ spec fn Survey.has_true_times(self, snapshot: Snapshot) -> Bool {
   @last_commit == last_commit_time(snapshot, @records)
     and if @search is some(search) {
       is_first_commit(snapshot, @records, none, search.first_commit)
-        and is_first_commit(snapshot, @records, search.time, search.found)
+        and is_first_commit(snapshot, @records, search.time, search.picked_commit)
     }
 }
 
@@ -112,7 +117,7 @@ pub fn Survey.new(snapshot: Snapshot, archive: Archive, time: Moment? = none) ->
   }
 
   // A break is at the first record that wasn't followed, so all before it is known.
-  claim if result.first_break is some(found) { found.lsn == result.next_lsn }
+  claim if result.first_break is some(first_break) { first_break.lsn == result.next_lsn }
 
   // A table counts as created or dropped only at the commit of a transaction that did that to it.
   claim result.has_true_lives(snapshot)
@@ -130,11 +135,14 @@ pub fn Survey.new(snapshot: Snapshot, archive: Archive, time: Moment? = none) ->
     search: time.map(asked => TimeSearch { time: asked }),
   }
 
-  survey.follow_all(snapshot, archive, last_lsn) catch found { survey.first_break = found }
+  survey.follow_all(snapshot, archive, last_lsn) catch first_break {
+    survey.first_break = first_break
+  }
+
   if survey.first_break is none { survey.first_break = archive.break_after(last_lsn) }
-  if survey.first_break is some(found) {
+  if survey.first_break is some(first_break) {
     survey.later_drops =
-      sightings.later_drops(snapshot, archive, found, survey.catalog, survey.logged_drops)
+      sightings.later_drops(snapshot, archive, first_break, survey.catalog, survey.logged_drops)
   }
 
   survey

@@ -94,16 +94,16 @@ fn redo_until(
 }
 
 fn records(segments: [List<u8>]) -> List<[u8]> {
-  var found = List<[u8]>()
+  var all = List<[u8]>()
   for segment in segments {
     var rest = segment[36..]
     while not rest.is_empty() {
-      found.push(rest[..rest.load_le32(4)])
+      all.push(rest[..rest.load_le32(4)])
       rest = rest[rest.load_le32(4)..]
     }
   }
 
-  found
+  all
 }
 
 fn csv_line(row: [u8]) -> Text {

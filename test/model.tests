@@ -149,9 +149,9 @@ test "a table is restored just when each record that it needs has a readable cop
     if dropped.lsn < lost {
       expect csv(restored(table.request())) == dropped.csv
     } else if readable.any(segment => segment.last >= max(segment.first, lost)) {
-      expect restored(table.request()) fails Refusal(:blocked(found, _, _, _))
-        and found.lsn == lost
-        and not (found.earlier_fault is some(fault) and (fault >= lost or is_reached))
+      expect restored(table.request()) fails Refusal(:blocked(log_break, _, _, _))
+        and log_break.lsn == lost
+        and not (log_break.earlier_fault is some(fault) and (fault >= lost or is_reached))
     } else {
       // With nothing to read after it, the loss may look like the end of the log.
       expect restored(table.request()) fails Refusal(_)
@@ -190,11 +190,11 @@ fn Model.check_name(self, name: Str, edit rng: random.Rng) {
 
   if shows_break {
     expect restored(Request { name: name.bytes }) fails Refusal(
-      :blocked(found, later_drop, offered, _)
+      :blocked(log_break, later_drop, offered, _)
     )
       and offered.any(each => u32(each.id) == table.id)
       and (later_drop is not none
-        or not drops.any(((each, _)) => each.is_seen_to_drop(name, found.lsn, readable)))
+        or not drops.any(((each, _)) => each.is_seen_to_drop(name, log_break.lsn, readable)))
     expect csv(restored(Request { name: name.bytes, id: u32(table.id) })) == earliest.csv
   } else if drops.count(((_, dropped)) => dropped.lsn <= log_end) > 1 {
     expect restored(Request { name: name.bytes }) fails Refusal(:ambiguous(_))
