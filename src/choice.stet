@@ -1,9 +1,9 @@
 // Decides which table a request means, and at which moment. It refuses whenever another table might
-// be meant. A moment is given by the number of the record that it comes just before.
+// be meant. A moment is given by its `stop_lsn`, the record that it comes just before.
+import ./before { Before }
 import ./catalog { Commit, Table }
 import ./ids { Lsn, TableId }
 import ./log { Break }
-import ./moment { Before }
 import ./sightings { LaterDrop }
 import ./survey { Survey }
 
@@ -14,7 +14,7 @@ pub data Request { name: List<u8>? = none, id: u32? = none }
 // The first and last moments at which a table is known to exist.
 pub data Span { table: Table, first: Int, last: Int }
 
-pub fn Span.has(self, moment: Int) -> Bool { @first <= moment <= @last }
+pub fn Span.has(self, stop_lsn: Int) -> Bool { @first <= stop_lsn <= @last }
 
 // Why --before gives no moment at which the table exists.
 pub type Miss = number | commit(Lsn) | first_commit(Lsn) | no_commit
@@ -47,15 +47,15 @@ spec fn Request.fits(self, table: Table) -> Bool {
 }
 
 // Whether the log was followed as far as a moment, and the table exists then.
-pub spec fn is_there(survey: Survey, table: Table, moment: Int) -> Bool {
-  survey.backup_lsn < moment <= survey.next_lsn
-    and not (table.created is some(create) and create.lsn >= moment)
-    and not (table.dropped is some(drop) and drop.lsn < moment)
+pub spec fn is_there(survey: Survey, table: Table, stop_lsn: Int) -> Bool {
+  survey.backup_lsn < stop_lsn <= survey.next_lsn
+    and not (table.created is some(create) and create.lsn >= stop_lsn)
+    and not (table.dropped is some(drop) and drop.lsn < stop_lsn)
 }
 
 fn span_of(survey: Survey, take table: Table) -> Span {
   claim result.table == table
-  claim every moment: Int { result.has(moment) == is_there(survey, table, moment) }
+  claim every stop_lsn: Int { result.has(stop_lsn) == is_there(survey, table, stop_lsn) }
 
   first = max(survey.backup_lsn, table.created?.lsn else 0) + 1
   last = min(survey.next_lsn, table.dropped?.lsn else survey.next_lsn)
@@ -136,7 +136,9 @@ pub fn choose_any(survey: Survey, request: Request) -> Span fails Refusal {
   claim succeeds == (tables.count(table => request.fits(table)) == 1 and not is_blocked)
   claim if succeeds { tables.has(result.table) and request.fits(result.table) }
   claim if succeeds {
-    every moment: Int { result.has(moment) == is_there(survey, result.table, moment) }
+    every stop_lsn: Int {
+      result.has(stop_lsn) == is_there(survey, result.table, stop_lsn)
+    }
   }
 
   matching = survey.catalog.tables.values().filter(table => request.matches(table))
@@ -153,13 +155,13 @@ pub fn choose_any(survey: Survey, request: Request) -> Span fails Refusal {
 
 // The moment that --before stands for. The backup may be newer than a time that picks the very
 // first commit after it, so that stands for none.
-pub spec fn moment_for(survey: Survey, before: Before) -> Int? {
+pub spec fn stop_lsn_for(survey: Survey, before: Before) -> Int? {
   if before is :record(number) { return number }
   search = survey.search else return none
   if search.picked_commit is some(lsn) and search.first_commit != lsn { lsn } else { none }
 }
 
-fn find_moment(survey: Survey, before: Before) -> Int fails Miss {
+fn find_stop_lsn(survey: Survey, before: Before) -> Int fails Miss {
   if before is :record(number) { return number }
   search = survey.search else panic("the survey was given the time")
   lsn = search.picked_commit else fail :no_commit
@@ -177,7 +179,7 @@ pub fn choose_at(survey: Survey, request: Request, before: Before) -> (Table, In
   // It succeeds just when one table fits, it exists then, and no break leaves that in doubt.
   claim succeeds
     == (not is_in_doubt
-      and moment_for(survey, before) is some(asked)
+      and stop_lsn_for(survey, before) is some(asked)
       and tables.count(table => request.fits(table)) == 1
       and tables.any(table => request.fits(table) and is_there(survey, table, asked)))
   claim if succeeds {
@@ -192,17 +194,17 @@ pub fn choose_at(survey: Survey, request: Request, before: Before) -> (Table, In
   }
 
   // It never picks another moment instead.
-  claim if succeeds { moment_for(survey, before) == result.1 }
+  claim if succeeds { stop_lsn_for(survey, before) == result.1 }
 
   span = choose_any(survey, request)
-  moment = find_moment(survey, before) catch miss {
+  stop_lsn = find_stop_lsn(survey, before) catch miss {
     fail out_of_range(survey, span, miss, is_past_end: miss is :no_commit)
   }
 
-  if span.has(moment) { return (span.table, moment) }
+  if span.has(stop_lsn) { return (span.table, stop_lsn) }
 
-  miss: Miss = if before is :time(_) { :commit(moment) } else { :number }
-  fail out_of_range(survey, span, miss, is_past_end: moment > survey.next_lsn)
+  miss: Miss = if before is :time(_) { :commit(stop_lsn) } else { :number }
+  fail out_of_range(survey, span, miss, is_past_end: stop_lsn > survey.next_lsn)
 }
 
 // A break is blamed only if the table may still exist at a moment past it.

@@ -4,11 +4,11 @@ import io
 import printf
 import system
 import ./backup { Backup, BackupDamage }
+import ./before { Before }
 import ./catalog { Table }
 import ./choice { Refusal, Request }
 import ./history
 import ./log { Archive, Break }
-import ./moment { Before }
 import ./replay { Replay }
 import ./report
 import ./restore { BadRow }
@@ -78,11 +78,13 @@ fn restore_table(
 
   // What's printed is the rows of the table that was chosen for this request, at the moment that
   // was asked for, and nothing else.
-  claim before restore.run(_, _, table, lsn) {
+  claim before restore.run(_, _, table, stop_lsn) {
     if before is some(asked) {
-      last choice.choose_at(_, request, asked) returned chosen and chosen == (table, lsn)
+      last choice.choose_at(_, request, asked) returned chosen and chosen == (table, stop_lsn)
     } else {
-      last choice.choose(_, request) returned chosen and chosen.0 == table and chosen.1.lsn == lsn
+      last choice.choose(_, request) returned chosen
+        and chosen.0 == table
+        and chosen.1.lsn == stop_lsn
     }
   }
 
@@ -93,10 +95,10 @@ fn restore_table(
   backup = Backup.open(backup_file)
   archive = open_log(log_folder, backup)
   survey = Survey.new(backup.snapshot, archive, before?.as_time())
-  (table, lsn) = choose_table(survey, request, before)
-  restored = restore.run(backup, archive, table, lsn)
+  (table, stop_lsn) = choose_table(survey, request, before)
+  restored = restore.run(backup, archive, table, stop_lsn)
   restored.print(null)
-  tell(report.summary(table, restored, before.map(_ => lsn)))
+  tell(report.summary(table, restored, before.map(_ => stop_lsn)))
   if before is none { tell(report.caveats(survey, request.name, restored)) }
   tell_log_end(survey)
 }
@@ -171,8 +173,8 @@ fn read_request(command: Literal, name: Text?, id: u32?) -> Request {
   Request { name: name.map(given => system.raw_name_bytes(given)), id }
 }
 
-fn read_moment(given: Text?) -> Before? {
-  moment.parse(try given)
+fn read_before(given: Text?) -> Before? {
+  before.parse(try given)
     else fail cli.invalid("restore-table", "--before needs a record's number or an RFC 3339 time")
 }
 
@@ -194,7 +196,7 @@ fn run(command: Command) {
   match command {
     :restore(backup, log, name, options) => {
       request = read_request("restore", name, options.id)
-      before = read_moment(options.before)
+      before = read_before(options.before)
       restore_table(backup.path(), log.path(), request, before, read_null(options.null))
     }
     :history(backup, log, name, options) =>

@@ -44,7 +44,7 @@ fn place(log_break: Break, word: Str) -> Text {
 pub fn log_end(survey: Survey) -> Text {
   if survey.first_break is some(first_break) { return break_warning(first_break) }
   ending = match survey.last_commit {
-    some(moment) => "and its last commit is at {time.format(moment)}"
+    some(committed_at) => "and its last commit is at {time.format(committed_at)}"
     none => "with no commit after the backup"
   }
 
@@ -59,9 +59,10 @@ pub fn ignored_warning(ignored: IgnoredFile) -> Text {
   "warning: {ignored.file} was ignored: {ignored.reason}"
 }
 
-pub fn summary(table: Table, restored: Restored, moment: Int?) -> List<Text> {
+// `stop_lsn` is given only for --before, since a drop's record is in its table's line.
+pub fn summary(table: Table, restored: Restored, stop_lsn: Int?) -> List<Text> {
   var heading: List<Text> = ["restored {table_line(table)}"]
-  if moment is some(lsn) { heading.push("moment: just before record {lsn}") }
+  if stop_lsn is some(lsn) { heading.push("moment: just before record {lsn}") }
 
   work = restored.work
   heading + [

@@ -41,13 +41,13 @@ pub type Restored {
       == not @replay.scratch.committed_row(address.page, address.slot).is_empty()
   }
 
-// Restores a table as it was just before the record whose number is `moment`.
-pub fn run(backup: Backup, archive: Archive, table: Table, moment: Int) -> Restored {
-  require moment > backup.snapshot.lsn
+// Restores a table as it was just before the record `stop_lsn`.
+pub fn run(backup: Backup, archive: Archive, table: Table, stop_lsn: Int) -> Restored {
+  require stop_lsn > backup.snapshot.lsn
 
   // There's no gap from the start of any transaction that was open in the backup to that record.
   claim if succeeds {
-    every lsn in backup.snapshot.first_needed_lsn()..moment { archive.covers(lsn) }
+    every lsn in backup.snapshot.first_needed_lsn()..stop_lsn { archive.covers(lsn) }
   }
 
   // The replay starts from this table's pages in the backup, and ends just before that record.
@@ -56,7 +56,7 @@ pub fn run(backup: Backup, archive: Archive, table: Table, moment: Int) -> Resto
       and result.replay.scratch.table == table.id
       and result.columns == table.columns
       and were_loaded(result.replay.pages, table.id)
-      and result.replay.next_lsn == moment
+      and result.replay.next_lsn == stop_lsn
   }
 
   claim never uses Replay.apply except [advance]
@@ -69,7 +69,7 @@ pub fn run(backup: Backup, archive: Archive, table: Table, moment: Int) -> Resto
     peak_pages: pages_read,
   }
 
-  advance(edit replay, archive, moment, edit work)
+  advance(edit replay, archive, stop_lsn, edit work)
   addresses = replay.scratch.row_addresses()
   for address in addresses {
     _ = row.decode(replay.scratch.row(address), table.columns) catch _ {
@@ -80,9 +80,9 @@ pub fn run(backup: Backup, archive: Archive, table: Table, moment: Int) -> Resto
   Restored { replay, columns: table.columns, addresses, work }
 }
 
-// Takes a replay from its start to just before the record whose number is `moment`.
-fn advance(edit replay: Replay, archive: Archive, moment: Int, edit work: Work) fails Break {
-  proved require replay.records.is_empty(), replay.is_in_step(), moment > replay.snapshot.lsn
+// Takes a replay from its start to just before the record `stop_lsn`.
+fn advance(edit replay: Replay, archive: Archive, stop_lsn: Int, edit work: Work) fails Break {
+  proved require replay.records.is_empty(), replay.is_in_step(), stop_lsn > replay.snapshot.lsn
 
   // Each record is replayed just as it was read from the log, under its own number.
   claim before Replay.apply(_, lsn, given) {
@@ -90,18 +90,18 @@ fn advance(edit replay: Replay, archive: Archive, moment: Int, edit work: Work) 
   }
 
   claim if succeeds {
-    every needed in (old replay).next_lsn..moment { archive.covers(needed) }
+    every needed in (old replay).next_lsn..stop_lsn { archive.covers(needed) }
   }
 
-  claim if succeeds { replay.next_lsn == moment }
+  claim if succeeds { replay.next_lsn == stop_lsn }
   claim if succeeds {
     replay.is_in_step() and identical(replay.full(), (old replay).full())
   }
 
   spec full = replay.full()
-  archive.each_record(replay.snapshot.first_needed_lsn(), moment - 1, (lsn, record) => {
+  archive.each_record(replay.snapshot.first_needed_lsn(), stop_lsn - 1, (lsn, record) => {
     // That record itself is never replayed.
-    invariant replay.next_lsn <= moment
+    invariant replay.next_lsn <= stop_lsn
 
     // After each record, the scratch area agrees with a full restore to the same moment.
     invariant replay.is_in_step() and identical(replay.full(), full)

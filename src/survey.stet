@@ -1,9 +1,9 @@
 // The first pass over the log, which follows only the catalog and the times of commits.
 import ./backup { Snapshot }
+import ./before { TimeSearch }
 import ./catalog { Alteration, Catalog }
 import ./ids { Lsn, TransactionId }
 import ./log { Archive, Break }
-import ./moment { TimeSearch }
 import ./record { Contradiction, Record }
 import ./sightings { LaterDrop, LoggedDrops }
 

@@ -6,16 +6,16 @@ import cursor
 data Page { owner: u32, rows: Map<u16, List<u8>> = Map() }
 data Change { lsn: u64, transaction: u64, page: u32, slot: u16, before: List<u8> }
 
-// Returns the rows that a table had just before the record `moment`, or else just before its drop
+// Returns the rows that a table had just before the record `stop_lsn`, or else just before its drop
 // committed. `segments` is the whole log, in order.
 pub fn rows_before(
   backup: [u8],
   segments: [List<u8>],
   table: u32,
-  moment: Int? = none,
+  stop_lsn: Int? = none,
 ) -> List<List<u8>> {
   var pages = backup_pages(backup)
-  unfinished = redo_until(edit pages, backup.load_le64(16), segments, table, moment)
+  unfinished = redo_until(edit pages, backup.load_le64(16), segments, table, stop_lsn)
   for change in reverse unfinished { pages[change.page].rows[change.slot] = change.before }
 
   var rows = List<List<u8>>()
@@ -60,13 +60,13 @@ fn redo_until(
   backup_lsn: u64,
   segments: [List<u8>],
   table: u32,
-  moment: Int?,
+  stop_lsn: Int?,
 ) -> List<Change> {
   var changes = List<Change>(), ended = Set<u64>(), droppers = Set<u64>()
   var allocated_at = Map<u32, u64>()
   for record in records(segments) {
     lsn = record.load_le64(8)
-    if moment == Int(lsn) { break }
+    if stop_lsn == Int(lsn) { break }
     is_new = lsn > backup_lsn
     var fields = cursor.new(record[17..])
     match record[16] {

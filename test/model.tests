@@ -2,9 +2,9 @@
 import io
 import sim
 import system { FakeDisk }
+import /src/before { Before }
 import /src/choice { Refusal, Request }
 import /src/ids { TableId }
-import /src/moment { Before }
 import /src/survey { Survey }
 import ./full_restore
 import ./saved { Surveyed, csv, history_of, restored, restored_before, surveyed }
@@ -266,19 +266,19 @@ test "a refusal names the table's real drop if that can be seen, and none that c
 fn Model.known_tables(self) -> List<Table> { @tables.filter(table => not table.states.is_empty()) }
 
 // The moments at which a table exists, if the log can be followed to just before record `end`.
-fn Table.moments(self, end: Int) -> (Int, Int) {
+fn Table.stop_range(self, end: Int) -> (Int, Int) {
   (@states[0].lsn + 1, min(@dropped?.lsn else end, end))
 }
 
 // Tries both ends of a table's life, both sides of one commit, and any other moment.
-fn Table.check_moments(self, end: Int, edit rng: random.Rng) {
-  (first, last) = @moments(end)
+fn Table.check_stops(self, end: Int, edit rng: random.Rng) {
+  (first, last) = @stop_range(end)
   commit = @states[rng.below(@states.size)].lsn
-  for moment in [first - 1, first, commit, commit + 1, rng.below(end), last, last + 1] {
-    if moment <= end and @csv_before(moment) is some(expected) {
-      expect csv(restored_before(@request(), :record(moment))) == expected
+  for stop_lsn in [first - 1, first, commit, commit + 1, rng.below(end), last, last + 1] {
+    if stop_lsn <= end and @csv_before(stop_lsn) is some(expected) {
+      expect csv(restored_before(@request(), :record(stop_lsn))) == expected
     } else {
-      expect restored_before(@request(), :record(moment)) fails Refusal(:out_of_range(_, span, _))
+      expect restored_before(@request(), :record(stop_lsn)) fails Refusal(:out_of_range(_, span, _))
         and (span.first, span.last) == (first, last)
     }
   }
@@ -290,7 +290,7 @@ test "at any moment of its life a table has the rows committed by then, and at n
   var rng = random.new(seed)
   model = Model.new(seed)
   _ = model.save(edit rng)
-  for table in model.known_tables() { table.check_moments(model.records.size + 1, edit rng) }
+  for table in model.known_tables() { table.check_stops(model.records.size + 1, edit rng) }
 }
 
 test "each null is written as the text that was asked for, and no other value is" (seed: Int) {
@@ -298,7 +298,7 @@ test "each null is written as the text that was asked for, and no other value is
   model = Model.new(seed)
   _ = model.save(edit rng)
   for table in model.known_tables() {
-    (_, last) = table.moments(model.records.size + 1)
+    (_, last) = table.stop_range(model.records.size + 1)
     result = restored_before(table.request(), :record(last))
 
     // All but the first two are also values in the model's rows.
@@ -313,17 +313,17 @@ test "at a moment, a name gives rows only if just one table has ever had it" (se
   model = Model.new(seed)
   _ = model.save(edit rng)
   for name in names {
-    (request, moment) = (Request { name: name.bytes }, rng.below(model.records.size + 2))
+    (request, stop_lsn) = (Request { name: name.bytes }, rng.below(model.records.size + 2))
     named = model.tables.filter(table => table.names.has(name))
     if named.size > 1 {
-      expect restored_before(request, :record(moment)) fails Refusal(:ambiguous_ever(listed))
+      expect restored_before(request, :record(stop_lsn)) fails Refusal(:ambiguous_ever(listed))
         and listed.map(table => Int(u32(table.id))).sorted() == named.map(table => table.id)
     } else if named.is_empty() {
-      expect restored_before(request, :record(moment)) fails Refusal(:unknown(_))
-    } else if named[0].csv_before(moment) is some(expected) {
-      expect csv(restored_before(request, :record(moment))) == expected
+      expect restored_before(request, :record(stop_lsn)) fails Refusal(:unknown(_))
+    } else if named[0].csv_before(stop_lsn) is some(expected) {
+      expect csv(restored_before(request, :record(stop_lsn))) == expected
     } else {
-      expect restored_before(request, :record(moment)) fails Refusal(:out_of_range(_, span, none))
+      expect restored_before(request, :record(stop_lsn)) fails Refusal(:out_of_range(_, span, none))
         and u32(span.table.id) == named[0].id
     }
   }
@@ -353,7 +353,7 @@ test "with a break, an id gives every moment up to it, and a name alone gives no
     } else if lost < first {
       expect restored_before(table.request(), :record(first)) fails Refusal(:unknown_before(_))
     } else {
-      table.check_moments(lost, edit rng)
+      table.check_stops(lost, edit rng)
     }
   }
 }
@@ -543,8 +543,8 @@ test "a full restore gives the model's rows on both sides of a commit" (seed: In
   for table in model.known_tables().filter(each => each.states.size > 1) {
     at = 1 + rng.below(table.states.size - 1)
     commit = table.states[at].lsn
-    for (moment, state) in [(commit, table.states[at - 1]), (commit + 1, table.states[at])] {
-      expect full_restore.rows_before(model.backup, segments, u32(table.id), moment)
+    for (stop_lsn, state) in [(commit, table.states[at - 1]), (commit + 1, table.states[at])] {
+      expect full_restore.rows_before(model.backup, segments, u32(table.id), stop_lsn)
         == state.rows.values().map(row => row.bytes)
     }
   }

@@ -1,10 +1,10 @@
 // Does what each command does with the files "backup" and "log", without going through main. So a
 // test gets the result or the refusal as a value, and can step in between the passes over the log.
 import /src/backup { Backup }
+import /src/before { Before }
 import /src/choice { Request }
 import /src/history
 import /src/log { Archive }
-import /src/moment { Before }
 import /src/restore { Restored }
 import /src/survey { Survey }
 
@@ -28,8 +28,8 @@ pub fn restored(request: Request) -> Restored { surveyed().restored(request) }
 
 pub fn restored_before(request: Request, before: Before) -> Restored {
   files = surveyed(before.as_time())
-  (table, lsn) = choice.choose_at(files.survey, request, before)
-  restore.run(files.backup, files.archive, table, lsn)
+  (table, stop_lsn) = choice.choose_at(files.survey, request, before)
+  restore.run(files.backup, files.archive, table, stop_lsn)
 }
 
 pub fn history_of(request: Request) -> List<Text> {

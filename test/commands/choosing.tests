@@ -93,8 +93,8 @@ test "a name that two tables have had needs an id, whatever the moment" with sce
 
   with_log([sealed(edit toy)], () => {
     first_line = "table 1 \"t\", dropped at 1970-01-01T00:00:00.000Z by record 10"
-    for moment in ["0", "4", "8", "9", "11", "99", "1970-01-01T00:00:00Z", "2027-01-01T00:00:00Z"] {
-      expect run_command("restore backup log t --before {moment}") == refused([
+    for before in ["0", "4", "8", "9", "11", "99", "1970-01-01T00:00:00Z", "2027-01-01T00:00:00Z"] {
+      expect run_command("restore backup log t --before {before}") == refused([
         "more than one table has had that name, so choose one with --id:",
         "  {first_line}",
         "  table 2 \"t\" (was \"new\")",

@@ -53,8 +53,8 @@ test "a table that was emptied and dropped is got back by its history" with scen
       "8,1970-01-01T00:00:00.000001Z,0,0,2,0,",
       "11,1970-01-01T00:00:00.000Z,0,0,0,0,drop",
     ])
-    for moment in ["8", "1970-01-01T00:00:00.000001Z"] {
-      expect run_command("restore backup log t --id 1 --before {moment}").stdout == "word\na\nb\n"
+    for before in ["8", "1970-01-01T00:00:00.000001Z"] {
+      expect run_command("restore backup log t --id 1 --before {before}").stdout == "word\na\nb\n"
     }
   })
 }

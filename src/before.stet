@@ -30,11 +30,11 @@ fn parse_time(text: Str) -> Moment? {
   (whole, fraction) = text[4..].cut('.')
   decimals = fraction.map(rest => rest[..rest.skip(0, digits)]) else ""
   parsed = try time.parse("{2000 + year % 400}{text[4..]}")
-  moment = parsed + four_centuries * (year / 400 - 5)
+  given = parsed + four_centuries * (year / 400 - 5)
 
   // No commit has a time inside a leap second, or between two microseconds.
-  if whole.get(13) == '6' { return moment.round_down(1s) }
-  if decimals.trim_end_chars("0").size > 6 { moment + 1us } else { moment }
+  if whole.get(13) == '6' { return given.round_down(1s) }
+  if decimals.trim_end_chars("0").size > 6 { given + 1us } else { given }
 }
 
 // Of the commits after the backup, `picked_commit` is the first whose time is `time` or later.

@@ -39,8 +39,8 @@ test "an offset may lead out of the years 0 to 9999" {
   expect micros("9999-12-31T23:00:00-01:00") == 253_402_300_800 * 1_000_000
 }
 
-test "a time that list shows is read back" (moment: Moment) {
-  shown = time.format(moment)
+test "a time that list shows is read back" (committed_at: Moment) {
+  shown = time.format(committed_at)
   expect parse(shown)?.as_time() == time.parse(shown)
 }
 
