@@ -12,9 +12,9 @@ pub data Request { name: List<u8>? = none, id: u32? = none }
   where name is not none or id is not none
 
 // The first and last moments at which a table is known to exist.
-pub data Span { table: Table, first: Int, last: Int }
+pub data Lifetime { table: Table, first: Int, last: Int }
 
-pub fn Span.has(self, stop_lsn: Int) -> Bool { @first <= stop_lsn <= @last }
+pub fn Lifetime.has(self, stop_lsn: Int) -> Bool { @first <= stop_lsn <= @last }
 
 // Why --before gives no moment at which the table exists.
 pub type Miss = number | commit(Lsn) | first_commit(Lsn) | no_commit
@@ -25,12 +25,12 @@ pub type Refusal =
   | ambiguous(List<Table>)
   // `earlier` has the tables of that name that were dropped before the break, and `standing` those
   // that may be meant and still exist there.
-  | blocked(Break, later_drop: LaterDrop?, earlier: List<Table>, standing: List<Span>)
+  | blocked(Break, later_drop: LaterDrop?, earlier: List<Table>, standing: List<Lifetime>)
   | needs_id(Break, known: List<Table>)
   | broken_before_backup(Break)
   | unknown_before(Break)
   | ambiguous_ever(List<Table>)
-  | out_of_range(Miss, Span, in_the_way: Break?)
+  | out_of_range(Miss, Lifetime, in_the_way: Break?)
 
 fn Request.allows(self, id: TableId) -> Bool { @id is none or @id == u32(id) }
 
@@ -53,13 +53,13 @@ pub spec fn is_there(survey: Survey, table: Table, stop_lsn: Int) -> Bool {
     and not (table.dropped is some(drop) and drop.lsn < stop_lsn)
 }
 
-fn span_of(survey: Survey, take table: Table) -> Span {
+fn lifetime_of(survey: Survey, take table: Table) -> Lifetime {
   claim result.table == table
   claim every stop_lsn: Int { result.has(stop_lsn) == is_there(survey, table, stop_lsn) }
 
   first = max(survey.backup_lsn, table.created?.lsn else 0) + 1
   last = min(survey.next_lsn, table.dropped?.lsn else survey.next_lsn)
-  Span { table, first, last }
+  Lifetime { table, first, last }
 }
 
 // Chooses a dropped table.
@@ -117,17 +117,17 @@ pub fn choose(survey: Survey, request: Request) -> (Table, Commit) fails Refusal
 }
 
 // The tables that exist just before the first break, and fit the request there or by a later drop.
-fn standing(survey: Survey, request: Request, later: [LaterDrop]) -> List<Span> {
+fn standing(survey: Survey, request: Request, later: [LaterDrop]) -> List<Lifetime> {
   if survey.next_lsn <= survey.backup_lsn { return [] }
   dropped_later = Set.of(later.map(drop => drop.id))
   survey.catalog.tables.filter_map((id, table) => {
     may_be_meant = request.matches(table) or dropped_later.has(id)
-    if may_be_meant and table.dropped is none { span_of(survey, table) } else { none }
+    if may_be_meant and table.dropped is none { lifetime_of(survey, table) } else { none }
   })
 }
 
 // Chooses the one table that fits, whether or not it has been dropped.
-pub fn choose_any(survey: Survey, request: Request) -> Span fails Refusal {
+pub fn choose_any(survey: Survey, request: Request) -> Lifetime fails Refusal {
   spec tables = survey.catalog.tables.values()
   spec is_blocked =
     survey.first_break is not none and (request.id is none or survey.next_lsn <= survey.backup_lsn)
@@ -150,7 +150,7 @@ pub fn choose_any(survey: Survey, request: Request) -> Span fails Refusal {
 
   if matching.is_empty() { fail :unknown(survey.last_lsn) }
   if matching.size > 1 { fail :ambiguous_ever(matching) }
-  span_of(survey, matching[0])
+  lifetime_of(survey, matching[0])
 }
 
 // The moment that --before stands for. The backup may be newer than a time that picks the very
@@ -196,19 +196,19 @@ pub fn choose_at(survey: Survey, request: Request, before: Before) -> (Table, In
   // It never picks another moment instead.
   claim if succeeds { stop_lsn_for(survey, before) == result.1 }
 
-  span = choose_any(survey, request)
+  lifetime = choose_any(survey, request)
   stop_lsn = find_stop_lsn(survey, before) catch miss {
-    fail out_of_range(survey, span, miss, is_past_end: miss is :no_commit)
+    fail out_of_range(survey, lifetime, miss, is_past_end: miss is :no_commit)
   }
 
-  if span.has(stop_lsn) { return (span.table, stop_lsn) }
+  if lifetime.has(stop_lsn) { return (lifetime.table, stop_lsn) }
 
   miss: Miss = if before is :time(_) { :commit(stop_lsn) } else { :number }
-  fail out_of_range(survey, span, miss, is_past_end: stop_lsn > survey.next_lsn)
+  fail out_of_range(survey, lifetime, miss, is_past_end: stop_lsn > survey.next_lsn)
 }
 
 // A break is blamed only if the table may still exist at a moment past it.
-fn out_of_range(survey: Survey, span: Span, miss: Miss, is_past_end: Bool) -> Refusal {
-  is_cut_off = is_past_end and span.table.dropped is none
-  :out_of_range(miss, span, if is_cut_off { survey.first_break } else { none })
+fn out_of_range(survey: Survey, lifetime: Lifetime, miss: Miss, is_past_end: Bool) -> Refusal {
+  is_cut_off = is_past_end and lifetime.table.dropped is none
+  :out_of_range(miss, lifetime, if is_cut_off { survey.first_break } else { none })
 }

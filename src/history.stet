@@ -3,7 +3,7 @@ import io
 import time
 import ./backup { Backup }
 import ./catalog { Commit }
-import ./choice { Span }
+import ./choice { Lifetime }
 import ./ids { Lsn, TransactionId }
 import ./log { Archive, Break }
 import ./record { Record }
@@ -43,16 +43,16 @@ spec fn History.has_true_count(self) -> Bool {
     and every address: Address { @filled.has(address) == (@replay.full_row(address).size > 0) }
 }
 
-pub fn run(backup: Backup, archive: Archive, span: Span) -> List<Line> {
-  require backup.snapshot.lsn < span.first <= span.last
+pub fn run(backup: Backup, archive: Archive, lifetime: Lifetime) -> List<Line> {
+  require backup.snapshot.lsn < lifetime.first <= lifetime.last
 
   // Each record is replayed just as it was read from the log, under its own number.
   claim before Replay.apply(_, lsn, given) {
     last record.decode(_, lsn) returned decoded and decoded == given
   }
 
-  var history = History { replay: Replay.start(backup, span.table.id) }
-  archive.each_record(backup.snapshot.first_needed_lsn(), span.first - 1, (lsn, record) => {
+  var history = History { replay: Replay.start(backup, lifetime.table.id) }
+  archive.each_record(backup.snapshot.first_needed_lsn(), lifetime.first - 1, (lsn, record) => {
     invariant history.replay.is_in_step()
 
     history.apply(lsn, record)
@@ -60,12 +60,12 @@ pub fn run(backup: Backup, archive: Archive, span: Span) -> List<Line> {
 
   history.count_rows()
   rows = history.rows
-  if span.table.created is some(commit) {
+  if lifetime.table.created is some(commit) {
     history.lines.push(Line { commit, inserted: rows, rows, event: :create })
   }
 
-  if span.first < span.last {
-    archive.each_record(span.first, span.last - 1, (lsn, record) => {
+  if lifetime.first < lifetime.last {
+    archive.each_record(lifetime.first, lifetime.last - 1, (lsn, record) => {
       invariant history.replay.is_in_step() and history.has_true_count()
 
       history.follow(lsn, record)
@@ -73,8 +73,8 @@ pub fn run(backup: Backup, archive: Archive, span: Span) -> List<Line> {
   }
 
   // The drop's commit isn't replayed, so its own changes never count.
-  prove history.replay.next_lsn == span.last and history.has_true_count()
-  if span.table.dropped is some(commit) {
+  prove history.replay.next_lsn == lifetime.last and history.has_true_count()
+  if lifetime.table.dropped is some(commit) {
     history.lines.push(Line { commit, deleted: history.rows, event: :drop })
   }
 

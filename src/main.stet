@@ -125,8 +125,8 @@ fn show_history(backup_file: Path, log_folder: Path, request: Request) {
   }
 
   // What's printed is the history of the table that was chosen for this request, and nothing else.
-  claim before history.run(_, _, span) {
-    last choice.choose_any(_, request) returned chosen and chosen == span
+  claim before history.run(_, _, lifetime) {
+    last choice.choose_any(_, request) returned chosen and chosen == lifetime
   }
 
   claim if succeeds {

@@ -2,7 +2,7 @@
 import time
 import ./backup { BackupDamage }
 import ./catalog { Table }
-import ./choice { Miss, Refusal, Span }
+import ./choice { Miss, Refusal, Lifetime }
 import ./log { Break, IgnoredFile }
 import ./restore { BadRow, Restored }
 import ./sightings { LaterDrop }
@@ -117,7 +117,7 @@ pub fn refusal(why: Refusal) -> List<Text> {
     ]
     :ambiguous_ever(tables) =>
       listing("more than one table has had that name, so choose one with --id:", tables)
-    :out_of_range(miss, span, in_the_way) => out_of_range(miss, span, in_the_way)
+    :out_of_range(miss, lifetime, in_the_way) => out_of_range(miss, lifetime, in_the_way)
   }
 }
 
@@ -147,13 +147,13 @@ fn miss_line(miss: Miss) -> Text {
   }
 }
 
-fn out_of_range(miss: Miss, span: Span, in_the_way: Break?) -> List<Text> {
+fn out_of_range(miss: Miss, lifetime: Lifetime, in_the_way: Break?) -> List<Text> {
   var lines = List<Text>()
   if in_the_way is some(log_break) { lines.push(break_line(log_break)) }
   lines + [
     miss_line(miss),
     "--before can be one of these numbers:",
-    "  {span.first} to {span.last} for {table_line(span.table)}",
+    "  {lifetime.first} to {lifetime.last} for {table_line(lifetime.table)}",
   ]
 }
 
@@ -186,9 +186,9 @@ fn blocked(log_break: Break, later_drop: LaterDrop?, earlier: [Table]) -> List<T
   lines + listing("or choose an earlier table of that name with --id:", earlier)
 }
 
-fn latest_moment(span: Span) -> Text {
-  "or for {table_line(span.table)} as it was before the break, give just "
-    + "--id {u32(span.table.id)} --before {span.last}"
+fn latest_moment(lifetime: Lifetime) -> Text {
+  "or for {table_line(lifetime.table)} as it was before the break, give just "
+    + "--id {u32(lifetime.table.id)} --before {lifetime.last}"
 }
 
 fn listing(heading: Str, tables: [Table]) -> List<Text> {

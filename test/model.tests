@@ -278,8 +278,9 @@ fn Table.check_stops(self, end: Int, edit rng: random.Rng) {
     if stop_lsn <= end and @csv_before(stop_lsn) is some(expected) {
       expect csv(restored_before(@request(), :record(stop_lsn))) == expected
     } else {
-      expect restored_before(@request(), :record(stop_lsn)) fails Refusal(:out_of_range(_, span, _))
-        and (span.first, span.last) == (first, last)
+      expect restored_before(@request(), :record(stop_lsn)) fails Refusal(
+        :out_of_range(_, lifetime, _)
+      ) and (lifetime.first, lifetime.last) == (first, last)
     }
   }
 }
@@ -323,8 +324,9 @@ test "at a moment, a name gives rows only if just one table has ever had it" (se
     } else if named[0].csv_before(stop_lsn) is some(expected) {
       expect csv(restored_before(request, :record(stop_lsn))) == expected
     } else {
-      expect restored_before(request, :record(stop_lsn)) fails Refusal(:out_of_range(_, span, none))
-        and u32(span.table.id) == named[0].id
+      expect restored_before(request, :record(stop_lsn)) fails Refusal(
+        :out_of_range(_, lifetime, none)
+      ) and u32(lifetime.table.id) == named[0].id
     }
   }
 }
@@ -366,7 +368,7 @@ test "a restore that a break stops is offered the latest moment before it" (seed
     if table.dropped is some(dropped) and dropped.lsn < lost { continue }
     offers: List<(Int, Int)> = if table.csv_before(lost) is none { [] } else { [(table.id, lost)] }
     expect restored(table.request()) fails Refusal(:blocked(_, _, _, standing))
-      and standing.map(span => (Int(u32(span.table.id)), span.last)) == offers
+      and standing.map(lifetime => (Int(u32(lifetime.table.id)), lifetime.last)) == offers
   }
 }
 
