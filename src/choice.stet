@@ -20,16 +20,28 @@ pub fn Lifetime.has(self, stop_lsn: Int) -> Bool { @first <= stop_lsn <= @last }
 pub type Miss = number | commit(Lsn) | first_commit(Lsn) | no_commit
 
 pub type Refusal =
-  | unknown(last_lsn: Lsn)
+  // Any command can give this one. The log has no break, and no table fits.
+  | no_such_table(last_lsn: Lsn)
+  // These are a plain restore's, which wants the one dropped table that fits.
   | not_dropped(last_lsn: Lsn)
-  | ambiguous(List<Table>)
-  // `earlier` has the tables of that name that were dropped before the break, and `standing` those
-  // that may be meant and still exist there.
-  | blocked(Break, later_drop: LaterDrop?, earlier: List<Table>, standing: List<Lifetime>)
-  | needs_id(Break, known: List<Table>)
+  | several_dropped(List<Table>)
+  // The drop that's meant may be past the break. `earlier` has the tables that fit and were dropped
+  // before it, and `standing` those that may be meant and still exist there.
+  | break_may_hide_drop(
+    Break,
+    later_drop: LaterDrop?,
+    earlier: List<Table>,
+    standing: List<Lifetime>,
+  )
+  // These are for a history or --before, which want the one table that fits, dropped or not.
+  | several_known(List<Table>)
+  // No id was given, and another table may have had the name past the break.
+  | break_may_hide_name(Break, known: List<Table>)
+  // An id was given, but the needed log breaks before the backup, so no moment can be reached.
   | broken_before_backup(Break)
-  | unknown_before(Break)
-  | ambiguous_ever(List<Table>)
+  // An id was given, but if any table fits, that's only past the break.
+  | no_such_table_before_break(Break)
+  // This is only for --before. The table was chosen, but it isn't known to exist at that moment.
   | out_of_range(Miss, Lifetime, in_the_way: Break?)
 
 fn Request.allows(self, id: TableId) -> Bool { @id is none or @id == u32(id) }
@@ -62,8 +74,8 @@ fn lifetime_of(survey: Survey, take table: Table) -> Lifetime {
   Lifetime { table, first, last }
 }
 
-// Chooses a dropped table.
-pub fn choose(survey: Survey, request: Request) -> (Table, Commit) fails Refusal {
+// Chooses the dropped table for a restore without --before, and returns the commit of its drop.
+pub fn for_restore(survey: Survey, request: Request) -> (Table, Commit) fails Refusal {
   spec tables = survey.catalog.tables.values()
   spec drop_count = tables.count(table => request.fits(table) and table.dropped is not none)
   spec is_in_doubt = survey.first_break is not none and request.id is none
@@ -84,14 +96,14 @@ pub fn choose(survey: Survey, request: Request) -> (Table, Commit) fails Refusal
   }
 
   // Nobody is told that there's nothing to restore while a break may be hiding it.
-  claim if fails :unknown(_) {
+  claim if fails :no_such_table(_) {
     survey.first_break is none and not tables.any(table => request.fits(table))
   }
 
   claim if fails :not_dropped(_) { survey.first_break is none and drop_count == 0 }
 
   // Nobody is sent to mend a break that doesn't matter.
-  claim if fails :blocked(blamed, _, _, _) {
+  claim if fails :break_may_hide_drop(blamed, _, _, _) {
     survey.first_break == blamed and (drop_count == 0 or is_in_doubt)
   }
 
@@ -107,11 +119,16 @@ pub fn choose(survey: Survey, request: Request) -> (Table, Commit) fails Refusal
           or (survey.catalog.tables.get(drop.id) is some(table) and request.matches(table)))
     })
 
-    fail :blocked(first_break, copy later.last(), dropped, standing(survey, request, later))
+    fail :break_may_hide_drop(
+      first_break,
+      copy later.last(),
+      dropped,
+      standing(survey, request, later),
+    )
   }
 
-  if matching.is_empty() { fail :unknown(survey.last_lsn) }
-  if dropped.size > 1 { fail :ambiguous(dropped) }
+  if matching.is_empty() { fail :no_such_table(survey.last_lsn) }
+  if dropped.size > 1 { fail :several_dropped(dropped) }
   chosen = dropped.first() else fail :not_dropped(survey.last_lsn)
   (chosen, chosen.dropped else panic("it's one of the dropped tables"))
 }
@@ -126,8 +143,8 @@ fn standing(survey: Survey, request: Request, later: [LaterDrop]) -> List<Lifeti
   })
 }
 
-// Chooses the one table that fits, whether or not it has been dropped.
-pub fn choose_any(survey: Survey, request: Request) -> Lifetime fails Refusal {
+// Chooses the table for a history. It's the one that fits, whether or not it has been dropped.
+pub fn for_history(survey: Survey, request: Request) -> Lifetime fails Refusal {
   spec tables = survey.catalog.tables.values()
   spec is_blocked =
     survey.first_break is not none and (request.id is none or survey.next_lsn <= survey.backup_lsn)
@@ -143,13 +160,13 @@ pub fn choose_any(survey: Survey, request: Request) -> Lifetime fails Refusal {
 
   matching = survey.catalog.tables.values().filter(table => request.matches(table))
   if survey.first_break is some(first_break) {
-    if request.id is none { fail :needs_id(first_break, matching) }
+    if request.id is none { fail :break_may_hide_name(first_break, matching) }
     if survey.next_lsn <= survey.backup_lsn { fail :broken_before_backup(first_break) }
-    if matching.is_empty() { fail :unknown_before(first_break) }
+    if matching.is_empty() { fail :no_such_table_before_break(first_break) }
   }
 
-  if matching.is_empty() { fail :unknown(survey.last_lsn) }
-  if matching.size > 1 { fail :ambiguous_ever(matching) }
+  if matching.is_empty() { fail :no_such_table(survey.last_lsn) }
+  if matching.size > 1 { fail :several_known(matching) }
   lifetime_of(survey, matching[0])
 }
 
@@ -169,8 +186,9 @@ fn find_stop_lsn(survey: Survey, before: Before) -> Int fails Miss {
   lsn
 }
 
-// Returns the one table that fits, and the moment that's asked for.
-pub fn choose_at(survey: Survey, request: Request, before: Before) -> (Table, Int) fails Refusal {
+// Chooses the table for a restore with --before, as for a history, and returns its `stop_lsn`.
+pub fn for_restore_before(survey: Survey, request: Request, before: Before) -> (Table, Int)
+    fails Refusal {
   require survey.search?.time == before.as_time()
 
   spec tables = survey.catalog.tables.values()
@@ -196,7 +214,7 @@ pub fn choose_at(survey: Survey, request: Request, before: Before) -> (Table, In
   // It never picks another moment instead.
   claim if succeeds { stop_lsn_for(survey, before) == result.1 }
 
-  lifetime = choose_any(survey, request)
+  lifetime = for_history(survey, request)
   stop_lsn = find_stop_lsn(survey, before) catch miss {
     fail out_of_range(survey, lifetime, miss, is_past_end: miss is :no_commit)
   }

@@ -80,9 +80,10 @@ fn restore_table(
   // was asked for, and nothing else.
   claim before restore.run(_, _, table, stop_lsn) {
     if before is some(asked) {
-      last choice.choose_at(_, request, asked) returned chosen and chosen == (table, stop_lsn)
+      last choice.for_restore_before(_, request, asked) returned chosen
+        and chosen == (table, stop_lsn)
     } else {
-      last choice.choose(_, request) returned chosen
+      last choice.for_restore(_, request) returned chosen
         and chosen.0 == table
         and chosen.1.lsn == stop_lsn
     }
@@ -105,8 +106,8 @@ fn restore_table(
 
 // Returns the table to restore, and the record to stop before.
 fn choose_table(survey: Survey, request: Request, before: Before?) -> (Table, Int) {
-  if before is some(asked) { return choice.choose_at(survey, request, asked) }
-  (table, drop) = choice.choose(survey, request)
+  if before is some(asked) { return choice.for_restore_before(survey, request, asked) }
+  (table, drop) = choice.for_restore(survey, request)
   (table, drop.lsn)
 }
 
@@ -126,7 +127,7 @@ fn show_history(backup_file: Path, log_folder: Path, request: Request) {
 
   // What's printed is the history of the table that was chosen for this request, and nothing else.
   claim before history.run(_, _, lifetime) {
-    last choice.choose_any(_, request) returned chosen and chosen == lifetime
+    last choice.for_history(_, request) returned chosen and chosen == lifetime
   }
 
   claim if succeeds {
@@ -136,7 +137,7 @@ fn show_history(backup_file: Path, log_folder: Path, request: Request) {
   backup = Backup.open(backup_file)
   archive = open_log(log_folder, backup)
   survey = Survey.new(backup.snapshot, archive)
-  history.print(history.run(backup, archive, choice.choose_any(survey, request)))
+  history.print(history.run(backup, archive, choice.for_history(survey, request)))
   tell_log_end(survey)
 }
 

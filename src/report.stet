@@ -92,7 +92,7 @@ pub fn caveats(survey: Survey, requested_name: List<u8>?, restored: Restored) ->
 
 pub fn refusal(why: Refusal) -> List<Text> {
   match why {
-    :unknown(last_lsn) => [
+    :no_such_table(last_lsn) => [
       "there's no such table in the backup, or in the log as far as its end at record {last_lsn}",
     ]
     :not_dropped(last_lsn) => [
@@ -100,28 +100,28 @@ pub fn refusal(why: Refusal) -> List<Text> {
       "if it has been dropped since, add the newer segments to the log",
       "for its earlier rows, history shows the record to give to --before",
     ]
-    :ambiguous(tables) =>
+    :several_dropped(tables) =>
       listing("more than one dropped table has had that name, so choose one with --id:", tables)
-    :blocked(log_break, later_drop, earlier, standing) =>
-      blocked(log_break, later_drop, earlier) + standing.map(latest_moment)
-    :needs_id(log_break, known) => needs_id(log_break, known)
+    :break_may_hide_drop(log_break, later_drop, earlier, standing) =>
+      hidden_drop(log_break, later_drop, earlier) + standing.map(latest_moment)
+    :several_known(tables) =>
+      listing("more than one table has had that name, so choose one with --id:", tables)
+    :break_may_hide_name(log_break, known) => hidden_name(log_break, known)
     :broken_before_backup(log_break) => [
       break_line(log_break),
       "that part of the log is needed, since a transaction was open in the backup",
       "get a good copy of it, or use another backup",
     ]
-    :unknown_before(log_break) => [
+    :no_such_table_before_break(log_break) => [
       break_line(log_break),
       "there's no such table in the backup, or in the log before {place(log_break, "that")}",
       "get a good copy of that part of the log, or if the table got its name later, give --id alone",
     ]
-    :ambiguous_ever(tables) =>
-      listing("more than one table has had that name, so choose one with --id:", tables)
     :out_of_range(miss, lifetime, in_the_way) => out_of_range(miss, lifetime, in_the_way)
   }
 }
 
-fn needs_id(log_break: Break, known: [Table]) -> List<Text> {
+fn hidden_name(log_break: Break, known: [Table]) -> List<Text> {
   lines: List<Text> = [
     break_line(log_break),
     "another table may have had that name from {place(log_break, "there")} on",
@@ -157,7 +157,7 @@ fn out_of_range(miss: Miss, lifetime: Lifetime, in_the_way: Break?) -> List<Text
   ]
 }
 
-fn blocked(log_break: Break, later_drop: LaterDrop?, earlier: [Table]) -> List<Text> {
+fn hidden_drop(log_break: Break, later_drop: LaterDrop?, earlier: [Table]) -> List<Text> {
   var lines: List<Text> = [break_line(log_break)]
   if not earlier.is_empty() {
     lines.push(

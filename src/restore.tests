@@ -165,7 +165,7 @@ test "a damaged byte in the log stops exactly the restores that have to get past
     if not dropped.needs_any(record_at(segment, at), Int(segment.load_le64(24))) {
       expect csv(restored(dropped.request())) == history.expected(dropped)
     } else {
-      expect restored(dropped.request()) fails Refusal(:blocked(_, _, _, _))
+      expect restored(dropped.request()) fails Refusal(:break_may_hide_drop(_, _, _, _))
     }
   }
 }

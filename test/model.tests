@@ -85,12 +85,12 @@ test "a name gives the one dropped table that has had it, or the reason why not"
     if drops.size == 1 {
       expect csv(restored(request)) == drops[0].1.csv
     } else if drops.size > 1 {
-      expect restored(request) fails Refusal(:ambiguous(listed))
+      expect restored(request) fails Refusal(:several_dropped(listed))
         and listed.map(table => Int(u32(table.id))).sorted() == drops.map(((table, _)) => table.id)
     } else if model.tables.any(table => table.names.has(name)) {
       expect restored(request) fails Refusal(:not_dropped(_))
     } else {
-      expect restored(request) fails Refusal(:unknown(_))
+      expect restored(request) fails Refusal(:no_such_table(_))
     }
   }
 }
@@ -149,7 +149,7 @@ test "a table is restored just when each record that it needs has a readable cop
     if dropped.lsn < lost {
       expect csv(restored(table.request())) == dropped.csv
     } else if readable.any(segment => segment.last >= max(segment.first, lost)) {
-      expect restored(table.request()) fails Refusal(:blocked(log_break, _, _, _))
+      expect restored(table.request()) fails Refusal(:break_may_hide_drop(log_break, _, _, _))
         and log_break.lsn == lost
         and not (log_break.earlier_fault is some(fault) and (fault >= lost or is_reached))
     } else {
@@ -190,14 +190,14 @@ fn Model.check_name(self, name: Str, edit rng: random.Rng) {
 
   if shows_break {
     expect restored(Request { name: name.bytes }) fails Refusal(
-      :blocked(log_break, later_drop, offered, _)
+      :break_may_hide_drop(log_break, later_drop, offered, _)
     )
       and offered.any(each => u32(each.id) == table.id)
       and (later_drop is not none
         or not drops.any(((each, _)) => each.is_seen_to_drop(name, log_break.lsn, readable)))
     expect csv(restored(Request { name: name.bytes, id: u32(table.id) })) == earliest.csv
   } else if drops.count(((_, dropped)) => dropped.lsn <= log_end) > 1 {
-    expect restored(Request { name: name.bytes }) fails Refusal(:ambiguous(_))
+    expect restored(Request { name: name.bytes }) fails Refusal(:several_dropped(_))
   } else {
     expect csv(restored(Request { name: name.bytes })) == earliest.csv
   }
@@ -253,8 +253,8 @@ test "a refusal names the table's real drop if that can be seen, and none that c
 
     Surveyed { survey, .. } = surveyed()
     for table in model.tables {
-      _ = choice.choose(survey, table.request()) catch refusal {
-        if refusal is :blocked(_, later_drop, _, _) {
+      _ = choice.for_restore(survey, table.request()) catch refusal {
+        if refusal is :break_may_hide_drop(_, later_drop, _, _) {
           model.check_named_drop(table, later_drop?.lsn, readable)
         }
       }
@@ -317,10 +317,10 @@ test "at a moment, a name gives rows only if just one table has ever had it" (se
     (request, stop_lsn) = (Request { name: name.bytes }, rng.below(model.records.size + 2))
     named = model.tables.filter(table => table.names.has(name))
     if named.size > 1 {
-      expect restored_before(request, :record(stop_lsn)) fails Refusal(:ambiguous_ever(listed))
+      expect restored_before(request, :record(stop_lsn)) fails Refusal(:several_known(listed))
         and listed.map(table => Int(u32(table.id))).sorted() == named.map(table => table.id)
     } else if named.is_empty() {
-      expect restored_before(request, :record(stop_lsn)) fails Refusal(:unknown(_))
+      expect restored_before(request, :record(stop_lsn)) fails Refusal(:no_such_table(_))
     } else if named[0].csv_before(stop_lsn) is some(expected) {
       expect csv(restored_before(request, :record(stop_lsn))) == expected
     } else {
@@ -346,14 +346,16 @@ test "with a break, an id gives every moment up to it, and a name alone gives no
   for table in model.known_tables() {
     first = table.states[0].lsn + 1
     expect restored_before(Request { name: table.names[0].bytes }, :record(first)) fails Refusal(
-      :needs_id(_, _)
+      :break_may_hide_name(_, _)
     )
     if lost <= model.backup_lsn {
       expect restored_before(table.request(), :record(first)) fails Refusal(
         :broken_before_backup(_)
       )
     } else if lost < first {
-      expect restored_before(table.request(), :record(first)) fails Refusal(:unknown_before(_))
+      expect restored_before(table.request(), :record(first)) fails Refusal(
+        :no_such_table_before_break(_)
+      )
     } else {
       table.check_stops(lost, edit rng)
     }
@@ -367,7 +369,7 @@ test "a restore that a break stops is offered the latest moment before it" (seed
   for table in model.known_tables() {
     if table.dropped is some(dropped) and dropped.lsn < lost { continue }
     offers: List<(Int, Int)> = if table.csv_before(lost) is none { [] } else { [(table.id, lost)] }
-    expect restored(table.request()) fails Refusal(:blocked(_, _, _, standing))
+    expect restored(table.request()) fails Refusal(:break_may_hide_drop(_, _, _, standing))
       and standing.map(lifetime => (Int(u32(lifetime.table.id)), lifetime.last)) == offers
   }
 }
@@ -415,7 +417,7 @@ test "a history has each difference between a table's states, and each event" (s
   _ = model.save(edit rng)
   for table in model.tables {
     if table.states.is_empty() {
-      expect history_of(table.request()) fails Refusal(:unknown(_))
+      expect history_of(table.request()) fails Refusal(:no_such_table(_))
     } else {
       expect history_of(table.request()) == model.history(table, model.records.size + 1)
     }
@@ -432,10 +434,10 @@ test "a name gives the history of the one table that has had it, dropped or not"
       expect history_of(Request { name: name.bytes })
         == model.history(named[0], model.records.size + 1)
     } else if named.size > 1 {
-      expect history_of(Request { name: name.bytes }) fails Refusal(:ambiguous_ever(listed))
+      expect history_of(Request { name: name.bytes }) fails Refusal(:several_known(listed))
         and listed.map(table => Int(u32(table.id))).sorted() == named.map(table => table.id)
     } else {
-      expect history_of(Request { name: name.bytes }) fails Refusal(:unknown(_))
+      expect history_of(Request { name: name.bytes }) fails Refusal(:no_such_table(_))
     }
   }
 }
@@ -445,11 +447,13 @@ test "with a break, an id gives the history up to it, and a name alone gives non
   model = Model.new(seed)
   lost = model.save_with_break(edit rng) else return
   for table in model.known_tables() {
-    expect history_of(Request { name: table.names[0].bytes }) fails Refusal(:needs_id(_, _))
+    expect history_of(Request { name: table.names[0].bytes }) fails Refusal(
+      :break_may_hide_name(_, _)
+    )
     if lost <= model.backup_lsn {
       expect history_of(table.request()) fails Refusal(:broken_before_backup(_))
     } else if lost <= table.states[0].lsn {
-      expect history_of(table.request()) fails Refusal(:unknown_before(_))
+      expect history_of(table.request()) fails Refusal(:no_such_table_before_break(_))
     } else {
       expect history_of(table.request()) == model.history(table, lost)
     }

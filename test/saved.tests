@@ -20,7 +20,7 @@ pub fn surveyed(time: Moment? = none) -> Surveyed {
 
 // Chooses a dropped table, and makes the second pass.
 pub fn Surveyed.restored(self, request: Request) -> Restored {
-  (table, drop) = choice.choose(@survey, request)
+  (table, drop) = choice.for_restore(@survey, request)
   restore.run(@backup, @archive, table, drop.lsn)
 }
 
@@ -28,13 +28,13 @@ pub fn restored(request: Request) -> Restored { surveyed().restored(request) }
 
 pub fn restored_before(request: Request, before: Before) -> Restored {
   files = surveyed(before.as_time())
-  (table, stop_lsn) = choice.choose_at(files.survey, request, before)
+  (table, stop_lsn) = choice.for_restore_before(files.survey, request, before)
   restore.run(files.backup, files.archive, table, stop_lsn)
 }
 
 pub fn history_of(request: Request) -> List<Text> {
   files = surveyed()
-  lines = history.run(files.backup, files.archive, choice.choose_any(files.survey, request))
+  lines = history.run(files.backup, files.archive, choice.for_history(files.survey, request))
   lines.map(line => line.csv())
 }
 
