@@ -1,7 +1,7 @@
 // Decides which table a request means, and at which moment. It refuses whenever another table might
 // be meant. A moment is given by its `stop_lsn`, the record that it comes just before.
 import ./before { Before }
-import ./catalog { Commit, Table }
+import ./catalog { Catalog, Commit, Table }
 import ./ids { Lsn, TableId }
 import ./log { Break }
 import ./sightings { LaterDrop }
@@ -17,7 +17,11 @@ pub data Lifetime { table: Table, first: Int, last: Int }
 pub fn Lifetime.has(self, stop_lsn: Int) -> Bool { @first <= stop_lsn <= @last }
 
 // Why --before gives no moment at which the table exists.
-pub type Miss = number | commit(Lsn) | first_commit(Lsn) | no_commit
+pub type Miss =
+  | number(Int)        // The number is outside the table's lifetime.
+  | commit(Lsn)        // So is the commit that the time stands for.
+  | first_commit(Lsn)  // The time picks the very first commit after the backup.
+  | no_commit          // No commit that was followed has that time or a later one.
 
 pub type Refusal =
   // Any command can give this one. The log has no break, and no table fits.
@@ -112,25 +116,32 @@ pub fn for_restore(survey: Survey, request: Request) -> (Table, Commit) fails Re
 
   // A break may hide the whole life of another table of that name, but an id is never reused.
   if survey.first_break is some(first_break) and (request.id is none or dropped.is_empty()) {
-    later = survey.later_drops.filter(drop => {
-      request.allows(drop.id)
-        and (request.name is none
-          or drop.names.any(name => name.bytes == request.name)
-          or (survey.catalog.tables.get(drop.id) is some(table) and request.matches(table)))
-    })
-
-    fail :break_may_hide_drop(
-      first_break,
-      copy later.last(),
-      dropped,
-      standing(survey, request, later),
-    )
+    fail hidden_drop(survey, request, first_break, earlier: dropped)
   }
 
   if matching.is_empty() { fail :no_such_table(survey.last_lsn) }
   if dropped.size > 1 { fail :several_dropped(dropped) }
   chosen = dropped.first() else fail :not_dropped(survey.last_lsn)
   (chosen, chosen.dropped else panic("it's one of the dropped tables"))
+}
+
+// The refusal for a break, with all that's known on either side of it that may help.
+fn hidden_drop(
+  survey: Survey,
+  request: Request,
+  first_break: Break,
+  take earlier: List<Table>,
+) -> Refusal {
+  later = survey.later_drops.filter(drop => request.may_mean(drop, survey.catalog))
+  :break_may_hide_drop(first_break, copy later.last(), earlier, standing(survey, request, later))
+}
+
+// A table that's dropped past a break may have had the name on either side of it.
+fn Request.may_mean(self, drop: LaterDrop, known: Catalog) -> Bool {
+  @allows(drop.id)
+    and (@name is none
+      or drop.names.any(name => name.bytes == @name)
+      or (known.tables.get(drop.id) is some(table) and @matches(table)))
 }
 
 // The tables that exist just before the first break, and fit the request there or by a later drop.
@@ -178,14 +189,6 @@ pub spec fn stop_lsn_for(survey: Survey, before: Before) -> Int? {
   if search.picked_commit is some(lsn) and search.first_commit != lsn { lsn } else { none }
 }
 
-fn find_stop_lsn(survey: Survey, before: Before) -> Int fails Miss {
-  if before is :record(number) { return number }
-  search = survey.search else panic("the survey was given the time")
-  lsn = search.picked_commit else fail :no_commit
-  if lsn == search.first_commit { fail :first_commit(lsn) }
-  lsn
-}
-
 // Chooses the table for a restore with --before, as for a history, and returns its `stop_lsn`.
 pub fn for_restore_before(survey: Survey, request: Request, before: Before) -> (Table, Int)
     fails Refusal {
@@ -215,18 +218,33 @@ pub fn for_restore_before(survey: Survey, request: Request, before: Before) -> (
   claim if succeeds { stop_lsn_for(survey, before) == result.1 }
 
   lifetime = for_history(survey, request)
-  stop_lsn = find_stop_lsn(survey, before) catch miss {
-    fail out_of_range(survey, lifetime, miss, is_past_end: miss is :no_commit)
+  stop_lsn = find_stop_lsn(survey, lifetime, before) catch miss {
+    fail :out_of_range(miss, lifetime, break_in_the_way(survey, lifetime.table, miss))
   }
 
-  if lifetime.has(stop_lsn) { return (lifetime.table, stop_lsn) }
-
-  miss: Miss = if before is :time(_) { :commit(stop_lsn) } else { :number }
-  fail out_of_range(survey, lifetime, miss, is_past_end: stop_lsn > survey.next_lsn)
+  (lifetime.table, stop_lsn)
 }
 
-// A break is blamed only if the table may still exist at a moment past it.
-fn out_of_range(survey: Survey, lifetime: Lifetime, miss: Miss, is_past_end: Bool) -> Refusal {
-  is_cut_off = is_past_end and lifetime.table.dropped is none
-  :out_of_range(miss, lifetime, if is_cut_off { survey.first_break } else { none })
+// Returns the moment that --before stands for, if it's in the table's lifetime.
+fn find_stop_lsn(survey: Survey, lifetime: Lifetime, before: Before) -> Int fails Miss {
+  match before {
+    :record(number) => if lifetime.has(number) { number } else { fail :number(number) }
+    :time(_) => {
+      search = survey.search else panic("the survey was given the time")
+      lsn = search.picked_commit else fail :no_commit
+      if lsn == search.first_commit { fail :first_commit(lsn) }
+      if lifetime.has(lsn) { lsn } else { fail :commit(lsn) }
+    }
+  }
+}
+
+// A break is blamed only if the moment may be past it, and the table may still exist then.
+fn break_in_the_way(survey: Survey, table: Table, miss: Miss) -> Break? {
+  is_past_end = match miss {
+    :number(number) => number > survey.next_lsn
+    :no_commit => true
+    :commit(_) | :first_commit(_) => false  // The survey only picks a commit that it followed.
+  }
+
+  if is_past_end and table.dropped is none { survey.first_break } else { none }
 }

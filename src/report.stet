@@ -139,7 +139,7 @@ fn hidden_name(log_break: Break, known: [Table]) -> List<Text> {
 
 fn miss_line(miss: Miss) -> Text {
   match miss {
-    :number => "no such table is known to exist at that moment"
+    :number(_) => "no such table is known to exist at that moment"
     :commit(lsn) => "that time stands for record {lsn}, and no such table exists just before it"
     :first_commit(lsn) =>
       "that time picks record {lsn}, the first commit after the backup, so the backup may be newer"
