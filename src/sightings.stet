@@ -11,8 +11,17 @@ import ./row { Name }
 // commit of its first drop, or if no commit can be seen, the first drop's own record.
 pub data LaterDrop { id: TableId, names: List<Name>, lsn: Lsn }
 
-// The record of each drop before the break, whatever became of it.
-pub type LoggedDrops = Map<(TransactionId, TableId), Lsn>
+// The record of each drop before the break, whatever became of it. The catalog doesn't keep those,
+// so the first pass notes them in case the log breaks.
+pub type LoggedDrops { lsns: Map<(TransactionId, TableId), Lsn> = Map() }
+
+pub fn LoggedDrops.new() -> LoggedDrops { LoggedDrops {} }
+
+pub fn LoggedDrops.note(edit self, lsn: Lsn, record: Record) {
+  if record is :catalog(transaction, id, :drop(_)) {
+    _ = @lsns.get_or_insert((transaction, id), lsn)
+  }
+}
 
 // A catalog change that the catalog hasn't carried out, since the log broke first.
 data Sighting { id: TableId, name: Name, drop_lsn: Lsn? }
@@ -39,11 +48,11 @@ pub fn later_drops(
   var changes = Changes { known }
   for transaction, waiting in known.uncommitted {
     for (id, change) in waiting {
-      changes.see(transaction, id, change, logged.get((transaction, id)))
+      changes.see(transaction, id, change, logged.lsns.get((transaction, id)))
     }
   }
 
-  for (_, id), _ in logged { changes.see_earlier_drop(id) }
+  for (_, id), _ in logged.lsns { changes.see_earlier_drop(id) }
 
   each_readable_record(archive, first_break, (lsn, record) => match record {
     :catalog(_, id, change) if snapshot.has_settled(lsn, record) => if change is :drop(_) {

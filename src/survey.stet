@@ -14,11 +14,13 @@ pub data Survey {
   last_lsn: Lsn,
   last_commit: Moment? = none,  // The time of the last one that was followed after the backup.
   first_break: Break? = none,
-  logged_drops: LoggedDrops = Map(),
   later_drops: List<LaterDrop> = [],
   search: TimeSearch? = none,
   records: ProofOnly<List<Record>> = proof_only([]),
 }
+
+// FORMAT.md numbers records up to this. A claim takes it from there, and not from Lsn's range.
+const last_possible_lsn = 1 << 62
 
 // The catalog changes that a transaction has logged, and hasn't yet committed or aborted. Here and
 // below, `records` is the log from the backup's first needed record.
@@ -111,8 +113,9 @@ pub fn Survey.new(snapshot: Snapshot, archive: Archive, time: Moment? = none) ->
   claim result.last_lsn == max(archive.last_lsn(), snapshot.lsn)
   claim if result.first_break is none { result.next_lsn == result.last_lsn + 1 }
 
-  // Nor is the log taken to end while a file that may be the rest of it is unread.
-  claim if result.first_break is none and result.last_lsn < 1 << 62 {
+  // Nor is the log taken to end while a file that may be the rest of it is unread. But no file can
+  // hold more of a log that has used up its numbers.
+  claim if result.first_break is none and result.last_lsn < last_possible_lsn {
     every file in archive.ignored { not file.may_be_ours }
   }
 
@@ -135,20 +138,27 @@ pub fn Survey.new(snapshot: Snapshot, archive: Archive, time: Moment? = none) ->
     search: time.map(asked => TimeSearch { time: asked }),
   }
 
-  survey.follow_all(snapshot, archive, last_lsn) catch first_break {
+  var logged = LoggedDrops.new()
+  survey.follow_all(snapshot, archive, last_lsn, edit logged) catch first_break {
     survey.first_break = first_break
   }
 
   if survey.first_break is none { survey.first_break = archive.break_after(last_lsn) }
   if survey.first_break is some(first_break) {
     survey.later_drops =
-      sightings.later_drops(snapshot, archive, first_break, survey.catalog, survey.logged_drops)
+      sightings.later_drops(snapshot, archive, first_break, survey.catalog, logged)
   }
 
   survey
 }
 
-fn Survey.follow_all(edit self, snapshot: Snapshot, archive: Archive, last_lsn: Lsn) fails Break {
+fn Survey.follow_all(
+  edit self,
+  snapshot: Snapshot,
+  archive: Archive,
+  last_lsn: Lsn,
+  edit logged: LoggedDrops,
+) fails Break {
   proved require @next_lsn == snapshot.first_needed_lsn() + @records.size, @next_lsn <= last_lsn + 1
   proved require @is_in_step(snapshot), @has_true_lives(snapshot), @has_true_times(snapshot)
 
@@ -162,6 +172,7 @@ fn Survey.follow_all(edit self, snapshot: Snapshot, archive: Archive, last_lsn: 
     invariant @search?.time == old @search?.time
 
     @follow(snapshot, lsn, record) catch e { fail Break { lsn, cause: :contradictory(e) } }
+    logged.note(lsn, record)
   })
 }
 
@@ -183,10 +194,6 @@ fn Survey.follow(edit self, snapshot: Snapshot, lsn: Lsn, record: Record) fails 
       @last_commit = time
       if edit @search is some(search) { search.note_commit(lsn, time) }
     }
-  }
-
-  if record is :catalog(transaction, id, :drop(_)) {
-    _ = @logged_drops.get_or_insert((transaction, id), lsn)
   }
 
   @next_lsn += 1
