@@ -1,9 +1,11 @@
-// Looks past a break in the log, for drops that a refusal should mention.
+// Looks past a break in the log, for drops that a refusal should mention. As in the catalog, each
+// create, rename and drop waits for its transaction to end. But here any record may be lost, so
+// what isn't seen to fail may have happened.
 import ./backup { Snapshot }
 import ./catalog { Catalog }
 import ./ids { Lsn, TableId, TransactionId }
 import ./log { Archive, Break }
-import ./record { CatalogChange, Record }
+import ./record { Record }
 import ./row { Name }
 
 // A drop that may commit past a break. It can't be restored, but it may be the one that the user
@@ -23,21 +25,25 @@ pub fn LoggedDrops.note(edit self, lsn: Lsn, record: Record) {
   }
 }
 
-// A catalog change that the catalog hasn't carried out, since the log broke first.
-data Sighting { id: TableId, name: Name, drop_lsn: Lsn? }
+// A create, a rename or a drop that the catalog hasn't carried out, since the log broke first. Each
+// gives its table a name, and only a drop has a `drop_lsn`, which is its own record.
+data Sighting { id: TableId, name: Name, drop_lsn: Lsn? = none }
 
-data Changes {
-  known: read Catalog,
-  unended: Map<TransactionId, List<Sighting>> = Map(),
-  names: Map<TableId, List<Name>> = Map(),
-  first_drops: Map<TableId, Lsn> = Map(),
-  // A table that isn't known may have been created in a lost record, unless it's in one of these.
-  creators: Map<TableId, TransactionId> = Map(),
-  absent: Set<TableId> = Set(),
+// What the search has learned of one table.
+data Evidence {
+  names: List<Name> = [],          // Those from the sightings that count.
+  first_drop: Lsn? = none,         // This becomes its LaterDrop's `lsn`.
+  creator: TransactionId? = none,  // Set if its create was seen, and the catalog doesn't have it.
+  is_ruled_out: Bool = false,      // It never existed, or was gone by the break.
 }
 
-// A commit may have been lost, so a transaction counts unless it's seen to abort, or the backup
-// shows that it had ended.
+data Search {
+  known: read Catalog,                                  // As of the break.
+  unended: Map<TransactionId, List<Sighting>> = Map(),  // Each waits for its commit or abort.
+  evidence: Map<TableId, Evidence> = Map(),
+}
+
+// Returns the drops in the order of their records.
 pub fn later_drops(
   snapshot: Snapshot,
   archive: Archive,
@@ -45,79 +51,121 @@ pub fn later_drops(
   known: Catalog,
   logged: LoggedDrops,
 ) -> List<LaterDrop> {
-  var changes = Changes { known }
+  var search = Search.at_break(known, logged)
+  each_readable_record(archive, first_break, (lsn, record) => search.follow(snapshot, lsn, record))
+  search.count_unended()
+  search.drops()
+}
+
+// Starts with the changes that were still waiting at the break, and the drops from before it.
+fn Search.at_break(known: Catalog, logged: LoggedDrops) -> Search {
+  var search = Search { known }
   for transaction, waiting in known.uncommitted {
     for (id, change) in waiting {
-      changes.see(transaction, id, change, logged.lsns.get((transaction, id)))
+      match change {
+        :create(name, _) => search.hold_create(transaction, id, name)
+        :rename(name) => search.hold(transaction, Sighting { id, name })
+        :drop(name) => search.hold_drop(transaction, id, name, logged.lsns[(transaction, id)])
+      }
     }
   }
 
-  for (_, id), _ in logged.lsns { changes.see_earlier_drop(id) }
+  for (_, id), _ in logged.lsns { search.note_earlier_drop(id) }
+  search
+}
 
-  each_readable_record(archive, first_break, (lsn, record) => match record {
+// Takes a record from past the break. That may still be before the backup, whose catalog has all
+// that had ended by then.
+fn Search.follow(edit self, snapshot: Snapshot, lsn: Lsn, record: Record) {
+  match record {
     :catalog(_, id, change) if snapshot.has_settled(lsn, record) => if change is :drop(_) {
-      changes.see_earlier_drop(id)
+      @note_earlier_drop(id)
     }
-    :catalog(transaction, id, change) => changes.see(transaction, id, change, lsn)
-    :commit(transaction, _) if lsn > snapshot.lsn => changes.commit(transaction, lsn)
-    :commit(transaction, _) | :abort(transaction) => changes.discard(transaction)
+    :catalog(transaction, id, :create(name, _)) => @hold_create(transaction, id, name)
+    :catalog(transaction, id, :rename(name)) => @hold(transaction, Sighting { id, name })
+    :catalog(transaction, id, :drop(name)) => @hold_drop(transaction, id, name, lsn)
+    :commit(transaction, _) if lsn > snapshot.lsn => @commit(transaction, lsn)
+    :commit(transaction, _) | :abort(transaction) => @discard(transaction)
     :change(_) | :allocate(_, _) | :free(_, _) => {}
-  })
-
-  // A lost commit may have come before the table's drop, so these names count regardless.
-  unended = changes.unended.values().join([])
-  for each in unended.sorted_by(each => each.drop_lsn else 0) { changes.add(each, each.drop_lsn) }
-
-  changes.first_drops
-    .map((id, lsn) => LaterDrop { id, names: changes.names[id], lsn })
-    .filter(drop => changes.may_exist(drop.id))
-    .sorted_by(drop => drop.lsn)
+  }
 }
 
-fn Changes.may_exist(self, id: TableId) -> Bool {
-  if @known.tables.get(id) is some(table) { table.dropped is none } else { not @absent.has(id) }
+// Keeps a sighting until its transaction ends.
+fn Search.hold(edit self, transaction: TransactionId, take sighting: Sighting) {
+  @unended.get_or_insert(transaction, []).push(sighting)
 }
 
-// Only a drop needs its `lsn`. A table that one transaction both makes and drops never exists.
-fn Changes.see(
-  edit self,
-  transaction: TransactionId,
-  id: TableId,
-  change: CatalogChange,
-  lsn: Lsn?,
-) {
-  drop_lsn = if change is :drop(_) { lsn } else { none }
-  @unended.get_or_insert(transaction, []).push(Sighting { id, name: change.name(), drop_lsn })
-  match change {
-    :create(_, _) if not @known.tables.has(id) => _ = @creators.get_or_insert(id, transaction)
-    :drop(_) if @creators.get(id) == transaction => @absent.add(id)
-    else => {}
+fn Search.hold_create(edit self, transaction: TransactionId, id: TableId, name: Name) {
+  @hold(transaction, Sighting { id, name })
+  edit seen = @evidence.get_or_insert(id, Evidence {})
+  if seen.creator is none and not @known.tables.has(id) { seen.creator = transaction }
+}
+
+fn Search.hold_drop(edit self, transaction: TransactionId, id: TableId, name: Name, lsn: Lsn) {
+  @hold(transaction, Sighting { id, name, drop_lsn: lsn })
+  @rule_out_if_created_by(transaction, id)
+}
+
+// A table never exists for anyone else if its creator drops it or doesn't commit.
+fn Search.rule_out_if_created_by(edit self, transaction: TransactionId, id: TableId) {
+  if edit @evidence.get(id) is some(seen) and seen.creator == transaction {
+    seen.is_ruled_out = true
   }
 }
 
 // This drop was logged before the break, or had ended by the backup. So if its table is neither
 // known nor being created, it's gone.
-fn Changes.see_earlier_drop(edit self, id: TableId) {
-  if not @creators.has(id) { @absent.add(id) }
+fn Search.note_earlier_drop(edit self, id: TableId) {
+  if @known.tables.has(id) { return }
+  edit seen = @evidence.get_or_insert(id, Evidence {})
+  if seen.creator is none { seen.is_ruled_out = true }
 }
 
-fn Changes.commit(edit self, transaction: TransactionId, lsn: Lsn) {
+// Counts a transaction's sightings, apart from any whose table has been dropped by now.
+fn Search.commit(edit self, transaction: TransactionId, lsn: Lsn) {
   for each in @unended.swap_remove(transaction) else [] {
+    edit seen = @evidence.get_or_insert(each.id, Evidence {})
+
     // A drop that committed before the table's create did nothing.
-    if @creators.get(each.id) == transaction { _ = @first_drops.swap_remove(each.id) }
-    if not @first_drops.has(each.id) { @add(each, each.drop_lsn.map(_ => lsn)) }
+    if seen.creator == transaction { seen.first_drop = none }
+    if seen.first_drop is none {
+      seen.count(each.name, dropped_at: each.drop_lsn.map(_ => lsn))
+    }
   }
 }
 
-fn Changes.discard(edit self, transaction: TransactionId) {
+fn Search.discard(edit self, transaction: TransactionId) {
   for each in @unended.swap_remove(transaction) else [] {
-    if @creators.get(each.id) == transaction { @absent.add(each.id) }
+    @rule_out_if_created_by(transaction, each.id)
   }
 }
 
-fn Changes.add(edit self, seen: Sighting, dropped_at: Lsn?) {
-  @names.get_or_insert(seen.id, []).push(seen.name)
-  if dropped_at is some(lsn) { _ = @first_drops.get_or_insert(seen.id, lsn) }
+// A transaction whose end wasn't seen may have committed in a lost record. That may have come
+// before its table's drop, so these sightings count regardless.
+fn Search.count_unended(edit self) {
+  sightings = @unended.values().join([])
+  for each in sightings.sorted_by(each => each.drop_lsn else 0) {
+    @evidence.get_or_insert(each.id, Evidence {}).count(each.name, dropped_at: each.drop_lsn)
+  }
+}
+
+// Takes it that a sighting took effect.
+fn Evidence.count(edit self, name: Name, dropped_at: Lsn?) {
+  @names.push(name)
+  if @first_drop is none { @first_drop = dropped_at }
+}
+
+fn Search.drops(self) -> List<LaterDrop> {
+  @evidence
+    .filter_map((id, seen) => seen.first_drop.map(lsn => LaterDrop { id, names: seen.names, lsn }))
+    .filter(drop => @may_exist(drop.id))
+    .sorted_by(drop => drop.lsn)
+}
+
+// A table that the catalog doesn't have may have been created in a lost record.
+fn Search.may_exist(self, id: TableId) -> Bool {
+  if @known.tables.get(id) is some(table) { return table.dropped is none }
+  not @evidence[id].is_ruled_out
 }
 
 // A segment can't be read past damage, but it can past a contradiction.
