@@ -5,7 +5,6 @@ import printf
 import system
 import ./backup { Backup, BackupDamage }
 import ./before { Before }
-import ./catalog { Table }
 import ./choice { Refusal, Request }
 import ./history
 import ./log { Archive, Break }
@@ -49,10 +48,16 @@ RestoreOptions is cli.Cli { before as "--before MOMENT", null as "--null TEXT" }
 const exit_refused = 1
 const exit_file_error = 2
 
-fn open_log(folder: Path, backup: Backup) -> Archive {
-  archive = Archive.open(folder, backup.snapshot.database)
+// The backup and the log, after the first pass over them.
+data Source { backup: Backup, archive: Archive, survey: Survey }
+
+// `time` is the one that the survey has to find a commit for, if there is one.
+fn Source.open(backup_file: Path, log_folder: Path, time: Moment? = none) -> Source {
+  backup = Backup.open(backup_file)
+  archive = Archive.open(log_folder, backup.snapshot.database)
   tell(archive.ignored.map(report.ignored_warning))
-  archive
+  survey = Survey.new(backup.snapshot, archive, time)
+  Source { backup, archive, survey }
 }
 
 fn restore_table(
@@ -93,22 +98,28 @@ fn restore_table(
     any restore.run returned restored { io.printed() == restored.output(null) }
   }
 
-  backup = Backup.open(backup_file)
-  archive = open_log(log_folder, backup)
-  survey = Survey.new(backup.snapshot, archive, before?.as_time())
-  (table, stop_lsn) = choose_table(survey, request, before)
-  restored = restore.run(backup, archive, table, stop_lsn)
-  restored.print(null)
-  tell(report.summary(table, restored, before.map(_ => stop_lsn)))
-  if before is none { tell(report.caveats(survey, request.name, restored)) }
-  tell_log_end(survey)
+  source = Source.open(backup_file, log_folder, before?.as_time())
+  match before {
+    none => restore_dropped(source, request, null)
+    some(asked) => restore_before(source, request, asked, null)
+  }
+
+  tell_log_end(source.survey)
 }
 
-// Returns the table to restore, and the record to stop before.
-fn choose_table(survey: Survey, request: Request, before: Before?) -> (Table, Int) {
-  if before is some(asked) { return choice.for_restore_before(survey, request, asked) }
-  (table, drop) = choice.for_restore(survey, request)
-  (table, drop.lsn)
+fn restore_dropped(source: Source, request: Request, null: NullText) {
+  (table, drop) = choice.for_restore(source.survey, request)
+  restored = restore.run(source.backup, source.archive, table, drop.lsn)
+  restored.print(null)
+  tell(report.summary(table, restored, stop_lsn: none))
+  tell(report.caveats(source.survey, request.name, restored))
+}
+
+fn restore_before(source: Source, request: Request, before: Before, null: NullText) {
+  (table, stop_lsn) = choice.for_restore_before(source.survey, request, before)
+  restored = restore.run(source.backup, source.archive, table, stop_lsn)
+  restored.print(null)
+  tell(report.summary(table, restored, stop_lsn))
 }
 
 fn show_history(backup_file: Path, log_folder: Path, request: Request) {
@@ -134,24 +145,21 @@ fn show_history(backup_file: Path, log_folder: Path, request: Request) {
     any history.run returned lines { io.printed() == history.output(lines) }
   }
 
-  backup = Backup.open(backup_file)
-  archive = open_log(log_folder, backup)
-  survey = Survey.new(backup.snapshot, archive)
-  history.print(history.run(backup, archive, choice.for_history(survey, request)))
-  tell_log_end(survey)
+  source = Source.open(backup_file, log_folder)
+  lifetime = choice.for_history(source.survey, request)
+  history.print(history.run(source.backup, source.archive, lifetime))
+  tell_log_end(source.survey)
 }
 
 fn list_tables(backup_file: Path, log_folder: Path) {
-  backup = Backup.open(backup_file)
-  archive = open_log(log_folder, backup)
-  survey = Survey.new(backup.snapshot, archive)
+  source = Source.open(backup_file, log_folder)
   io.with_stdout(
-    add => for _, table in survey.catalog.tables {
+    add => for _, table in source.survey.catalog.tables {
       add("{printf.replace_control_chars(report.table_line(table))}\n")
     }
   )
 
-  tell_log_end(survey)
+  tell_log_end(source.survey)
 }
 
 fn tell_log_end(survey: Survey) { tell([report.log_end(survey)]) }
