@@ -1,8 +1,46 @@
 # restore-table
-Recovers one table from a page backup and a log, without restoring the whole server. It prints the
-rows that the table had just before its drop or at an earlier moment, and counts the work that it
-skipped.
+This command is for support staff whose customer has dropped a table. It gets that one table back
+from a page backup and a log, without restoring the whole server. It prints the rows that the table
+had just before its drop, or at an earlier moment, and it counts the work that it skipped. The
+backup and the log are in an invented format, which [FORMAT.md](FORMAT.md) describes.
 
+## Getting a dropped table back
+Build the program, and have it write a small backup and log to practice on. In this sample, the
+table `orders` was renamed and then dropped.
+
+    $ stet build -o tmp/restore-table && cd tmp
+    $ ./restore-table sample --out demo --steps 20
+
+Then give `restore` the backup, the folder that holds the log's segments, and the table's name.
+
+    $ ./restore-table restore demo/backup demo/log orders > orders.csv
+    restored table 1 "orders_2026" (was "orders"), dropped at 2027-01-01T00:01:43.000Z by record 104
+    rows: 3
+    unfinished transactions removed: 1
+    backup pages: 1 read, 7 skipped
+    log records: 18 replayed, 52 skipped
+    most pages in the scratch area: 1
+    the log ends at record 131, and its last commit is at 2027-01-01T00:02:05.000Z
+    $ cat orders.csv
+    serial,table_id,note
+    36,1,
+    42,1,paid
+    47,1,shipped to Zürich
+
+The rows go to standard output as CSV, after a line of column names. The summary and any other
+messages go to standard error.
+
+**Check that the log ends as late as you expect.** If the newest segments were never copied, a later
+table of the same name can't be noticed. So when `restore`, `history` or `list` succeeds and warns
+of no break, its last message is one of these.
+
+    the log ends at record N, and its last commit is at TIME
+    the log ends at record N, with no commit after the backup
+
+N is the log's last record, or the backup's if that's later. The last commit goes by the log's
+order, and not by the clock.
+
+## The commands
     restore-table restore BACKUP LOG TABLE [--id N]   print the table's rows as CSV
     restore-table restore BACKUP LOG --id N           the same, by the id that list shows
     restore-table restore … --before MOMENT           the rows from just before a record or a time
@@ -11,96 +49,88 @@ skipped.
     restore-table list BACKUP LOG                     list the tables, their former names and drops
     restore-table sample --out FOLDER                 write a backup and a log to practice on
 
-LOG is a folder of segments, and [FORMAT.md](FORMAT.md) describes the files. TABLE is any name that
-the table has had since the backup, even an empty one. If both a name and an id are given, both have
-to fit. The exit code is 1 if the rows or the history can't be given, and 2 for a wrong command
-line, a backup or folder that can't be read, or a failed write.
+TABLE is any name that the table has had since the backup, even an empty one. If you give both a
+name and an id, both have to fit. If several dropped tables have had the name, `restore` lists them
+and asks for `--id`. A table that hasn't been dropped is restored only with `--before`.
+
+The exit code is 1 if the rows or the history can't be given. It's 2 for a wrong command line, a
+backup or folder that can't be read, or a failed write.
+
+## A table that was emptied or spoiled
+`history` has a line for each commit after the backup that changed the table's rows, or created,
+renamed or dropped it. Find the one that did the harm, and give its record to `restore --before`.
+
+    $ ./restore-table history demo/backup demo/log orders
+    record,time,inserted,updated,deleted,rows,event
+    54,2027-01-01T00:00:53.000Z,0,1,0,1,
+    76,2027-01-01T00:01:15.000Z,0,0,0,1,rename
+    79,2027-01-01T00:01:18.000Z,1,1,0,2,
+    81,2027-01-01T00:01:20.000Z,1,0,0,3,
+    104,2027-01-01T00:01:43.000Z,0,0,3,0,drop
+    the log ends at record 131, and its last commit is at 2027-01-01T00:02:05.000Z
+    $ ./restore-table restore demo/backup demo/log orders --before 79 2> summary.txt
+    serial,table_id,note
+    14,1,paid
+
+Neither command needs the table to have been dropped. So if several tables have had the name since
+the backup, dropped or not, both list them and ask for `--id`, whatever the moment.
+
+MOMENT is a record's number, or an RFC 3339 time such as `2027-01-01T09:30:00+01:00`. A time stands
+for the first commit after the backup, by any transaction, whose time is that or later. So if
+commits share a time or the clock went back, use the number. A time is refused if there's no such
+commit before the log ends or breaks. It's also refused if it picks the very first commit after the
+backup, since the backup may be newer than it. If the table doesn't exist at the moment, the command
+gives the numbers that would work.
+
+## When the log has a break
+A break is a record that's missing or damaged, one that contradicts the catalog, or an unusable
+`.wal` file that isn't another database's. If it comes before the table's drop, the restore stops
+and says what you can do.
+
+    $ rm demo/log/0000000084.wal
+    $ ./restore-table restore demo/backup demo/log orders
+    restore-table: records 84 to 97 are missing from the log
+    restore-table: the table's drop is later, at record 104, and its rows may have changed in between
+    restore-table: get a good copy of that part of the log, or use a backup from between it and the drop
+    restore-table: or for table 1 "orders_2026" (was "orders") as it was before the break, give just --id 1 --before 84
 
 If the log has any break after a table's drop, a name alone doesn't restore it, since another table
-of that name may have been dropped from there on. A break is a record that's missing or damaged, one
-that contradicts the catalog, or an unusable `.wal` file that isn't another database's. The command
-names the break and lists the earlier dropped tables of that name. With `--id`, it restores one and
-gives a warning.
+of that name may have been dropped from there on. The command names the break and lists the earlier
+dropped tables of that name. With `--id`, it restores one and gives a warning.
 
-**If the newest segments were never copied, a later table of that name can't be noticed.** So when
-`restore`, `history` or `list` succeeds and warns of no break, its last line on standard error is
-one of these. Check that it's as late as you expect.
-
-    the log ends at record N, and its last commit is at TIME
-    the log ends at record N, with no commit after the backup
-
-N is the log's last record, or the backup's if that's later. The last commit goes by the log's
-order, and not by the clock.
+`history` and `restore --before` need `--id` if the log has any break at all. They then work as far
+as the first break, with a warning.
 
 ## Nulls
-A null is an empty cell, and an empty text is `""`. Some loaders turn both into an empty text. A
-null in a table of one column is a blank line, and some CSV readers skip such a line. To avoid both,
-give the word that your loader expects, as in `--null NULL` or `--null '\N'`. After loading the
-rows, compare their count with the one that the command reports.
+A null is an empty cell, and an empty text is always `""`. Some loaders turn both into an empty
+text. A null in a table of one column is a blank line, and some CSV readers skip such a line. To
+avoid both, give `restore` the word that your loader expects, as in `--null NULL` or `--null '\N'`.
+After loading the rows, compare their count with the one that the command reports.
 
 TEXT is printed as it's given, with no quotes, so it can't have a comma, a double quote, a carriage
 return or a line feed. If it looks like an option, write it as in `--null=-NA-`. A text or an
 integer that's spelled just like TEXT is quoted, so `NULL` is a null and `"NULL"` is a text. If your
 loader ignores that difference, choose a TEXT that isn't in the data.
 
-## A table that was emptied or spoiled
-`history` has a line for each commit after the backup that changed the table's rows, or created,
-renamed or dropped it. Find the one that did the harm, and give its record to `restore --before`.
-For both, the table needn't have been dropped, and a name that several tables have had since the
-backup needs `--id`.
-
-MOMENT is a record's number, or an RFC 3339 time such as `2027-01-01T09:30:00+01:00`. A time stands
-for the first commit after the backup, by any transaction, whose time is that or later. So if
-commits share a time or the clock went back, use the number. A time that picks the very first commit
-after the backup is refused, since the backup may be newer than it. If the table doesn't exist at
-the moment, the command gives the numbers that would work.
-
-If the log has any break, both need `--id`. They then work as far as the break, with a warning.
-
 ## What it doesn't notice
 Each of these can give the wrong rows, with no warning.
-- **A backup that mixes pages of two backups,** as after an interrupted copy over an older file.
+- **A backup may mix pages of two backups,** as after an interrupted copy over an older file.
   Nothing in the format ties a page to its backup.
-- **Overlapping segments that disagree.** Each record is read from one of them, and the copies
-  aren't compared.
-- **A commit that's stamped far ahead.** It captures later `--before` times, since a time stands for
+- **Overlapping segments may disagree.** Each record is read from one of them, and the copies aren't
+  compared.
+- **A commit may be stamped far ahead.** It captures later `--before` times, since a time stands for
   the first commit that's at it or later. Use a record's number instead.
 
-## Try it
-    $ stet build -o tmp/restore-table && cd tmp
-    $ ./restore-table sample --out demo
-    $ ./restore-table restore demo/backup demo/log orders > orders.csv
-    restored table 1 "orders_2026" (was "orders"), dropped at 2027-01-01T00:36:56.000Z by record 2217
-    rows: 42
-    unfinished transactions removed: 2
-    backup pages: 2 read, 12 skipped
-    log records: 245 replayed, 1223 skipped
-    most pages in the scratch area: 5
-    the log ends at record 2972, and its last commit is at 2027-01-01T00:49:30.000Z
-
-    $ ./restore-table history demo/backup demo/log orders
-    record,time,inserted,updated,deleted,rows,event
-    758,2027-01-01T00:12:37.000Z,0,1,1,22,
-    …
-    2201,2027-01-01T00:36:40.000Z,1,0,0,42,
-    2217,2027-01-01T00:36:56.000Z,0,0,42,0,drop
-    the log ends at record 2972, and its last commit is at 2027-01-01T00:49:30.000Z
-    $ ./restore-table restore demo/backup demo/log orders --before 2201 > earlier.csv
-
-    $ rm demo/log/0000001118.wal
-    $ ./restore-table restore demo/backup demo/log orders
-    restore-table: records 1118 to 1489 are missing from the log
-    restore-table: the table's drop is later, at record 2217, and its rows may have changed in between
-    restore-table: get a good copy of that part of the log, or use a backup from between it and the drop
-    restore-table: or for table 1 "orders" as it was before the break, give just --id 1 --before 1118
-
 ## How it works
-A first pass over the log follows the catalog, to find the table and the moment (src/survey.stet). A
-second loads that table's pages from the backup, and replays their records in a scratch area in
-memory (src/replay.stet). Pages enter and leave it as the table gains and frees them. A table of
-200,000 rows comes out of 1 GB of cached log in about 2 seconds, using 25 MB. The whole table
-has to fit in memory. So does a history, which is the same replay with a count at each commit
-(src/history.stet). One of a million lines takes about a second, and 55 MB besides the table.
+A first pass over the log follows the catalog (src/survey.stet), and the table and the moment are
+chosen from what it learned (src/choice.stet). A second pass loads that table's pages from the
+backup, and replays their records in a scratch area in memory (src/replay.stet). Pages enter and
+leave it as the table gains and frees them. A history is the same replay with a count at each commit
+(src/history.stet).
+
+The whole table has to fit in memory, and so does a history. A table of 200,000 rows comes out of
+1 GB of cached log in about 2 seconds, using 25 MB. A history of a million lines takes about a
+second, and 55 MB besides the table.
 
 ## What's proved
 The proofs say what holds if a command succeeds, and not that it will. They start from the command
@@ -149,23 +179,26 @@ tested, and that includes TABLE, MOMENT, TEXT and which of a row's values are nu
   damaged record can't make it ask for more than 17 MB of the log at once.
 
 ## What's only tested
-- That sound files are never refused, and that a lost or damaged part stops just the restores that
-  need it. A failing disk gives the right rows or none.
-- That any dropped table which `list` shows can be restored by its id alone.
-- How numbers, texts and a history's lines are spelled and quoted as CSV. Without `--null`, a row's
-  line is compared with the CSV library's, which earlier versions printed.
-- Which drop a refusal for a break names, and which damaged record is blamed.
-- That another database's segments are never read, and that a file which is replaced during a
-  restore is noticed. Samples with other steps or another seed are other databases.
-- That a long history of renames and drops doesn't make a restore slow, and that a history of a
-  million lines takes seconds.
-- A restore's counts, the messages with their ranges and hints, and the exit codes.
+- Sound files are never refused, and a lost or damaged part stops just the restores that need it. A
+  failing disk gives the right rows or none.
+- Any dropped table that `list` shows can be restored by its id alone.
+- Numbers, texts and a history's lines are rightly spelled and quoted as CSV. Without `--null`, a
+  row's line is compared with the CSV library's.
+- A refusal for a break names the right drop, and the right damaged record is blamed.
+- Another database's segments are never read, and a file that's replaced during a restore is
+  noticed. Samples with other steps or another seed are other databases.
+- A long history of renames and drops doesn't make a restore slow, and a history of a million lines
+  takes seconds.
+- A restore's counts, the messages with their ranges and hints, and the exit codes are right.
 
 The tests use random histories from two servers. One is test/model.stet, which shares no code with
 the program and knows each table's rows after each commit without reading a log. Its tables have
 random columns and shared names, its clock jumps both ways, its backups and drops can fall partway
 through a rollback, and its renames and drops can commit after their table is gone. The other is the
-sample's, which also writes a log of 100 MB. Both are compared with test/full_restore.stet.
+sample's, which also writes a log of 100 MB. Both are compared with test/full_restore.stet. The
+tests in test/commands/ run whole commands on a simulated machine, with a file for each subject.
+
+To check it all, run `stet prove --thorough` and then `stet test --thorough --scripts`.
 
 ## What's checked on each run
 After the backup, each change to the table has to find the row that it expects, and the table's
