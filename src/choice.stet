@@ -24,7 +24,7 @@ pub type Miss =
   | no_commit          // No commit that was followed has that time or a later one.
 
 pub type Refusal =
-  // Any command can give this one. The log has no break, and no table fits.
+  // The log has no break, and no table fits. A restore or a history can give this one.
   | no_such_table(last_lsn: Lsn)
   // These are a plain restore's, which wants the one dropped table that fits.
   | not_dropped(last_lsn: Lsn)

@@ -37,7 +37,7 @@ data Evidence {
   is_ruled_out: Bool = false,      // It never existed, or was gone by the break.
 }
 
-data Search {
+data DropSearch {
   known: read Catalog,                                  // As of the break.
   unended: Map<TransactionId, List<Sighting>> = Map(),  // Each waits for its commit or abort.
   evidence: Map<TableId, Evidence> = Map(),
@@ -51,15 +51,15 @@ pub fn later_drops(
   known: Catalog,
   logged: LoggedDrops,
 ) -> List<LaterDrop> {
-  var search = Search.at_break(known, logged)
+  var search = DropSearch.at_break(known, logged)
   each_readable_record(archive, first_break, (lsn, record) => search.follow(snapshot, lsn, record))
   search.count_unended()
   search.drops()
 }
 
 // Starts with the changes that were still waiting at the break, and the drops from before it.
-fn Search.at_break(known: Catalog, logged: LoggedDrops) -> Search {
-  var search = Search { known }
+fn DropSearch.at_break(known: Catalog, logged: LoggedDrops) -> DropSearch {
+  var search = DropSearch { known }
   for transaction, waiting in known.uncommitted {
     for (id, change) in waiting {
       match change {
@@ -76,7 +76,7 @@ fn Search.at_break(known: Catalog, logged: LoggedDrops) -> Search {
 
 // Takes a record from past the break. That may still be before the backup, whose catalog has all
 // that had ended by then.
-fn Search.follow(edit self, snapshot: Snapshot, lsn: Lsn, record: Record) {
+fn DropSearch.follow(edit self, snapshot: Snapshot, lsn: Lsn, record: Record) {
   match record {
     :catalog(_, id, change) if snapshot.has_settled(lsn, record) => if change is :drop(_) {
       @note_earlier_drop(id)
@@ -91,23 +91,23 @@ fn Search.follow(edit self, snapshot: Snapshot, lsn: Lsn, record: Record) {
 }
 
 // Keeps a sighting until its transaction ends.
-fn Search.hold(edit self, transaction: TransactionId, take sighting: Sighting) {
+fn DropSearch.hold(edit self, transaction: TransactionId, take sighting: Sighting) {
   @unended.get_or_insert(transaction, []).push(sighting)
 }
 
-fn Search.hold_create(edit self, transaction: TransactionId, id: TableId, name: Name) {
+fn DropSearch.hold_create(edit self, transaction: TransactionId, id: TableId, name: Name) {
   @hold(transaction, Sighting { id, name })
   edit seen = @evidence.get_or_insert(id, Evidence {})
   if seen.creator is none and not @known.tables.has(id) { seen.creator = transaction }
 }
 
-fn Search.hold_drop(edit self, transaction: TransactionId, id: TableId, name: Name, lsn: Lsn) {
+fn DropSearch.hold_drop(edit self, transaction: TransactionId, id: TableId, name: Name, lsn: Lsn) {
   @hold(transaction, Sighting { id, name, drop_lsn: lsn })
   @rule_out_if_created_by(transaction, id)
 }
 
 // A table never exists for anyone else if its creator drops it or doesn't commit.
-fn Search.rule_out_if_created_by(edit self, transaction: TransactionId, id: TableId) {
+fn DropSearch.rule_out_if_created_by(edit self, transaction: TransactionId, id: TableId) {
   if edit @evidence.get(id) is some(seen) and seen.creator == transaction {
     seen.is_ruled_out = true
   }
@@ -115,14 +115,14 @@ fn Search.rule_out_if_created_by(edit self, transaction: TransactionId, id: Tabl
 
 // This drop was logged before the break, or had ended by the backup. So if its table is neither
 // known nor being created, it's gone.
-fn Search.note_earlier_drop(edit self, id: TableId) {
+fn DropSearch.note_earlier_drop(edit self, id: TableId) {
   if @known.tables.has(id) { return }
   edit seen = @evidence.get_or_insert(id, Evidence {})
   if seen.creator is none { seen.is_ruled_out = true }
 }
 
 // Counts a transaction's sightings, apart from any whose table has been dropped by now.
-fn Search.commit(edit self, transaction: TransactionId, lsn: Lsn) {
+fn DropSearch.commit(edit self, transaction: TransactionId, lsn: Lsn) {
   for each in @unended.swap_remove(transaction) else [] {
     edit seen = @evidence.get_or_insert(each.id, Evidence {})
 
@@ -134,7 +134,7 @@ fn Search.commit(edit self, transaction: TransactionId, lsn: Lsn) {
   }
 }
 
-fn Search.discard(edit self, transaction: TransactionId) {
+fn DropSearch.discard(edit self, transaction: TransactionId) {
   for each in @unended.swap_remove(transaction) else [] {
     @rule_out_if_created_by(transaction, each.id)
   }
@@ -142,7 +142,7 @@ fn Search.discard(edit self, transaction: TransactionId) {
 
 // A transaction whose end wasn't seen may have committed in a lost record. That may have come
 // before its table's drop, so these sightings count regardless.
-fn Search.count_unended(edit self) {
+fn DropSearch.count_unended(edit self) {
   sightings = @unended.values().join([])
   for each in sightings.sorted_by(each => each.drop_lsn else 0) {
     @evidence.get_or_insert(each.id, Evidence {}).count(each.name, dropped_at: each.drop_lsn)
@@ -155,7 +155,7 @@ fn Evidence.count(edit self, name: Name, dropped_at: Lsn?) {
   if @first_drop is none { @first_drop = dropped_at }
 }
 
-fn Search.drops(self) -> List<LaterDrop> {
+fn DropSearch.drops(self) -> List<LaterDrop> {
   @evidence
     .filter_map((id, seen) => seen.first_drop.map(lsn => LaterDrop { id, names: seen.names, lsn }))
     .filter(drop => @may_exist(drop.id))
@@ -163,7 +163,7 @@ fn Search.drops(self) -> List<LaterDrop> {
 }
 
 // A table that the catalog doesn't have may have been created in a lost record.
-fn Search.may_exist(self, id: TableId) -> Bool {
+fn DropSearch.may_exist(self, id: TableId) -> Bool {
   if @known.tables.get(id) is some(table) { return table.dropped is none }
   not @evidence[id].is_ruled_out
 }
