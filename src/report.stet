@@ -175,7 +175,8 @@ fn hidden_drop(log_break: Break, later_drop: LaterDrop?, earlier: [Table]) -> Li
     )
   } else if earlier.is_empty() {
     lines.push(
-      "the table's drop isn't before {place(log_break, "that")}, and the log can't be replayed past it"
+      "the table's drop isn't before {place(log_break, "that")}, and the log can't be replayed "
+        + "past it"
     )
   }
 
